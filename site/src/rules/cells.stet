@@ -1,0 +1,93 @@
+// Splitting a line into cells, and reading what's in one.
+import csv
+import unicode
+import ./units { Unit, unit_called }
+
+// Past this, an F64 no longer holds a position to well within a micron.
+const largest_number = 1e9
+
+pub type Separator = tabs | semicolons | commas | spaces
+
+pub table Side | label: Str {
+  top          | "Top"
+  bottom       | "Bottom"
+}
+
+// A position, with the unit that was written after it, if any.
+pub data Measure { number: F64, unit: Unit? }
+
+// Each line is split by itself, so that a stray quote can't swallow the rows below it. Returns none
+// if a quote isn't closed.
+pub fn split(line: Str, separator: Separator) -> List<Text>? {
+  match separator {
+    :tabs => split_at(line, '\t')
+    :semicolons => split_at(line, ';')
+    :commas => split_at(line, ',')
+    :spaces => split_at_spaces(line)
+  }
+}
+
+fn split_at(line: Str, mark: csv.Separator) -> List<Text>? {
+  leniency = csv.Leniency { quotes: :allow_stray, trim_around_quotes: true }
+  rows = csv.rows(csv.repair(line, mark, leniency), mark) catch _ { return none }
+  (try rows.first()).map(cell => Text(unicode.trim(cell)))
+}
+
+fn split_at_spaces(line: Str) -> List<Text>? {
+  var cells = List<Text>(), rest = line.trim()
+  while not rest.is_empty() {
+    if rest.strip_prefix("\"") is some(quoted) {
+      (cell, after) = quoted.cut('"')
+      cells.push(cell.trim())
+      rest = (try after).trim()
+    } else {
+      end = rest.bytes.find_where(byte => byte.is_space()) else rest.size
+      cells.push(rest[..end])
+      rest = rest[end..].trim()
+    }
+  }
+
+  cells
+}
+
+// Whether a cell is a number whose comma can only be a decimal mark. In 1,250 it could be either.
+pub fn shows_decimal_comma(cell: Str) -> Bool {
+  if read_measure(cell, has_decimal_comma: true) is none { return false }
+  (whole, some(fraction)) = cut_unit(cell).0.cut(',') else return false
+  digits = whole.strip_prefix("-") else whole
+  fraction.size != 3 or digits == "0" or digits.size > 3
+}
+
+fn read_number(text: Str, has_decimal_comma: Bool) -> F64? {
+  number = try if has_decimal_comma { text.replace(",", ".").to_float() } else { text.to_float() }
+  if number.abs() <= largest_number { number } else { none }
+}
+
+fn cut_unit(cell: Str) -> (Str, Str) {
+  last =
+    cell.bytes.find_last_where(byte => byte is not ('a'..='z' | 'A'..='Z')) else return ("", cell)
+  (cell[..last + 1].trim(), cell[last + 1..])
+}
+
+// Reads a cell such as 12.5 or 492mil.
+pub fn read_measure(cell: Str, has_decimal_comma: Bool = false) -> Measure? {
+  (digits, suffix) = cut_unit(cell)
+  number = try read_number(digits, has_decimal_comma)
+  if suffix.is_empty() { return Measure { number, unit: none } }
+  Measure { number, unit: try unit_called(suffix.lower_ascii()) }
+}
+
+// Reads a cell such as 90, 90° or R90.
+pub fn read_degrees(cell: Str, has_decimal_comma: Bool = false) -> F64? {
+  read_number(cell.strip_suffix("°") else cell.strip_prefix("R") else cell, has_decimal_comma)
+}
+
+pub fn read_side(cell: Str) -> Side? { side_called(cell.lower_ascii().replace(" ", "")) }
+
+table side_called(word: Str) -> Side? {
+  "top" or "t" or "toplayer" or "topside" or "front" or "f" or "f.cu" => :top
+  "顶层" or "顶面" or "正面"           => :top
+  "bottom" or "bot" or "b" or "bottomlayer" or "bottomside" or "back" or "b.cu" => :bottom
+  "底层" or "底面" or "背面" or "反面" => :bottom
+  else                                 => none
+}
