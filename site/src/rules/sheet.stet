@@ -1,0 +1,136 @@
+// Finds how a file is laid out, and tells its rows from the lines around them.
+import ./cells { Separator, split }
+import ./columns { Columns }
+
+// Only this many lines are looked at to find the layout.
+const lines_sampled = 200
+
+// Lines count from 1, as in an editor.
+pub data Line { key number: Int, text: Text }
+
+pub table NoteKind | reason: Str {
+  preamble         | "It's above the column headings."
+  headings         | "It has the column headings."
+  comment          | "It's a comment."
+  empty            | "All its cells are empty."
+}
+
+// A line that isn't a component's row.
+pub data Note { line: Line, kind: NoteKind }
+
+// `heading_line` is 0 if the file has no headings.
+pub data Format {
+  separator: Separator,
+  column_count: Int,
+  headings: List<Text> = [],
+  heading_line: Int = 0,
+}
+
+pub data Sheet { format: Format, rows: List<Line>, notes: List<Note> }
+
+pub fn Sheet.from_text(text: Str) -> Sheet {
+  // An old Mac ends its lines with a lone CR.
+  Sheet.from_lines(text.replace("\r\n", "\n").replace("\r", "\n").lines())
+}
+
+fn Sheet.from_lines(lines: [Str]) -> Sheet {
+  // Each line that isn't blank becomes one row or one note.
+  claim result.rows.size + result.notes.size == lines.count(text => not text.is_blank())
+  claim every i, text in lines {
+    text.is_blank() or has_line(result.rows, result.notes, i + 1, text)
+  }
+
+  format = find_format(lines[..min(lines.size, lines_sampled)])
+  var rows = List<Line>(), notes = List<Note>()
+  for i, text in lines {
+    if text.is_blank() { continue }
+    line = Line { number: i + 1, text }
+    if note_kind(line, format) is some(kind) {
+      notes.push(Note { line, kind })
+    } else {
+      rows.push(line)
+    }
+  }
+
+  Sheet { format, rows, notes }
+}
+
+spec fn has_line(rows: [Line], notes: [Note], number: Int, text: Str) -> Bool {
+  rows.any(line => line.number == number and line.text == text)
+    or notes.any(note => note.line.number == number and note.line.text == text)
+}
+
+pub fn Format.likely_columns(self) -> Columns {
+  if @headings.is_empty() {
+    Columns.in_usual_order(@column_count)
+  } else {
+    Columns.from_headings(@headings)
+  }
+}
+
+fn note_kind(line: Line, format: Format) -> NoteKind? {
+  if line.number < format.heading_line { return :preamble }
+  cells = headings_in(line.text, format.separator)
+
+  // The headings come again where the files of two sides have been joined.
+  if cells == format.headings { return :headings }
+  if is_comment(line.text) { return :comment }
+  if (try cells).all(cell => cell.is_empty()) { :empty } else { none }
+}
+
+fn is_comment(text: Str) -> Bool { text.trim().starts_with("#") }
+
+fn find_format(lines: [Str]) -> Format {
+  for i, text in lines {
+    for separator in Separator.all {
+      headings = headings_in(text, separator) else continue
+      found = Columns.from_headings(headings).positions
+
+      // A sentence in the preamble may have a few of the same words, but not mostly those.
+      is_prose = separator == :spaces and found.size * 2 < headings.size
+      if found.size >= 3 and not is_prose {
+        return Format { separator, column_count: headings.size, headings, heading_line: i + 1 }
+      }
+    }
+  }
+
+  format_without_headings(lines.filter(text => not is_comment(text)))
+}
+
+// Picks the separator that splits the most lines into the same number of cells, of four or more.
+fn format_without_headings(lines: [Str]) -> Format {
+  var best = Format { separator: :commas, column_count: 1 }, most_lines = 0
+  for separator in Separator.all {
+    counts = lines.filter_map(text => split(text, separator)?.size).filter(count => count >= 4)
+    for column_count in counts {
+      alike = counts.count(count => count == column_count)
+      if alike > most_lines {
+        (best, most_lines) = (Format { separator, column_count }, alike)
+      }
+    }
+  }
+
+  best
+}
+
+// KiCad writes its headings as a comment.
+fn headings_in(text: Str, separator: Separator) -> List<Text>? {
+  cells = try split(text.strip_prefix("#") else text, separator)
+  if separator == :spaces { join_axes(cells) } else { cells }
+}
+
+// Protel's "Mid X Mid Y" is two headings, though nothing marks them off from the spaces around.
+fn join_axes(words: [Text]) -> List<Text> {
+  var joined = List<Text>(), at = 0
+  while at < words.size {
+    if words[at..] is [first, "X", second, "Y", ..] and first == second {
+      joined.extend(["{first} X", "{first} Y"])
+      at += 4
+    } else {
+      joined.push(words[at])
+      at += 1
+    }
+  }
+
+  joined
+}

@@ -1,0 +1,59 @@
+import ./columns { Field }
+
+// The columns of the name, package, X, Y, rotation and side, with -1 for one that wasn't found.
+fn positions(sheet: Sheet) -> List<Int> {
+  Field.all.map(field => sheet.format.likely_columns().positions.get(field) else -1)
+}
+
+test "KiCad's headings are found among its comments" {
+  sheet = Sheet.from_text("""
+    ## Side : All
+    # Ref  Val  Package  PosX  PosY  Rot  Side
+    R1     10k  0603     1.0   2.0   90   top
+
+    ## End
+    """)
+  expect positions(sheet) == [0, 2, 3, 4, 5, 6]
+  expect sheet.rows.map(line => line.number) == [3]
+  expect sheet.notes.map(note => (note.line.number, note.kind))
+    == [(1, :preamble), (2, :headings), (5, :comment)]
+}
+
+test "Protel's middle is preferred to its other positions" {
+  sheet =
+    Sheet.from_text("Designator Footprint Ref X Ref Y Mid X Mid Y Pad X Pad Y TB Rotation Comment")
+  expect positions(sheet) == [0, 1, 4, 5, 9, 8]
+}
+
+test "a name headed Ref isn't joined to the X after it" {
+  expect positions(Sheet.from_text("Ref X Y Rot Side")) == [0, -1, 1, 2, 3, 4]
+}
+
+test "Altium's headings are found below a preamble that uses some of their words" {
+  sheet = Sheet.from_text("""
+    This lists the x and y of every part on each side of the board
+    "Designator","Comment","Layer","Footprint","Center-X(mm)","Center-Y(mm)","Rotation"
+    """)
+  expect positions(sheet) == [0, 3, 4, 5, 6, 2]
+}
+
+test "Chinese headings are read" {
+  expect positions(Sheet.from_text("层\t位号\t封装\tX坐标（毫米）\tY坐标\t角度"))
+    == [1, 2, 3, 4, 5, 0]
+}
+
+test "a file with no headings is taken in the usual order, whatever ends its lines" {
+  mark = each(",", ";", "\t", "  ", ", ")
+  line = ["R1", "0603", "1", "2", "0", "top"].join(mark)
+  sheet = Sheet.from_text([line, line].join(each("\n", "\r\n", "\r")))
+  expect positions(sheet) == [0, 1, 2, 3, 4, 5]
+  expect sheet.rows.map(row => row.number) == [1, 2]
+}
+
+test "repeated headings and empty cells aren't rows, but a broken line is" {
+  sheet = Sheet.from_text("Ref,X,Y\nR1,1,2\n,,\nRef,X,Y\n\"R2,1,2\nR3,1,2")
+  expect sheet.rows.map(line => line.number) == [2, 5, 6]
+  expect sheet.notes.map(note => note.kind) == [:headings, :empty, :headings]
+}
+
+test "any text can be opened" (text: Text) { _ = positions(Sheet.from_text(text)) }
