@@ -60,6 +60,11 @@ spec fn has_line(rows: [Line], notes: [Note], number: Int, text: Str) -> Bool {
     or notes.any(note => note.line.number == number and note.line.text == text)
 }
 
+// The cells of one column, from the rows that reach it.
+pub fn Sheet.column(self, position: Int) -> List<Text> {
+  @rows.filter_map(line => copy (try split(line.text, @format.separator)).get(position))
+}
+
 pub fn Format.likely_columns(self) -> Columns {
   if @headings.is_empty() {
     Columns.in_usual_order(@column_count)

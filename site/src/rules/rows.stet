@@ -1,0 +1,131 @@
+// Reads each row as a part, or finds what's wrong with it. Nothing that's missing is filled in.
+import ./cells { Side, read_degrees, read_measure, read_side, shows_decimal_comma, split }
+import ./columns { Columns, Field }
+import ./sheet { Format, Line, Sheet }
+import ./unit_hints { hinted_unit }
+import ./units { Unit }
+
+// `x` and `y` are as the file has them, in units that aren't known yet.
+pub data Part { key line: Int, name: Text, package: Text, x: F64, y: F64, degrees: F64, side: Side }
+
+pub type Flaw =
+  | open_quote
+  | cell_count(found: Int, expected: Int)
+  | no_column(Field)
+  | blank(Field)
+  | unreadable(field: Field, cell: Text)
+  | odd_unit(Unit)
+
+pub type Content = part(Part) | flawed(Flaw)
+
+// Even a flawed row may have a name, which can repeat another's.
+pub data Row { line: Line, name: Text, content: Content }
+
+// What's true of the whole file, and is needed to read one row.
+data Reader { format: Format, columns: Columns, has_decimal_comma: Bool, unit: Unit? }
+
+pub fn read_rows(sheet: Sheet, columns: Columns) -> List<Row> {
+  claim result.size == sheet.rows.size
+  claim every i, row in result { row.line == sheet.rows[i] }
+  claim every row in result {
+    if row.content is :part(part) { part.line == row.line.number }
+  }
+
+  reader = Reader {
+    format: sheet.format,
+    columns,
+    has_decimal_comma: has_decimal_comma(sheet, columns),
+    unit: hinted_unit(sheet, columns),
+  }
+
+  sheet.rows.map(line => reader.row(line))
+}
+
+fn has_decimal_comma(sheet: Sheet, columns: Columns) -> Bool {
+  numeric = [Field.x, Field.y, Field.rotation].filter_map(field => columns.positions.get(field))
+  sheet.format.separator == :semicolons
+    or numeric.any(position => sheet.column(position).any(cell => shows_decimal_comma(cell)))
+}
+
+fn Reader.row(self, line: Line) -> Row {
+  cells = split(line.text, @format.separator)
+    else return Row { line, name: "", content: :flawed(:open_quote) }
+  name = @cell(cells, :reference)
+  part = @part(cells, line.number) catch flaw { return Row { line, name, content: :flawed(flaw) } }
+  Row { line, name, content: :part(part) }
+}
+
+fn Reader.part(self, cells: [Text], line: Int) -> Part {
+  if not lines_up(cells, @format) { fail Flaw.cell_count(cells.size, @format.column_count) }
+  Part {
+    line,
+    name: @cell(cells, :reference),
+    package: @cell(cells, :package),
+    x: @position(cells, :x),
+    y: @position(cells, :y),
+    degrees: @degrees(cells),
+    side: @side(cells),
+  }
+}
+
+// A cell too many or too few shifts the ones after it, which might still read as numbers.
+fn lines_up(cells: [Text], format: Format) -> Bool {
+  count = format.column_count
+
+  // Protel ends each row with a comment of any number of words.
+  if format.separator == :spaces and format.headings.last() == "Comment" {
+    return cells.size >= count - 1
+  }
+
+  cells.size >= count and cells[count..].all(cell => cell.is_empty())
+}
+
+// Returns "" if the field has no column, or the row ends before it.
+fn Reader.cell(self, cells: [Text], field: Field) -> Text {
+  position = @columns.positions.get(field) else return ""
+  cells.get(position) else ""
+}
+
+fn Reader.needed_cell(self, cells: [Text], field: Field) -> Text {
+  if not @columns.positions.has(field) { fail Flaw.no_column(field) }
+  cell = @cell(cells, field)
+  if cell.is_empty() { fail Flaw.blank(field) }
+  cell
+}
+
+fn Reader.position(self, cells: [Text], field: Field) -> F64 {
+  cell = @needed_cell(cells, field)
+  measure =
+    read_measure(cell, has_decimal_comma: @has_decimal_comma) else fail Flaw.unreadable(field, cell)
+  if measure.unit is some(unit) and @unit != unit { fail Flaw.odd_unit(unit) }
+  measure.number
+}
+
+fn Reader.degrees(self, cells: [Text]) -> F64 {
+  cell = @needed_cell(cells, :rotation)
+  read_degrees(cell, has_decimal_comma: @has_decimal_comma)
+    else fail Flaw.unreadable(:rotation, cell)
+}
+
+fn Reader.side(self, cells: [Text]) -> Side {
+  if not @columns.positions.has(:side) and @columns.only_side is some(side) { return side }
+  cell = @needed_cell(cells, :side)
+  read_side(cell) else fail Flaw.unreadable(:side, cell)
+}
+
+pub fn Part.label(self) -> Text {
+  if @name.is_empty() { "Line {@line}" } else { @name }
+}
+
+pub fn Flaw.reason(self) -> Text {
+  match self {
+    :open_quote => "A quotation mark isn't closed."
+    :cell_count(found, expected) =>
+      "It has {found.with_noun("cell", "cells")}, and the file has {expected} columns."
+    :no_column(field) => "No column is chosen for the {field.noun}."
+    :blank(field) => "Its {field.noun} is blank."
+    :unreadable(:side, cell) => "Its side, “{cell}”, is neither top nor bottom."
+    :unreadable(field, cell) => "Its {field.noun}, “{cell}”, can't be read as a number."
+    :odd_unit(unit) => "Its position is marked “{unit.symbol}”, unlike the rest of the file."
+  }
+}

@@ -1,0 +1,75 @@
+const headings = "Ref,Package,X,Y,Rot,Side"
+
+fn contents(text: Str) -> List<Content> {
+  sheet = Sheet.from_text(text)
+  read_rows(sheet, sheet.format.likely_columns()).map(row => row.content)
+}
+
+// Each row's X, or the reason that it has none.
+fn outcomes(text: Str) -> List<Text> {
+  contents(text).map(content => match content {
+    :part(part) => part.x.to_fixed(3)
+    :flawed(flaw) => flaw.reason()
+  })
+}
+
+fn hint(text: Str) -> Unit? {
+  sheet = Sheet.from_text(text)
+  hinted_unit(sheet, sheet.format.likely_columns())
+}
+
+test "a part reads back from a file of any separator" (x: i32, y: i32, degrees: i16, side: Side) {
+  part = Part {
+    line: 2,
+    name: "R1",
+    package: "R 0603",
+    x: F64(x) / 100.0,
+    y: F64(y) / 100.0,
+    degrees: F64(degrees),
+    side,
+  }
+
+  mark = each(",", ";", "\t", " ")
+  text = "Side,Rot,Y,X,Package,Ref\n{side.name},{degrees},{part.y},{part.x},\"R 0603\",R1"
+  expect contents(text.replace(",", mark)) == [:part(part)]
+}
+
+test "each kind of flaw has its reason" {
+  (row, reason) = each(
+    ("R1,\"0603,1,2,0,top", "A quotation mark isn't closed."),
+    ("R1,0603,1,5,2,0,top", "It has 7 cells, and the file has 6 columns."),
+    ("Total", "It has 1 cell, and the file has 6 columns."),
+    ("R1,0603,1,2,,top", "Its rotation is blank."),
+    ("R1,0603,1,#REF!,0,top", "Its Y position, “#REF!”, can't be read as a number."),
+    ("R1,0603,1,2,0,inner", "Its side, “inner”, is neither top nor bottom."),
+  )
+  expect outcomes("{headings}\n{row}\nR2,0603,7,2,0,top,,") == [reason, "7.000"]
+}
+
+test "a side isn't assumed until someone gives it" {
+  sheet = Sheet.from_text("R1,0603,1,2,0")
+  columns = sheet.format.likely_columns()
+  expect read_rows(sheet, columns)[0].content == :flawed(:no_column(:side))
+  rows = read_rows(sheet, Columns { ..columns, only_side: :bottom })
+  expect rows[0].content is :part(part) and part.side == :bottom
+}
+
+test "1,250 is read only where the file shows that its commas are decimal" {
+  doubtful = "R1\t0603\t1,250\t2\t0\ttop"
+  expect outcomes(doubtful) == ["Its X position, “1,250”, can't be read as a number."]
+  expect outcomes("{doubtful}\nR2\t0603\t3\t2,5\t0\ttop") == ["1.250", "3.000"]
+  expect outcomes(doubtful.replace("\t", ";")) == ["1.250"]
+}
+
+test "a row in another unit than the rest isn't drawn at the wrong scale" {
+  expect outcomes("R1,0603,1mm,2mm,0,top\nR2,0603,3mm,2mm,0,top\nR3,0603,90mil,2mil,0,top")
+    == ["1.000", "3.000", "Its position is marked “mil”, unlike the rest of the file."]
+}
+
+test "a file's own mention of its units is found" {
+  expect hint("## Unit = inches, Angle = deg.\n{headings}") == Unit.inch
+  expect hint("Units used: mil\n{headings}") == Unit.mil
+  expect hint("Ref,Center-X(mm),Center-Y(mm)") == Unit.millimeter
+  expect hint("R1,0603,1mil,2mil,0,top") == Unit.mil
+  expect hint("500 units in this order\n{headings}\nR1,0603,1,2,0,top") is none
+}
