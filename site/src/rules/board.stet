@@ -1,0 +1,132 @@
+// Lays a file's rows out as a board, in millimeters, as seen from the top.
+import ./cells { Side }
+import ./geometry { Bounds, Outline, Point }
+import ./packages { Dimensions, SizeTable, to_float }
+import ./rows { Flaw, Part, Row }
+import ./sheet { Line }
+import ./units { Unit }
+
+// The ways in which the underside's positions may need to be mirrored back. The last two are about
+// the middle of the top side's parts, since a placement file doesn't say where the board's edge is.
+pub table Flip | label: Str {
+  as_written   | "As written"
+  negate_x     | "X negated"
+  negate_y     | "Y negated"
+  left_right   | "Flipped left to right"
+  top_bottom   | "Flipped top to bottom"
+}
+
+// The things that a file leaves unsaid.
+pub data Reading { unit: Unit, flip: Flip = :as_written, are_angles_from_below: Bool = false }
+
+// A part that's drawn with its outline.
+pub data Placed { part: Part, size: Dimensions, outline: Outline }
+
+// A part whose position is known, whether or not its size is.
+pub data Spot { part: Part, center: Point }
+
+pub data Unread { line: Line, name: Text, flaw: Flaw }
+
+// Only this file can build one, so every board keeps the claims of `lay_out`.
+pub type Board {
+  pub readonly placed: List<Placed>,
+  pub readonly unsized: List<Spot>,
+  pub readonly unread: List<Unread>,
+}
+
+pub fn lay_out(rows: [Row], sizes: SizeTable, reading: Reading) -> Board {
+  // No row is lost, and none is counted twice.
+  claim result.placed.size + result.unsized.size + result.unread.size == rows.size
+  claim every row in rows { result.accounts_for(row, sizes) }
+
+  // No size is guessed.
+  claim every placed in result.placed { has_listed_size(placed, sizes) }
+
+  middle = middle_of_top(rows)
+  var board = Board { placed: [], unsized: [], unread: [] }
+  for row in rows {
+    match row.content {
+      :flawed(flaw) => board.unread.push(Unread { line: row.line, name: row.name, flaw })
+      :part(part) => {
+        center = center_of(part, reading, middle)
+        if sizes.size_of(part.package) is some(size) {
+          outline =
+            Outline(center, to_float(size.width), to_float(size.height), degrees_of(part, reading))
+          board.placed.push(Placed { part, size, outline })
+        } else {
+          board.unsized.push(Spot { part, center })
+        }
+      }
+    }
+  }
+
+  board
+}
+
+spec fn Board.accounts_for(self, row: Row, sizes: SizeTable) -> Bool {
+  match row.content {
+    :flawed(flaw) => @unread.any(unread => unread.line == row.line and unread.flaw == flaw)
+    :part(part) if sizes.size_of(part.package) is none =>
+      @unsized.any(spot => spot.part.line == part.line)
+    :part(part) =>
+      @placed.any(placed => placed.part.line == part.line and placed.part.side == part.side)
+  }
+}
+
+spec fn has_listed_size(placed: Placed, sizes: SizeTable) -> Bool {
+  sizes.lists(placed.part.package, placed.size)
+    and identical(placed.outline.width, to_float(placed.size.width))
+    and identical(placed.outline.height, to_float(placed.size.height))
+}
+
+// This is in the file's own units.
+fn middle_of_top(rows: [Row]) -> Point {
+  var centers = List<Bounds>()
+  for row in rows {
+    if row.content is :part(part) and part.side == :top {
+      centers.push(Bounds.at(Point { x: part.x, y: part.y }))
+    }
+  }
+
+  Bounds.around(centers)?.center() else Point { x: 0.0, y: 0.0 }
+}
+
+fn center_of(part: Part, reading: Reading, middle: Point) -> Point {
+  flip = if part.side == :bottom { reading.flip } else { Flip.as_written }
+  (x, y) = match flip {
+    :as_written => (part.x, part.y)
+    :negate_x => (-part.x, part.y)
+    :negate_y => (part.x, -part.y)
+    :left_right => (2.0 * middle.x - part.x, part.y)
+    :top_bottom => (part.x, 2.0 * middle.y - part.y)
+  }
+
+  Point { x: x * reading.unit.millimeters, y: y * reading.unit.millimeters }
+}
+
+fn degrees_of(part: Part, reading: Reading) -> F64 {
+  if part.side == :bottom and reading.are_angles_from_below { -part.degrees } else { part.degrees }
+}
+
+// Every part that has a position.
+pub fn Board.spots(self) -> List<Spot> {
+  @placed.map(placed => Spot { part: placed.part, center: placed.outline.center }) + @unsized
+}
+
+// What one side's parts span, or none if it has no parts.
+pub fn Board.bounds_of(self, side: Side) -> Bounds? {
+  var boxes = List<Bounds>()
+  for placed in @placed {
+    if placed.part.side == side { boxes.push(placed.outline.bounds()) }
+  }
+
+  for spot in @unsized {
+    if spot.part.side == side { boxes.push(Bounds.at(spot.center)) }
+  }
+
+  Bounds.around(boxes)
+}
+
+pub fn Board.bounds(self) -> Bounds? {
+  Bounds.around(Side.all.filter_map(side => @bounds_of(side)))
+}
