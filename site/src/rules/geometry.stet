@@ -47,18 +47,24 @@ pub fn Bounds.has(self, point: Point) -> Bool {
   @left <= point.x <= @right and @bottom <= point.y <= @top
 }
 
-// A rectangle that's turned about its center.
+// A rectangle that's turned about its center. It lies between `start` and `end` along X. Those are
+// in whole microns, so that outlines can be sorted by them.
 pub type Outline {
   pub readonly center: Point,
   pub readonly width: F64,
   pub readonly height: F64,
+  pub readonly start: Int,
+  pub readonly end: Int,
   cos: F64,
   sin: F64,
 }
 
 pub fn Outline.new(center: Point, width: F64, height: F64, degrees: F64) -> Outline {
   radians = degrees.floor_mod(360.0).to_radians()
-  Outline { center, width, height, cos: radians.cos(), sin: radians.sin() }
+  radius = width.hypot(height) / 2.0
+  start = ((center.x - radius) * 1000.0).floor().to_int_clamped()
+  end = ((center.x + radius) * 1000.0).ceil().to_int_clamped()
+  Outline { center, width, height, start, end, cos: radians.cos(), sin: radians.sin() }
 }
 
 // The corners go counterclockwise.
@@ -97,6 +103,7 @@ fn Outline.depth_of(self, other: Outline) -> F64 {
 // Two rectangles are apart exactly when an edge of one of them has the whole of the other beyond
 // it.
 pub fn overlap(a: Outline, b: Outline) -> Bool {
+  if a.end < b.start or b.end < a.start { return false }
   a.depth_of(b) > touch_tolerance and b.depth_of(a) > touch_tolerance
 }
 
