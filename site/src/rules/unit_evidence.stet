@@ -1,0 +1,124 @@
+// Weighs the units against each other. Packages keep their size whatever the units are, so units
+// that are too small heap the parts up, and units that are too large scatter them over a huge
+// board.
+import ./board { Board, Reading, lay_out }
+import ./cells { Side }
+import ./collisions { find_collisions }
+import ./packages { SizeTable }
+import ./rows { Row }
+import ./units { Unit }
+
+// A heap of parts can't be built at all, so it outweighs an odd size and an odd coverage together.
+pub table Rating | label: Str    | points: Int {
+  unknown        | "no evidence" | 0
+  fine           | "plausible"   | 0
+  doubtful       | "doubtful"    | 1
+  implausible    | "implausible" | 3
+  impossible     | "impossible"  | 7
+}
+
+// The board that one unit implies. `width` and `height` are the most that either side spans, so
+// that a mirrored underside doesn't double them. `coverage` is a percentage of that area.
+pub data Trial {
+  key unit: Unit,
+  board: Board,
+  width: F64,
+  height: F64,
+  colliding: Int,
+  coverage: F64,
+  hint: Unit?,
+}
+
+pub type Confidence = clear | narrow | tied | poor
+
+pub data Weighing { trials: List<Trial>, likeliest: Unit, confidence: Confidence }
+
+pub fn weigh_units(
+  rows: [Row],
+  sizes: SizeTable,
+  hint: Unit?,
+  are_angles_from_below: Bool = false,
+) -> Weighing {
+  trials = Unit.all.map(
+    unit => Trial(lay_out(rows, sizes, Reading { unit, are_angles_from_below }), unit, hint)
+  )
+  points = trials.map(trial => trial.points()).sorted()
+  Weighing {
+    likeliest: likeliest(trials),
+    confidence: confidence(points[0], points[1] - points[0]),
+    trials,
+  }
+}
+
+// A tie goes to the smaller board, since spreading parts out always hides their overlaps.
+fn likeliest(trials: [Trial]) -> Unit {
+  best = trials.min_by(
+    trial => (trial.points(), max(trial.width, trial.height).round().to_int_clamped())
+  )
+  (best else panic("there's a trial for each unit")).unit
+}
+
+table confidence(best_points: Int, lead: Int) -> Confidence {
+  _     | 0     => :tied
+  0..=2 | 1..=2 => :narrow
+  0..=2 | _     => :clear
+  _     | _     => :poor
+}
+
+fn Trial.new(take board: Board, unit: Unit, hint: Unit?) -> Trial {
+  var width = 0.0, height = 0.0, covered = 0.0
+  for side in Side.all {
+    bounds = board.bounds_of(side) else continue
+    width = max(width, bounds.width())
+    height = max(height, bounds.height())
+    covered = max(covered, area_of_parts(board, side))
+  }
+
+  coverage = if covered > 0.0 { 100.0 * covered / (width * height) } else { 0.0 }
+  colliding = find_collisions(board.placed, 0).lines.size
+  Trial { unit, board, width, height, colliding, coverage, hint }
+}
+
+fn area_of_parts(board: Board, side: Side) -> F64 {
+  board.placed.sum(placed => if placed.part.side == side {
+    placed.outline.width * placed.outline.height
+  } else {
+    0.0
+  })
+}
+
+// The points against this unit.
+pub fn Trial.points(self) -> Int {
+  [@overlap_rating(), @size_rating(), @coverage_rating(), @hint_rating()].sum(
+    rating => rating.points
+  )
+}
+
+pub fn Trial.overlap_rating(self) -> Rating {
+  if @board.placed.size < 2 { return :unknown }
+  match (100 * @colliding).ceil_div(@board.placed.size) {
+    0..=15 => :fine
+    16..=35 => :doubtful
+    36..=60 => :implausible
+    else => :impossible
+  }
+}
+
+pub fn Trial.size_rating(self) -> Rating {
+  if @board.placed.size + @board.unsized.size < 2 { return :unknown }
+  longest = max(@width, @height)
+  if 10.0 <= longest <= 400.0 { return :fine }
+  if 5.0 <= longest <= 650.0 { :doubtful } else { :implausible }
+}
+
+pub fn Trial.coverage_rating(self) -> Rating {
+  // If most parts have no size, any board looks empty.
+  if @board.placed.size < max(2, @board.unsized.size) { return :unknown }
+  if 1.0 <= @coverage <= 80.0 { return :fine }
+  if 0.2 <= @coverage <= 100.0 { :doubtful } else { :implausible }
+}
+
+pub fn Trial.hint_rating(self) -> Rating {
+  hint = @hint else return :unknown
+  if hint == @unit { :fine } else { :implausible }
+}

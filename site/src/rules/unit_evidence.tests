@@ -1,0 +1,54 @@
+import ./helpers { rows_of, standard_sizes }
+
+// A grid of 6 by 4 parts that are `pitch` millimeters apart, written in `unit`.
+fn grid(pitch: F64, unit: Unit, package: Str = "0603") -> Text {
+  step = pitch / unit.millimeters
+  List.filled_by(24, i => "R{i} {package} {F64(i % 6) * step} {F64(i / 6) * step} 0 top\n").join("")
+}
+
+fn weigh(text: Str, hint: Unit? = none) -> Weighing {
+  weigh_units(rows_of(text), standard_sizes, hint)
+}
+
+fn verdict(text: Str, hint: Unit? = none) -> (Unit, Confidence) {
+  weighing = weigh(text, hint: hint)
+  (weighing.likeliest, weighing.confidence)
+}
+
+test "an ordinary board's units are recovered, whichever they are" {
+  unit = each(Unit.all)
+  expect verdict(grid(each(2.0, 3.0, 5.0, 12.0), unit)) == (unit, :clear)
+}
+
+test "a trial has the size, overlaps and coverage that its unit implies" {
+  [millimeters, inches, mils] = weigh(grid(5.0, :millimeter)).trials else panic("there are three")
+  expect millimeters.width.is_near(26.6, 1e-9) and millimeters.height.is_near(15.8, 1e-9)
+  expect millimeters.coverage.is_near(7.309, 0.001)
+  expect inches.width.is_near(636.6, 1e-9)
+  expect [millimeters, inches, mils].map(trial => (trial.colliding, trial.points()))
+    == [(0, 0), (0, 4), (24, 13)]
+}
+
+test "with no sizes known it can be a tie, which the file's own word settles" {
+  text = grid(2.5, :millimeter, package: "Mystery")
+  expect verdict(text) == (:millimeter, :tied)
+  expect verdict(text, hint: :inch) == (:inch, :clear)
+  expect verdict(grid(4.0, :millimeter, package: "Mystery")) == (:millimeter, :narrow)
+}
+
+test "the file's word doesn't outweigh a heap of parts" {
+  expect verdict(grid(5.0, :inch), hint: :millimeter) == (:inch, :poor)
+}
+
+test "one part that's parked far away lowers the confidence, but keeps the answer" {
+  expect verdict("{grid(5.0, :mil)}J1 0603 99999 99999 0 top") == (:mil, :tied)
+}
+
+test "an underside with X negated doesn't widen the board" {
+  trial = weigh("R1 0603 100 0 0 top\nR2 0603 130 0 0 top\nC1 0603 -110 0 0 bottom").trials[0]
+  expect trial.width.is_near(31.6, 1e-9)
+}
+
+test "one part or none is no evidence" {
+  expect verdict(each("", "R1 0603 700 300 0 top")) == (:millimeter, :tied)
+}
