@@ -52,7 +52,7 @@ pub fn weigh_units(
 
 // A tie goes to the smaller board, since spreading parts out always hides their overlaps.
 fn likeliest(trials: [Trial]) -> Unit {
-  best = trials.min_by(
+  best: read Trial? = trials.min_by(
     trial => (trial.points(), max(trial.width, trial.height).round().to_int_clamped())
   )
   (best else panic("there's a trial for each unit")).unit

@@ -1,0 +1,23 @@
+// The file that's being inspected, and all that follows from it.
+import ./rules/board { lay_out }
+import ./rules/job { Job }
+import ./rules/packages { SizeTable }
+import ./rules/rows { read_rows }
+import ./rules/standard_packages { standard_entries }
+import ./rules/unit_evidence { weigh_units }
+import ./rules/unit_hints { hinted_unit }
+import ./samples { Sample }
+
+const sizes = SizeTable(standard_entries)
+
+pub var job = Job(Sample.sensor_hub.label, Sample.sensor_hub.contents)
+
+pub live rows = read_rows(@job.sheet, @job.columns)
+live hint = hinted_unit(@job.sheet, @job.columns)
+
+pub live weighing =
+  weigh_units(@rows, sizes, @hint, are_angles_from_below: @job.are_angles_from_below)
+
+pub live reading = @job.reading(@weighing.likeliest)
+pub live units_label = @job.units_label(@weighing.likeliest)
+pub live board = lay_out(@rows, sizes, @reading)
