@@ -27,6 +27,22 @@ main { display: grid; grid-template: minmax(0, 1fr) / minmax(0, 1fr) clamp(35rem
 h1 { display: flex; gap: 0.5rem; align-items: center; margin: 0; font-size: 1.05rem }
 h1 svg { color: var(--primary-text) }
 #file-name { color: var(--muted-foreground); overflow-wrap: anywhere }
+textarea { min-height: 12rem; max-height: 50vh; font-family: var(--font-mono, monospace) }
+
+.app.dropping::after {
+  content: "Drop the placement file to inspect it";
+  position: fixed;
+  inset: 0.75rem;
+  z-index: 10;
+  display: grid;
+  place-items: center;
+  border: 3px dashed #7fd6b4;
+  border-radius: 1rem;
+  background: #092a21e6;
+  color: #fff;
+  font-size: 1.5rem;
+  pointer-events: none;
+}
 
 @media (width < 60rem) {
   .app { height: auto }

@@ -1,22 +1,16 @@
-import icons { Icon }
+import uploads
+import widgets/toasts
 import ./bench
+import ./opening
 import ./views/stage { Stage }
+import ./views/top_bar { TopBar }
 
 view Page() {
-  <div class="app">
-    <header class="top-bar">
-      <h1><Icon name={icons.circuit_board}/>"Placement File Inspector"</h1>
-      <span id="file-name">{bench.job.file_name}</span>
-      <span
-        id="units-label"
-        class="badge {if bench.job.is_confirmed() { "success" } else { "warning" }}"
-        role="status"
-      >
-        {bench.units_label}
-      </span>
-    </header>
+  <uploads.DropZone class="app" on.files={opening.open_files(value)}>
+    <TopBar/>
     <main>
-      <Stage/>
+      <Stage key={bench.files_opened}/>
     </main>
-  </div>
+    <toasts.ToastList/>
+  </uploads.DropZone>
 }

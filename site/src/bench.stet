@@ -12,6 +12,9 @@ const sizes = SizeTable(standard_entries)
 
 pub var job = Job(Sample.sensor_hub.label, Sample.sensor_hub.contents)
 
+// Views use this as a key, to start over with each file.
+pub var files_opened = 0
+
 pub live rows = read_rows(@job.sheet, @job.columns)
 live hint = hinted_unit(@job.sheet, @job.columns)
 
@@ -21,3 +24,8 @@ pub live weighing =
 pub live reading = @job.reading(@weighing.likeliest)
 pub live units_label = @job.units_label(@weighing.likeliest)
 pub live board = lay_out(@rows, sizes, @reading)
+
+pub fn open(file_name: Str, text: Str) {
+  @job = Job(file_name, text)
+  @files_opened += 1
+}

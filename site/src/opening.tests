@@ -1,0 +1,65 @@
+import test_tabs { css, open_tab }
+import ./page_helpers { drop, open_with, outline_of, text_of }
+
+with test_tabs
+
+test "a dropped file is drawn, each part on its own side, at its position and rotation" {
+  tab = open_with("R1,1206,10,20,0,top\nC1,1206,40,5,90,bottom")
+  expect text_of(tab, "#file-name") == "board.csv"
+  expect text_of(tab, "#side-top .part") == "R1" and text_of(tab, "#side-bottom .part") == "C1"
+  expect outline_of(tab, 1) == "M8.4,-19.2 11.6,-19.2 11.6,-20.8 8.4,-20.8Z"
+  expect outline_of(tab, 2) == "M40.8,-3.4 40.8,-6.6 39.2,-6.6 39.2,-3.4Z"
+  expect tab.attribute(css("#side-top .far-side"), "d") == outline_of(tab, 2)
+}
+
+test "a file may be in UTF-8, UTF-16, GBK or Latin-1" {
+  rest = ",0603,1,2,0,top"
+  var utf16 = List<u8>()
+  for unit in "\u{feff}电1{rest}".to_utf16() { utf16.put_le16(unit) }
+  gbk: List<u8> = [0xb5, 0xe7, '2']
+  latin1: List<u8> = [0xb5]
+  files = [
+    (utf16, "电1"),
+    (concat([gbk, rest]), "电2"),
+    (concat([latin1, rest]), "µ"),
+    (concat(["\u{feff}电3", rest]), "电3"),
+  ]
+
+  tab = open_tab("/")
+  for (bytes, name) in files {
+    drop(tab, "board.csv", bytes)
+    expect text_of(tab, ".part") == name
+  }
+}
+
+test "a file that can't be used is refused, and the open one stays" {
+  (contents, reason) = each(
+    ("PK\u{3}\u{4}\0\0", "It isn't text. If it's a spreadsheet, save it as CSV."),
+    (" \n", "It's empty."),
+  )
+  tab = open_with("R1,0603,1,2,0,top")
+  drop(tab, "bad", contents.bytes)
+  expect tab.is_visible("bad wasn't opened. {reason}")
+  drop(tab, "huge", "x".repeat(2_000_001).bytes)
+  expect tab.is_visible("huge wasn't opened. It's over 2 MB.")
+  expect text_of(tab, "#file-name") == "board.csv"
+}
+
+test "dropping two files says that only one was opened" {
+  tab = open_tab("/")
+  for name in ["top.csv", "bottom.csv"] { tab.add_file(name, "text/csv", "R1,0603,1,2,0,top") }
+  tab.drop_files(css(".app"), ["top.csv", "bottom.csv"])
+  expect tab.is_visible("Only top.csv was opened. To see two files as one, paste both.")
+}
+
+test "rows can be pasted, and a sample brought back" {
+  tab = open_tab("/")
+  tab.click("Paste rows")
+  expect tab.is_disabled("Inspect")
+  tab.type("Rows to inspect", "R7\t0603\t1\t2\t0\ttop")
+  tab.click("Inspect")
+  expect text_of(tab, ".part") == "R7"
+  tab.click("Samples")
+  tab.click("Sample: a motor driver from KiCad")
+  expect text_of(tab, "#units-label") == "Inches, inferred"
+}

@@ -1,0 +1,20 @@
+import test_tabs { BrowserTab, css, open_tab }
+
+pub fn drop(tab: BrowserTab, name: Str, contents: [u8]) {
+  tab.add_file(name, "text/csv", contents)
+  tab.drop_files(css(".app"), [name])
+}
+
+pub fn open_with(text: Str) -> BrowserTab {
+  tab = open_tab("/")
+  drop(tab, "board.csv", text.bytes)
+  tab
+}
+
+// The text of whatever matches, so that a test notices if that's several elements, or none.
+pub fn text_of(tab: BrowserTab, selector: Str) -> Text { tab.texts(css(selector)).join(" | ") }
+
+// The corners of the outline that's drawn for a line of the file. Y points down.
+pub fn outline_of(tab: BrowserTab, line: Int) -> Text? {
+  tab.attribute(css(".stage [data-line='{line}'] .outline"), "d")
+}
