@@ -44,6 +44,35 @@ textarea { min-height: 12rem; max-height: 50vh; font-family: var(--font-mono, mo
   pointer-events: none;
 }
 
+.finding { display: grid; gap: 0.6rem; padding: 0.9rem 1.1rem; border-bottom: 1px solid var(--border) }
+.finding > header { display: flex; flex-wrap: wrap; gap: 0.3rem 0.6rem; align-items: center }
+.finding h2 { margin: 0; font-size: 1.05rem }
+.finding p { margin: 0 }
+
+/* A row of cards, one of which is chosen. */
+.choices { display: grid; grid-auto-flow: column; grid-auto-columns: minmax(0, 1fr); gap: 0.5rem }
+
+.choice {
+  display: flex;
+  flex-direction: column;
+  gap: 0.35rem;
+  align-items: stretch;
+  padding: 0.5rem;
+  border: 1px solid var(--border);
+  border-radius: var(--radius);
+  font-size: 0.8rem;
+  font-weight: 400;
+  cursor: pointer;
+}
+
+.choice:hover { background: var(--muted) }
+.choice:has(:checked) { border-color: var(--ring); outline: 1px solid var(--ring) }
+.choice .title { display: flex; flex-wrap: wrap; gap: 0.35rem; align-items: center; font-weight: 600 }
+.choice input { margin: 0 }
+.fact { display: flex; flex-wrap: wrap; column-gap: 0.3rem; align-items: center; line-height: 1.3 }
+.fact small { width: 100%; color: var(--muted-foreground); font-size: 0.75rem }
+.fact b { font-variant-numeric: tabular-nums }
+
 @media (width < 60rem) {
   .app { height: auto }
   main { display: block }

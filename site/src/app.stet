@@ -1,16 +1,20 @@
 import uploads
 import widgets/toasts
+import widgets/tooltips
 import ./bench
 import ./opening
 import ./views/stage { Stage }
 import ./views/top_bar { TopBar }
+import ./views/units_section { UnitsSection }
 
 view Page() {
   <uploads.DropZone class="app" on.files={opening.open_files(value)}>
     <TopBar/>
     <main>
       <Stage key={bench.files_opened}/>
+      <div class="findings"><UnitsSection/></div>
     </main>
     <toasts.ToastList/>
+    <tooltips.Tooltips/>
   </uploads.DropZone>
 }

@@ -6,6 +6,7 @@ import ./rules/rows { read_rows }
 import ./rules/standard_packages { standard_entries }
 import ./rules/unit_evidence { weigh_units }
 import ./rules/unit_hints { hinted_unit }
+import ./rules/units { Unit }
 import ./samples { Sample }
 
 const sizes = SizeTable(standard_entries)
@@ -28,4 +29,14 @@ pub live board = lay_out(@rows, sizes, @reading)
 pub fn open(file_name: Str, text: Str) {
   @job = Job(file_name, text)
   @files_opened += 1
+}
+
+pub fn try_unit(unit: Unit) {
+  likeliest = @weighing.likeliest
+  @job.try_unit(unit, likeliest)
+}
+
+pub fn confirm_units() {
+  unit = @reading.unit
+  @job.confirm(unit)
 }

@@ -1,10 +1,11 @@
 import test_tabs { css, open_tab }
-import ./page_helpers { drop, open_with, outline_of, text_of }
+import ./page_helpers { drop, outline_of, text_of }
 
 with test_tabs
 
 test "a dropped file is drawn, each part on its own side, at its position and rotation" {
-  tab = open_with("R1,1206,10,20,0,top\nC1,1206,40,5,90,bottom")
+  tab = open_tab("/")
+  drop(tab, "board.csv", "R1,1206,10,20,0,top\nC1,1206,40,5,90,bottom")
   expect text_of(tab, "#file-name") == "board.csv"
   expect text_of(tab, "#side-top .part") == "R1" and text_of(tab, "#side-bottom .part") == "C1"
   expect outline_of(tab, 1) == "M8.4,-19.2 11.6,-19.2 11.6,-20.8 8.4,-20.8Z"
@@ -37,7 +38,8 @@ test "a file that can't be used is refused, and the open one stays" {
     ("PK\u{3}\u{4}\0\0", "It isn't text. If it's a spreadsheet, save it as CSV."),
     (" \n", "It's empty."),
   )
-  tab = open_with("R1,0603,1,2,0,top")
+  tab = open_tab("/")
+  drop(tab, "board.csv", "R1,0603,1,2,0,top")
   drop(tab, "bad", contents.bytes)
   expect tab.is_visible("bad wasn't opened. {reason}")
   drop(tab, "huge", "x".repeat(2_000_001).bytes)

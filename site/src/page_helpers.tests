@@ -5,9 +5,15 @@ pub fn drop(tab: BrowserTab, name: Str, contents: [u8]) {
   tab.drop_files(css(".app"), [name])
 }
 
+pub fn paste(tab: BrowserTab, text: Str) {
+  tab.click("Paste rows")
+  tab.type("Rows to inspect", text)
+  tab.click("Inspect")
+}
+
 pub fn open_with(text: Str) -> BrowserTab {
   tab = open_tab("/")
-  drop(tab, "board.csv", text.bytes)
+  paste(tab, text)
   tab
 }
 

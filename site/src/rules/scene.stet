@@ -1,4 +1,6 @@
 // Turns a board's millimeters into a drawing's coordinates, in which Y points down.
+import ./board { Board }
+import ./cells { Side }
 import ./geometry { Bounds, Outline, Point }
 
 // `frame` is the part of the board's plane that's drawn.
@@ -48,6 +50,15 @@ fn Scene.path(self, points: [Point]) -> Text {
 }
 
 pub fn Scene.outline_path(self, outline: Outline) -> Text { "{@path(outline.corners())}Z" }
+
+pub fn Scene.side_path(self, board: Board, side: Side) -> Text {
+  var path = ""
+  for placed in board.placed {
+    if placed.part.side == side { path.add(@outline_path(placed.outline)) }
+  }
+
+  path
+}
 
 // The edge that's on the left at 0°, which shows which way round a part is.
 pub fn Scene.marked_edge(self, outline: Outline) -> Text {

@@ -10,10 +10,7 @@ pub view Drawing(side: Side, scene: Scene) {
   live near_side = bench.board.placed
     .filter(placed => placed.part.side == side)
     .sorted_by(placed => -placed.size.width.units * placed.size.height.units)
-  live far_side = bench.board.placed
-    .filter(placed => placed.part.side != side)
-    .map(placed => scene.outline_path(placed.outline))
-    .join("")
+  live far_side = scene.side_path(bench.board, if side == :top { :bottom } else { :top })
 
   <svg
     id="side-{side.name}"

@@ -5,6 +5,7 @@ import widgets/menus
 import ../bench
 import ../opening
 import ../samples { Sample }
+import ./units_section { UnitsBadge }
 
 pub view TopBar() {
   var is_pasting = false
@@ -12,13 +13,7 @@ pub view TopBar() {
   <header class="top-bar">
     <h1><Icon name={icons.circuit_board}/>"Placement File Inspector"</h1>
     <span id="file-name">{bench.job.file_name}</span>
-    <span
-      id="units-label"
-      class="badge {if bench.job.is_confirmed() { "success" } else { "warning" }}"
-      role="status"
-    >
-      {bench.units_label}
-    </span>
+    <UnitsBadge id="units-label" role="status"/>
     <div class="row end">
       <menus.Menu class="ghost">
         view label() { "Samples" <Icon name={icons.chevron_down}/> }

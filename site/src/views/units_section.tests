@@ -1,0 +1,46 @@
+import test_tabs { css }
+import ../page_helpers { open_with, outline_of, paste, text_of }
+
+with test_tabs
+
+// Each part is 3.2 by 1.6 mm. Read as millimeters, R1 and R2 overlap, and R3 is clear of both.
+const three_parts = "R1,1206,0,0,0,top\nR2,1206,1,0,0,top\nR3,1206,1,2,0,top"
+
+test "each unit shows the board size, overlaps and coverage that it implies" {
+  tab = open_with(three_parts)
+  expect text_of(tab, "[data-unit=millimeter] b") == "4.2 × 3.6 mm | 2 of 3 | 102%"
+  expect text_of(tab, "[data-unit=inch] b") == "28.6 × 52.4 mm | 0 of 3 | 1.0%"
+  expect text_of(tab, "[data-unit=mil] b") == "3.2 × 1.7 mm | 3 of 3 | 288%"
+  expect tab.count(css("[data-unit=inch] .rating-fine")) == 3
+    and tab.count(css(".rating-fine")) == 3
+  expect text_of(tab, "#units .verdict") == "Inches fit far better than the others."
+}
+
+test "trying a unit redraws the board, and doesn't confirm it" {
+  tab = open_with(three_parts)
+  expect outline_of(tab, 2) == "M23.8,0.8 27,0.8 27,-0.8 23.8,-0.8Z"
+  tab.click("Millimeters")
+  expect outline_of(tab, 2) == "M-0.6,0.8 2.6,0.8 2.6,-0.8 -0.6,-0.8Z"
+  expect text_of(tab, "#units-label") == "Millimeters on trial, inches inferred"
+  tab.click("Confirm millimeters")
+  expect text_of(tab, "#units-label") == "Millimeters, confirmed"
+}
+
+test "a confirmation ends when it's withdrawn, another unit is tried, or a file is opened" {
+  tab = open_with(three_parts)
+  tab.click("Confirm inches")
+  tab.click("Withdraw confirmation")
+  expect text_of(tab, "#units-label") == "Inches, inferred"
+  tab.click("Confirm inches")
+  tab.click("Mils")
+  expect text_of(tab, "#units-label") == "Mils on trial, inches inferred"
+  tab.click("Confirm mils")
+  paste(tab, three_parts)
+  expect text_of(tab, "#units-label") == "Inches, inferred" and tab.is_checked("Inches")
+}
+
+test "units that the file mentions are evidence, and not a confirmation" {
+  tab = open_with("# Unit = inches\n{three_parts}")
+  expect tab.texts(css("[data-unit=inch] b")).last() == "inches"
+  expect text_of(tab, "#units-label") == "Inches, inferred"
+}
