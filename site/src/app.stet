@@ -3,6 +3,7 @@ import widgets/toasts
 import widgets/tooltips
 import ./bench
 import ./opening
+import ./views/mirroring_section { MirroringSection }
 import ./views/stage { Stage }
 import ./views/top_bar { TopBar }
 import ./views/units_section { UnitsSection }
@@ -12,7 +13,7 @@ view Page() {
     <TopBar/>
     <main>
       <Stage key={bench.files_opened}/>
-      <div class="findings"><UnitsSection/></div>
+      <div class="findings"><UnitsSection/><MirroringSection/></div>
     </main>
     <toasts.ToastList/>
     <tooltips.Tooltips/>

@@ -1,6 +1,7 @@
 // The file that's being inspected, and all that follows from it.
-import ./rules/board { lay_out }
+import ./rules/board { Flip, lay_out }
 import ./rules/job { Job }
+import ./rules/mirroring { check_mirroring }
 import ./rules/packages { SizeTable }
 import ./rules/rows { read_rows }
 import ./rules/standard_packages { standard_entries }
@@ -25,6 +26,7 @@ pub live weighing =
 pub live reading = @job.reading(@weighing.likeliest)
 pub live units_label = @job.units_label(@weighing.likeliest)
 pub live board = lay_out(@rows, sizes, @reading)
+pub live mirroring = check_mirroring(@rows, sizes, @reading)
 
 pub fn open(file_name: Str, text: Str) {
   @job = Job(file_name, text)
@@ -40,3 +42,7 @@ pub fn confirm_units() {
   unit = @reading.unit
   @job.confirm(unit)
 }
+
+pub fn set_flip(flip: Flip) { @job.flip = flip }
+
+pub fn set_angles_from_below(are_from_below: Bool) { @job.are_angles_from_below = are_from_below }

@@ -42,6 +42,13 @@ test "a file that can't be used is refused, and the open one stays" {
   drop(tab, "board.csv", "R1,0603,1,2,0,top")
   drop(tab, "bad", contents.bytes)
   expect tab.is_visible("bad wasn't opened. {reason}")
+  expect text_of(tab, "#file-name") == "board.csv"
+}
+
+test "a huge file is refused" {
+  set_time_limit(120s)
+  tab = open_tab("/")
+  drop(tab, "board.csv", "R1,0603,1,2,0,top")
   drop(tab, "huge", "x".repeat(2_000_001).bytes)
   expect tab.is_visible("huge wasn't opened. It's over 2 MB.")
   expect text_of(tab, "#file-name") == "board.csv"

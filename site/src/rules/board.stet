@@ -12,8 +12,8 @@ pub table Flip | label: Str {
   as_written   | "As written"
   negate_x     | "X negated"
   negate_y     | "Y negated"
-  left_right   | "Flipped left to right"
-  top_bottom   | "Flipped top to bottom"
+  left_right   | "Flipped in X"
+  top_bottom   | "Flipped in Y"
 }
 
 // The things that a file leaves unsaid.

@@ -35,6 +35,9 @@ pub fn check_mirroring(rows: [Row], sizes: SizeTable, reading: Reading) -> Mirro
   }
 }
 
+// A board that's `one_sided` has no fits.
+pub fn Mirroring.fit_for(self, flip: Flip) -> read Fit { @fits[Int(flip)] }
+
 fn judge(fits: [Fit], parts: Int) -> Verdict {
   (written, flipped) = (fits[0], fits[1..])
   better = flipped.filter(fit => fit.clearly_beats(written, parts))

@@ -60,6 +60,12 @@ pub fn Scene.side_path(self, board: Board, side: Side) -> Text {
   path
 }
 
+// A line of no length at each part, which a round cap turns into a dot.
+pub fn Scene.dots_path(self, board: Board, side: Side) -> Text {
+  spots = board.spots().filter(spot => spot.part.side == side)
+  spots.map(spot => "M{@coordinates(spot.center)}h0").join("")
+}
+
 // The edge that's on the left at 0°, which shows which way round a part is.
 pub fn Scene.marked_edge(self, outline: Outline) -> Text {
   corners = outline.corners()

@@ -1,4 +1,5 @@
 // The findings in words, for both the page and its report.
+import ./mirroring { Fit, Mirroring, Verdict }
 import ./unit_evidence { Rating, Trial, Weighing }
 
 pub data Check { key label: Text, figure: Text, rating: Rating }
@@ -43,5 +44,32 @@ pub fn units_verdict(weighing: Weighing) -> Text {
     :narrow => "{best} fit best, but only just. Check with the customer."
     :tied => "{best} tie with another unit, so the evidence can't decide. Ask the customer."
     :poor => "No unit fits well. {best} fit least badly. Ask the customer."
+  }
+}
+
+pub table mirroring_label(verdict: Verdict) -> Str {
+  :one_sided   => "Nothing to compare"
+  :mirrored(_) => "Looks mirrored"
+  :displaced   => "Doesn't line up"
+  :aligned     => "Lines up"
+  :undecided   => "Can't tell"
+}
+
+pub fn mirroring_verdict(mirroring: Mirroring) -> Text {
+  match mirroring.verdict {
+    :one_sided => "Mirroring can only be judged with parts on both sides."
+    :displaced => "Most of the underside lies outside the top side's area, and no flip brings it in. The sides may have different origins."
+    :aligned => "The underside fits the top clearly better as written than with any flip."
+    :undecided => "No flip fits clearly better, but the evidence doesn't rule them all out."
+    :mirrored(flip) => why_mirrored(mirroring, mirroring.fit_for(flip))
+  }
+}
+
+fn why_mirrored(mirroring: Mirroring, best: Fit) -> Text {
+  written = mirroring.fit_for(:as_written)
+  if best.inside - written.inside >= best.under_chips - written.under_chips {
+    "“{best.flip.label}” puts {best.inside} of {mirroring.parts} underside parts within the top side's area, against {written.inside} as written."
+  } else {
+    "“{best.flip.label}” puts {best.under_chips} of {mirroring.capacitors} underside capacitors beneath a chip, against {written.under_chips} as written."
   }
 }

@@ -19,6 +19,9 @@ pub view Stage() {
           <span>
             "{count.with_noun("part", "parts")}, {if side == :top { "seen from above" } else { "seen through the board" }}"
           </span>
+          if side == :bottom and bench.job.flip != :as_written {
+            <span class="badge warning">{bench.job.flip.label}</span>
+          }
           <span class="end">{@scene.grid_label()}</span>
         </figcaption>
         <div class="window">

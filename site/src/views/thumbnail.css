@@ -10,3 +10,4 @@ path {
 
 .on-top { color: #bfe3d4 }
 .on-bottom { color: #ffa24d }
+.dots { stroke-width: 1.3px; stroke-linecap: round }

@@ -9,6 +9,7 @@ pub view Thumbnail(board: Board) {
   <svg class="thumbnail" viewBox={scene.view_box()} aria-hidden="true">
     for side in Side.all {
       <path class="on-{side.name}" d={scene.side_path(board, side)}/>
+      <path class="dots on-{side.name}" d={scene.dots_path(board, side)}/>
     }
   </svg>
 }
