@@ -44,6 +44,7 @@ textarea { min-height: 12rem; max-height: 50vh; font-family: var(--font-mono, mo
   pointer-events: none;
 }
 
+.findings { position: relative; overflow-y: auto }
 .finding { display: grid; gap: 0.6rem; padding: 0.9rem 1.1rem; border-bottom: 1px solid var(--border) }
 .finding > header { display: flex; flex-wrap: wrap; gap: 0.3rem 0.6rem; align-items: center }
 .finding h2 { margin: 0; font-size: 1.05rem }

@@ -1,8 +1,8 @@
 import uploads
 import widgets/toasts
 import widgets/tooltips
-import ./bench
 import ./opening
+import ./views/clash_sections { CollisionsSection, RepeatsSection }
 import ./views/mirroring_section { MirroringSection }
 import ./views/stage { Stage }
 import ./views/top_bar { TopBar }
@@ -12,8 +12,10 @@ view Page() {
   <uploads.DropZone class="app" on.files={opening.open_files(value)}>
     <TopBar/>
     <main>
-      <Stage key={bench.files_opened}/>
-      <div class="findings"><UnitsSection/><MirroringSection/></div>
+      <Stage/>
+      <div class="findings">
+        <UnitsSection/><MirroringSection/><CollisionsSection/><RepeatsSection/>
+      </div>
     </main>
     <toasts.ToastList/>
     <tooltips.Tooltips/>

@@ -1,7 +1,9 @@
 // The file that's being inspected, and all that follows from it.
 import ./rules/board { Flip, lay_out }
+import ./rules/collisions { find_collisions }
 import ./rules/job { Job }
 import ./rules/mirroring { check_mirroring }
+import ./rules/names { find_repeats }
 import ./rules/packages { SizeTable }
 import ./rules/rows { read_rows }
 import ./rules/standard_packages { standard_entries }
@@ -10,6 +12,7 @@ import ./rules/unit_hints { hinted_unit }
 import ./rules/units { Unit }
 import ./samples { Sample }
 
+const most_pairs_listed = 200
 const sizes = SizeTable(standard_entries)
 
 pub var job = Job(Sample.sensor_hub.label, Sample.sensor_hub.contents)
@@ -27,6 +30,9 @@ pub live reading = @job.reading(@weighing.likeliest)
 pub live units_label = @job.units_label(@weighing.likeliest)
 pub live board = lay_out(@rows, sizes, @reading)
 pub live mirroring = check_mirroring(@rows, sizes, @reading)
+pub live collisions = find_collisions(@board.placed, most_pairs_listed)
+pub live repeats = find_repeats(@rows)
+pub live repeated_lines = Set.of(@repeats.flat_map(repeat => repeat.lines()))
 
 pub fn open(file_name: Str, text: Str) {
   @job = Job(file_name, text)

@@ -114,14 +114,16 @@ pub fn Board.spots(self) -> List<Spot> {
 }
 
 // What one side's parts span, or none if it has no parts.
-pub fn Board.bounds_of(self, side: Side) -> Bounds? {
+pub fn Board.bounds_of(self, side: Side) -> Bounds? { @bounds_where(part => part.side == side) }
+
+pub fn Board.bounds_where(self, is_wanted: fn(Part) -> Bool) -> Bounds? {
   var boxes = List<Bounds>()
   for placed in @placed {
-    if placed.part.side == side { boxes.push(placed.outline.bounds()) }
+    if is_wanted(placed.part) { boxes.push(placed.outline.bounds()) }
   }
 
   for spot in @unsized {
-    if spot.part.side == side { boxes.push(Bounds.at(spot.center)) }
+    if is_wanted(spot.part) { boxes.push(Bounds.at(spot.center)) }
   }
 
   Bounds.around(boxes)

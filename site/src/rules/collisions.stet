@@ -19,6 +19,12 @@ fn collide(a: Placed, b: Placed) -> Bool {
 
 pub fn Collision.depth(self) -> F64 { overlap_depth(@first.outline, @second.outline) }
 
+pub fn Collision.lines(self) -> List<Int> { [@first.part.line, @second.part.line] }
+
+pub fn Collisions.deepest_first(self) -> List<Collision> {
+  @pairs.sorted_by(pair => (-1000.0 * pair.depth()).round().to_int_clamped())
+}
+
 spec fn is_listed(pairs: [Collision], a: Placed, b: Placed) -> Bool {
   pairs.any(pair => pair.first.part.line == a.part.line and pair.second.part.line == b.part.line)
 }

@@ -19,6 +19,8 @@ pub fn kind_of(name: Str) -> Kind {
 // The rows that share a name. `name` is spelled as the first of them has it.
 pub data Repeat { key name: Text, rows: List<Row> }
 
+pub fn Repeat.lines(self) -> List<Int> { @rows.map(row => row.line.number) }
+
 // A name repeats whatever its case, on either side, and even if a row can't be drawn.
 pub fn find_repeats(rows: [Row]) -> List<Repeat> {
   claim every repeat in result { repeat.rows.size >= 2 }

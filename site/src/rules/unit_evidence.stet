@@ -94,12 +94,14 @@ pub fn Trial.points(self) -> Int {
   )
 }
 
+// Real mistakes can involve most of a small board, so only a heap of nearly every part is
+// impossible.
 pub fn Trial.overlap_rating(self) -> Rating {
   if @board.placed.size < 2 { return :unknown }
   match (100 * @colliding).ceil_div(@board.placed.size) {
-    0..=15 => :fine
-    16..=35 => :doubtful
-    36..=60 => :implausible
+    0..=20 => :fine
+    21..=50 => :doubtful
+    51..=85 => :implausible
     else => :impossible
   }
 }

@@ -52,3 +52,8 @@ test "an underside with X negated doesn't widen the board" {
 test "one part or none is no evidence" {
   expect verdict(each("", "R1 0603 700 300 0 top")) == (:millimeter, :tied)
 }
+
+test "a small board's real collisions aren't explained away by larger units" {
+  rows = ["0 0", "1 0", "30 20", "31 20", "0 20", "30 0"].map(at => "R 1206 {at} 0 top")
+  expect verdict(rows.join("\n")) == (:millimeter, :poor)
+}

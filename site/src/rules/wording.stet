@@ -1,5 +1,8 @@
 // The findings in words, for both the page and its report.
+import ./board { Board }
+import ./collisions { Collision, Collisions }
 import ./mirroring { Fit, Mirroring, Verdict }
+import ./names { Repeat }
 import ./unit_evidence { Rating, Trial, Weighing }
 
 pub data Check { key label: Text, figure: Text, rating: Rating }
@@ -72,4 +75,36 @@ fn why_mirrored(mirroring: Mirroring, best: Fit) -> Text {
   } else {
     "“{best.flip.label}” puts {best.under_chips} of {mirroring.capacitors} underside capacitors beneath a chip, against {written.under_chips} as written."
   }
+}
+
+// This also says what wasn't checked, so that finding nothing isn't taken for a clean board.
+pub fn collisions_verdict(collisions: Collisions, board: Board) -> Text {
+  found = if collisions.is_cut_short {
+    "{collisions.lines.size} parts collide. Only {collisions.pairs.size} of the pairs are listed."
+  } else if collisions.lines.is_empty() {
+    "No outlines collide."
+  } else {
+    "{collisions.lines.size} parts collide, in {collisions.pairs.size.with_noun("pair", "pairs")}."
+  }
+
+  unchecked = board.unsized.size + board.unread.size
+  if unchecked == 0 { return found }
+  "{found} {unchecked.with_noun("row has", "rows have")} no outline, and couldn't be checked."
+}
+
+pub fn collision_title(pair: Collision) -> Text {
+  "{pair.first.part.label()} and {pair.second.part.label()}"
+}
+
+pub fn collision_detail(pair: Collision) -> Text {
+  "{pair.first.part.side.label} side, {pair.depth().to_fixed(3)} mm deep"
+}
+
+pub fn repeat_detail(repeat: Repeat) -> Text {
+  places = repeat.rows.map(row => match row.content {
+    :part(part) => "{part.line} ({part.side.name})"
+    :flawed(_) => "{row.line.number} (not drawn)"
+  })
+
+  "Lines {places.join(", ")}"
 }

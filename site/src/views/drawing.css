@@ -1,4 +1,4 @@
-svg { overflow: visible; user-select: none }
+svg { width: 100%; height: 100%; overflow: visible; user-select: none }
 path { fill: none; stroke-width: var(--dot) }
 
 text {
@@ -22,3 +22,14 @@ text {
 
 .cross { --name: var(--unsized) }
 .cross path { stroke: var(--unsized); stroke-width: 1.8 }
+.cross circle { fill: transparent }
+
+.part { cursor: pointer }
+.repeated { --body: var(--repeated); --name: #241a00; --halo: var(--repeated) }
+.colliding { --body: var(--colliding); --name: #2a0300 }
+.colliding:not(.repeated) { --halo: #ffb3ad }
+.colliding .outline { fill-opacity: 0.75 }
+.part:hover, .part.picked { --halo: var(--picked) }
+.cross.repeated { --name: var(--repeated) }
+.part:is(.repeated, .colliding, .picked, :hover) :is(.outline, circle) { stroke: var(--halo) }
+.picked .outline { stroke-width: calc(1.5 * var(--dot)) }

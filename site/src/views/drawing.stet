@@ -2,8 +2,10 @@
 import ../rules/board { Placed, Spot }
 import ../rules/cells { Side }
 import ../rules/names { kind_of }
+import ../rules/rows { Part }
 import ../rules/scene { Scene }
 import ../bench
+import ../picking
 
 pub view Drawing(side: Side, scene: Scene) {
   // The largest come first, so that none hides a smaller one that it collides with.
@@ -17,7 +19,6 @@ pub view Drawing(side: Side, scene: Scene) {
     viewBox={scene.view_box()}
     role="img"
     aria-label="The parts on the {side.name} side"
-    style.--dot="{scene.dot()}px"
   >
     <path class="grid" d={scene.grid_path()}/>
     <path class="far-side" d={@far_side}/>
@@ -31,23 +32,38 @@ pub view Drawing(side: Side, scene: Scene) {
 }
 
 view Body(placed: Placed, scene: Scene) {
-  <g class="part body {kind_of(placed.part.name).name}" data-line={placed.part.line}>
+  <Pickable part={placed.part} class="body {kind_of(placed.part.name).name}">
     <path class="outline" d={scene.outline_path(placed.outline)}/>
     <path class="edge" d={scene.marked_edge(placed.outline)}/>
     <text transform={scene.name_transform(placed.outline, placed.part.label())}>
       {placed.part.label()}
     </text>
-  </g>
+  </Pickable>
 }
 
-// A cross keeps its size on the screen, so that it can't be taken for the size of the part.
+// A cross has no area, so it can't be taken for the size of the part.
 view Cross(spot: Spot, scene: Scene) {
-  <g
-    class="part cross"
-    data-line={spot.part.line}
+  <Pickable
+    part={spot.part}
+    class="cross"
     transform="translate({scene.coordinates(spot.center)}) scale({scene.dot()})"
   >
+    <circle r="8"/>
     <path d="M-6,0H6M0,-6V6"/>
-    <text y="-13">{spot.part.label()}</text>
+    <text y="-14">{spot.part.label()}</text>
+  </Pickable>
+}
+
+view Pickable(part: Part, children: view(), ...g) {
+  <g
+    class="part"
+    class.colliding={bench.collisions.lines.has(part.line)}
+    class.repeated={bench.repeated_lines.has(part.line)}
+    class.picked={picking.lines.has(part.line)}
+    data-line={part.line}
+    on.click={picking.pick([part.line])}
+    ...
+  >
+    children()
   </g>
 }

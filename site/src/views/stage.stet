@@ -1,41 +1,121 @@
 // The two drawings, which pan and zoom together.
+import icons { Icon }
 import extra/zoomable { Zoomable }
 import extra/zoomable/zoom { Zoom }
+import ../rules/board { Spot }
 import ../rules/cells { Side }
 import ../rules/scene { Scene }
 import ../bench
+import ../picking
 import ./drawing { Drawing }
 
-pub view Stage() {
-  var zoom = Zoom()
-  live scene = Scene(bench.board.bounds())
+var shown = Zoom()
+var is_turned_over = false
 
+live picture = Scene(bench.board.bounds(), is_turned_over: @is_turned_over)
+
+// Any board can be enlarged until about 5 mm of it fills the window.
+live most_zoom = max(4.0, max(@picture.width(), @picture.height()) / 5.0)
+
+// Lines get thinner at each doubling, so that most steps of a zoom needn't restyle every part.
+live line_width = @picture.dot() / @shown.scale.log2().floor().exp2()
+
+task show_whole_board {
+  restart on bench.files_opened, bench.reading.unit, bench.reading.flip
+
+  @shown = Zoom()
+}
+
+// Picks the parts on these lines, and zooms in on them.
+pub fn look_at(lines: [Int]) {
+  picking.pick(lines)
+  close_up = (bench.board.bounds_where(part => picking.lines.has(part.line)) else return).grown(4.0)
+  scale = min(@picture.width() / close_up.width(), @picture.height() / close_up.height())
+  middle = @picture.share_of(close_up.center())
+  @shown = Zoom(scale: min(scale, @most_zoom), x: middle.x, y: middle.y)
+  if picking.spots.first() is some(spot) { Window.scroll_into_view("figure-{spot.part.side.name}") }
+}
+
+fn turn_over() {
+  @is_turned_over = not @is_turned_over
+  @shown = Zoom(scale: @shown.scale, x: 1.0 - @shown.x, y: @shown.y)
+}
+
+table viewpoint(side: Side, is_from_below: Bool) -> Str {
+  :top    | false => "seen from above"
+  :bottom | true  => "seen from below"
+  _       | _     => "seen through the board"
+}
+
+pub view Stage() {
   <section class="stage dark" aria-label="Drawings">
     for side in Side.all {
-      count = bench.board.spots().count(spot => spot.part.side == side)
-      <figure>
-        <figcaption>
-          <strong>{side.label}</strong>
-          <span>
-            "{count.with_noun("part", "parts")}, {if side == :top { "seen from above" } else { "seen through the board" }}"
-          </span>
-          if side == :bottom and bench.job.flip != :as_written {
-            <span class="badge warning">{bench.job.flip.label}</span>
-          }
-          <span class="end">{@scene.grid_label()}</span>
-        </figcaption>
-        <div class="window">
+      <figure id="figure-{side.name}">
+        <Caption side={side}/>
+        <div
+          class="window"
+          style.--shape="{@picture.width() / @picture.height()}"
+          style.--dot="{@line_width}px"
+        >
           <Zoomable
             label="{side.label} side"
-            zoom={edit @zoom}
-            most={40.0}
+            zoom={edit @shown}
+            most={@most_zoom}
             fills={true}
             wheel_zooms={true}
           >
-            <Drawing side={side} scene={@scene}/>
+            <Drawing side={side} scene={@picture}/>
           </Zoomable>
         </div>
       </figure>
     }
+    <footer tabindex="-1">
+      if picking.spots.is_empty() { <Legend/> } else { <Picked spots={picking.spots}/> }
+      <button class="small end" aria-pressed={@is_turned_over} on.click={turn_over()}>
+        <Icon name={icons.repeat_2}/>"Turn over"
+      </button>
+    </footer>
   </section>
+}
+
+view Caption(side: Side) {
+  live count = bench.board.spots().count(spot => spot.part.side == side)
+
+  <figcaption>
+    <strong>{side.label}</strong>
+    <span class="count">
+      "{@count.with_noun("part", "parts")}, {viewpoint(side, @is_turned_over)}"
+    </span>
+    if side == :bottom and bench.job.flip != :as_written {
+      <span class="badge warning">{bench.job.flip.label}</span>
+    }
+    <span class="end">{@picture.grid_label()}</span>
+  </figcaption>
+}
+
+view Legend() {
+  <ul class="legend">
+    <li><i class="colliding"></i>"Collides"</li>
+    <li><i class="repeated"></i>"Repeated name"</li>
+    <li><Icon name={icons.plus}/>"No size"</li>
+    <li><i class="far"></i>"Other side"</li>
+    <li><i class="edge"></i>"Left edge at 0°"</li>
+  </ul>
+}
+
+// Two lines are room enough for a pair that collides.
+view Picked(spots: [Spot]) {
+  <ul id="picked" aria-live="polite">
+    for spot in spots[..min(2, spots.size)] key spot.part.line {
+      part = spot.part
+      <li>
+        <strong>{part.label()}</strong>
+        " · line {part.line} · X {part.x}, Y {part.y}, {part.degrees}° · {part.package}"
+      </li>
+    }
+  </ul>
+  if spots.size > 2 { <span>"and {spots.size - 2} more"</span> }
+  <button class="small ghost icon" aria-label="Clear the selection" on.click={picking.pick([])}>
+    <Icon name={icons.x}/>
+  </button>
 }
