@@ -44,8 +44,18 @@ textarea { min-height: 12rem; max-height: 50vh; font-family: var(--font-mono, mo
   pointer-events: none;
 }
 
-.findings { position: relative; overflow-y: auto }
-.finding { display: grid; gap: 0.6rem; padding: 0.9rem 1.1rem; border-bottom: 1px solid var(--border) }
+.side-panel { display: grid; grid-template: auto minmax(0, 1fr) / minmax(0, 1fr) }
+.side-panel [role=tablist] { margin: 0; padding-inline: 1.1rem }
+.side-panel [role=tabpanel] { position: relative; display: block; margin: 0; padding: 0; overflow-y: auto }
+
+.finding {
+  display: grid;
+  grid-template-columns: minmax(0, 1fr);
+  gap: 0.6rem;
+  padding: 0.9rem 1.1rem;
+}
+
+.finding + .finding { border-top: 1px solid var(--border) }
 .finding > header { display: flex; flex-wrap: wrap; gap: 0.3rem 0.6rem; align-items: center }
 .finding h2 { margin: 0; font-size: 1.05rem }
 .finding p { margin: 0 }

@@ -2,6 +2,7 @@
 import ./rules/board { Flip, lay_out }
 import ./rules/collisions { find_collisions }
 import ./rules/job { Job }
+import ./rules/ledger { list_undrawn }
 import ./rules/mirroring { check_mirroring }
 import ./rules/names { find_repeats }
 import ./rules/packages { SizeTable }
@@ -29,6 +30,7 @@ pub live weighing =
 pub live reading = @job.reading(@weighing.likeliest)
 pub live units_label = @job.units_label(@weighing.likeliest)
 pub live board = lay_out(@rows, sizes, @reading)
+pub live undrawn = list_undrawn(@board)
 pub live mirroring = check_mirroring(@rows, sizes, @reading)
 pub live collisions = find_collisions(@board.placed, most_pairs_listed)
 pub live repeats = find_repeats(@rows)

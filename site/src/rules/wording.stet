@@ -3,6 +3,7 @@ import ./board { Board }
 import ./collisions { Collision, Collisions }
 import ./mirroring { Fit, Mirroring, Verdict }
 import ./names { Repeat }
+import ./sheet { Sheet }
 import ./unit_evidence { Rating, Trial, Weighing }
 
 pub data Check { key label: Text, figure: Text, rating: Rating }
@@ -51,7 +52,7 @@ pub fn units_verdict(weighing: Weighing) -> Text {
 }
 
 pub table mirroring_label(verdict: Verdict) -> Str {
-  :one_sided   => "Nothing to compare"
+  :one_sided   => "Not compared"
   :mirrored(_) => "Looks mirrored"
   :displaced   => "Doesn't line up"
   :aligned     => "Lines up"
@@ -107,4 +108,11 @@ pub fn repeat_detail(repeat: Repeat) -> Text {
   })
 
   "Lines {places.join(", ")}"
+}
+
+pub fn rows_verdict(sheet: Sheet, board: Board) -> Text {
+  drawn =
+    "Outlines are drawn for {board.placed.size} of {sheet.rows.size.with_noun("row", "rows")}."
+  if sheet.notes.is_empty() { return drawn }
+  "{drawn} The file also has {sheet.notes.size.with_noun("line", "lines")} of headings or comments."
 }

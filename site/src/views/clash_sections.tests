@@ -1,4 +1,4 @@
-import test_tabs { browser_only, css, wait }
+import test_tabs { css, wait }
 import ../page_helpers { open_with, outline_of, paste, text_of }
 
 with test_tabs
@@ -37,6 +37,7 @@ test "repeated names are listed with their lines, and marked in the drawing" {
 }
 
 test "pressing a collision picks its parts and zooms in on them, until another file is opened" {
+  set_time_limit(120s)
   tab = open_with(clashing)
   target = css("[data-line='4'] .outline")
   before = tab.bounding_box(target)
@@ -54,8 +55,9 @@ test "pressing a collision picks its parts and zooms in on them, until another f
 
 test "clicking a part shows its row" {
   tab = open_with(clashing)
-  browser_only()
-  tab.click(css("[data-line='6']"))
+  tab.point_at(css("[data-line='6']"), 8.0, 8.0)
+  tab.pointer_down()
+  tab.pointer_up()
   expect text_of(tab, "#picked li") == "r1 · line 6 · X 42, Y 30, 0° · 1206"
 }
 

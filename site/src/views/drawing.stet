@@ -54,6 +54,7 @@ view Cross(spot: Spot, scene: Scene) {
   </Pickable>
 }
 
+// With a keyboard, a part is picked in the table of rows.
 view Pickable(part: Part, children: view(), ...g) {
   <g
     class="part"
@@ -61,6 +62,7 @@ view Pickable(part: Part, children: view(), ...g) {
     class.repeated={bench.repeated_lines.has(part.line)}
     class.picked={picking.lines.has(part.line)}
     data-line={part.line}
+    role="presentation"
     on.click={picking.pick([part.line])}
     ...
   >

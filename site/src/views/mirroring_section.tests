@@ -47,6 +47,5 @@ test "rotations from below turn the underside's parts the other way" {
 
 test "a one-sided board offers no flips" {
   tab = open_with("R1,0603,1,1,0,top")
-  expect text_of(tab, "#mirroring .badge") == "Nothing to compare"
-    and not tab.is_visible("As written")
+  expect text_of(tab, "#mirroring .badge") == "Not compared" and not tab.is_visible("As written")
 }

@@ -1,0 +1,39 @@
+import test_tabs { css }
+import ../page_helpers { open_with, text_of }
+
+with test_tabs
+
+const mixed = """
+  Ref,Package,X,Y,Rot,Side
+  R1,2512,10,10.0625,90,top
+  R2,2512,ten,10,0,top
+
+  J1,USB,20,10,0,top
+  #R3,2512,30,10,0,top
+  R4,,25,15,0,top
+  R5,2512,30,20,0,top
+  """
+
+test "each row that has no outline is listed with its reason" {
+  tab = open_with(mixed)
+  expect text_of(tab, "#undrawn .verdict")
+    == "Outlines are drawn for 2 of 5 rows. The file also has 2 lines of headings or comments."
+  expect text_of(tab, ".part.body") == "R1 | R5" and text_of(tab, ".part.cross") == "J1 | R4"
+  expect text_of(tab, "#undrawn tbody tr > :nth-child(-n+2)") == "3 | R2 | 5 | J1 | 7 | R4"
+  expect tab.texts(css("#undrawn td.wrap")) == [
+    "Its X position, “ten”, can't be read as a number.",
+    "“USB” has no size in the table, so a cross marks its position.",
+    "It names no package, so a cross marks its position.",
+  ]
+}
+
+test "the table of rows has every line that isn't blank, and leads to a part" {
+  tab = open_with(mixed)
+  tab.click("Rows")
+  expect text_of(tab, "#rows td .badge")
+    == "Not a row | Drawn | Unreadable | No size | Not a row | No size | Drawn"
+  expect text_of(tab, "#rows tbody tr:nth-child(2) > :nth-child(n+3)")
+    == "10 | 10.0625 | 90 | Top | Drawn"
+  tab.click(css("#rows button", text: "R5"))
+  expect text_of(tab, ".part.picked") == "R5"
+}
