@@ -5,16 +5,14 @@ import ./rules/job { Job }
 import ./rules/ledger { list_undrawn }
 import ./rules/mirroring { check_mirroring }
 import ./rules/names { find_repeats }
-import ./rules/packages { SizeTable }
 import ./rules/rows { read_rows }
-import ./rules/standard_packages { standard_entries }
 import ./rules/unit_evidence { weigh_units }
 import ./rules/unit_hints { hinted_unit }
 import ./rules/units { Unit }
+import ./library
 import ./samples { Sample }
 
 const most_pairs_listed = 200
-const sizes = SizeTable(standard_entries)
 
 pub var job = Job(Sample.sensor_hub.label, Sample.sensor_hub.contents)
 
@@ -25,13 +23,13 @@ pub live rows = read_rows(@job.sheet, @job.columns)
 live hint = hinted_unit(@job.sheet, @job.columns)
 
 pub live weighing =
-  weigh_units(@rows, sizes, @hint, are_angles_from_below: @job.are_angles_from_below)
+  weigh_units(@rows, library.sizes, @hint, are_angles_from_below: @job.are_angles_from_below)
 
 pub live reading = @job.reading(@weighing.likeliest)
 pub live units_label = @job.units_label(@weighing.likeliest)
-pub live board = lay_out(@rows, sizes, @reading)
+pub live board = lay_out(@rows, library.sizes, @reading)
 pub live undrawn = list_undrawn(@board)
-pub live mirroring = check_mirroring(@rows, sizes, @reading)
+pub live mirroring = check_mirroring(@rows, library.sizes, @reading)
 pub live collisions = find_collisions(@board.placed, most_pairs_listed)
 pub live repeats = find_repeats(@rows)
 pub live repeated_lines = Set.of(@repeats.flat_map(repeat => repeat.lines()))

@@ -1,14 +1,21 @@
 import widgets/tabs
+import ../rules/packages { key_of }
+import ../bench
 import ./findings { Findings }
+import ./packages_panel { PackagesPanel }
 import ./rows_panel { RowsPanel }
 
 table Tab  | label: Str {
   findings | "Findings"
+  packages | "Package sizes"
   rows     | "Rows"
 }
 
 pub view SidePanel() {
   var selected = Tab.findings
+  live missing = Set.of(
+    bench.board.unsized.map(spot => key_of(spot.part.package)).filter(key => not key.is_empty())
+  ).size
 
   <div class="side-panel">
     <tabs.Tabs
@@ -18,11 +25,17 @@ pub view SidePanel() {
       selected={@selected}
       on.select={@selected = value}
     >
-      view label(tab) { {tab.label} }
+      view label(tab) {
+        {tab.label}
+        if tab == :packages and @missing > 0 {
+          <span class="badge warning">"{@missing} missing"</span>
+        }
+      }
     </tabs.Tabs>
     <tabs.Panel id="panel" key={@selected}>
       match @selected {
         :findings => <Findings/>
+        :packages => <PackagesPanel/>
         :rows => <RowsPanel/>
       }
     </tabs.Panel>

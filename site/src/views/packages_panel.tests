@@ -1,0 +1,71 @@
+import test_tabs { BrowserTab, css }
+import ../page_helpers { open_with, outline_of, paste, text_of }
+
+with test_tabs
+
+const with_socket =
+  "R1,2512,10,10,0,top\nJ1,USB,16,10,0,top\nJ2,usb,40,30,0,top\nR2,2512,40,10,0,top"
+
+fn show_sizes(tab: BrowserTab) { tab.click(css("[role=tab]:nth-of-type(2)")) }
+
+fn open_sizes() -> BrowserTab {
+  tab = open_with(with_socket)
+  show_sizes(tab)
+  tab
+}
+
+fn enter(tab: BrowserTab, field: Str, text: Str) {
+  tab.type(field, text)
+  tab.press("enter")
+}
+
+test "an unknown package has no outline until both of its sizes are given" {
+  tab = open_sizes()
+  expect text_of(tab, "#packages tbody tr > :nth-child(-n+2)") == "USB | 2 | 2512 | 2"
+  expect text_of(tab, "[role=tab] .badge") == "1 missing"
+  enter(tab, "USB along X", "8")
+  expect text_of(tab, ".part.cross") == "J1 | J2" and text_of(tab, ".part.colliding") == ""
+  expect text_of(tab, "#packages td .badge") == "No size | Standard"
+
+  enter(tab, "USB along Y", "6")
+  expect outline_of(tab, 2) == "M12,-7 20,-7 20,-13 12,-13Z"
+  expect text_of(tab, ".part.cross") == "" and text_of(tab, ".part.colliding") == "J1 | R1"
+  expect text_of(tab, "#packages td .badge") == "Yours | Standard"
+}
+
+test "what isn't a size is refused" {
+  tab = open_sizes()
+  enter(tab, "USB along X", "8")
+  enter(tab, "USB along Y", each("0", "-2", "six", "5000"))
+  expect text_of(tab, ".part.cross") == "J1 | J2"
+}
+
+test "a standard size can be swapped, cleared and brought back" {
+  tab = open_sizes()
+  tab.click("Swap X and Y of 2512")
+  expect outline_of(tab, 1) == "M8.4,-6.85 11.6,-6.85 11.6,-13.15 8.4,-13.15Z"
+  enter(tab, "2512 along X", "")
+  expect text_of(tab, ".part.body") == ""
+  tab.click("Reset 2512")
+  expect outline_of(tab, 1) == "M6.85,-8.4 13.15,-8.4 13.15,-11.6 6.85,-11.6Z"
+}
+
+test "two tabs share their sizes, which outlast a reload" {
+  (first, second) = (open_sizes(), open_sizes())
+  first.type("USB along X", "8")
+  enter(second, "USB along Y", "6")
+  first.press("enter")
+  first.reload()
+  paste(first, with_socket)
+  expect [first, second].all(tab => outline_of(tab, 2) == "M12,-7 20,-7 20,-13 12,-13Z")
+}
+
+test "new sizes can change inferred units, but not confirmed ones" {
+  (confirms, label) = each((false, "Inches, inferred"), (true, "Millimeters, confirmed"))
+  tab = open_with(with_socket)
+  if confirms { tab.click("Confirm millimeters") }
+  show_sizes(tab)
+  enter(tab, "USB along X", "100")
+  enter(tab, "USB along Y", "100")
+  expect text_of(tab, "#units-label") == label
+}
