@@ -47,6 +47,8 @@ textarea { min-height: 12rem; max-height: 50vh; font-family: var(--font-mono, mo
 .side-panel { display: grid; grid-template: auto minmax(0, 1fr) / minmax(0, 1fr) }
 .side-panel [role=tablist] { margin: 0; padding-inline: 1.1rem }
 .side-panel [role=tabpanel] { position: relative; display: block; margin: 0; padding: 0; overflow-y: auto }
+.side-panel .alert { display: flex; align-items: center; justify-content: space-between; border-radius: 0 }
+.side-panel .alert button { flex: none }
 
 .finding {
   display: grid;

@@ -1,6 +1,8 @@
 // The file that's being inspected, and all that follows from it.
 import ./rules/board { Flip, lay_out }
+import ./rules/cells { Side }
 import ./rules/collisions { find_collisions }
+import ./rules/columns { Columns, Field }
 import ./rules/job { Job }
 import ./rules/ledger { list_undrawn }
 import ./rules/mirroring { check_mirroring }
@@ -52,3 +54,19 @@ pub fn confirm_units() {
 pub fn set_flip(flip: Flip) { @job.flip = flip }
 
 pub fn set_angles_from_below(are_from_below: Bool) { @job.are_angles_from_below = are_from_below }
+
+pub fn set_column(field: Field, position: Int?) {
+  var columns = @job.columns
+  if position is some(chosen) {
+    columns.positions[field] = chosen
+  } else {
+    _ = columns.positions.swap_remove(field)
+  }
+
+  @job.set_columns(columns)
+}
+
+pub fn set_only_side(side: Side?) {
+  columns = Columns { ..@job.columns, only_side: side }
+  @job.set_columns(columns)
+}

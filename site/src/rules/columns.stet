@@ -13,6 +13,10 @@ pub table Field | label: Str | noun: Str {
 // Columns count from 0. `only_side` is for a file that has no column for the side.
 pub data Columns { positions: Map<Field, Int> = Map(), only_side: Side? = none }
 
+pub fn Columns.gives(self, field: Field) -> Bool {
+  @positions.has(field) or (field == :side and @only_side is not none)
+}
+
 // The likeliest heading comes first. Altium's "Ref X" and "Pad X" aren't here, since they aren't
 // the middle of the part.
 table headings_for(field: Field) -> Str {

@@ -26,7 +26,7 @@ pub data Format {
   heading_line: Int = 0,
 }
 
-pub data Sheet { format: Format, rows: List<Line>, notes: List<Note> }
+pub data Sheet { text: Text, format: Format, rows: List<Line>, notes: List<Note> }
 
 pub fn Sheet.from_text(text: Str) -> Sheet {
   // An old Mac ends its lines with a lone CR.
@@ -52,7 +52,7 @@ fn Sheet.from_lines(lines: [Str]) -> Sheet {
     }
   }
 
-  Sheet { format, rows, notes }
+  Sheet { text: lines.join("\n"), format, rows, notes }
 }
 
 spec fn has_line(rows: [Line], notes: [Note], number: Int, text: Str) -> Bool {

@@ -1,6 +1,8 @@
 // The findings in words, for both the page and its report.
 import ./board { Board }
 import ./collisions { Collision, Collisions }
+import ./columns { Field }
+import ./job { Job }
 import ./mirroring { Fit, Mirroring, Verdict }
 import ./names { Repeat }
 import ./sheet { Sheet }
@@ -115,4 +117,18 @@ pub fn rows_verdict(sheet: Sheet, board: Board) -> Text {
     "Outlines are drawn for {board.placed.size} of {sheet.rows.size.with_noun("row", "rows")}."
   if sheet.notes.is_empty() { return drawn }
   "{drawn} The file also has {sheet.notes.size.with_noun("line", "lines")} of headings or comments."
+}
+
+// Returns none if the file's headings named every column that's needed.
+pub fn columns_caution(job: Job) -> Text? {
+  missing = Field.all.filter(field => not job.columns.gives(field))
+  if not missing.is_empty() {
+    return "No column was found for: {missing.map(field => field.noun).join(", ")}."
+  }
+
+  if not job.sheet.format.headings.is_empty() or job.columns != job.sheet.format.likely_columns() {
+    return none
+  }
+
+  "With no headings, the columns were taken as name, package, X, Y, rotation and side."
 }

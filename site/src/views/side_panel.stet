@@ -1,6 +1,8 @@
 import widgets/tabs
 import ../rules/packages { key_of }
+import ../rules/wording { columns_caution }
 import ../bench
+import ./file_panel { FilePanel }
 import ./findings { Findings }
 import ./packages_panel { PackagesPanel }
 import ./rows_panel { RowsPanel }
@@ -9,6 +11,7 @@ table Tab  | label: Str {
   findings | "Findings"
   packages | "Package sizes"
   rows     | "Rows"
+  file     | "File"
 }
 
 pub view SidePanel() {
@@ -33,10 +36,17 @@ pub view SidePanel() {
       }
     </tabs.Tabs>
     <tabs.Panel id="panel" key={@selected}>
+      if @selected == :findings and columns_caution(bench.job) is some(caution) {
+        <p class="alert warning">
+          <span>{caution}</span>
+          <button class="small" on.click={@selected = :file}>"Check the columns"</button>
+        </p>
+      }
       match @selected {
         :findings => <Findings/>
         :packages => <PackagesPanel/>
         :rows => <RowsPanel/>
+        :file => <FilePanel/>
       }
     </tabs.Panel>
   </div>

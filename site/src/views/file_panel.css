@@ -1,0 +1,2 @@
+section { --code-max-height: 52vh }
+.fields { display: grid; grid-template-columns: repeat(3, minmax(0, 1fr)); gap: 0.6rem }
