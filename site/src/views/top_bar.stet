@@ -4,6 +4,7 @@ import widgets/dialog
 import widgets/menus
 import ../bench
 import ../opening
+import ../report
 import ../samples { Sample }
 import ./units_section { UnitsBadge }
 
@@ -24,6 +25,7 @@ pub view TopBar() {
         }
       </menus.Menu>
       <button class="ghost" on.click={@is_pasting = true}>"Paste rows"</button>
+      <button class="ghost" on.click={report.download()}>"Save report"</button>
       <uploads.FileButton class="primary" multiple={false} on.files={opening.open_files(value)}>
         <Icon name={icons.upload}/>"Open or drop a file"
       </uploads.FileButton>

@@ -1,0 +1,43 @@
+import test_tabs
+import ./page_helpers { open_with }
+
+with test_tabs
+
+test "the report has every finding, and calls the units inferred until they're confirmed" {
+  tab = open_with("""
+    Ref,Package,X,Y,Rot,Side
+    R1,1206,0,0,0,top
+    R2,1206,3,0,0,top
+    R3,1206,20,0,0,top
+    R3,1206,20,10,0,top
+    R4,1206,5,5,,top
+    """)
+  tab.click("Save report")
+  expect tab.downloads()[0].text() == """
+    Placement file report: Pasted rows
+
+    Units: Millimeters, inferred
+      Millimeters fit far better than the others.
+      Millimeters: board, at least 23.2 × 11.6 mm (plausible); parts overlapping 2 of 4 (doubtful); area covered 7.6% (plausible)
+      Inches: board, at least 511 × 256 mm (doubtful); parts overlapping 0 of 4 (plausible); area covered under 0.1% (implausible)
+      Mils: board, at least 3.7 × 1.9 mm (implausible); parts overlapping 4 of 4 (impossible); area covered 298% (implausible)
+
+    Underside: Not compared
+      Mirroring can only be judged with parts on both sides.
+      Checked with positions “As written”, and rotations as seen from above.
+
+    Collisions: 2 parts collide, in 1 pair. 1 row has no outline, and couldn't be checked.
+      R1 and R2: Top side, 0.200 mm deep
+
+    Repeated names: 1
+      R3: Lines 4 (top), 5 (top)
+
+    Rows: Outlines are drawn for 4 of 5 rows. The file also has 1 line of headings or comments.
+      Line 6, R4: Its rotation is blank.
+
+    """
+
+  tab.click("Confirm millimeters")
+  tab.click("Save report")
+  expect tab.downloads()[1].text().lines()[2] == "Units: Millimeters, confirmed"
+}
