@@ -61,6 +61,9 @@ textarea { min-height: 12rem; max-height: 50vh; font-family: var(--font-mono, mo
 .finding > header { display: flex; flex-wrap: wrap; gap: 0.3rem 0.6rem; align-items: center }
 .finding h2 { margin: 0; font-size: 1.05rem }
 .finding p { margin: 0 }
+.finding :is(td, th) { padding-inline: 0.4rem }
+.finding td { padding-block: 0.3rem }
+.finding td.wrap { width: 100%; min-width: 7rem }
 
 /* A row of cards, one of which is chosen. */
 .choices { display: grid; grid-auto-flow: column; grid-auto-columns: minmax(0, 1fr); gap: 0.5rem }
@@ -89,4 +92,6 @@ textarea { min-height: 12rem; max-height: 50vh; font-family: var(--font-mono, mo
 @media (width < 60rem) {
   .app { height: auto }
   main { display: block }
+  .top-bar .row { --gap: 0.1rem; margin-inline-start: 0 }
+  .top-bar .row > button { padding-inline: 0.4rem }
 }

@@ -22,3 +22,13 @@ test "each sample's summary has the mistakes that were put in it" {
   expect text_of(tab, "#units-label") == "{units}, inferred"
     and text_of(tab, "#summary b") == summary
 }
+
+test "no panel is wider than a phone" {
+  set_time_limit(120s)
+  tab = open_tab("/")
+  tab.resize(390, 800)
+  for position in 1..=4 {
+    tab.click(css("[role=tab]:nth-of-type({position})"))
+    expect not tab.overflows_horizontally(css("html"))
+  }
+}

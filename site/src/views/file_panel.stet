@@ -3,11 +3,8 @@ import extra/code_view
 import ../rules/cells { Side }
 import ../rules/columns { Field }
 import ../bench
-import ../picking
 
 pub view FilePanel() {
-  live marked = picking.spots.first().map(spot => (spot.part.line, spot.part.line))
-
   <section class="finding">
     <h2>"Columns"</h2>
     <div class="fields">
@@ -24,7 +21,7 @@ pub view FilePanel() {
     </div>
   </section>
   <section class="finding">
-    <code_view.Code text={bench.job.sheet.text} title={bench.job.file_name} marked={@marked}/>
+    <code_view.Code text={bench.job.sheet.text} title={bench.job.file_name}/>
   </section>
 }
 

@@ -11,7 +11,7 @@ const columns: List<data_table.Column> = [
   column("width", "Along X", sortable: false),
   column("height", "Along Y", sortable: false),
   column("source", "Source", sortable: false),
-  data_table.actions_column("Actions", width: 72),
+  data_table.actions_column("Actions", width: 84),
 ]
 
 table tone_of(source: Source) -> Literal {
@@ -28,7 +28,7 @@ pub view PackagesPanel() {
 
   <section id="packages" class="finding" tabindex="-1">
     <p class="muted">
-      "Sizes are in millimeters, with the leads, at a rotation of 0°. A package has no outline until both are filled in. Your sizes are kept in this browser for later files."
+      "Sizes are from 0.001 to 1000 mm, with the leads, at a rotation of 0°. A package has no outline until both are filled in. Your sizes are kept in this browser for later files."
     </p>
     <div class="row">
       <data_table.Search table={@table} label="Search packages"/>
@@ -36,12 +36,7 @@ pub view PackagesPanel() {
         <input type="checkbox" checked={edit @shows_unused}/>"Include those not in this file"
       </label>
     </div>
-    <data_table.Table
-      table={@table}
-      label="Package sizes"
-      empty="This file names no packages."
-      cards={false}
-    >
+    <data_table.Table table={@table} label="Package sizes" empty="This file names no packages.">
       view cell(line, field) { <Cell line={line} field={field}/> }
     </data_table.Table>
     <data_table.Footer table={@table}/>

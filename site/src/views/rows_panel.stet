@@ -29,7 +29,12 @@ pub view RowsPanel() {
   live table = data_table.table(@listings, listing => "{listing.line}", columns)
 
   <section id="rows" class="finding">
-    <data_table.DataTable table={@table} label="Lines of the file" cards={false}>
+    <div class="row">
+      <data_table.Search table={@table}/>
+      <data_table.Filter table={@table} field="side"/>
+      <data_table.Filter table={@table} field="status"/>
+    </div>
+    <data_table.Table table={@table} label="Lines of the file">
       view cell(listing, field) {
         match field {
           "name" => <PartCell listing={listing}/>
@@ -39,7 +44,8 @@ pub view RowsPanel() {
           else => "{@table.cell_text(listing, field)}"
         }
       }
-    </data_table.DataTable>
+    </data_table.Table>
+    <data_table.Footer table={@table}/>
   </section>
 }
 

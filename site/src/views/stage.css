@@ -14,7 +14,8 @@ figure {
 
 figcaption {
   display: flex;
-  gap: 0.6rem;
+  flex-wrap: wrap;
+  gap: 0 0.6rem;
   align-items: baseline;
   margin: 0;
   padding: 0.3rem 1rem;
@@ -33,6 +34,11 @@ figcaption strong { color: #fff; font-size: 0.9rem }
   width: min(100cqw, 100cqh * var(--shape));
   height: min(100cqh, 100cqw / var(--shape));
   margin: auto;
+}
+
+/* In a column, the zoom buttons stay clear of the board. */
+@media (width >= 60rem) {
+  .window :global(div:has(> button)) { flex-direction: column }
 }
 
 footer {
@@ -61,5 +67,5 @@ li { margin: 0 }
 
 @media (width < 60rem) {
   .stage { display: block }
-  .window { height: 58vw }
+  .window { height: 64vw }
 }

@@ -27,7 +27,8 @@ pub view TopBar() {
       <button class="ghost" on.click={@is_pasting = true}>"Paste rows"</button>
       <button class="ghost" on.click={report.download()}>"Save report"</button>
       <uploads.FileButton class="primary" multiple={false} on.files={opening.open_files(value)}>
-        <Icon name={icons.upload}/>"Open or drop a file"
+        <Icon name={icons.upload}/>
+        <span>"Open" <span class="wide-only">" or drop a file"</span></span>
       </uploads.FileButton>
     </div>
     if @is_pasting { <PasteDialog on.close={@is_pasting = false}/> }

@@ -30,6 +30,14 @@ pub view UnitsSection() {
     <div class="choices" role="radiogroup" aria-label="Units to draw in">
       for trial in bench.weighing.trials { <TrialCard trial={trial}/> }
     </div>
+    <details>
+      <summary>"How this is weighed"</summary>
+      <p>
+        "A plausible board is 10 to 400 mm long. At most a fifth of its parts overlap, and they "
+        "cover 1% to 80% of its busier side. The further a unit is from that, the more counts "
+        "against it. Parts with no size count only toward the board's size."
+      </p>
+    </details>
   </section>
 }
 
