@@ -3,8 +3,9 @@ import browser
 import widgets/toasts
 import ./bench
 
-// That's some 30,000 rows, which is several times the largest real board.
+// Few boards have 10,000 parts, and a file that's over these limits would freeze the page.
 const most_megabytes = 2
+const most_lines = 20_000
 
 pub action open_files(files: List<File>) {
   restart if running
@@ -23,14 +24,25 @@ pub action open_files(files: List<File>) {
 
   if text.is_blank() { return refuse(name, "It's empty.") }
 
-  bench.open(name, text)
-  if files.size > 1 {
+  if open_text(name, text) and files.size > 1 {
     toasts.show(
       "Only {name} was opened. To see two files as one, paste both.",
       kind: :warning,
       duration: 15s,
     )
   }
+}
+
+// Returns false if the text was refused.
+pub fn open_text(name: Str, text: Str) -> Bool {
+  line_ends = max(text.bytes.count(byte => byte == '\n'), text.bytes.count(byte => byte == '\r'))
+  if line_ends > most_lines {
+    refuse(name, "It has over {most_lines.with_commas()} lines.")
+    return false
+  }
+
+  bench.open(name, text)
+  true
 }
 
 fn refuse(name: Str, reason: Str) {

@@ -1,5 +1,5 @@
 import test_tabs { css, open_tab }
-import ./page_helpers { drop, outline_of, text_of }
+import ./page_helpers { drop, open_with, outline_of, text_of }
 
 with test_tabs
 
@@ -71,4 +71,17 @@ test "rows can be pasted, and a sample brought back" {
   tab.click("Samples")
   tab.click("Sample: a motor driver from KiCad")
   expect text_of(tab, "#units-label") == "Inches, inferred"
+}
+
+test "a paste of too many lines is refused, and kept to be shortened" {
+  tab = open_with("x\n".repeat(20_001))
+  expect tab.is_visible("Pasted text wasn't opened. It has over 20,000 lines.")
+    and tab.is_visible("Inspect")
+}
+
+test "a very large board is drawn in full, and names the parts that collide" {
+  set_time_limit(120s)
+  grid = List.filled_by(2500, i => "R{i},0603,{i % 50 * 3},{i / 50 * 3},0,top\n")
+  tab = open_with("{grid.join("")}C1,0603,147,147.5,0,top")
+  expect tab.count(css(".part")) == 2501 and text_of(tab, ".part text") == "R2499 | C1"
 }

@@ -7,7 +7,7 @@ pub fn drop(tab: BrowserTab, name: Str, contents: [u8]) {
 
 pub fn paste(tab: BrowserTab, text: Str) {
   tab.click("Paste rows")
-  tab.type("Rows to inspect", text)
+  tab.paste("Rows to inspect", text)
   tab.click("Inspect")
 }
 

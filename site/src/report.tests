@@ -14,7 +14,7 @@ test "the report has every finding, and calls the units inferred until they're c
     """)
   tab.click("Save report")
   expect tab.downloads()[0].text() == """
-    Placement file report: Pasted rows
+    Placement file report: Pasted text
 
     Units: Millimeters, inferred
       Millimeters fit far better than the others.

@@ -39,11 +39,12 @@ pub fn Job.try_unit(edit self, unit: Unit, likeliest: Unit) {
   @stance = if unit == likeliest { :following } else { :trying(unit) }
 }
 
-// What was confirmed was the units of other numbers.
+// The units and the flip were chosen for other numbers, so they start over.
 pub fn Job.set_columns(edit self, take columns: Columns) {
   claim not @is_confirmed()
 
   @columns = columns
+  @flip = :as_written
   @stance = :following
 }
 

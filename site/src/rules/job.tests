@@ -12,3 +12,10 @@ test "going back to the likeliest unit follows the evidence again" {
   job.try_unit(:mil, :mil)
   expect job.reading(:inch).unit == :inch
 }
+
+test "a flip doesn't outlast the columns that it was chosen for" {
+  var job = Job("a.csv", "")
+  job.flip = :negate_x
+  job.set_columns(Columns { only_side: :bottom })
+  expect job.flip == :as_written
+}

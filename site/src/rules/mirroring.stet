@@ -2,6 +2,7 @@
 // one outline, and capacitors on the underside are usually put right under the chips that they
 // serve.
 import ./board { Board, Flip, Reading, lay_out }
+import ./geometry { Bounds }
 import ./names { kind_of }
 import ./packages { SizeTable }
 import ./rows { Row }
@@ -58,10 +59,8 @@ fn Fit.clearly_beats(self, other: Fit, parts: Int) -> Bool {
 }
 
 fn Fit.new(take board: Board, flip: Flip) -> Fit {
-  top = board.bounds_of(:top) else return Fit { flip, board, inside: 0, under_chips: 0 }
+  area = top_area(board) else return Fit { flip, board, inside: 0, under_chips: 0 }
 
-  // The board's edge is some way beyond its outermost parts.
-  area = top.grown(top.longest_side() / 10.0)
   chips = board.placed
     .filter(placed => placed.part.side == :top and kind_of(placed.part.name) == :chip)
     .map(placed => placed.outline.bounds().grown(chip_margin))
@@ -72,4 +71,20 @@ fn Fit.new(take board: Board, flip: Flip) -> Fit {
     spot => kind_of(spot.part.name) == :capacitor and chips.any(chip => chip.has(spot.center))
   )
   Fit { flip, board, inside, under_chips }
+}
+
+// Where the board can be, going by the top side's parts. Its edge is some way beyond them, and it's
+// at least as large as the underside, which may be the busier side.
+fn top_area(board: Board) -> Bounds? {
+  (top, underside) = (try board.bounds_of(:top), try board.bounds_of(:bottom))
+  wider = max(0.0, underside.width() - top.width())
+  taller = max(0.0, underside.height() - top.height())
+  area = Bounds {
+    left: top.left - wider,
+    bottom: top.bottom - taller,
+    right: top.right + wider,
+    top: top.top + taller,
+  }
+
+  area.grown(top.longest_side() / 10.0)
 }

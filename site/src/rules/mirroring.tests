@@ -39,3 +39,9 @@ test "a board with parts on one side has nothing to compare" {
   rows = rows_of(each("", top, "C1 0402 -5 5 0 bottom"))
   expect check_mirroring(rows, standard_sizes, Reading { unit: :millimeter }).verdict == :one_sided
 }
+
+test "a board with nearly all of its parts underneath is judged by the size of that side" {
+  (sign, verdict) = each(("", Verdict.undecided), ("-", Verdict.mirrored(:negate_x)))
+  rows = rows_of("D1 0603 40 30 0 top\nR1 0603 {sign}10 10 0 bottom\nR2 0603 {sign}90 50 0 bottom")
+  expect check_mirroring(rows, standard_sizes, Reading { unit: :millimeter }).verdict == verdict
+}

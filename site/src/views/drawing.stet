@@ -7,6 +7,15 @@ import ../rules/scene { Scene }
 import ../bench
 import ../picking
 
+// Text is the slowest thing to draw, so a very large board names only the parts that matter.
+live is_crowded = bench.board.placed.size > 2000
+
+fn shows_name(line: Int) -> Bool {
+  not @is_crowded
+    or picking.lines.has(line)
+    or (not bench.collisions.is_cut_short and bench.collisions.lines.has(line))
+}
+
 pub view Drawing(side: Side, scene: Scene) {
   // The largest come first, so that none hides a smaller one that it collides with.
   live near_side = bench.board.placed
@@ -35,9 +44,11 @@ view Body(placed: Placed, scene: Scene) {
   <Pickable part={placed.part} class="body {kind_of(placed.part.name).name}">
     <path class="outline" d={scene.outline_path(placed.outline)}/>
     <path class="edge" d={scene.marked_edge(placed.outline)}/>
-    <text transform={scene.name_transform(placed.outline, placed.part.label())}>
-      {placed.part.label()}
-    </text>
+    if shows_name(placed.part.line) {
+      <text transform={scene.name_transform(placed.outline, placed.part.label())}>
+        {placed.part.label()}
+      </text>
+    }
   </Pickable>
 }
 
