@@ -1,5 +1,5 @@
 import test_tabs { css, open_tab }
-import ./page_helpers { text_of }
+import ./page_helpers { open_with, text_of }
 
 with test_tabs
 
@@ -31,4 +31,23 @@ test "no panel is wider than a phone" {
     tab.click(css("[role=tab]:nth-of-type({position})"))
     expect not tab.overflows_horizontally(css("html"))
   }
+}
+
+test "odd files have every row drawn or counted, and break no panel" {
+  (text, drawn, undrawn) = each(
+    ("Ref,Package,X,Y,Rot,Side", 0, "0"),
+    ("Dear Ms. Chen,\nthe file is attached.", 0, "2"),
+    ("J1,USB,0,0,0,top\nJ1,USB,0,0,0,bottom", 0, "2"),
+    (",0603,1e9,-1e9,1e9,top\n<b>,0603,-1e9,1e-9,-0,bottom", 2, "0"),
+  )
+  tab = open_with(text)
+  tab.click("Inches")
+  expect tab.count(css(".part.body")) == drawn and text_of(tab, "#summary :last-child b") == undrawn
+  for position in 2..=4 { tab.click(css("[role=tab]:nth-of-type({position})")) }
+}
+
+test "random use doesn't break the page" {
+  set_time_limit(180s)
+  open_with("U1,SOT-23,0,0,0,top\nU1,0603,1,0,45,top\nJ1,USB,30,20,0,bottom\nbad")
+    .run_random_steps(60)
 }

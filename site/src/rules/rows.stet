@@ -77,7 +77,9 @@ fn lines_up(cells: [Text], format: Format) -> Bool {
     return cells.size >= count - 1
   }
 
-  cells.size >= count and cells[count..].all(cell => cell.is_empty())
+  // Either the row or the headings may end in spare separators.
+  if cells.size >= count { return cells[count..].all(cell => cell.is_empty()) }
+  format.headings.size == count and format.headings[cells.size..].all(heading => heading.is_empty())
 }
 
 // Returns "" if the field has no column, or the row ends before it.

@@ -73,3 +73,13 @@ test "a file's own mention of its units is found" {
   expect hint("R1,0603,1mil,2mil,0,top") == Unit.mil
   expect hint("500 units in this order\n{headings}\nR1,0603,1,2,0,top") is none
 }
+
+test "a spare separator after the headings doesn't make every row short" {
+  expect outcomes("{headings},\nR1,0603,7,2,0,top") == ["7.000"]
+}
+
+test "a row from Protel may end in a comment of several words" {
+  expect outcomes(
+    "Designator Footprint Mid X Mid Y TB Rotation Comment\nR1 0603 7mil 2mil T 90 10k 1%"
+  ) == ["7.000"]
+}

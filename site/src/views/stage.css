@@ -41,6 +41,17 @@ figcaption strong { color: #fff; font-size: 0.9rem }
   .window :global(div:has(> button)) { flex-direction: column }
 }
 
+.no-parts {
+  position: absolute;
+  inset: 50% auto auto 50%;
+  margin: 0;
+  padding: 0.4rem 0.9rem;
+  border-radius: var(--radius);
+  background: var(--mask-dark);
+  translate: -50% -50%;
+  pointer-events: none;
+}
+
 footer {
   display: flex;
   gap: 0.6rem;

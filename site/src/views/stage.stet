@@ -66,6 +66,7 @@ pub view Stage() {
           >
             <Drawing side={side} scene={@picture}/>
           </Zoomable>
+          if bench.board.bounds_of(side) is none { <NoParts/> }
         </div>
       </figure>
     }
@@ -91,6 +92,16 @@ view Caption(side: Side) {
     }
     <span class="end">{@picture.grid_label()}</span>
   </figcaption>
+}
+
+view NoParts() {
+  <p class="no-parts">
+    if bench.board.bounds() is none {
+      "No row could be placed. Findings has the reasons."
+    } else {
+      "No parts are placed on this side."
+    }
+  </p>
 }
 
 view Legend() {
