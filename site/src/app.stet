@@ -3,9 +3,14 @@ import widgets/toasts
 import widgets/tooltips
 import ./bench
 import ./opening
+import ./rules/job
 import ./views/side_panel { SidePanel }
 import ./views/stage { Stage }
 import ./views/top_bar { TopBar }
+import ./views/units_section
+
+// Nothing but the Confirm button confirms the units.
+claim never uses job.Job.confirm except [units_section.toggle_confirmation]
 
 view Page() {
   <uploads.DropZone class="app" on.files={opening.open_files(value)}>

@@ -41,7 +41,7 @@ pub view UnitsSection() {
   </section>
 }
 
-fn toggle_confirmation() {
+pub fn toggle_confirmation() {
   if bench.job.is_confirmed() { bench.try_unit(bench.reading.unit) } else { bench.confirm_units() }
 }
 
