@@ -1,4 +1,4 @@
-import test_tabs { BrowserTab, css }
+import test_tabs { BrowserTab, css, wait }
 import ../page_helpers { open_with, outline_of, paste, text_of }
 
 with test_tabs
@@ -68,4 +68,13 @@ test "new sizes can change inferred units, but not confirmed ones" {
   enter(tab, "USB along X", "100")
   enter(tab, "USB along Y", "100")
   expect text_of(tab, "#units-label") == label
+}
+
+test "packages that the file doesn't use are listed on request" {
+  tab = open_sizes()
+  tab.type("Search packages", "dpak")
+  wait(1s)
+  expect text_of(tab, "#packages .name") == ""
+  tab.click("Include those not in this file")
+  expect text_of(tab, "#packages .name") == "DPAK"
 }

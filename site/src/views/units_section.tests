@@ -44,3 +44,14 @@ test "units that the file mentions are evidence, and not a confirmation" {
   expect tab.texts(css("[data-unit=inch] b")).last() == "inches"
   expect text_of(tab, "#units-label") == "Inches, inferred"
 }
+
+test "the evidence counts the same overlaps as the drawing, whichever way the underside turns" {
+  tab = open_with(
+    "C1,1206,0,0,45,bottom\nC2,1206,2,2,45,bottom\nC3,1206,20,9,0,bottom\nC4,1206,0,9,0,bottom"
+  )
+  for expected in ["2", "0"] {
+    expect tab.texts(css("[data-unit=millimeter] b"))[1] == "{expected} of 4"
+    expect tab.texts(css("#summary b"))[1] == expected
+    tab.click("Underside rotations are as seen from below")
+  }
+}

@@ -1,0 +1,34 @@
+import test_tabs { css }
+import ../page_helpers { open_with, text_of }
+
+with test_tabs
+
+// The two crosses span 10 to 50 mm along X, and 0 to 20 mm along Y.
+const framed = "# Unit = mm\nR1,1206,20,10,90,top\nJ1,USB,10,0,0,top\nJ2,USB,50,20,0,top"
+
+test "the drawing frames the parts with a margin, from either side" {
+  tab = open_with(framed)
+  expect tab.attribute(css("#side-top"), "viewBox") == "8 -22 44 24"
+  tab.click("Turn over")
+  expect tab.attribute(css("#side-top"), "viewBox") == "-52 -22 44 24"
+}
+
+test "the grid's lines are as far apart as its caption says" {
+  tab = open_with(framed)
+  expect text_of(tab, "#figure-top figcaption .end") == "10 mm grid"
+  grid = tab.attribute(css("#side-top .grid"), "d") else panic("there's a grid")
+  expect grid.contains("M20,") and grid.contains("M30,") and not grid.contains("M25,")
+}
+
+test "a quarter turn brings the marked edge to the bottom, and a cross is at its part's position" {
+  tab = open_with(framed)
+  expect tab.attribute(css(".part .edge"), "d") == "M19.2,-8.4 20.8,-8.4"
+  expect tab.attribute(css("[data-line='4']"), "transform")?.starts_with("translate(50,-20)")
+    == true
+}
+
+test "each thumbnail shows its own unit or flip" {
+  tab = open_with("{framed}\nC1,1206,15,5,0,bottom")
+  expect tab.attribute(css("[data-unit=inch] .dots.on-bottom"), "d") == "M381,-127h0"
+  expect tab.attribute(css("[data-flip=left_right] .dots.on-bottom"), "d") == "M45,-5h0"
+}
