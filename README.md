@@ -21,7 +21,7 @@ A web page that draws a circuit board's component placement file, and weighs the
 |-|-|-|
 | Parts on opposite sides never collide. | No collision can be made of parts on opposite sides, and a part is marked only if it overlaps another on its own side. Every such part is marked, and every such pair is listed unless the list is cut short at its limit. | The test of whether two rotated rectangles overlap, which is compared with polygon clipping. |
 | Every row is drawn, or listed with a reason. | Each line that isn't blank becomes one row or one note, such as a comment. Each row is laid out with an outline, or else is in the list of undrawn rows, with a reason that isn't empty. | Splitting the text into lines and cells, telling rows from notes, reading the cells, and that the reason is the right one. |
-| An unknown package never gets a guessed size. | A part gets an outline only if the table has both lengths under its package's name, apart from case and surrounding spaces. The outline has those lengths. | Editing and saving the table. |
+| An unknown package never gets a guessed size. | A part gets an outline only if the table has both lengths under its package's name, apart from case and surrounding spaces. The outline has those lengths. | Which spellings count as the same name, turning a length into a float, and editing and saving the table. |
 | Units are labeled as inferred until they're confirmed. | The label ends in "inferred" unless they're confirmed. A new file, other columns or trying a unit leaves them unconfirmed, and new evidence never changes confirmed units. The compiler checks that only the Confirm button's function confirms them. | Which unit is inferred. |
 
 Everything else is only tested, including positions, mirroring, repeated names, the report and all that the page shows. The rules are in site/src/rules, the views in site/src/views, and the state beside them.

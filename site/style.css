@@ -47,7 +47,15 @@ textarea { min-height: 12rem; max-height: 50vh; font-family: var(--font-mono, mo
 .side-panel { display: grid; grid-template: auto minmax(0, 1fr) / minmax(0, 1fr) }
 .side-panel [role=tablist] { margin: 0; padding-inline: 1.1rem }
 .side-panel [role=tabpanel] { position: relative; display: block; margin: 0; padding: 0; overflow-y: auto }
-.side-panel .alert { display: flex; align-items: center; justify-content: space-between; border-radius: 0 }
+
+.side-panel .alert {
+  display: flex;
+  align-items: center;
+  justify-content: space-between;
+  margin: 0;
+  border-radius: 0;
+}
+
 .side-panel .alert button { flex: none }
 
 .finding {
@@ -61,9 +69,13 @@ textarea { min-height: 12rem; max-height: 50vh; font-family: var(--font-mono, mo
 .finding > header { display: flex; flex-wrap: wrap; gap: 0.3rem 0.6rem; align-items: center }
 .finding h2 { margin: 0; font-size: 1.05rem }
 .finding p { margin: 0 }
-.finding :is(td, th) { padding-inline: 0.4rem }
-.finding td { padding-block: 0.3rem }
-.finding td.wrap { width: 100%; min-width: 7rem }
+
+/* Beside the drawings a table has to be tight. On a phone its rows become cards instead. */
+@media (width >= 60rem) {
+  .finding :is(td, th) { padding-inline: 0.4rem }
+  .finding td { padding-block: 0.3rem }
+  .finding td.wrap { width: 100%; min-width: 7rem }
+}
 
 /* A row of cards, one of which is chosen. */
 .choices { display: grid; grid-auto-flow: column; grid-auto-columns: minmax(0, 1fr); gap: 0.5rem }

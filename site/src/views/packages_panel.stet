@@ -67,22 +67,24 @@ view Cell(line: PackageLine, field: Str) {
 view Actions(line: PackageLine) {
   live is_edited = library.sizes.entry_for(line.name) != library.standard.entry_for(line.name)
 
-  <button
-    class="small ghost icon"
-    aria-label="Swap X and Y of {line.name}"
-    data-tip="Swap X and Y"
-    disabled={line.width == line.height}
-    on.click={library.change(line.name, :swap)}
-  >
-    <Icon name={icons.arrow_left_right}/>
-  </button>
-  <button
-    class="small ghost icon"
-    aria-label="Reset {line.name}"
-    data-tip="Forget your size"
-    disabled={not @is_edited}
-    on.click={library.change(line.name, :reset)}
-  >
-    <Icon name={icons.undo_2}/>
-  </button>
+  <span class="buttons">
+    <button
+      class="small ghost icon"
+      aria-label="Swap X and Y of {line.name}"
+      data-tip="Swap X and Y"
+      disabled={line.width == line.height}
+      on.click={library.change(line.name, :swap)}
+    >
+      <Icon name={icons.arrow_left_right}/>
+    </button>
+    <button
+      class="small ghost icon"
+      aria-label="Reset {line.name}"
+      data-tip="Forget your size"
+      disabled={not @is_edited}
+      on.click={library.change(line.name, :reset)}
+    >
+      <Icon name={icons.undo_2}/>
+    </button>
+  </span>
 }
