@@ -30,6 +30,8 @@ Everything else is only tested, including positions, mirroring, repeated names, 
 
 **Files.** Cells may be separated by commas, semicolons, tabs or spaces, with one row to a line. Headings are recognized in the styles of KiCad, Altium and EasyEDA, and in Chinese. Those were tested on made-up files, and no real exports. Text may be UTF-8, UTF-16 with a byte-order mark, GBK or Latin-1. A row with a blank rotation or side, or the wrong number of cells, is listed and not repaired. A file may have up to 2 MB and 20,000 lines. One of 10,000 parts takes about five seconds to open, and above 2,000 the drawing leaves out most names.
 
+**Rows and notes.** A note is a line of headings, a line above the first of those, a comment that starts with `#`, or a line of empty cells. But a line is a row, wherever it stands and however it starts, if any separator gives it three cells that are numbers or sides. So is a preamble or a comment that has a cell for every column, with three filled in, unless the file is separated by spaces. In doubt it's a row, since a row that can't be drawn is in the report. A row behind a `#` is listed as commented out, and isn't drawn. A spreadsheet's error, such as `#REF!`, doesn't start a comment.
+
 **Sizes.** The standard ones are nominal bodies with their leads, turned as KiCad turns them, and haven't been checked against datasheets. A bare 0603 is the imperial one. Names that come in several sizes, such as SOIC-8 and QFN-32, have no standard size. A part with no size is a cross, and isn't checked for collisions.
 
 **Units.** Each unit gets points against it for overlaps, an odd board size, an odd share of the board covered, and disagreeing with a unit that the file mentions. The fewest points win, and a tie goes to the smaller board. The page says when the result is narrow, tied or poor. The thresholds, in unit_evidence.stet, are rules of thumb.

@@ -1,5 +1,5 @@
 import test_tabs
-import ./page_helpers { open_with }
+import ./page_helpers { open_with, text_of }
 
 with test_tabs
 
@@ -40,4 +40,24 @@ test "the report has every finding, and calls the units inferred until they're c
   tab.click("Confirm millimeters")
   tab.click("Save report")
   expect tab.downloads()[1].text().lines()[2] == "Units: Millimeters, confirmed"
+}
+
+test "the report counts the rows above the headings, and those that start with #" {
+  tab = open_with("""
+    R1,0603,0,0,0,top
+    R2,0603,5,?,0,top
+    Ref,Package,X,Y,Rot,Side
+    #REF!,0603,10,5,0,top
+    #R3,0603,15,5,0,top
+    R4,0603,20,10,0,top
+    # End
+    """)
+  expect text_of(tab, ".part.body") == "R1 | #REF! | R4"
+  tab.click("Save report")
+  expect tab.downloads()[0].text().cut_text("Rows: ").1 == """
+    Outlines are drawn for 3 of 5 rows. The file also has 2 lines of headings or comments.
+      Line 2, R2: Its Y position, “?”, can't be read as a number.
+      Line 5: It starts with “#”, so it seems to be commented out.
+
+    """
 }

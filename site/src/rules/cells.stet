@@ -82,6 +82,16 @@ pub fn read_degrees(cell: Str, has_decimal_comma: Bool = false) -> F64? {
   read_number(cell.strip_suffix("°") else cell.strip_prefix("R") else cell, has_decimal_comma)
 }
 
+// Whether a cell could be read as a position, a rotation or a side.
+pub fn is_value(cell: Str) -> Bool {
+  is_number(cell, false) or is_number(cell, true) or read_side(cell) is not none
+}
+
+fn is_number(cell: Str, has_decimal_comma: Bool) -> Bool {
+  read_measure(cell, has_decimal_comma: has_decimal_comma) is not none
+    or read_degrees(cell, has_decimal_comma: has_decimal_comma) is not none
+}
+
 pub fn read_side(cell: Str) -> Side? { side_called(cell.lower_ascii().replace(" ", "")) }
 
 table side_called(word: Str) -> Side? {

@@ -1,7 +1,7 @@
 // Reads each row as a part, or finds what's wrong with it. Nothing that's missing is filled in.
 import ./cells { Side, read_degrees, read_measure, read_side, shows_decimal_comma, split }
 import ./columns { Columns, Field }
-import ./sheet { Format, Line, Sheet }
+import ./sheet { Format, Line, Sheet, is_comment }
 import ./unit_hints { hinted_unit }
 import ./units { Unit }
 
@@ -9,6 +9,7 @@ import ./units { Unit }
 pub data Part { key line: Int, name: Text, package: Text, x: F64, y: F64, degrees: F64, side: Side }
 
 pub type Flaw =
+  | commented_out
   | open_quote
   | cell_count(found: Int, expected: Int)
   | no_column(Field)
@@ -48,6 +49,10 @@ fn has_decimal_comma(sheet: Sheet, columns: Columns) -> Bool {
 }
 
 fn Reader.row(self, line: Line) -> Row {
+  if is_comment(line.text) {
+    return Row { line, name: "", content: :flawed(:commented_out) }
+  }
+
   cells = split(line.text, @format.separator)
     else return Row { line, name: "", content: :flawed(:open_quote) }
   name = @cell(cells, :reference)
@@ -121,6 +126,7 @@ pub fn Part.label(self) -> Text {
 
 pub fn Flaw.reason(self) -> Text {
   match self {
+    :commented_out => "It starts with “#”, so it seems to be commented out."
     :open_quote => "A quotation mark isn't closed."
     :cell_count(found, expected) =>
       "It has {found.with_noun("cell", "cells")}, and the file has {expected} columns."

@@ -83,3 +83,14 @@ test "a row from Protel may end in a comment of several words" {
     "Designator Footprint Mid X Mid Y TB Rotation Comment\nR1 0603 7mil 2mil T 90 10k 1%"
   ) == ["7.000"]
 }
+
+test "a row behind a # is listed, and has no say in how the others are read" {
+  reason = "It starts with “#”, so it seems to be commented out."
+  expect outcomes("#R1,0603,1mil,2mil,0,top\n #R2,0603,3mil,2mil,0,top\nR3,0603,7mm,2mm,0,top")
+    == [reason, reason, "7.000"]
+}
+
+test "a row is read whatever its name, and wherever the headings are" {
+  row = "{each("R1", "FID1", "TP1", "MH1", "DNP", "#REF!", "")},0603,7,2,0,top"
+  expect outcomes("{row}\n{headings}\n{row}") == ["7.000", "7.000"]
+}

@@ -1,9 +1,14 @@
 // Finds how a file is laid out, and tells its rows from the lines around them.
-import ./cells { Separator, split }
+import ./cells { Separator, is_value, split }
 import ./columns { Columns }
 
 // Only this many lines are looked at to find the layout.
 const lines_sampled = 200
+
+// A spreadsheet writes these in place of a cell whose formula is broken.
+const spreadsheet_errors: List<Text> = [
+  "#REF!", "#N/A", "#NAME?", "#VALUE!", "#DIV/0!", "#NUM!", "#NULL!",
+]
 
 // Lines count from 1, as in an editor.
 pub data Line { key number: Int, text: Text }
@@ -60,9 +65,11 @@ spec fn has_line(rows: [Line], notes: [Note], number: Int, text: Str) -> Bool {
     or notes.any(note => note.line.number == number and note.line.text == text)
 }
 
-// The cells of one column, from the rows that reach it.
+// The cells of one column, from the rows that reach it and aren't commented out.
 pub fn Sheet.column(self, position: Int) -> List<Text> {
-  @rows.filter_map(line => copy (try split(line.text, @format.separator)).get(position))
+  @rows
+    .filter(line => not is_comment(line.text))
+    .filter_map(line => copy (try split(line.text, @format.separator)).get(position))
 }
 
 pub fn Format.likely_columns(self) -> Columns {
@@ -73,17 +80,46 @@ pub fn Format.likely_columns(self) -> Columns {
   }
 }
 
+// A line that may be a component's is a row, wherever it stands and however it starts. A note
+// that's taken for a row is only listed as not drawn, but a row that's taken for a note goes
+// unnoticed.
 fn note_kind(line: Line, format: Format) -> NoteKind? {
+  kind = try apparent_kind(line, format)
+  if Separator.all.any(separator => has_three_values(line.text, separator)) { return none }
+  if kind is :preamble | :comment and spans_columns(line.text, format) { return none }
+  kind
+}
+
+fn apparent_kind(line: Line, format: Format) -> NoteKind? {
   if line.number < format.heading_line { return :preamble }
-  cells = headings_in(line.text, format.separator)
 
   // The headings come again where the files of two sides have been joined.
-  if cells == format.headings { return :headings }
+  cells = headings_in(line.text, format.separator)
+  if not format.headings.is_empty() and cells == format.headings { return :headings }
   if is_comment(line.text) { return :comment }
   if (try cells).all(cell => cell.is_empty()) { :empty } else { none }
 }
 
-fn is_comment(text: Str) -> Bool { text.trim().starts_with("#") }
+// A part has an X, a Y, a rotation and a side. Two values aren't enough, since a date has those.
+fn has_three_values(text: Str, separator: Separator) -> Bool {
+  cells_despite_quotes(text, separator).count(cell => is_value(cell)) >= 3
+}
+
+// Between spaces this would say nothing, since a sentence may have any number of words.
+fn spans_columns(text: Str, format: Format) -> Bool {
+  if format.separator == :spaces or format.column_count < 3 { return false }
+  cells = cells_despite_quotes(text, format.separator)
+  cells.size >= format.column_count and cells.count(cell => not cell.is_empty()) >= 3
+}
+
+fn cells_despite_quotes(text: Str, separator: Separator) -> List<Text> {
+  split(text, separator) else split(text.replace("\"", ""), separator) else []
+}
+
+pub fn is_comment(text: Str) -> Bool {
+  start = text.trim()
+  start.starts_with("#") and not spreadsheet_errors.any(error => start.starts_with(error))
+}
 
 fn find_format(lines: [Str]) -> Format {
   for i, text in lines {

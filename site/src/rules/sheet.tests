@@ -57,3 +57,55 @@ test "repeated headings and empty cells aren't rows, but a broken line is" {
 }
 
 test "any text can be opened" (text: Text) { _ = positions(Sheet.from_text(text)) }
+
+// What each line that isn't blank was taken for.
+fn kinds(text: Str) -> List<Text> {
+  sheet = Sheet.from_text(text)
+  rows = sheet.rows.map(line => (line.number, Text("row")))
+  notes = sheet.notes.map(note => (note.line.number, Text(note.kind.name)))
+  (rows + notes).sorted().map(((_, kind)) => kind)
+}
+
+test "a component's row is a row above the headings or below, whatever its name" {
+  name = each("R1", "FID1", "#REF!", "#N/A", "#R1", "# R1", "//R1", "Total", "Ref", "电1")
+  row = "{name},SOT-23,10,5,0,top"
+  text = "{row}\nRef,Package,X,Y,Rot,Side\n{row}".replace(",", each(",", ";", "\t", " "))
+  expect kinds(text) == ["row", "headings", "row"]
+}
+
+test "a damaged row doesn't pass for a preamble or a comment" {
+  row = each(
+    "R1,SOT-23,10,5,,top",
+    "R1,SOT-23,?,,,",
+    "R1,SOT-23,10mm,5mm,R90",
+    "R1,\"SOT-23,10,5,0,top",
+    "R1\tSOT-23\t10,5\t5,5\t0",
+    "R1 SOT-23 10 ? 0 top",
+  )
+  expect kinds("{row}\nRef,Package,X,Y,Rot,Side\n#{row}") == ["row", "headings", "row"]
+}
+
+test "a spreadsheet's error doesn't start a comment" {
+  error = each("#REF!", "#N/A", "#NAME?", "#VALUE!", "#DIV/0!", "#NUM!", "#NULL!")
+  expect kinds("Ref,Package,X,Y,Rot,Side\n{error},,,,,") == ["headings", "row"]
+}
+
+test "what exporters write around their rows is still a note" {
+  expect kinds("""
+    ### Footprint positions - created on Fri 08 Jan 2027 10:14:42 ###
+    ### Printed by KiCad version 8.0
+    ## Unit = mm, Angle = deg.
+    ## Side : top
+    # Ref Val Package PosX PosY Rot Side
+    ## End
+    """)
+    == ["preamble", "preamble", "preamble", "preamble", "headings", "comment"]
+
+  // A spreadsheet pads every line to the same number of cells.
+  expect kinds("Pick and Place,,,,,\nRevision:,2,,,,\nRef,Package,X,Y,Rot,Side\n # Top,,,,,")
+    == ["preamble", "preamble", "headings", "comment"]
+}
+
+test "a file with no headings has no line of them" {
+  expect kinds("#\nR1 0603 1 2 0 top") == ["comment", "row"]
+}

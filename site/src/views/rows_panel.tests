@@ -12,17 +12,19 @@ const mixed = """
   #R3,2512,30,10,0,top
   R4,,25,15,0,top
   R5,2512,30,20,0,top
+  # End
   """
 
 test "each row that has no outline is listed with its reason" {
   tab = open_with(mixed)
   expect text_of(tab, "#undrawn .verdict")
-    == "Outlines are drawn for 2 of 5 rows. The file also has 2 lines of headings or comments."
+    == "Outlines are drawn for 2 of 6 rows. The file also has 2 lines of headings or comments."
   expect text_of(tab, ".part.body") == "R1 | R5" and text_of(tab, ".part.cross") == "J1 | R4"
-  expect text_of(tab, "#undrawn tbody tr > :nth-child(-n+2)") == "3 | R2 | 5 | J1 | 7 | R4"
+  expect text_of(tab, "#undrawn tbody tr > :nth-child(-n+2)") == "3 | R2 | 5 | J1 | 6 |  | 7 | R4"
   expect tab.texts(css("#undrawn td.wrap")) == [
     "Its X position, “ten”, can't be read as a number.",
     "“USB” has no size in the table, so a cross marks its position.",
+    "It starts with “#”, so it seems to be commented out.",
     "It names no package, so a cross marks its position.",
   ]
 }
@@ -31,7 +33,7 @@ test "the table of rows has every line that isn't blank, and leads to a part" {
   tab = open_with(mixed)
   tab.click("Rows")
   expect text_of(tab, "#rows td .badge")
-    == "Not a row | Drawn | Unreadable | No size | Not a row | No size | Drawn"
+    == "Not a row | Drawn | Unreadable | No size | Unreadable | No size | Drawn | Not a row"
   expect text_of(tab, "#rows tbody tr:nth-child(2) > :nth-child(n+3)")
     == "10 | 10.0625 | 90 | Top | Drawn"
   tab.click(css("#rows button", text: "R5"))
