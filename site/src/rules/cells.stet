@@ -82,6 +82,8 @@ pub fn read_degrees(cell: Str, has_decimal_comma: Bool = false) -> F64? {
   read_number(cell.strip_suffix("°") else cell.strip_prefix("R") else cell, has_decimal_comma)
 }
 
+pub fn count_values(cells: [Text]) -> Int { cells.count(cell => is_value(cell)) }
+
 // Whether a cell could be read as a position, a rotation or a side.
 pub fn is_value(cell: Str) -> Bool {
   is_number(cell, false) or is_number(cell, true) or read_side(cell) is not none

@@ -1,9 +1,13 @@
 // Reads each row as a part, or finds what's wrong with it. Nothing that's missing is filled in.
-import ./cells { Side, read_degrees, read_measure, read_side, shows_decimal_comma, split }
+import ./cells {
+  Side, count_values, is_value, read_degrees, read_measure, read_side, shows_decimal_comma, split,
+}
 import ./columns { Columns, Field }
-import ./sheet { Format, Line, Sheet, is_comment }
+import ./sheet { Format, Line, Sheet, has_few_values, is_comment }
 import ./unit_hints { hinted_unit }
 import ./units { Unit }
+
+part proofs/rows
 
 // `x` and `y` are as the file has them, in units that aren't known yet.
 pub data Part { key line: Int, name: Text, package: Text, x: F64, y: F64, degrees: F64, side: Side }
@@ -42,6 +46,30 @@ pub fn read_rows(sheet: Sheet, columns: Columns) -> List<Row> {
   sheet.rows.map(line => reader.row(line))
 }
 
+// No part is lost as a note: a note wouldn't read as one, whichever columns are chosen for X, Y and
+// the rotation, so long as they're three different ones.
+pub proof fn no_note_is_a_part(text: Str, columns: Columns, has_decimal_comma: Bool, unit: Unit?) {
+  require has_three_number_columns(columns)
+
+  claim if Sheet.from_text(text) returns sheet {
+    reader = Reader { format: sheet.format, columns, has_decimal_comma, unit }
+    every note in sheet.notes {
+      if reader.row(note.line) returns row { row.content is :flawed(_) }
+    }
+  }
+}
+
+spec fn has_three_number_columns(columns: Columns) -> Bool {
+  x = columns.positions.get(:x)
+  y = columns.positions.get(:y)
+  rotation = columns.positions.get(:rotation)
+  x != y and x != rotation and y != rotation
+}
+
+spec fn Reader.has_value(self, cells: [Text], field: Field) -> Bool {
+  @columns.positions.get(field) is some(at) and 0 <= at < cells.size and is_value(cells[at])
+}
+
 fn has_decimal_comma(sheet: Sheet, columns: Columns) -> Bool {
   numeric = [Field.x, Field.y, Field.rotation].filter_map(field => columns.positions.get(field))
   sheet.format.separator == :semicolons
@@ -49,6 +77,10 @@ fn has_decimal_comma(sheet: Sheet, columns: Columns) -> Bool {
 }
 
 fn Reader.row(self, line: Line) -> Row {
+  claim if has_few_values(line.text) and has_three_number_columns(@columns) {
+    result.content is :flawed(_)
+  }
+
   if is_comment(line.text) {
     return Row { line, name: "", content: :flawed(:commented_out) }
   }
@@ -61,6 +93,9 @@ fn Reader.row(self, line: Line) -> Row {
 }
 
 fn Reader.part(self, cells: [Text], line: Int) -> Part {
+  claim if succeeds and has_three_number_columns(@columns) { count_values(cells) >= 3 }
+
+  proof counts_three_values(self, cells, cells.size)
   if not lines_up(cells, @format) { fail Flaw.cell_count(cells.size, @format.column_count) }
   Part {
     line,
@@ -101,6 +136,8 @@ fn Reader.needed_cell(self, cells: [Text], field: Field) -> Text {
 }
 
 fn Reader.position(self, cells: [Text], field: Field) -> F64 {
+  claim if succeeds { @has_value(cells, field) }
+
   cell = @needed_cell(cells, field)
   measure =
     read_measure(cell, has_decimal_comma: @has_decimal_comma) else fail Flaw.unreadable(field, cell)
@@ -109,6 +146,8 @@ fn Reader.position(self, cells: [Text], field: Field) -> F64 {
 }
 
 fn Reader.degrees(self, cells: [Text]) -> F64 {
+  claim if succeeds { @has_value(cells, :rotation) }
+
   cell = @needed_cell(cells, :rotation)
   read_degrees(cell, has_decimal_comma: @has_decimal_comma)
     else fail Flaw.unreadable(:rotation, cell)

@@ -1,5 +1,5 @@
 // Finds how a file is laid out, and tells its rows from the lines around them.
-import ./cells { Separator, is_value, split }
+import ./cells { Separator, count_values, split }
 import ./columns { Columns }
 
 // Only this many lines are looked at to find the layout.
@@ -45,6 +45,10 @@ fn Sheet.from_lines(lines: [Str]) -> Sheet {
     text.is_blank() or has_line(result.rows, result.notes, i + 1, text)
   }
 
+  // A note's reason is true of it, and no note has a component's values.
+  claim every note in result.notes { note.fits_its_kind(result.format) }
+  claim every note in result.notes { has_few_values(note.line.text) }
+
   format = find_format(lines[..min(lines.size, lines_sampled)])
   var rows = List<Line>(), notes = List<Note>()
   for i, text in lines {
@@ -63,6 +67,23 @@ fn Sheet.from_lines(lines: [Str]) -> Sheet {
 spec fn has_line(rows: [Line], notes: [Note], number: Int, text: Str) -> Bool {
   rows.any(line => line.number == number and line.text == text)
     or notes.any(note => note.line.number == number and note.line.text == text)
+}
+
+spec fn Note.fits_its_kind(self, format: Format) -> Bool {
+  match @kind {
+    :preamble => @line.number < format.heading_line
+    :headings => headings_in(@line.text, format.separator) == format.headings
+    :comment => @line.text.trim().starts_with("#")
+    :empty => headings_in(@line.text, format.separator) is some(cells)
+      and cells.all(cell => cell.is_empty())
+  }
+}
+
+// However it's split, at most two of its cells are numbers or sides.
+pub spec fn has_few_values(text: Str) -> Bool {
+  every separator: Separator {
+    if split(text, separator) is some(cells) { count_values(cells) <= 2 }
+  }
 }
 
 // The cells of one column, from the rows that reach it and aren't commented out.
@@ -84,6 +105,8 @@ pub fn Format.likely_columns(self) -> Columns {
 // that's taken for a row is only listed as not drawn, but a row that's taken for a note goes
 // unnoticed.
 fn note_kind(line: Line, format: Format) -> NoteKind? {
+  claim if result is not none { has_few_values(line.text) }
+
   kind = try apparent_kind(line, format)
   if Separator.all.any(separator => has_three_values(line.text, separator)) { return none }
   if kind is :preamble | :comment and spans_columns(line.text, format) { return none }
@@ -102,7 +125,9 @@ fn apparent_kind(line: Line, format: Format) -> NoteKind? {
 
 // A part has an X, a Y, a rotation and a side. Two values aren't enough, since a date has those.
 fn has_three_values(text: Str, separator: Separator) -> Bool {
-  cells_despite_quotes(text, separator).count(cell => is_value(cell)) >= 3
+  claim if split(text, separator) is some(cells) { result == (count_values(cells) >= 3) }
+
+  count_values(cells_despite_quotes(text, separator)) >= 3
 }
 
 // Between spaces this would say nothing, since a sentence may have any number of words.
