@@ -42,6 +42,12 @@ pub fn lay_out(rows: [Row], sizes: SizeTable, reading: Reading) -> Board {
   // No size is guessed.
   claim every placed in result.placed { has_listed_size(placed, sizes) }
 
+  // Each part is where its row says, and is turned as its row says.
+  spec axis = middle_of_top(rows)
+  claim every placed in result.placed { is_at(placed.part, placed.outline.center, reading, axis) }
+  claim every spot in result.unsized { is_at(spot.part, spot.center, reading, axis) }
+  claim every placed in result.placed { is_turned_as_written(placed, reading) }
+
   middle = middle_of_top(rows)
   var board = Board { placed: [], unsized: [], unread: [] }
   for row in rows {
@@ -65,18 +71,44 @@ pub fn lay_out(rows: [Row], sizes: SizeTable, reading: Reading) -> Board {
 
 spec fn Board.accounts_for(self, row: Row, sizes: SizeTable) -> Bool {
   match row.content {
-    :flawed(flaw) => @unread.any(unread => unread.line == row.line and unread.flaw == flaw)
+    :flawed(flaw) => @unread.has(Unread { line: row.line, name: row.name, flaw })
     :part(part) if sizes.size_of(part.package) is none =>
-      @unsized.any(spot => spot.part.line == part.line)
-    :part(part) =>
-      @placed.any(placed => placed.part.line == part.line and placed.part.side == part.side)
+      @unsized.any(spot => identical(spot.part, part))
+    :part(part) => @placed.any(placed => identical(placed.part, part))
   }
 }
 
 spec fn has_listed_size(placed: Placed, sizes: SizeTable) -> Bool {
   sizes.lists(placed.part.package, placed.size)
-    and identical(placed.outline.width, to_float(placed.size.width))
-    and identical(placed.outline.height, to_float(placed.size.height))
+    and identical(placed.outline.width, F64(placed.size.width.units) / 1000.0)
+    and identical(placed.outline.height, F64(placed.size.height.units) / 1000.0)
+}
+
+spec fn is_at(part: Part, center: Point, reading: Reading, axis: Point) -> Bool {
+  x = match (part.side, reading.flip) {
+    (:bottom, :negate_x) => -part.x
+    (:bottom, :left_right) => 2.0 * axis.x - part.x
+    else => part.x
+  }
+
+  y = match (part.side, reading.flip) {
+    (:bottom, :negate_y) => -part.y
+    (:bottom, :top_bottom) => 2.0 * axis.y - part.y
+    else => part.y
+  }
+
+  scale = match reading.unit {
+    :millimeter => 1.0
+    :inch => 25.4
+    :mil => 0.0254
+  }
+
+  identical(center, Point { x: x * scale, y: y * scale })
+}
+
+spec fn is_turned_as_written(placed: Placed, reading: Reading) -> Bool {
+  is_reversed = placed.part.side == :bottom and reading.are_angles_from_below
+  placed.outline.is_turned_by(if is_reversed { -placed.part.degrees } else { placed.part.degrees })
 }
 
 // This is in the file's own units.

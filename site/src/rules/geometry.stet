@@ -67,6 +67,11 @@ pub fn Outline.new(center: Point, width: F64, height: F64, degrees: F64) -> Outl
   Outline { center, width, height, start, end, cos: radians.cos(), sin: radians.sin() }
 }
 
+pub spec fn Outline.is_turned_by(self, degrees: F64) -> Bool {
+  radians = degrees.floor_mod(360.0).to_radians()
+  identical((@cos, @sin), (radians.cos(), radians.sin()))
+}
+
 // The corners go counterclockwise.
 pub fn Outline.corners(self) -> List<Point> {
   [(-0.5, -0.5), (0.5, -0.5), (0.5, 0.5), (-0.5, 0.5)].map(((across, up)) => Point {

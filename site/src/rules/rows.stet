@@ -36,6 +36,11 @@ pub fn read_rows(sheet: Sheet, columns: Columns) -> List<Row> {
     if row.content is :part(part) { part.line == row.line.number }
   }
 
+  // A part has what's written in its own row, and nothing else.
+  claim every row in result {
+    if row.content is :part(part) { is_written_in(part, row.line, sheet.format, columns) }
+  }
+
   reader = Reader {
     format: sheet.format,
     columns,
@@ -44,6 +49,32 @@ pub fn read_rows(sheet: Sheet, columns: Columns) -> List<Row> {
   }
 
   sheet.rows.map(line => reader.row(line))
+}
+
+spec fn is_written_in(part: Part, line: Line, format: Format, columns: Columns) -> Bool {
+  cells = split(line.text, format.separator) else return false
+  side = if columns.positions.has(:side) {
+    read_side(cell_for(cells, columns, :side))
+  } else {
+    columns.only_side
+  }
+
+  part.name == cell_for(cells, columns, :reference)
+    and part.package == cell_for(cells, columns, :package)
+    and side == part.side
+    and (has_numbers_of(part, cells, columns, false) or has_numbers_of(part, cells, columns, true))
+}
+
+spec fn has_numbers_of(part: Part, cells: [Text], columns: Columns, has_comma: Bool) -> Bool {
+  read_measure(cell_for(cells, columns, :x), has_decimal_comma: has_comma) is some(x)
+    and read_measure(cell_for(cells, columns, :y), has_decimal_comma: has_comma) is some(y)
+    and read_degrees(cell_for(cells, columns, :rotation), has_decimal_comma: has_comma)
+      is some(degrees)
+    and identical((part.x, part.y, part.degrees), (x.number, y.number, degrees))
+}
+
+spec fn cell_for(cells: [Text], columns: Columns, field: Field) -> Str {
+  if columns.positions.get(field) is some(at) and 0 <= at < cells.size { cells[at] } else { "" }
 }
 
 // No part is lost as a note: a note wouldn't read as one, whichever columns are chosen for X, Y and
