@@ -38,6 +38,9 @@ pub fn lay_out(rows: [Row], sizes: SizeTable, reading: Reading) -> Board {
   // No row is lost, and none is counted twice.
   claim result.placed.size + result.unsized.size + result.unread.size == rows.size
   claim every row in rows { result.accounts_for(row, sizes) }
+  claim every number: Int {
+    result.times_laid_out(number) == rows.count(row => line_of(row) == number)
+  }
 
   // No size is guessed.
   claim every placed in result.placed { has_listed_size(placed, sizes) }
@@ -76,6 +79,23 @@ spec fn Board.accounts_for(self, row: Row, sizes: SizeTable) -> Bool {
       @unsized.any(spot => identical(spot.part, part))
     :part(part) => @placed.any(placed => identical(placed.part, part))
   }
+}
+
+pub spec fn Board.times_laid_out(self, number: Int) -> Int {
+  @times_drawn(number) + @times_undrawn(number)
+}
+
+pub spec fn Board.times_drawn(self, number: Int) -> Int {
+  @placed.count(placed => placed.part.line == number)
+}
+
+pub spec fn Board.times_undrawn(self, number: Int) -> Int {
+  @unsized.count(spot => spot.part.line == number)
+    + @unread.count(unread => unread.line.number == number)
+}
+
+pub spec fn line_of(row: Row) -> Int {
+  if row.content is :part(part) { part.line } else { row.line.number }
 }
 
 spec fn has_listed_size(placed: Placed, sizes: SizeTable) -> Bool {

@@ -1,8 +1,10 @@
 // What became of each line of the file.
 import fields
-import ./board { Board, Unread }
-import ./rows { Part }
-import ./sheet { Note }
+import ./board { Board, Reading, Unread, lay_out }
+import ./columns { Columns }
+import ./packages { SizeTable }
+import ./rows { Part, read_rows }
+import ./sheet { Note, Sheet, is_written_on, with_plain_line_ends }
 
 pub table Status | label: Str {
   drawn          | "Drawn"
@@ -28,6 +30,21 @@ pub Listing is fields.Fields
 
 pub fn list_lines(board: Board, notes: [Note], colliding: Set<Int>) -> List<Listing> {
   claim result.size == board.placed.size + board.unsized.size + board.unread.size + notes.size
+  claim every number: Int {
+    times_listed(result, number)
+      == board.times_laid_out(number) + notes.count(note => note.line.number == number)
+  }
+
+  // Each line is listed as what it is.
+  claim every placed in board.placed {
+    status = if colliding.has(placed.part.line) { Status.colliding } else { Status.drawn }
+    result.any(listing => listing.status == status and listing.shows(placed.part))
+  }
+
+  claim explains_undrawn(result, board)
+  claim every note in notes {
+    result.any(listing => listing.explains(note.line.number, :note, note.kind.reason))
+  }
 
   drawn = board.placed.map(
     placed => listing_of(
@@ -38,18 +55,79 @@ pub fn list_lines(board: Board, notes: [Note], colliding: Set<Int>) -> List<List
   )
   others =
     notes.map(note => Listing { line: note.line.number, status: :note, reason: note.kind.reason })
+
+  prove every number: Int { times_listed(drawn, number) == board.times_drawn(number) }
+  prove every number: Int {
+    times_listed(others, number) == notes.count(note => note.line.number == number)
+  }
+
   (drawn + list_undrawn(board) + others).sorted_by(listing => listing.line)
 }
 
 // Every row that has no outline, with the reason.
 pub fn list_undrawn(board: Board) -> List<Listing> {
   claim result.size == board.unsized.size + board.unread.size
-  claim every spot in board.unsized { result.any(listing => listing.line == spot.part.line) }
-  claim every unread in board.unread { result.any(listing => listing.line == unread.line.number) }
+  claim every number: Int { times_listed(result, number) == board.times_undrawn(number) }
+  claim explains_undrawn(result, board)
   claim every listing in result { not listing.reason.is_empty() }
 
   unsized = board.unsized.map(spot => listing_of(spot.part, :unsized, why_unsized(spot.part)))
-  (unsized + board.unread.map(unread_listing)).sorted_by(listing => listing.line)
+  flawed = board.unread.map(unread_listing)
+
+  prove every number: Int {
+    times_listed(unsized, number) == board.unsized.count(spot => spot.part.line == number)
+  }
+
+  prove every number: Int {
+    times_listed(flawed, number) == board.unread.count(unread => unread.line.number == number)
+  }
+
+  (unsized + flawed).sorted_by(listing => listing.line)
+}
+
+// From the file's text to the table of rows, each line that isn't blank appears exactly once.
+pub proof fn each_line_is_listed_once(
+  text: Str,
+  columns: Columns,
+  sizes: SizeTable,
+  reading: Reading,
+  colliding: Set<Int>,
+  number: Int,
+) {
+  claim if Sheet.from_text(text) returns sheet
+      and read_rows(sheet, columns) returns rows
+      and lay_out(rows, sizes, reading) returns board
+      and list_lines(board, sheet.notes, colliding) returns listings {
+    times_listed(listings, number) == Int(is_written_on(with_plain_line_ends(text).lines(), number))
+  }
+}
+
+spec fn times_listed(listings: [Listing], number: Int) -> Int {
+  listings.count(listing => listing.line == number)
+}
+
+spec fn explains_undrawn(listings: [Listing], board: Board) -> Bool {
+  (every spot in board.unsized {
+    listings.any(
+      listing => listing.shows(spot.part)
+        and listing.explains(spot.part.line, :unsized, why_unsized(spot.part))
+    )
+  })
+    and (every unread in board.unread {
+      listings.any(listing => listing.explains(unread.line.number, :unread, unread.flaw.reason()))
+    })
+}
+
+spec fn Listing.explains(self, line: Int, status: Status, reason: Str) -> Bool {
+  @line == line and @status == status and @reason == reason
+}
+
+spec fn Listing.shows(self, part: Part) -> Bool {
+  @line == part.line
+    and @name == part.name
+    and @package == part.package
+    and @side == part.side.label
+    and identical((@x, @y, @degrees), (some(part.x), some(part.y), some(part.degrees)))
 }
 
 fn listing_of(part: Part, status: Status, reason: Str) -> Listing {

@@ -33,14 +33,18 @@ pub data Format {
 
 pub data Sheet { text: Text, format: Format, rows: List<Line>, notes: List<Note> }
 
-pub fn Sheet.from_text(text: Str) -> Sheet {
-  // An old Mac ends its lines with a lone CR.
-  Sheet.from_lines(text.replace("\r\n", "\n").replace("\r", "\n").lines())
-}
+pub fn Sheet.from_text(text: Str) -> Sheet { Sheet.from_lines(with_plain_line_ends(text).lines()) }
+
+// An old Mac ends its lines with a lone CR.
+pub fn with_plain_line_ends(text: Str) -> Text { text.replace("\r\n", "\n").replace("\r", "\n") }
 
 fn Sheet.from_lines(lines: [Str]) -> Sheet {
   // Each line that isn't blank becomes one row or one note.
   claim result.rows.size + result.notes.size == lines.count(text => not text.is_blank())
+  claim every number: Int {
+    result.times_kept(number) == Int(is_written_on(lines, number))
+  }
+
   claim every i, text in lines {
     text.is_blank() or has_line(result.rows, result.notes, i + 1, text)
   }
@@ -62,6 +66,14 @@ fn Sheet.from_lines(lines: [Str]) -> Sheet {
   }
 
   Sheet { text: lines.join("\n"), format, rows, notes }
+}
+
+pub spec fn is_written_on(lines: [Str], number: Int) -> Bool {
+  1 <= number <= lines.size and not lines[number - 1].is_blank()
+}
+
+spec fn Sheet.times_kept(self, number: Int) -> Int {
+  @rows.count(line => line.number == number) + @notes.count(note => note.line.number == number)
 }
 
 spec fn has_line(rows: [Line], notes: [Note], number: Int, text: Str) -> Bool {
