@@ -10,7 +10,7 @@ import ./views/top_bar { TopBar }
 import ./views/units_section
 
 // Nothing but the Confirm button confirms the units.
-claim never uses job.Job.confirm except [units_section.toggle_confirmation]
+claim never uses job.Job.confirm except [units_section.ConfirmButton]
 
 view Page() {
   <uploads.DropZone class="app" on.files={opening.open_files(value)}>

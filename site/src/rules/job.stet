@@ -60,6 +60,7 @@ pub fn Job.reading(self, likeliest: Unit) -> Reading {
 // The page and its report both name the units with this.
 pub fn Job.units_label(self, likeliest: Unit) -> Text {
   claim result.ends_with(if @is_confirmed() { "confirmed" } else { "inferred" })
+  claim result.starts_with(@reading(likeliest).unit.label)
 
   unit = @reading(likeliest).unit
   if @is_confirmed() { return "{unit.label}, confirmed" }

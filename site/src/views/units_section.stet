@@ -10,17 +10,7 @@ pub view UnitsSection() {
     <header>
       <h2>"Units"</h2>
       <UnitsBadge/>
-      <button
-        class="small end"
-        class.primary={not bench.job.is_confirmed()}
-        on.click={toggle_confirmation()}
-      >
-        if bench.job.is_confirmed() {
-          "Withdraw confirmation"
-        } else {
-          "Confirm {bench.reading.unit.label.lower_ascii()}"
-        }
-      </button>
+      <ConfirmButton/>
     </header>
     <p>
       <span class="verdict">{units_verdict(bench.weighing)}</span> <span class="muted">
@@ -41,8 +31,27 @@ pub view UnitsSection() {
   </section>
 }
 
-pub fn toggle_confirmation() {
-  if bench.job.is_confirmed() { bench.try_unit(bench.reading.unit) } else { bench.confirm_units() }
+// app.stet lets only this view confirm the units, so keep it to this one button.
+pub view ConfirmButton() {
+  fn toggle_confirmation() {
+    if bench.job.is_confirmed() {
+      bench.try_unit(bench.reading.unit)
+    } else {
+      bench.confirm_units()
+    }
+  }
+
+  <button
+    class="small end"
+    class.primary={not bench.job.is_confirmed()}
+    on.click={toggle_confirmation()}
+  >
+    if bench.job.is_confirmed() {
+      "Withdraw confirmation"
+    } else {
+      "Confirm {bench.reading.unit.label.lower_ascii()}"
+    }
+  </button>
 }
 
 pub view UnitsBadge(...span) {

@@ -55,3 +55,39 @@ test "the evidence counts the same overlaps as the drawing, whichever way the un
     tab.click("Underside rotations are as seen from below")
   }
 }
+
+test "no other control confirms the units, or withdraws a confirmation" {
+  set_time_limit(120s)
+  label = each("Inches, inferred", "Inches, confirmed")
+  tab = open_with("{three_parts}\nR3,1206,1,1,0,bottom")
+  if label == "Inches, confirmed" { tab.click("Confirm inches") }
+
+  // Only a press counts.
+  tab.hover(css("#units header button"))
+  tab.focus(css("#units header button"))
+
+  controls: List<Text> = [
+    css("#summary :first-child > b"),
+    css("#units summary"),
+    "X negated",
+    "Underside rotations are as seen from below",
+    "Show R3",
+    "Clear the selection",
+    "Turn over",
+    "Save report",
+    "Paste rows",
+    "Cancel",
+    "Package sizes",
+    "Swap X and Y of 1206",
+    "Reset 1206",
+    "Include those not in this file",
+    "Rows",
+    css("#rows button", text: "R1"),
+    "Findings",
+    "Check the columns",
+  ]
+  for control in controls {
+    tab.click(control)
+    expect (control, text_of(tab, "#units-label")) == (control, label)
+  }
+}
