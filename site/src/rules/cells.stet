@@ -96,6 +96,17 @@ fn is_number(cell: Str, has_decimal_comma: Bool) -> Bool {
 
 pub fn read_side(cell: Str) -> Side? { side_called(cell.lower_ascii().replace(" ", "")) }
 
+// A part on the wrong side hides its collisions, so the words are stated here a second time. No
+// other word is taken for a side.
+pub proof fn words_keep_their_sides(word: Str) {
+  claim (side_called(word) == Side.top)
+    == (word is "top" | "t" | "toplayer" | "topside" | "front" | "f" | "f.cu" | "顶层" | "顶面"
+      | "正面")
+  claim (side_called(word) == Side.bottom)
+    == (word is "bottom" | "bot" | "b" | "bottomlayer" | "bottomside" | "back" | "b.cu"
+      or word is "底层" | "底面" | "背面" | "反面")
+}
+
 table side_called(word: Str) -> Side? {
   "top" or "t" or "toplayer" or "topside" or "front" or "f" or "f.cu" => :top
   "顶层" or "顶面" or "正面"           => :top

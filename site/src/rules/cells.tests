@@ -38,3 +38,21 @@ test "no text makes a reader panic" (text: Text, separator: Separator) {
   _ = shows_decimal_comma(text)
   _ = read_degrees(text)
 }
+
+test "each word for a side means that side, in any case" {
+  (side, words) = each(
+    (Side.top, "Top,T,TopLayer,Top Layer,Top Side,Front,F,F.Cu,顶层,顶面,正面"),
+    (Side.bottom, "Bottom,Bot,B,BottomLayer,Bottom Side,Back,B.Cu,底层,底面,背面,反面"),
+  )
+  word = each(words.split(',').list())
+  expect read_side(each(Text(word), word.lower_ascii(), word.upper_ascii())) == side
+}
+
+test "each word for a unit means that unit" {
+  (unit, words) = each(
+    (Unit.millimeter, "mm millimeters millimetres 毫米"),
+    (Unit.inch, "in inch inches 英寸"),
+    (Unit.mil, "mil mils thou"),
+  )
+  expect unit_called(each(words.words().list())) == unit
+}
