@@ -14,6 +14,12 @@ pub data Collisions { lines: Set<Int>, pairs: List<Collision>, is_cut_short: Boo
 data Sweep { is_hit: List<Bool>, pairs: List<Collision>, is_cut_short: Bool }
 
 fn collide(a: Placed, b: Placed) -> Bool {
+  // The claims below call this too, so they wouldn't notice if it let some kind of part off.
+  claim if result { a.part.side == b.part.side and overlap(a.outline, b.outline) }
+  claim if a.part.side == b.part.side and overlap(a.outline, b.outline) {
+    result == (a.part.line != b.part.line)
+  }
+
   a.part.line != b.part.line and a.part.side == b.part.side and overlap(a.outline, b.outline)
 }
 

@@ -1,8 +1,9 @@
 // Points and rotated rectangles. Lengths are in millimeters, Y points up, and angles are in degrees
 // counterclockwise.
 
-// Outlines that only touch can seem to cross after rounding, so an overlap has to be deeper.
-const touch_tolerance = 0.001
+// Outlines that only touch can seem to cross after rounding, so an overlap has to be deeper than a
+// micron. The extra nanometer stops rounding from deciding an overlap of exactly one micron.
+const touch_tolerance = 0.001 + 1e-6
 
 pub data Point { x: F64, y: F64 }
 

@@ -5,6 +5,26 @@ test "outlines that only touch don't overlap" {
   expect overlap(bar(0.1, 0.0, 0.0), bar(4.09, 0.0, 180.0))
 }
 
+test "outlines collide if they cross by more than a micron, wherever they are" {
+  (depth, collides) = each((0.0, false), (0.0009, false), (0.001, false), (0.00101, true))
+  (x, y) = each((0.0, 0.0), (0.1, 0.7), (12.345, -67.891), (-25_400.0, 9_999.9))
+  degrees = each(0.0, 30.0, 90.0, 225.0)
+
+  // The second bar is at the first one's end, or along its side.
+  (along, across) = each((4.0 - depth, 0.0), (0.0, 1.0 - depth))
+  (cos, sin) = (degrees.to_radians().cos(), degrees.to_radians().sin())
+  first = bar(x, y, degrees)
+  second = bar(x + along * cos - across * sin, y + along * sin + across * cos, degrees)
+  expect overlap(first, second) == collides and overlap(second, first) == collides
+}
+
+test "a corner collides with an edge by the same micron, whichever outline is first" {
+  (depth, collides) = each((0.0009, false), (0.0011, true))
+  edge = Outline(Point { x: 0.0, y: 0.0 }, 2.0, 2.0, 0.0)
+  corner = Outline(Point { x: 1.0 + 2.0.sqrt() - depth, y: 0.0 }, 2.0, 2.0, 45.0)
+  expect overlap(edge, corner) == collides and overlap(corner, edge) == collides
+}
+
 test "turning an outline can make it hit its neighbor" {
   expect not overlap(bar(0.0, 0.0, 0.0), bar(0.0, 2.0, 0.0))
   expect overlap(bar(0.0, 0.0, 0.0), bar(0.0, 2.0, 90.0))
@@ -71,4 +91,11 @@ test "an outline's bounds are those of its corners" (shape: Shape) {
   wanted = Bounds.around(shape.outline().corners().map(Bounds.at)) else panic("it has corners")
   expect found.left.is_near(wanted.left, 1e-9) and found.right.is_near(wanted.right, 1e-9)
   expect found.top.is_near(wanted.top, 1e-9) and found.bottom.is_near(wanted.bottom, 1e-9)
+}
+
+test "no corner is outside the span that the sweep looks in" (shape: Shape) {
+  outline = shape.outline()
+  for corner in outline.corners() {
+    expect F64(outline.start) - 1e-6 <= corner.x * 1000.0 <= F64(outline.end) + 1e-6
+  }
 }
