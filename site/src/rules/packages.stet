@@ -25,6 +25,13 @@ pub type SizeTable { pub readonly entries: Map<Text, Entry> }
 pub fn SizeTable.new(entries: [Entry]) -> SizeTable {
   claim every _, entry in result.entries { entries.has(entry) }
   claim every entry in entries { result.entries.has(key_of(entry.name)) }
+  claim every i, entry in entries {
+    is_replaced = any later in i + 1..entries.size {
+      key_of(entries[later].name) == key_of(entry.name)
+    }
+
+    is_replaced or result.entries.get(key_of(entry.name)) == entry
+  }
 
   var by_key = Map<Text, Entry>()
   for entry in entries { by_key[key_of(entry.name)] = entry }
@@ -33,10 +40,11 @@ pub fn SizeTable.new(entries: [Entry]) -> SizeTable {
 
 pub fn SizeTable.entry_for(self, name: Str) -> Entry? { @entries.get(key_of(name)) }
 
-// The table has a line for this very name, on which both of these lengths are written.
+// The table has a line for this very name, on which both of these lengths are written. The names
+// aren't compared by `key_of`, so that a looser one would be refused.
 pub spec fn SizeTable.lists(self, name: Str, size: Dimensions) -> Bool {
   @entries.get(key_of(name)) is some(entry)
-    and key_of(entry.name) == key_of(name)
+    and unicode.name_key(entry.name) == unicode.name_key(name)
     and entry.width == size.width
     and entry.height == size.height
 }
