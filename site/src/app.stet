@@ -12,6 +12,9 @@ import ./views/units_section
 // Nothing but the Confirm button confirms the units.
 claim never uses job.Job.confirm except [units_section.ConfirmButton]
 
+// The customer's file is never sent anywhere.
+claim never uses network
+
 view Page() {
   <uploads.DropZone class="app" on.files={opening.open_files(value)}>
     <TopBar/>

@@ -1,6 +1,7 @@
 // Getting a customer's file onto the bench.
 import browser
 import widgets/toasts
+import ./rules/sheet { with_plain_line_ends }
 import ./bench
 
 // Few boards have 10,000 parts, and a file that's over these limits would freeze the page.
@@ -12,9 +13,7 @@ pub action open_files(files: List<File>) {
 
   file = files.first() else return
   name = Files.name(file)
-  if Files.size(file) > most_megabytes * 1_000_000 {
-    return refuse(name, "It's over {most_megabytes} MB.")
-  }
+  if not accept_size(name, Files.size(file)) { return }
 
   bytes = await Files.read_bytes(file) else return refuse(name, "The browser couldn't read it.")
   text = decode(bytes)
@@ -34,9 +33,19 @@ pub action open_files(files: List<File>) {
 }
 
 // Returns false if the text was refused.
-pub fn open_text(name: Str, text: Str) -> Bool {
-  line_ends = max(text.bytes.count(byte => byte == '\n'), text.bytes.count(byte => byte == '\r'))
-  if line_ends > most_lines {
+pub fn open_pasted(text: Str) -> Bool {
+  name = "Pasted text"
+  accept_size(name, text.size) and open_text(name, text)
+}
+
+fn accept_size(name: Str, byte_count: Int) -> Bool {
+  if byte_count <= most_megabytes * 1_000_000 { return true }
+  refuse(name, "It's over {most_megabytes} MB.")
+  false
+}
+
+fn open_text(name: Str, text: Str) -> Bool {
+  if with_plain_line_ends(text).lines().size > most_lines {
     refuse(name, "It has over {most_lines.with_commas()} lines.")
     return false
   }

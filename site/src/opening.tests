@@ -1,4 +1,4 @@
-import test_tabs { css, open_tab }
+import test_tabs { BrowserTab, TabStorageArea, css, open_tab, wait }
 import ./page_helpers { drop, open_with, outline_of, text_of }
 
 with test_tabs
@@ -15,8 +15,9 @@ test "a dropped file is drawn, each part on its own side, at its position and ro
 
 test "a file may be in UTF-8, UTF-16, GBK or Latin-1" {
   rest = ",0603,1,2,0,top"
-  var utf16 = List<u8>()
+  var utf16 = List<u8>(), big_endian = List<u8>()
   for unit in "\u{feff}电1{rest}".to_utf16() { utf16.put_le16(unit) }
+  for unit in "\u{feff}电4{rest}".to_utf16() { big_endian.put_be16(unit) }
   gbk: List<u8> = [0xb5, 0xe7, '2']
   latin1: List<u8> = [0xb5]
   files = [
@@ -24,6 +25,7 @@ test "a file may be in UTF-8, UTF-16, GBK or Latin-1" {
     (concat([gbk, rest]), "电2"),
     (concat([latin1, rest]), "µ"),
     (concat(["\u{feff}电3", rest]), "电3"),
+    (big_endian, "电4"),
   ]
 
   tab = open_tab("/")
@@ -77,6 +79,44 @@ test "a paste of too many lines is refused, and kept to be shortened" {
   tab = open_with("x\n".repeat(20_001))
   expect tab.is_visible("Pasted text wasn't opened. It has over 20,000 lines.")
     and tab.is_visible("Inspect")
+}
+
+test "20,000 lines are opened and one more is refused, however they end" {
+  set_time_limit(120s)
+  ends = each("\n\n", "\r\n\r\n", "\r\r", "\r \n")
+  most = "R1,0603,1,2,0,top{ends.repeat(10_000)}"
+  tab = open_tab("/")
+  drop(tab, "most", most.bytes)
+  drop(tab, "more", "{most}x".bytes)
+  expect text_of(tab, "#file-name") == "most"
+  expect tab.is_visible("more wasn't opened. It has over 20,000 lines.")
+}
+
+test "a paste has the same limit on its size as a file" {
+  set_time_limit(120s)
+  tab = open_with("x".repeat(2_000_001))
+  expect tab.is_visible("Pasted text wasn't opened. It's over 2 MB.")
+}
+
+test "nothing is stored of a file but the packages that are given a size" {
+  tab = open_tab("/")
+  tab.click("Paste rows")
+  tab.paste("Rows to inspect", "SECRET1,USB,1,2,0,top\nJ2,SECRET2,9,2,0,top")
+  wait(10s)
+  expect not all_stored(tab).contains("SECRET")
+
+  tab.click("Inspect")
+  tab.click(css("[role=tab]:nth-of-type(2)"))
+  tab.type("USB along X", "8")
+  tab.press("enter")
+  tab.reload()
+  expect all_stored(tab).contains("USB") and not all_stored(tab).contains("SECRET")
+}
+
+fn all_stored(tab: BrowserTab) -> Text {
+  TabStorageArea.all
+    .flat_map(area => tab.stored_keys(area).filter_map(key => tab.stored(area, key)))
+    .join("\n")
 }
 
 test "a very large board is drawn in full, and names the parts that collide" {

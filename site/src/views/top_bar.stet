@@ -39,7 +39,7 @@ view PasteDialog(on.close) {
   var text = ""
 
   fn inspect() {
-    if opening.open_text("Pasted text", @text) { on.close() }
+    if opening.open_pasted(@text) { on.close() }
   }
 
   <dialog.Dialog aria-label="Paste a placement file" on.close={on.close()}>
