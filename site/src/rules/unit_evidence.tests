@@ -57,3 +57,44 @@ test "a small board's real collisions aren't explained away by larger units" {
   rows = ["0 0", "1 0", "30 20", "31 20", "0 20", "30 0"].map(at => "R 1206 {at} 0 top")
   expect verdict(rows.join("\n")) == (:millimeter, :poor)
 }
+
+// A trial of 100 parts, whose figures a test replaces.
+fn hundred_parts() -> Trial { copy weigh("R 0603 0 0 0 top\n".repeat(100)).trials[0] }
+
+test "a board is plausible from 10 to 400 mm long, as the page says" {
+  (rating, low, high) = each(
+    (Rating.implausible, 4.9, 650.1),
+    (Rating.doubtful, 5.0, 650.0),
+    (Rating.doubtful, 9.9, 400.1),
+    (Rating.fine, 10.0, 400.0),
+  )
+  length = each(low, high)
+  (width, height) = each((length, 1.0), (1.0, length))
+  expect Trial { ..hundred_parts(), width, height }.size_rating() == rating
+}
+
+test "parts plausibly cover from 1% to 80% of a board, as the page says" {
+  (rating, low, high) = each(
+    (Rating.implausible, 0.19, 100.1),
+    (Rating.doubtful, 0.2, 100.0),
+    (Rating.doubtful, 0.99, 80.1),
+    (Rating.fine, 1.0, 80.0),
+  )
+  expect Trial { ..hundred_parts(), coverage: each(low, high) }.coverage_rating() == rating
+}
+
+test "up to a fifth of the parts may plausibly overlap, as the page says" {
+  (rating, fewest, most) = each(
+    (Rating.fine, 0, 20),
+    (Rating.doubtful, 21, 50),
+    (Rating.implausible, 51, 85),
+    (Rating.impossible, 86, 100),
+  )
+  expect Trial { ..hundred_parts(), colliding: each(fewest, most) }.overlap_rating() == rating
+}
+
+test "the area that's covered is that of the busier side" {
+  (busier, other) = each(("top", "bottom"), ("bottom", "top"))
+  text = "U1 LQFP-48 0 0 0 {busier}\nU2 LQFP-48 27 0 0 {busier}\nU3 LQFP-48 0 0 0 {other}"
+  expect weigh(text).trials[0].coverage.is_near(50.0, 1e-9)
+}
