@@ -61,3 +61,24 @@ test "the report counts the rows above the headings, and those that start with #
 
     """
 }
+
+test "the report says what was assumed and chosen, and which parts had no size" {
+  tab = open_with("R1,2512,10,10,0,top\nR2,2512,40,30,0,top\nJ1,USB,-20,20,0,bottom")
+  tab.click("X negated")
+  tab.click("Underside rotations are as seen from below")
+  tab.click("Save report")
+  expect tab.downloads()[0].text().cut_text("Underside: ").1 == """
+    Looks mirrored
+      “X negated” puts 1 of 1 underside parts within the top side's area, against 0 as written.
+      Checked with positions “X negated”, and rotations as seen from below.
+
+    Collisions: No outlines collide. 1 row has no outline, and couldn't be checked.
+
+    Repeated names: 0
+
+    Rows: Outlines are drawn for 2 of 3 rows.
+      With no headings, the columns were taken as name, package, X, Y, rotation and side.
+      Line 3, J1: “USB” has no size in the table, so a cross marks its position.
+
+    """
+}

@@ -18,6 +18,7 @@ test "the grid's lines are as far apart as its caption says" {
   expect text_of(tab, "#figure-top figcaption .end") == "10 mm grid"
   grid = tab.attribute(css("#side-top .grid"), "d") else panic("there's a grid")
   expect grid.contains("M20,") and grid.contains("M30,") and not grid.contains("M25,")
+  expect grid.contains(",-10 ") and grid.contains(",-20 ") and not grid.contains(",-15 ")
 }
 
 test "a quarter turn brings the marked edge to the bottom, and a cross is at its part's position" {
@@ -31,4 +32,17 @@ test "each thumbnail shows its own unit or flip" {
   tab = open_with("{framed}\nC1,1206,15,5,0,bottom")
   expect tab.attribute(css("[data-unit=inch] .dots.on-bottom"), "d") == "M381,-127h0"
   expect tab.attribute(css("[data-flip=left_right] .dots.on-bottom"), "d") == "M45,-5h0"
+  expect tab.attribute(css("[data-flip=left_right] .on-bottom:not(.dots)"), "d")
+    == "M43.4,-4.2 46.6,-4.2 46.6,-5.8 43.4,-5.8Z"
+}
+
+test "a cross is drawn on its own side" {
+  tab = open_with("{framed}\nJ3,USB,15,5,0,bottom")
+  expect text_of(tab, "#side-top .cross") == "J1 | J2"
+    and text_of(tab, "#side-bottom .cross") == "J3"
+}
+
+test "a name is at the middle of its part, and runs along it" {
+  expect open_with(framed).attribute(css(".body text"), "transform")
+    == "translate(20,-10) rotate(-90) scale(0.112)"
 }

@@ -43,6 +43,7 @@ test "what isn't a size is refused" {
 test "a standard size can be swapped, cleared and brought back" {
   tab = open_sizes()
   tab.click("Swap X and Y of 2512")
+  expect ["X", "Y"].map(axis => tab.value("2512 along {axis}").to_float()) == [3.2, 6.3]
   expect outline_of(tab, 1) == "M8.4,-6.85 11.6,-6.85 11.6,-13.15 8.4,-13.15Z"
   enter(tab, "2512 along X", "")
   expect text_of(tab, ".part.body") == ""

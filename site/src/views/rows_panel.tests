@@ -39,3 +39,24 @@ test "the table of rows has every line that isn't blank, and leads to a part" {
   tab.click(css("#rows button", text: "R5"))
   expect text_of(tab, ".part.picked") == "R5"
 }
+
+test "the table of rows says which parts collide, and why a line wasn't read" {
+  tab = open_with(
+    "# Top\nR1,2512,10,10,0,top\nR2,2512,10,10,0,top\nR3,2512,10,10,0,bottom\nR4,2512,1,1,,top"
+  )
+  tab.click("Rows")
+  expect text_of(tab, "#rows td .badge") == "Not a row | Collides | Collides | Drawn | Unreadable"
+  expect text_of(tab, "#rows td small")
+    == "It's a comment. | 2512 | 2512 | 2512 | Its rotation is blank."
+}
+
+test "every undrawn row can be reached, however many there are" {
+  tab = open_with("J,USB,1,1,0,top\n".repeat(60))
+  var seen = tab.texts(css("#undrawn tbody tr > :first-child"))
+  while seen.size < 60 {
+    tab.click("Next page")
+    seen.extend(tab.texts(css("#undrawn tbody tr > :first-child")))
+  }
+
+  expect seen == List.filled_by(60, i => "{i + 1}")
+}

@@ -91,3 +91,12 @@ test "no other control confirms the units, or withdraws a confirmation" {
     expect (control, text_of(tab, "#units-label")) == (control, label)
   }
 }
+
+test "collisions are those of the unit that's drawn, and never reach the other side" {
+  tab = open_with("{three_parts}\nC1,1206,1,1,0,bottom")
+  expect text_of(tab, ".part.colliding") == ""
+  tab.click("Millimeters")
+  expect text_of(tab, ".part.colliding") == "R1 | R2"
+  tab.click("Mils")
+  expect text_of(tab, ".part.colliding") == "R1 | R2 | R3"
+}
