@@ -94,3 +94,11 @@ test "a row is read whatever its name, and wherever the headings are" {
   row = "{each("R1", "FID1", "TP1", "MH1", "DNP", "#REF!", "")},0603,7,2,0,top"
   expect outcomes("{row}\n{headings}\n{row}") == ["7.000", "7.000"]
 }
+
+test "any name and package give a part" (name: Text, package: Text, is_above: Bool) {
+  quoted = [name, package].map(
+    cell => "\"{cell.replace("\"", "\"\"").replace("\n", " ").replace("\r", " ")}\""
+  )
+  row = "{quoted.join(",")},7,2,0,top"
+  expect outcomes(if is_above { "{row}\n{headings}" } else { "{headings}\n{row}" }) == ["7.000"]
+}
