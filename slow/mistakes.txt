@@ -1,0 +1,224 @@
+# For plant_mistakes.py. Each mistake has a title, a file, the text to replace, its replacement,
+# and the part of the gate that should then fail.
+
+# The rules.
+
+A fiducial is taken for a comment
+site/src/rules/sheet.stet
+- start.starts_with("#") and
++ (start.starts_with("#") or start.starts_with("FID")) and
+stet test site/src/rules/rows.tests
+
+A note may have three values
+site/src/rules/sheet.stet
+- separator)) >= 3
++ separator)) >= 4
+stet prove site/src/rules/sheet.stet
+
+Swap X and Y confirms the units
+site/src/views/packages_panel.stet
+- library.change(line.name, :swap)
++ bench.confirm_units()
+stet check
+
+The Chinese words for the back mean top
+site/src/rules/cells.stet
+- "反面" => :bottom
++ "反面" => :top
+stet prove site/src/rules/cells.stet
+
+Outlines may cross by nine microns
+site/src/rules/geometry.stet
+- = 0.001 +
++ = 0.009 +
+stet test site/src/rules/geometry.tests
+
+The lengths of a 2010 are swapped
+site/src/rules/standard_packages.stet
+- "5025", 5.0, 2.5
++ "5025", 2.5, 5.0
+stet test site/src/rules/standard_packages.tests
+
+A part is read with X for its Y
+site/src/rules/rows.stet
+- y: @position(cells, :y)
++ y: @position(cells, :x)
+stet prove site/src/rules/rows.stet
+
+A placed part has another rotation than its row
+site/src/rules/board.stet
+- Placed { part, size, outline }
++ Placed { part: Part { ..part, degrees: 0.0 }, size, outline }
+stet prove site/src/rules/board.stet
+
+A part with no size has another package than its row
+site/src/rules/board.stet
+- Spot { part, center }
++ Spot { part: Part { ..part, package: "" }, center }
+stet prove site/src/rules/board.stet
+
+A flip moves the top side too
+site/src/rules/board.stet
+- { Flip.as_written }
++ { reading.flip }
+stet prove site/src/rules/board.stet
+
+Every note is listed as line 1
+site/src/rules/ledger.stet
+- line: note.line.number, status
++ line: 1, status
+stet prove site/src/rules/ledger.stet
+
+Parts that share a name never collide
+site/src/rules/collisions.stet
+- a.part.line != b.part.line and a.part.side
++ a.part.name != b.part.name and a.part.side
+stet prove site/src/rules/collisions.stet
+
+A package's name matches without its hyphens
+site/src/rules/packages.stet
+- { unicode.name_key(name) }
++ { unicode.name_key(name.replace("-", "")) }
+stet prove site/src/rules/packages.stet
+
+# What once got past the page tests.
+
+The frame has no margin
+site/src/rules/scene.stet
+- parts.grown(max(1.0, parts.longest_side() * 0.05))
++ parts.grown(0.0)
+stet test site/src/views/drawing.tests
+
+The frame isn't turned over with the board
+site/src/rules/scene.stet
+- { @frame.right } else
++ { @frame.left } else
+stet test site/src/views/drawing.tests
+
+The grid is finer than its caption says
+site/src/rules/scene.stet
+- (@grid_step(), @frame
++ (@grid_step() / 2.0, @frame
+stet test site/src/views/drawing.tests
+
+The wrong edge is marked
+site/src/rules/scene.stet
+- [corners[3], corners[0]]
++ [corners[1], corners[2]]
+stet test site/src/views/drawing.tests
+
+A cross has its Y upside down
+site/src/views/drawing.stet
+- {scene.coordinates(spot.center)}
++ {spot.center.x},{spot.center.y}
+stet test site/src/views/drawing.tests
+
+Each unit's thumbnail shows the board that's drawn
+site/src/views/units_section.stet
+- board={trial.board}
++ board={bench.board}
+stet test site/src/views/drawing.tests
+
+Each flip's thumbnail shows the board that's drawn
+site/src/views/mirroring_section.stet
+- board={fit.board}
++ board={bench.board}
+stet test site/src/views/drawing.tests
+
+Unused packages are never listed
+site/src/views/packages_panel.stet
+- @shows_unused or line.parts > 0
++ line.parts > 0
+stet test site/src/views/packages_panel.tests
+
+The evidence ignores how the underside turns
+site/src/bench.stet
+- are_angles_from_below: @job.are_angles_from_below
++ are_angles_from_below: false
+stet test site/src/views/units_section.tests
+
+# The rest of the page, and its report.
+
+The grid is twice as coarse along Y
+site/src/rules/scene.stet
+- (middle.y / step).round() + F64(line)
++ (middle.y / step).round() + F64(2 * line)
+stet test site/src/views/drawing.tests
+
+A cross is drawn on the top, whichever its side
+site/src/views/drawing.stet
+- if spot.part.side == side key
++ if side == :top key
+stet test site/src/views/drawing.tests
+
+A name is drawn away from its part
+site/src/rules/scene.stet
+- translate({@coordinates(outline.center)})
++ translate({@coordinates(from)})
+stet test site/src/views/drawing.tests
+
+A thumbnail outlines the top side twice
+site/src/views/thumbnail.stet
+- side_path(board, side)
++ side_path(board, :top)
+stet test site/src/views/drawing.tests
+
+The table of rows shows no collisions
+site/src/views/rows_panel.stet
+- bench.collisions.lines
++ Set<Int>()
+stet test site/src/views/rows_panel.tests
+
+The table of rows gives no reasons
+site/src/views/rows_panel.stet
+- {listing.reason}
++ {listing.package}
+stet test site/src/views/rows_panel.tests
+
+Only the first page of undrawn rows can be seen
+site/src/views/undrawn_section.stet
+- page_count > 1
++ page_count > 99
+stet test site/src/views/rows_panel.tests
+
+The table of sizes shows X for Y
+site/src/views/packages_panel.stet
+- value={line.height}
++ value={line.width}
+stet test site/src/views/packages_panel.tests
+
+Confirm takes the likeliest unit, and not the one on trial
+site/src/bench.stet
+- unit = @reading.unit
++ unit = @weighing.likeliest
+stet test site/src/views/units_section.tests
+
+Collisions are found in the likeliest unit, and not the one on trial
+site/src/bench.stet
+- find_collisions(@board.placed
++ find_collisions(@weighing.trials[Int(@weighing.likeliest)].board.placed
+stet test site/src/views/units_section.tests
+
+The report doesn't name the flip that was used
+site/src/report.stet
+- {bench.job.flip.label}
++ As written
+stet test site/src/report.tests
+
+The report says that rotations were always seen from above
+site/src/report.stet
+- { "below" }
++ { "above" }
+stet test site/src/report.tests
+
+The report leaves out the parts with no size
+site/src/report.stet
+- in bench.undrawn {
++ in bench.undrawn.filter(listing => listing.status == :unread) {
+stet test site/src/report.tests
+
+The report doesn't say that the columns were assumed
+site/src/report.stet
+- lines.push(caution)
++ _ = caution
+stet test site/src/report.tests
