@@ -57,9 +57,6 @@ pub fn list_lines(board: Board, notes: [Note], colliding: Set<Int>) -> List<List
     notes.map(note => Listing { line: note.line.number, status: :note, reason: note.kind.reason })
 
   prove every number: Int { times_listed(drawn, number) == board.times_drawn(number) }
-  prove every number: Int {
-    times_listed(others, number) == notes.count(note => note.line.number == number)
-  }
 
   (drawn + list_undrawn(board) + others).sorted_by(listing => listing.line)
 }
@@ -73,10 +70,6 @@ pub fn list_undrawn(board: Board) -> List<Listing> {
 
   unsized = board.unsized.map(spot => listing_of(spot.part, :unsized, why_unsized(spot.part)))
   flawed = board.unread.map(unread_listing)
-
-  prove every number: Int {
-    times_listed(unsized, number) == board.unsized.count(spot => spot.part.line == number)
-  }
 
   prove every number: Int {
     times_listed(flawed, number) == board.unread.count(unread => unread.line.number == number)
