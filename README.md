@@ -19,18 +19,25 @@ A web page that draws a circuit board's component placement file, and weighs the
 
 | Rule | Proved | Only tested |
 |-|-|-|
-| Parts on opposite sides never collide. | No collision can be made of parts on opposite sides, and a part is marked only if it overlaps another on its own side. Every such part is marked, and every such pair is listed unless the list is cut short at its limit. | The test of whether two rotated rectangles overlap, which is compared with polygon clipping. |
-| Every row is drawn, or listed with a reason. | Each line that isn't blank becomes one row or one note, such as a comment. Each row is laid out with an outline, or else is in the list of undrawn rows, with a reason that isn't empty. | Splitting the text into lines and cells, telling rows from notes, reading the cells, and that the reason is the right one. |
-| An unknown package never gets a guessed size. | A part gets an outline only if the table has both lengths under its package's name, apart from case and surrounding spaces. The outline has those lengths. | Which spellings count as the same name, turning a length into a float, and editing and saving the table. |
-| Units are labeled as inferred until they're confirmed. | The label ends in "inferred" unless they're confirmed. A new file, other columns or trying a unit leaves them unconfirmed, and new evidence never changes confirmed units. The compiler checks that only the Confirm button's function confirms them. | Which unit is inferred. |
+| Parts on opposite sides never collide. | No collision can be made of parts on opposite sides, and a part is marked only if it overlaps another on its own side. Every such part is marked, whatever its name or package, and every such pair is listed unless the list is cut short at its limit. The words for each side are fixed, and no other word is taken for one. | Whether two rotated rectangles overlap, which is compared with polygon clipping, and tried on each side of the micron. That a side's case and spaces are ignored. |
+| Every row is drawn, or listed with a reason. | From the file's text to the list of its lines, each line that isn't blank appears exactly once. Each row is laid out with an outline, or else is in the list of undrawn rows, with its own reason, which isn't empty. | What counts as the end of a line, splitting a line into cells, that a sound row is read and not refused, and that a flawed one gets the right reason. |
+| A component's row isn't taken for a note. | A note is what its reason says, such as a line that starts with `#`. No note splits into three or more numbers or sides, and none would read as a part, whichever three columns are chosen for X, Y and the rotation. | That a more badly damaged row is still a row, and that exporters' usual notes are notes. Finding the headings. |
+| A part is laid out as its row has it. | Its name, package, position, rotation and side are from its own row's cells, unless you gave a side for the whole file. It keeps them in the layout and in the list of lines. Its center is that position, flipped and scaled as chosen, and its outline is turned by that rotation, reversed on the underside if you ask. | Which heading means which column, reading a number, finding the middle for a flip, and working out an outline's corners. |
+| An unknown package never gets a guessed size. | A part gets an outline just if the table has both lengths under its package's name, as Stet's `unicode.name_key` compares names, which ignores case and surrounding spaces. The outline has those lengths. Of two entries with one name, the later counts. | The standard sizes, which a test lists again in full, and the chips' are checked against their codes. Editing and saving the table. |
+| Units are labeled as inferred until they're confirmed. | The label starts with the unit in use, and ends in "inferred" unless they're confirmed. A new file, other columns or trying a unit leaves them unconfirmed, and new evidence never changes confirmed units. The compiler checks that nothing but the Confirm button's own view reaches `Job.confirm`. | Which unit is inferred, and that the button confirms the one that it names. Only job.stet can set a confirmation, so a function that's added there needs its own claim. |
+| Repeated names are pointed out. | Every name that's on two rows is found, with just the rows that have it. | Reading the name of a flawed row. One that's commented out, or has an open quote, has none. |
 
-Everything else is only tested, including positions, mirroring, repeated names, the report and all that the page shows. The rules are in site/src/rules, the views in site/src/views, and the state beside them.
+The compiler also checks that the page's code never uses the network. That the file isn't stored is only tested.
+
+The proofs are about calls that return, so they don't rule out a panic: indexes and arithmetic are checked at run time. They're about the rules in site/src/rules. The state beside that folder, which passes each rule's answer to the next, is only tested. So are the views in site/src/views, the report, mirroring and the limits on a file's size.
+
+slow/mistakes.txt lists mistakes that a test or a claim has to catch. `slow/plant_mistakes.py` plants each in a copy of the project, and fails if one gets past. It takes about five minutes.
 
 ## What it decides for itself
 
 **Files.** Cells may be separated by commas, semicolons, tabs or spaces, with one row to a line. Headings are recognized in the styles of KiCad, Altium and EasyEDA, and in Chinese. Those were tested on made-up files, and no real exports. Text may be UTF-8, UTF-16 with a byte-order mark, GBK or Latin-1. A row with a blank rotation or side, or the wrong number of cells, is listed and not repaired. A file may have up to 2 MB and 20,000 lines. One of 10,000 parts takes about five seconds to open, and above 2,000 the drawing leaves out most names.
 
-**Rows and notes.** A note is a line of headings, a line above the first of those, a comment that starts with `#`, or a line of empty cells. But a line is a row, wherever it stands and however it starts, if any separator gives it three cells that are numbers or sides. So is a preamble or a comment that has a cell for every column, with three filled in, unless the file is separated by spaces. In doubt it's a row, since a row that can't be drawn is in the report. A row behind a `#` is listed as commented out, and isn't drawn. A spreadsheet's error, such as `#REF!`, doesn't start a comment.
+**Rows and notes.** A note is a line of headings, a line above the first of those, a comment that starts with `#`, or a line of empty cells. But a line is a row, wherever it stands and however it starts, if any separator gives it three cells that are numbers or sides. So is a preamble or a comment that has a cell for every column, with three filled in, unless the file is separated by spaces. In doubt it's a row, since a row that can't be drawn is in the report. Notes are only counted there, and **Rows** lists them, so look there for a row that's too damaged to pass either test. A row behind a `#` is listed as commented out, and isn't drawn. A spreadsheet's error, such as `#REF!`, doesn't start a comment.
 
 **Sizes.** The standard ones are nominal bodies with their leads, turned as KiCad turns them, and haven't been checked against datasheets. A bare 0603 is the imperial one. Names that come in several sizes, such as SOIC-8 and QFN-32, have no standard size. A part with no size is a cross, and isn't checked for collisions.
 
