@@ -102,3 +102,12 @@ test "any name and package give a part" (name: Text, package: Text, is_above: Bo
   row = "{quoted.join(",")},7,2,0,top"
   expect outcomes(if is_above { "{row}\n{headings}" } else { "{headings}\n{row}" }) == ["7.000"]
 }
+
+test "a spare separator doesn't hide a row whose cells are shifted" {
+  file = each(
+    "Ref,Side,Package,X,Y,Rot,Description\nR1,top,0603,7,2,0,\nR2,top,RES,0603,10,20,90,",
+    "Ref,Side,Package,X,Y,Rot,\nR1,top,0603,7,2,0,\nR2,top,0603,10,5,20,90",
+    "Ref Side Package X Y Rot Comment\nR1 top 0603 7 2 0 10k 1%\nR2 top RES 0603 10 20 90 10k",
+  )
+  expect contents(file).map(content => content is :part(_)) == [true, false]
+}
