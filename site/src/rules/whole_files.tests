@@ -1,0 +1,99 @@
+// Writes files of known parts in many layouts, and checks what's read from them.
+import random
+import ./cells { Side }
+import ./helpers { rows_of }
+import ./rows { Row }
+
+table Column | heading: Str {
+  name       | "Ref"
+  package    | "Package"
+  x          | "X"
+  y          | "Y"
+  rotation   | "Rot"
+  side       | "Side"
+  remark     | "Comment"
+}
+
+// How a file is written. `heading_end` and `row_end` are "" or a spare separator.
+data Layout {
+  order: List<Column>,
+  mark: Text,
+  remark: Text = "10k",
+  heading_end: Text = "",
+  row_end: Text = "",
+}
+
+fn shuffled(seed: u64) -> List<Column> {
+  var order: List<Column> = Column.all.map(column => column), dice = random.new(seed)
+  dice.shuffle(edit order)
+  order
+}
+
+fn Layout.headings(self) -> Text {
+  "{@order.map(column => Text(column.heading)).join(@mark)}{@heading_end}"
+}
+
+// The cells of the part with this number.
+fn Layout.cells(self, number: Int) -> List<Text> {
+  @order.map(column => match column {
+    :name => Text("Q{number}")
+    :package => Text("0603")
+    :x => "{10 + number}"
+    :y => "{20 + number}"
+    :rotation => Text("90")
+    :side => Text("bottom")
+    :remark => Text(@remark)
+  })
+}
+
+fn Layout.row(self, number: Int) -> Text { "{@cells(number).join(@mark)}{@row_end}" }
+
+// A row that has a separator in the middle of one cell.
+fn Layout.broken_row(self, number: Int, broken: Column) -> Text {
+  var cells = @cells(number)
+  cells.insert(@order.find(broken) else panic("it has that column"), "7")
+  "{cells.join(@mark)}{@row_end}"
+}
+
+fn is_part(row: Row, number: Int) -> Bool {
+  row.content is :part(part)
+    and (part.name, part.package, part.side) == ("Q{number}", "0603", Side.bottom)
+    and (part.x, part.y, part.degrees) == (F64(10 + number), F64(20 + number), 90.0)
+}
+
+fn is_part_or_listed(row: Row, number: Int) -> Bool {
+  is_part(row, number) or row.content is :flawed(_)
+}
+
+fn expect_only_broken_row_lost(layout: Layout, broken_row: Str) {
+  rows = rows_of([layout.headings(), layout.row(1), broken_row, layout.row(3)].join("\n"))
+  expect is_part(rows[0], 1) and is_part(rows[2], 3)
+  expect is_part_or_listed(rows[1], 2)
+}
+
+test "a row with a separator inside a cell is never drawn as some other part" (seed: u64) {
+  for mark in [",", ";", "\t"] {
+    for (heading_end, row_end) in [("", ""), (mark, ""), ("", mark), (mark, mark)] {
+      for remark in ["", "10k", "100"] {
+        layout = Layout { order: shuffled(seed), mark, remark, heading_end, row_end }
+        for broken in Column.all {
+          expect_only_broken_row_lost(layout, layout.broken_row(2, broken))
+        }
+      }
+    }
+  }
+}
+
+test "nor is it once a spreadsheet has padded the other lines to its length" (seed: u64) {
+  layout = Layout { order: shuffled(seed), mark: ",", heading_end: ",", row_end: "," }
+  for broken in Column.all {
+    expect_only_broken_row_lost(layout, layout.broken_row(2, broken).trim_suffix(","))
+  }
+}
+
+test "nor is a package of two words, where a comment may have any number" (seed: u64) {
+  // A package that's last can't be told from the comment after it.
+  order = shuffled(seed).filter(column => column != :remark and column != :rotation)
+  layout = Layout { order: order + [Column.rotation, :remark], mark: " ", remark: "10k 1%" }
+  expect_only_broken_row_lost(layout, layout.broken_row(2, :package))
+}
