@@ -4,6 +4,7 @@ import ./cells {
 }
 import ./columns { Columns, Field }
 import ./sheet { Format, Line, Sheet, has_few_values, is_comment }
+import ./shifts { Length, lines_up, may_be_shifted, usual_length }
 import ./unit_hints { hinted_unit }
 import ./units { Unit }
 
@@ -16,6 +17,7 @@ pub type Flaw =
   | commented_out
   | open_quote
   | cell_count(found: Int, expected: Int)
+  | shifted
   | no_column(Field)
   | blank(Field)
   | unreadable(field: Field, cell: Text)
@@ -27,7 +29,13 @@ pub type Content = part(Part) | flawed(Flaw)
 pub data Row { line: Line, name: Text, content: Content }
 
 // What's true of the whole file, and is needed to read one row.
-data Reader { format: Format, columns: Columns, has_decimal_comma: Bool, unit: Unit? }
+data Reader {
+  format: Format,
+  columns: Columns,
+  has_decimal_comma: Bool,
+  unit: Unit?,
+  usual_length: Length,
+}
 
 pub fn read_rows(sheet: Sheet, columns: Columns) -> List<Row> {
   claim result.size == sheet.rows.size
@@ -46,6 +54,7 @@ pub fn read_rows(sheet: Sheet, columns: Columns) -> List<Row> {
     columns,
     has_decimal_comma: has_decimal_comma(sheet, columns),
     unit: hinted_unit(sheet, columns),
+    usual_length: usual_length(sheet),
   }
 
   sheet.rows.map(line => reader.row(line))
@@ -79,11 +88,10 @@ spec fn cell_for(cells: [Text], columns: Columns, field: Field) -> Str {
 
 // No part is lost as a note: a note wouldn't read as one, whichever columns are chosen for X, Y and
 // the rotation, so long as they're three different ones.
-pub proof fn no_note_is_a_part(text: Str, columns: Columns, has_decimal_comma: Bool, unit: Unit?) {
-  require has_three_number_columns(columns)
+pub proof fn no_note_is_a_part(text: Str, reader: Reader) {
+  require has_three_number_columns(reader.columns)
 
   claim if Sheet.from_text(text) returns sheet {
-    reader = Reader { format: sheet.format, columns, has_decimal_comma, unit }
     every note in sheet.notes {
       if reader.row(note.line) returns row { row.content is :flawed(_) }
     }
@@ -128,6 +136,7 @@ fn Reader.part(self, cells: [Text], line: Int) -> Part {
 
   proof counts_three_values(self, cells, cells.size)
   if not lines_up(cells, @format) { fail Flaw.cell_count(cells.size, @format.column_count) }
+  if may_be_shifted(cells, @format, @columns, @usual_length) { fail Flaw.shifted }
   Part {
     line,
     name: @cell(cells, :reference),
@@ -137,20 +146,6 @@ fn Reader.part(self, cells: [Text], line: Int) -> Part {
     degrees: @degrees(cells),
     side: @side(cells),
   }
-}
-
-// A cell too many or too few shifts the ones after it, which might still read as numbers.
-fn lines_up(cells: [Text], format: Format) -> Bool {
-  count = format.column_count
-
-  // Protel ends each row with a comment of any number of words.
-  if format.separator == :spaces and format.headings.last() == "Comment" {
-    return cells.size >= count - 1
-  }
-
-  // Either the row or the headings may end in spare separators.
-  if cells.size >= count { return cells[count..].all(cell => cell.is_empty()) }
-  format.headings.size == count and format.headings[cells.size..].all(heading => heading.is_empty())
 }
 
 // Returns "" if the field has no column, or the row ends before it.
@@ -200,6 +195,7 @@ pub fn Flaw.reason(self) -> Text {
     :open_quote => "A quotation mark isn't closed."
     :cell_count(found, expected) =>
       "It has {found.with_noun("cell", "cells")}, and the file has {expected} columns."
+    :shifted => "It has extra cells, so some may have slipped into the wrong columns."
     :no_column(field) => "No column is chosen for the {field.noun}."
     :blank(field) => "Its {field.noun} is blank."
     :unreadable(:side, cell) => "Its side, “{cell}”, is neither top nor bottom."

@@ -109,5 +109,17 @@ test "a spare separator doesn't hide a row whose cells are shifted" {
     "Ref,Side,Package,X,Y,Rot,\nR1,top,0603,7,2,0,\nR2,top,0603,10,5,20,90",
     "Ref Side Package X Y Rot Comment\nR1 top 0603 7 2 0 10k 1%\nR2 top RES 0603 10 20 90 10k",
   )
-  expect contents(file).map(content => content is :part(_)) == [true, false]
+  expect outcomes(file)
+    == ["7.000", "It has extra cells, so some may have slipped into the wrong columns."]
+}
+
+test "a long row is still read where nothing can have slipped" {
+  file = each(
+    "Ref,Side,Package,X,Y,Rot,Description\nR1,top,0603,7,2,0,\nR2,top,0603,7,2,0,Resistor,",
+    "Ref,Side,Package,X,Y,Rot,\nR1,top,0603,7,2,0,\nR2,top,0603,7,2,0,DNP",
+    "Ref,Side,Package,X,Y,Rot,\nR1,top,0603,7,2,0,100\nR2,top,0603,7,2,0,220",
+    "Ref,Package,X,Y,Rot,Side,Pins\nR1,0603,7,2,0,top,2\nR2,0603,7,2,0,top,2,",
+    "Ref Package X Y TB Rot Comment\nR1 0603 7 2 T 0\nR2 0603 7 2 T 0 100 ohm",
+  )
+  expect outcomes(file) == ["7.000", "7.000"]
 }
