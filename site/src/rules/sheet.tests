@@ -109,3 +109,13 @@ test "what exporters write around their rows is still a note" {
 test "a file with no headings has no line of them" {
   expect kinds("#\nR1 0603 1 2 0 top") == ["comment", "row"]
 }
+
+test "a title that names a few columns isn't taken for the headings" {
+  title = each("Pick and place: X, Y, rotation, side", "Component X Y Report")
+  expect kinds("{title}\nRef,Package,X,Y,Rot,Side\nR1,0603,1,2,0,top")
+    == ["preamble", "headings", "row"]
+}
+
+test "the # before indented headings isn't a column" {
+  expect positions(Sheet.from_text("  # Ref Package X Y Rot Side")) == [0, 1, 2, 3, 4, 5]
+}
