@@ -97,3 +97,23 @@ test "nor is a package of two words, where a comment may have any number" (seed:
   layout = Layout { order: order + [Column.rotation, :remark], mark: " ", remark: "10k 1%" }
   expect_only_broken_row_lost(layout, layout.broken_row(2, :package))
 }
+
+test "the headings are found below a title that has a few of their words" (seed: u64) {
+  title = shuffled(seed +% 1).first_items(4).map(column => Text(column.heading))
+  for mark in [",", ";", "\t", " "] {
+    layout = Layout { order: shuffled(seed), mark }
+    for title_mark in [", ", "; ", "\t", " "] {
+      rows = rows_of([title.join(title_mark), layout.headings(), layout.row(1)].join("\n"))
+      expect rows.last() is some(row) and is_part(row, 1)
+    }
+  }
+}
+
+test "headings may be written as a comment, however it starts" (seed: u64) {
+  for mark in [",", ";", "\t", " "] {
+    layout = Layout { order: shuffled(seed), mark }
+    for start in ["#", "# ", "## ", "  # "] {
+      expect rows_of("{start}{layout.headings()}\n{layout.row(1)}") is [row] and is_part(row, 1)
+    }
+  }
+}
