@@ -5,6 +5,8 @@ import ./columns { Columns }
 // Only this many lines are looked at to find the layout.
 const lines_sampled = 200
 
+const comment_start = ascii_set("# \t")
+
 // A spreadsheet writes these in place of a cell whose formula is broken.
 const spreadsheet_errors: List<Text> = [
   "#REF!", "#N/A", "#NAME?", "#VALUE!", "#DIV/0!", "#NUM!", "#NULL!",
@@ -158,21 +160,34 @@ pub fn is_comment(text: Str) -> Bool {
   start.starts_with("#") and not spreadsheet_errors.any(error => start.starts_with(error))
 }
 
+// A title may name a few columns too, so the headings are the first line that names the most.
 fn find_format(lines: [Str]) -> Format {
+  var best: Format? = none, most_found = 0
   for i, text in lines {
     for separator in Separator.all {
       headings = headings_in(text, separator) else continue
-      found = Columns.from_headings(headings).positions
-
-      // A sentence in the preamble may have a few of the same words, but not mostly those.
-      is_prose = separator == :spaces and found.size * 2 < headings.size
-      if found.size >= 3 and not is_prose {
-        return Format { separator, column_count: headings.size, headings, heading_line: i + 1 }
+      found = columns_named(headings, separator)?.positions.size else continue
+      if found > most_found {
+        best = Format { separator, column_count: headings.size, headings, heading_line: i + 1 }
+        most_found = found
       }
+
+      // Spaces come last, since they'd also split a heading of two words.
+      break
     }
   }
 
-  format_without_headings(lines.filter(text => not is_comment(text)))
+  best else format_without_headings(lines.filter(text => not is_comment(text)))
+}
+
+// Returns none if these cells don't look like headings.
+fn columns_named(cells: [Text], separator: Separator) -> Columns? {
+  columns = Columns.from_headings(cells)
+  found = columns.positions.size
+
+  // A sentence may have a few of the same words, but not mostly those.
+  is_prose = separator == :spaces and found * 2 < cells.size
+  if found >= 3 and not is_prose { columns } else { none }
 }
 
 // Picks the separator that splits the most lines into the same number of cells, of four or more.
@@ -193,8 +208,8 @@ fn format_without_headings(lines: [Str]) -> Format {
 
 // KiCad writes its headings as a comment.
 fn headings_in(text: Str, separator: Separator) -> List<Text>? {
-  cells = try split(text.strip_prefix("#") else text, separator)
-  if separator == :spaces { join_axes(cells) } else { cells }
+  if separator != :spaces { return split(text.trim_prefix("#"), separator) }
+  join_axes(try split(text.trim_start_chars(comment_start), separator))
 }
 
 // Protel's "Mid X Mid Y" is two headings, though nothing marks them off from the spaces around.

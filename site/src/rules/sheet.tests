@@ -119,3 +119,7 @@ test "a title that names a few columns isn't taken for the headings" {
 test "the # before indented headings isn't a column" {
   expect positions(Sheet.from_text("  # Ref Package X Y Rot Side")) == [0, 1, 2, 3, 4, 5]
 }
+
+test "headings between tabs aren't split at spaces to find one more" {
+  expect positions(Sheet.from_text("Ref\tPCB Footprint\tX\tY\tRot\tSide")) == [0, -1, 2, 3, 4, 5]
+}
