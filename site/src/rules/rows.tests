@@ -123,3 +123,8 @@ test "a long row is still read where nothing can have slipped" {
   )
   expect outcomes(file) == ["7.000", "7.000"]
 }
+
+test "a second file's rows aren't read by the first's headings" {
+  second = "{each("", "# ")}Ref,Package,Rot,X,Y,Side\nR2,0603,90,10,20,bottom"
+  expect contents("{headings}\nR1,0603,7,2,0,top\n{second}").last() is some(:flawed(_))
+}
