@@ -117,3 +117,23 @@ test "headings may be written as a comment, however it starts" (seed: u64) {
     }
   }
 }
+
+test "of files that are joined, no part is drawn by another's headings" (seed: u64) {
+  for mark in [",", ";", "\t", " "] {
+    for start in ["", "# "] {
+      first = Layout { order: shuffled(seed), mark }
+      second = Layout { order: shuffled(seed +% 1), mark }
+      lines: List<Text> = [
+        first.headings(),
+        first.row(1),
+        "{start}{second.headings()}",
+        second.row(2),
+        "{start}{first.headings().upper_ascii()}",
+        first.row(3),
+      ]
+      rows = rows_of(lines.join("\n")).filter(row => row.line.number % 2 == 0)
+      expect is_part(rows[0], 1) and is_part(rows[2], 3)
+      expect is_part_or_listed(rows[1], 2)
+    }
+  }
+}
