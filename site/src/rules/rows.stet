@@ -15,6 +15,7 @@ pub data Part { key line: Int, name: Text, package: Text, x: F64, y: F64, degree
 
 pub type Flaw =
   | commented_out
+  | other_headings(line: Int)
   | open_quote
   | cell_count(found: Int, expected: Int)
   | shifted
@@ -35,6 +36,7 @@ data Reader {
   has_decimal_comma: Bool,
   unit: Unit?,
   usual_length: Length,
+  other_headings: Map<Int, Int>,
 }
 
 pub fn read_rows(sheet: Sheet, columns: Columns) -> List<Row> {
@@ -55,6 +57,7 @@ pub fn read_rows(sheet: Sheet, columns: Columns) -> List<Row> {
     has_decimal_comma: has_decimal_comma(sheet, columns),
     unit: hinted_unit(sheet, columns),
     usual_length: usual_length(sheet),
+    other_headings: sheet.lines_under_other_headings(),
   }
 
   sheet.rows.map(line => reader.row(line))
@@ -122,6 +125,10 @@ fn Reader.row(self, line: Line) -> Row {
 
   if is_comment(line.text) {
     return Row { line, name: "", content: :flawed(:commented_out) }
+  }
+
+  if @other_headings.get(line.number) is some(headings) {
+    return Row { line, name: "", content: :flawed(:other_headings(headings)) }
   }
 
   cells = split(line.text, @format.separator)
@@ -192,6 +199,7 @@ pub fn Part.label(self) -> Text {
 pub fn Flaw.reason(self) -> Text {
   match self {
     :commented_out => "It starts with “#”, so it seems to be commented out."
+    :other_headings(line) => "It's under the headings on line {line}, which are in another order. Open that file by itself."
     :open_quote => "A quotation mark isn't closed."
     :cell_count(found, expected) =>
       "It has {found.with_noun("cell", "cells")}, and the file has {expected} columns."

@@ -126,5 +126,10 @@ test "a long row is still read where nothing can have slipped" {
 
 test "a second file's rows aren't read by the first's headings" {
   second = "{each("", "# ")}Ref,Package,Rot,X,Y,Side\nR2,0603,90,10,20,bottom"
-  expect contents("{headings}\nR1,0603,7,2,0,top\n{second}").last() is some(:flawed(_))
+  expect outcomes("{headings}\nR1,0603,7,2,0,top\n{second}").last()
+    == "It's under the headings on line 3, which are in another order. Open that file by itself."
+}
+
+test "a comment that names a few columns doesn't start a second file" {
+  expect outcomes("{headings}\n# X, Y, rotation\nR1,0603,7,2,0,top") == ["7.000"]
 }

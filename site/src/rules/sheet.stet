@@ -1,5 +1,5 @@
 // Finds how a file is laid out, and tells its rows from the lines around them.
-import ./cells { Separator, count_values, split }
+import ./cells { Separator, count_values, is_value, split }
 import ./columns { Columns }
 
 // Only this many lines are looked at to find the layout.
@@ -113,6 +113,26 @@ pub fn Format.likely_columns(self) -> Columns {
   } else {
     Columns.from_headings(@headings)
   }
+}
+
+// Files that are joined may have their columns in different orders. This has each line that's under
+// headings which disagree with the format's, with the line of those headings.
+pub fn Sheet.lines_under_other_headings(self) -> Map<Int, Int> {
+  own = @format.likely_columns().positions
+  var found = Map<Int, Int>(), other_line: Int? = none
+  for i, text in @text.lines() {
+    if headings_in(text, @format.separator) is some(cells)
+        and cells.size >= own.size
+        and not cells.any(cell => is_value(cell))
+        and columns_named(cells, @format.separator) is some(named) {
+      disagrees = named.positions.any((field, at) => (own.get(field) else at) != at)
+      other_line = if disagrees { i + 1 } else { none }
+    } else if other_line is some(line) {
+      found[i + 1] = line
+    }
+  }
+
+  found
 }
 
 // A line that may be a component's is a row, wherever it stands and however it starts. A note
