@@ -133,3 +133,15 @@ test "a second file's rows aren't read by the first's headings" {
 test "a comment that names a few columns doesn't start a second file" {
   expect outcomes("{headings}\n# X, Y, rotation\nR1,0603,7,2,0,top") == ["7.000"]
 }
+
+test "with no headings, one odd row doesn't change how the others are split" {
+  file = each(
+    "R1, 0603, 7.0, 2.0, 0, top\nR2, 0603, 1,5, 2, 0, top\nR3, 0603, 7, 2, 0, top",
+    "R1;0603;7,0;2,5;0,0;top\nR2;1,5;2,5;0,0;top\nR3;0603;7,0;2,5;0,0;top",
+  )
+  expect outcomes(file) is ["7.000", _, "7.000"]
+}
+
+test "with no headings, decimal commas between spaces aren't separators" {
+  expect outcomes("R1 0603 7,0 2,5 0,0 top") == ["7.000"]
+}
