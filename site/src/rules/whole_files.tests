@@ -137,3 +137,24 @@ test "of files that are joined, no part is drawn by another's headings" (seed: u
     }
   }
 }
+
+type Oddity = extra_cell | missing_cell | spare_separator | title | date
+
+test "with no headings, the sound rows are read whatever odd line is among them" {
+  mark = each(",", ", ", ",\t", ";", "; ", "\t", " ")
+  fraction = each("", ".0", if mark.has(',') { ".00" } else { ",0" })
+  [first, second, third] = [1, 2, 3].map(
+    n => "Q{n}|0603|{10 + n}{fraction}|{20 + n}{fraction}|90{fraction}|bottom"
+  ) else panic("there are three")
+  odd = match each(Oddity.all) {
+    :extra_cell => second.replace("0603", "0603|7")
+    :missing_cell => second.replace("0603|", "")
+    :spare_separator => "{second}|"
+    :title => "These are on the other side"
+    :date => "Checked by us 08 01 2027"
+  }
+
+  rows = rows_of([first, odd, third].join("\n").replace("|", mark))
+  expect is_part(rows[0], 1) and is_part(rows[2], 3)
+  expect is_part_or_listed(rows[1], 2)
+}
