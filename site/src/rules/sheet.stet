@@ -210,20 +210,36 @@ fn columns_named(cells: [Text], separator: Separator) -> Columns? {
   if found >= 3 and not is_prose { columns } else { none }
 }
 
-// Picks the separator that splits the most lines into the same number of cells, of four or more.
+// Each line that has a part's values votes for a format. A line that merely splits into many cells
+// says little, since commas may be decimal, and spaces may follow another separator.
 fn format_without_headings(lines: [Str]) -> Format {
-  var best = Format { separator: :commas, column_count: 1 }, most_lines = 0
-  for separator in Separator.all {
-    counts = lines.filter_map(text => split(text, separator)?.size).filter(count => count >= 4)
-    for column_count in counts {
-      alike = counts.count(count => count == column_count)
-      if alike > most_lines {
-        (best, most_lines) = (Format { separator, column_count }, alike)
-      }
-    }
+  var votes = lines.filter_map(text => first_format(text, cells => is_cleanly_split(cells)))
+  if votes.is_empty() {
+    votes = lines.filter_map(text => first_format(text, cells => cells.size >= 4))
   }
 
-  best
+  best: read Format? = votes.min_by(
+    vote => (
+      -votes.count(other => other.separator == vote.separator),
+      Int(vote.separator),
+      -votes.count(other => other == vote),
+    )
+  )
+  best else Format { separator: :commas, column_count: 1 }
+}
+
+// A number that still ends in a comma was split at the wrong mark.
+fn is_cleanly_split(cells: [Text]) -> Bool {
+  count_values(cells.filter(cell => not cell.ends_with(","))) >= 3
+}
+
+fn first_format(text: Str, is_wanted: fn([Text]) -> Bool) -> Format? {
+  for separator in Separator.all {
+    cells = split(text, separator) else continue
+    if is_wanted(cells) { return Format { separator, column_count: cells.size } }
+  }
+
+  none
 }
 
 // KiCad writes its headings as a comment.
