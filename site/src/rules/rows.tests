@@ -145,3 +145,11 @@ test "with no headings, one odd row doesn't change how the others are split" {
 test "with no headings, decimal commas between spaces aren't separators" {
   expect outcomes("R1 0603 7,0 2,5 0,0 top") == ["7.000"]
 }
+
+test "“in mm” doesn't mean inches" {
+  expect hint(each("Ref,X (in mm),Y (in mm)", "Units: in mm\n{headings}")) == Unit.millimeter
+}
+
+test "a thousandth of an inch isn't an inch" {
+  expect hint("Ref,X (0.001 inch),Y (0.001 inch)") != Unit.inch
+}
