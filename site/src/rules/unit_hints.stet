@@ -24,14 +24,23 @@ fn usual_suffix(cells: [Text]) -> Unit? {
   Unit.all.first_where(unit => measures.count(measure => measure.unit == unit) * 2 > measures.size)
 }
 
-// Only the word after a colon or an equals sign counts, or "units in stock" would mean inches.
+// Only the word after a colon or an equals sign counts, or "500 units of 3 mm LEDs" would.
 fn stated_in(text: Str) -> Unit? {
-  plain = text.replace("=", ":").replace(",", " ")
-  unit_called(try (try plain.cut(':').1).words().list().first())
+  plain = text.replace("=", ":")
+  phrase = try (try plain.cut(':').1).split(',').list().first_where(part => not part.is_blank())
+  unit_called(try unit_words(phrase).first())
 }
 
 fn first_unit_in(heading: Str) -> Unit? {
   var plain = heading.lower_ascii()
   for bracket in ["(", ")", "[", "]", "（", "）"] { plain = plain.replace(bracket, " ") }
-  plain.words().list().filter_map(word => unit_called(word)).first()
+  unit_words(plain).filter_map(word => unit_called(word)).first()
+}
+
+// The words of a phrase that may name its unit. "0.001 inch" and "tenths of a mil" have none, and
+// "in" means inches only at the end.
+fn unit_words(phrase: Str) -> List<Str> {
+  words = phrase.words().list()
+  if phrase.bytes.any(byte => byte.is_digit()) or words.has("of") { return [] }
+  words.filter(word => word != "in" or words.last() == "in")
 }
