@@ -100,3 +100,20 @@ test "collisions are those of the unit that's drawn, and never reach the other s
   tab.click("Mils")
   expect text_of(tab, ".part.colliding") == "R1 | R2 | R3"
 }
+
+// Three capacitors lie side by side on a diagonal, on an underside that's written from below.
+const slanted = """
+  U1,1206,0,0,0,top
+  U2,1206,20,12,0,top
+  C1,1206,-5,5,135,bottom
+  C2,1206,-6.5,3.5,135,bottom
+  C3,1206,-8,2,135,bottom
+  """
+
+test "an underside that's been put right doesn't count against the units" {
+  tab = open_with(slanted)
+  tab.click("X negated")
+  tab.click("Underside rotations are as seen from below")
+  expect text_of(tab, ".part.colliding") == ""
+  expect text_of(tab, "#units .verdict") == "Millimeters fit far better than the others."
+}
