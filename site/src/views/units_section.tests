@@ -117,3 +117,21 @@ test "an underside that's been put right doesn't count against the units" {
   expect text_of(tab, ".part.colliding") == ""
   expect text_of(tab, "#units .verdict") == "Millimeters fit far better than the others."
 }
+
+test "the evidence for the unit in use is about the board that's drawn, whatever is chosen" {
+  set_time_limit(120s)
+  tab = open_with(slanted)
+  for (label, name) in [("Inches", "inch"), ("Mils", "mil"), ("Millimeters", "millimeter")] {
+    tab.click(label)
+    for flip in ["X negated", "Y negated", "Flipped in X", "Flipped in Y", "As written"] {
+      tab.click(flip)
+      for _ in 0..2 {
+        colliding = tab.count(css(".part.colliding"))
+        expect tab.texts(css("[data-unit={name}] b"))[1] == "{colliding} of 5"
+        expect tab.attribute(css("[data-unit={name}] .on-bottom:not(.dots)"), "d")
+          == tab.attribute(css("#side-top .far-side"), "d")
+        tab.click("Underside rotations are as seen from below")
+      }
+    }
+  }
+}
