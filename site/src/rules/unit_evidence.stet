@@ -1,7 +1,7 @@
 // Weighs the units against each other. Packages keep their size whatever the units are, so units
 // that are too small heap the parts up, and units that are too large scatter them over a huge
 // board.
-import ./board { Board, Reading, lay_out }
+import ./board { Board, Flip, Reading, lay_out }
 import ./cells { Side }
 import ./collisions { find_collisions }
 import ./packages { SizeTable }
@@ -37,10 +37,11 @@ pub fn weigh_units(
   rows: [Row],
   sizes: SizeTable,
   hint: Unit?,
+  flip: Flip = :as_written,
   are_angles_from_below: Bool = false,
 ) -> Weighing {
   trials = Unit.all.map(
-    unit => Trial(lay_out(rows, sizes, Reading { unit, are_angles_from_below }), unit, hint)
+    unit => Trial(lay_out(rows, sizes, Reading { unit, flip, are_angles_from_below }), unit, hint)
   )
   points = trials.map(trial => trial.points()).sorted()
   Weighing {
