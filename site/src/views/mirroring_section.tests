@@ -49,3 +49,11 @@ test "a one-sided board offers no flips" {
   tab = open_with("R1,0603,1,1,0,top")
   expect text_of(tab, "#mirroring .badge") == "Not compared" and not tab.is_visible("As written")
 }
+
+test "a flip that brings in all but one part isn't denied" {
+  underside = [30, 35, 40, 45, 70].map(x => "R{x},0603,-{x},20,0,bottom")
+  tab = open_with("R1,2512,10,10,0,top\nR2,2512,50,30,0,top\n{underside.join("\n")}")
+  expect text_of(tab, "[data-flip=negate_x] b") == "4 of 5 | 0 of 0"
+  expect text_of(tab, "#mirroring .verdict")
+    == "Most of the underside lies outside the top side's area. “X negated” brings in 4 of 5 parts, so it may be mirrored, but that's too few to be sure."
+}
