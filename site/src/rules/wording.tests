@@ -1,0 +1,21 @@
+import ./board { Reading }
+import ./helpers { rows_of, standard_sizes }
+import ./mirroring { check_mirroring }
+
+test "if only a flip brings in most of the underside, the verdict names one that does" {
+  // The top's area ends at about 58 along X and 48 along Y.
+  (x_sign, y_sign) = each(("", ""), ("-", ""), ("", "-"), ("-", "-"))
+  beyond = each(0..=10)
+  underside = List.filled_by(
+    10,
+    i => "R{i} 0603 {x_sign}{if i < beyond { 70 } else { 40 }} {y_sign}{30 + i} 0 bottom",
+  )
+  rows = rows_of("R10 2512 10 20 0 top\nR11 2512 50 40 0 top\n{underside.join("\n")}")
+  mirroring = check_mirroring(rows, standard_sizes, Reading { unit: :millimeter })
+  verdict = mirroring_verdict(mirroring)
+  fitting = mirroring.fits.filter(fit => fit.inside >= 5).map(fit => fit.flip)
+  expect verdict.contains("no flip brings it in") == fitting.is_empty()
+  if not fitting.is_empty() and not fitting.has(:as_written) {
+    expect fitting.any(flip => verdict.contains(flip.label))
+  }
+}
