@@ -64,10 +64,20 @@ pub table mirroring_label(verdict: Verdict) -> Str {
 pub fn mirroring_verdict(mirroring: Mirroring) -> Text {
   match mirroring.verdict {
     :one_sided => "Mirroring can only be judged with parts on both sides."
-    :displaced => "Most of the underside lies outside the top side's area, and no flip brings it in. The sides may have different origins."
+    :displaced => why_displaced(mirroring)
     :aligned => "The underside fits the top clearly better as written than with any flip."
     :undecided => "No flip fits clearly better, but the evidence doesn't rule them all out."
     :mirrored(flip) => why_mirrored(mirroring, mirroring.fit_for(flip))
+  }
+}
+
+fn why_displaced(mirroring: Mirroring) -> Text {
+  outside = "Most of the underside lies outside the top side's area"
+  if mirroring.fits.min_by(fit => -fit.inside) is some(best)
+      and best.inside * 2 >= mirroring.parts {
+    "{outside}. “{best.flip.label}” brings in {best.inside} of {mirroring.parts} parts, so it may be mirrored, but that's too few to be sure."
+  } else {
+    "{outside}, and no flip brings it in. The sides may have different origins."
   }
 }
 
