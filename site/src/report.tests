@@ -82,3 +82,13 @@ test "the report says what was assumed and chosen, and which parts had no size" 
 
     """
 }
+
+test "the report says that the columns were assumed, even once a side has been given" {
+  tab = open_with("R1 10 20 90 0603\nR2 30 25 0 0603")
+  tab.click("Check the columns")
+  tab.type("Every part is on", "Bottom")
+  tab.click("Save report")
+  expect tab.downloads()[0]
+    .text()
+    .contains("With no headings, the columns were taken as name, package, X, Y and rotation.")
+}
