@@ -1,4 +1,6 @@
 import ./board { Reading }
+import ./cells { Side }
+import ./columns { Columns }
 import ./helpers { rows_of, standard_sizes }
 import ./mirroring { check_mirroring }
 
@@ -18,4 +20,12 @@ test "if only a flip brings in most of the underside, the verdict names one that
   if not fitting.is_empty() and not fitting.has(:as_written) {
     expect fitting.any(flip => verdict.contains(flip.label))
   }
+}
+
+test "columns that were guessed are called so, however many, and whatever side is given" {
+  cells: List<Text> = ["R1", "0603", "1", "2", "0", "top", "10k"]
+  var job = Job("a.csv", cells.first_items(each(4..=7)).join(","))
+  only_side: Side? = each(none, some(Side.top), some(Side.bottom))
+  job.set_columns(Columns { ..job.columns, only_side })
+  expect columns_caution(job)?.contains("With no headings, the columns were taken as") == true
 }
