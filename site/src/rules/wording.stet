@@ -129,16 +129,25 @@ pub fn rows_verdict(sheet: Sheet, board: Board) -> Text {
   "{drawn} The file also has {sheet.notes.size.with_noun("line", "lines")} of headings or comments."
 }
 
-// Returns none if the file's headings named every column that's needed.
+// Returns none if every column that's needed was named by a heading, or chosen by the engineer.
 pub fn columns_caution(job: Job) -> Text? {
+  var cautions = List<Text>()
   missing = Field.all.filter(field => not job.columns.gives(field))
   if not missing.is_empty() {
-    return "No column was found for: {missing.map(field => field.noun).join(", ")}."
+    cautions.push("No column was found for: {missing.map(field => field.noun).join(", ")}.")
   }
 
-  if not job.sheet.format.headings.is_empty() or job.columns != job.sheet.format.likely_columns() {
-    return none
+  guessed = job.sheet.format.likely_columns().positions
+  if job.sheet.format.headings.is_empty() and job.columns.positions == guessed {
+    names = guessed.keys().map(field => if field is :x | :y { field.label } else { field.noun })
+    cautions.push("With no headings, the columns were taken as {in_a_list(names)}.")
   }
 
-  "With no headings, the columns were taken as name, package, X, Y, rotation and side."
+  if cautions.is_empty() { none } else { cautions.join(" ") }
+}
+
+fn in_a_list(words: [Str]) -> Text {
+  listed = words.join(", ")
+  (before, some(last)) = listed.cut_last(',') else return listed
+  "{before} and{last}"
 }

@@ -5,7 +5,8 @@ with test_tabs
 
 test "a file with no side is drawn once the engineer says which it is" {
   tab = open_with("R1,2512,10,10,0\nR2,2512,30,20,0")
-  expect text_of(tab, ".alert span") == "No column was found for: side."
+  guessed = "With no headings, the columns were taken as name, package, X, Y and rotation."
+  expect text_of(tab, ".alert span") == "No column was found for: side. {guessed}"
   expect text_of(tab, ".part") == "" and tab.count(css("#undrawn tbody tr")) == 2
   expect tab.count(css(".no-parts", text: "No row could be placed. Findings has the reasons.")) == 2
   tab.click("Check the columns")
@@ -13,7 +14,7 @@ test "a file with no side is drawn once the engineer says which it is" {
   expect text_of(tab, "#side-bottom .part") == "R1 | R2"
   expect text_of(tab, ".no-parts") == "No parts are placed on this side."
   tab.click("Findings")
-  expect text_of(tab, ".alert span") == ""
+  expect text_of(tab, ".alert span") == guessed
 }
 
 test "choosing another column redraws the board, and the units need confirming again" {
