@@ -15,3 +15,8 @@ test "a name repeats across cases, sides and flawed rows, but a blank one doesn'
 
 expect ["c12", "CN1", "IC3A", "LED1", "C"].map(name => kind_of(name))
   == [:capacitor, :other, :chip, :diode, :other]
+
+test "a name repeats even if one of its rows has an open quote" {
+  rows = rows_of("Ref,Package,X,Y,Rot,Side\nR1,\"0603,1,2,0,top\nR1,0603,5,2,0,top")
+  expect find_repeats(rows).map(repeat => repeat.lines()) == [[2, 3]]
+}
