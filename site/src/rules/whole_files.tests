@@ -158,3 +158,17 @@ test "with no headings, the sound rows are read whatever odd line is among them"
   expect is_part(rows[0], 1) and is_part(rows[2], 3)
   expect is_part_or_listed(rows[1], 2)
 }
+
+test "a row keeps its name, whatever is wrong with another of its cells" (seed: u64) {
+  for mark in [",", ";", "\t", " "] {
+    layout = Layout { order: shuffled(seed), mark }
+    for at, column in layout.order {
+      if column == :name { continue }
+      for damage in ["\"\"", "?", "#REF!", "\"7", "7\""] {
+        var cells = layout.cells(1)
+        cells[at] = damage
+        expect rows_of("{layout.headings()}\n{cells.join(mark)}").map(row => row.name) == ["Q1"]
+      }
+    }
+  }
+}
