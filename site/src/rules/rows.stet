@@ -3,7 +3,7 @@ import ./cells {
   Side, count_values, is_value, read_degrees, read_measure, read_side, shows_decimal_comma, split,
 }
 import ./columns { Columns, Field }
-import ./sheet { Format, Line, Sheet, has_few_values, is_comment }
+import ./sheet { Format, Line, Sheet, cells_despite_quotes, has_few_values, is_comment }
 import ./shifts { Length, lines_up, may_be_shifted, usual_length }
 import ./unit_hints { hinted_unit }
 import ./units { Unit }
@@ -131,8 +131,11 @@ fn Reader.row(self, line: Line) -> Row {
     return Row { line, name: "", content: :flawed(:other_headings(headings)) }
   }
 
-  cells = split(line.text, @format.separator)
-    else return Row { line, name: "", content: :flawed(:open_quote) }
+  cells = split(line.text, @format.separator) else {
+    name = @cell(cells_despite_quotes(line.text, @format.separator), :reference)
+    return Row { line, name, content: :flawed(:open_quote) }
+  }
+
   name = @cell(cells, :reference)
   part = @part(cells, line.number) catch flaw { return Row { line, name, content: :flawed(flaw) } }
   Row { line, name, content: :part(part) }

@@ -171,7 +171,7 @@ fn spans_columns(text: Str, format: Format) -> Bool {
   cells.size >= format.column_count and cells.count(cell => not cell.is_empty()) >= 3
 }
 
-fn cells_despite_quotes(text: Str, separator: Separator) -> List<Text> {
+pub fn cells_despite_quotes(text: Str, separator: Separator) -> List<Text> {
   split(text, separator) else split(text.replace("\"", ""), separator) else []
 }
 
