@@ -28,3 +28,9 @@ test "choosing another column redraws the board, and the units need confirming a
   expect outline_of(tab, 1) == "M46.85,-8.4 53.15,-8.4 53.15,-11.6 46.85,-11.6Z"
   expect text_of(tab, "#units-label") == "Millimeters, inferred"
 }
+
+test "a file that's all on one line doesn't offer a column for each of its cells" {
+  tab = open_with(`{"ref":"R1","x":1.5,"y":2.5},`.repeat(300))
+  tab.click("Check the columns")
+  expect tab.count(css(".fields > :first-child option")) == 201
+}
