@@ -51,3 +51,14 @@ test "random use doesn't break the page" {
   open_with("U1,SOT-23,0,0,0,top\nU1,0603,1,0,45,top\nJ1,USB,30,20,0,bottom\nbad")
     .run_random_steps(60)
 }
+
+test "no panel grows with the width of a file" {
+  set_time_limit(120s)
+  line = each("R1,0603,1,2,0,top", "Ref,Package,X,Y,Rot,Side")
+  [wide, wider] =
+    [300, 600].map(count => open_with("{line}{",x".repeat(count)}")) else panic("there are two")
+  for position in 1..=4 {
+    for tab in [wide, wider] { tab.click(css("[role=tab]:nth-of-type({position})")) }
+    expect wider.count(css(".side-panel *")) == wide.count(css(".side-panel *"))
+  }
+}
