@@ -4,6 +4,9 @@ import ../rules/cells { Side }
 import ../rules/columns { Field }
 import ../bench
 
+// A file that's all on one line, such as JSON, has enough cells to freeze the page.
+const most_columns_offered = 200
+
 pub view FilePanel() {
   <section class="finding">
     <h2>"Columns"</h2>
@@ -35,7 +38,7 @@ view ColumnChoice(field: Field) {
       on.change={bench.set_column(field, value)}
     >
       <option value="">"None"</option>
-      for position in 0..format.column_count {
+      for position in 0..min(format.column_count, most_columns_offered) {
         <option value="{position}">
           {format.headings.get(position) else "Column {position + 1}"}
         </option>
