@@ -24,8 +24,13 @@ pub var files_opened = 0
 pub live rows = read_rows(@job.sheet, @job.columns)
 live hint = hinted_unit(@job.sheet, @job.columns)
 
-pub live weighing =
-  weigh_units(@rows, library.sizes, @hint, flip: @job.flip, are_angles_from_below: @job.are_angles_from_below)
+pub live weighing = weigh_units(
+  @rows,
+  library.sizes,
+  @hint,
+  flip: @job.flip,
+  are_angles_from_below: @job.are_angles_from_below,
+)
 
 pub live reading = @job.reading(@weighing.likeliest)
 pub live units_label = @job.units_label(@weighing.likeliest)

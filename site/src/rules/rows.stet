@@ -123,6 +123,9 @@ fn Reader.row(self, line: Line) -> Row {
     result.content is :flawed(_)
   }
 
+  claim result.line == line
+  claim if result.content is :part(part) { is_written_in(part, line, @format, @columns) }
+
   if is_comment(line.text) {
     return Row { line, name: "", content: :flawed(:commented_out) }
   }
