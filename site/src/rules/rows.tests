@@ -153,3 +153,15 @@ test "“in mm” doesn't mean inches" {
 test "a thousandth of an inch isn't an inch" {
   expect hint("Ref,X (0.001 inch),Y (0.001 inch)") != Unit.inch
 }
+
+test "a second file in inches isn't drawn in the first's millimeters" {
+  expect contents("""
+    ## Unit = mm, Angle = deg.
+    # Ref Package PosX PosY Rot Side
+    R1 0603 7 2 0 top
+    ## Unit = inches, Angle = deg.
+    # Ref Package PosX PosY Rot Side
+    C1 0603 0.5 0.5 0 bottom
+    """)
+    is [:part(_), :flawed(_)]
+}
