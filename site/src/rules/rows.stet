@@ -3,6 +3,7 @@ import ./cells {
   Side, count_values, is_value, read_degrees, read_measure, read_side, shows_decimal_comma, split,
 }
 import ./columns { Columns, Field }
+import ./joins { Mismatch, find_mismatches }
 import ./sheet { Format, Line, Sheet, cells_despite_quotes, has_few_values, is_comment }
 import ./shifts { Length, lines_up, may_be_shifted, usual_length }
 import ./unit_hints { hinted_unit }
@@ -15,7 +16,7 @@ pub data Part { key line: Int, name: Text, package: Text, x: F64, y: F64, degree
 
 pub type Flaw =
   | commented_out
-  | other_headings(line: Int)
+  | other_file(Mismatch)
   | open_quote
   | cell_count(found: Int, expected: Int)
   | shifted
@@ -36,7 +37,7 @@ data Reader {
   has_decimal_comma: Bool,
   unit: Unit?,
   usual_length: Length,
-  other_headings: Map<Int, Int>,
+  mismatches: Map<Int, Mismatch>,
 }
 
 pub fn read_rows(sheet: Sheet, columns: Columns) -> List<Row> {
@@ -57,7 +58,7 @@ pub fn read_rows(sheet: Sheet, columns: Columns) -> List<Row> {
     has_decimal_comma: has_decimal_comma(sheet, columns),
     unit: hinted_unit(sheet, columns),
     usual_length: usual_length(sheet),
-    other_headings: sheet.lines_under_other_headings(),
+    mismatches: find_mismatches(sheet),
   }
 
   sheet.rows.map(line => reader.row(line))
@@ -130,8 +131,8 @@ fn Reader.row(self, line: Line) -> Row {
     return Row { line, name: "", content: :flawed(:commented_out) }
   }
 
-  if @other_headings.get(line.number) is some(headings) {
-    return Row { line, name: "", content: :flawed(:other_headings(headings)) }
+  if @mismatches.get(line.number) is some(mismatch) {
+    return Row { line, name: "", content: :flawed(:other_file(mismatch)) }
   }
 
   cells = split(line.text, @format.separator) else {
@@ -205,7 +206,7 @@ pub fn Part.label(self) -> Text {
 pub fn Flaw.reason(self) -> Text {
   match self {
     :commented_out => "It starts with “#”, so it seems to be commented out."
-    :other_headings(line) => "It's under the headings on line {line}, which are in another order. Open that file by itself."
+    :other_file(mismatch) => mismatch.reason()
     :open_quote => "A quotation mark isn't closed."
     :cell_count(found, expected) =>
       "It has {found.with_noun("cell", "cells")}, and the file has {expected} columns."

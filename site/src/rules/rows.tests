@@ -155,7 +155,7 @@ test "a thousandth of an inch isn't an inch" {
 }
 
 test "a second file in inches isn't drawn in the first's millimeters" {
-  expect contents("""
+  expect outcomes("""
     ## Unit = mm, Angle = deg.
     # Ref Package PosX PosY Rot Side
     R1 0603 7 2 0 top
@@ -163,5 +163,15 @@ test "a second file in inches isn't drawn in the first's millimeters" {
     # Ref Package PosX PosY Rot Side
     C1 0603 0.5 0.5 0 bottom
     """)
-    is [:part(_), :flawed(_)]
+    == ["7.000", "Line 4 gives it “in”, unlike the rows above that. Open that file by itself."]
+}
+
+test "a file that contradicts itself above its rows, or in one, is still one file" {
+  expect outcomes("""
+    Units: mm
+    Ref,Package,X (mil),Y (mil),Rot,Side,Note
+    R1,0603,7,2,0,top,Unit: inch
+    R2,0603,7,2,0,top,
+    """)
+    == ["7.000", "7.000"]
 }

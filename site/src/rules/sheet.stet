@@ -1,5 +1,5 @@
 // Finds how a file is laid out, and tells its rows from the lines around them.
-import ./cells { Separator, count_values, is_value, split }
+import ./cells { Separator, count_values, split }
 import ./columns { Columns }
 
 // Only this many lines are looked at to find the layout.
@@ -115,26 +115,6 @@ pub fn Format.likely_columns(self) -> Columns {
   }
 }
 
-// Files that are joined may have their columns in different orders. This has each line that's under
-// headings which disagree with the format's, with the line of those headings.
-pub fn Sheet.lines_under_other_headings(self) -> Map<Int, Int> {
-  own = @format.likely_columns().positions
-  var found = Map<Int, Int>(), other_line: Int? = none
-  for i, text in @text.lines() {
-    if headings_in(text, @format.separator) is some(cells)
-        and cells.size >= own.size
-        and not cells.any(cell => is_value(cell))
-        and columns_named(cells, @format.separator) is some(named) {
-      disagrees = named.positions.any((field, at) => (own.get(field) else at) != at)
-      other_line = if disagrees { i + 1 } else { none }
-    } else if other_line is some(line) {
-      found[i + 1] = line
-    }
-  }
-
-  found
-}
-
 // A line that may be a component's is a row, wherever it stands and however it starts. A note
 // that's taken for a row is only listed as not drawn, but a row that's taken for a note goes
 // unnoticed.
@@ -201,7 +181,7 @@ fn find_format(lines: [Str]) -> Format {
 }
 
 // Returns none if these cells don't look like headings.
-fn columns_named(cells: [Text], separator: Separator) -> Columns? {
+pub fn columns_named(cells: [Text], separator: Separator) -> Columns? {
   columns = Columns.from_headings(cells)
   found = columns.positions.size
 
@@ -243,7 +223,7 @@ fn first_format(text: Str, is_wanted: fn([Text]) -> Bool) -> Format? {
 }
 
 // KiCad writes its headings as a comment.
-fn headings_in(text: Str, separator: Separator) -> List<Text>? {
+pub fn headings_in(text: Str, separator: Separator) -> List<Text>? {
   if separator != :spaces { return split(text.trim_prefix("#"), separator) }
   join_axes(try split(text.trim_start_chars(comment_start), separator))
 }

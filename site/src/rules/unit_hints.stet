@@ -10,12 +10,7 @@ pub fn hinted_unit(sheet: Sheet, columns: Columns) -> Unit? {
   position = try columns.positions.get(:x)
   if usual_suffix(sheet.column(position)) is some(unit) { return unit }
   if first_unit_in(sheet.format.headings.get(position) else "") is some(unit) { return unit }
-  for note in sheet.notes {
-    text = note.line.text.lower_ascii()
-    if text.cut_text("unit").1 is some(rest) and stated_in(rest) is some(unit) { return unit }
-  }
-
-  none
+  sheet.notes.filter_map(note => unit_stated_in(note.line.text)).first()
 }
 
 // Returns the unit that's written after more than half of the numbers.
@@ -24,14 +19,14 @@ fn usual_suffix(cells: [Text]) -> Unit? {
   Unit.all.first_where(unit => measures.count(measure => measure.unit == unit) * 2 > measures.size)
 }
 
-// Only the word after a colon or an equals sign counts, or "500 units of 3 mm LEDs" would.
-fn stated_in(text: Str) -> Unit? {
-  plain = text.replace("=", ":")
+// Only the word after a colon or an equals sign counts, or "a unit with mil spec parts" would.
+pub fn unit_stated_in(line: Str) -> Unit? {
+  plain = (try line.lower_ascii().cut_text("unit").1).replace("=", ":")
   phrase = try (try plain.cut(':').1).split(',').list().first_where(part => not part.is_blank())
   unit_called(try unit_words(phrase).first())
 }
 
-fn first_unit_in(heading: Str) -> Unit? {
+pub fn first_unit_in(heading: Str) -> Unit? {
   var plain = heading.lower_ascii()
   for bracket in ["(", ")", "[", "]", "（", "）"] { plain = plain.replace(bracket, " ") }
   unit_words(plain).filter_map(word => unit_called(word)).first()
