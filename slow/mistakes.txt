@@ -222,3 +222,29 @@ site/src/report.stet
 - lines.push(caution)
 + _ = caution
 stet test site/src/report.tests
+
+# Reading a file that's padded, joined or has no headings.
+
+A long row is never suspected of a shift
+site/src/rules/shifts.stet
+- if extra <= 0 or
++ if extra <= 1 or
+stet test site/src/rules/whole_files.tests
+
+The first line that names three columns is the headings
+site/src/rules/sheet.stet
+- if found > most_found {
++ if most_found == 0 {
+stet test site/src/rules/whole_files.tests
+
+A joined file may be in any unit
+site/src/rules/joins.stet
+- if own_unit is none and count_values
++ if count_values
+stet test site/src/rules/whole_files.tests
+
+The evidence ignores the flip
+site/src/bench.stet
+- flip: @job.flip,
++ flip: :as_written,
+stet test site/src/views/units_section.tests
