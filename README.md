@@ -7,6 +7,19 @@ A web page that draws a circuit board's component placement file, and weighs the
     stet prove
     stet release        # writes the site to site/dist
 
+## Questions for the owner
+
+The spec doesn't settle these, and each can give an engineer a wrong answer.
+
+1. **Should a flip also reverse the underside's rotations?** It moves only positions, since exporters differ. Until the checkbox matches the file, parts at 45° can show collisions that aren't there, or hide real ones.
+2. **Which end of an underside part should be marked?** It's the left edge at 0° as seen from the top, even if rotations are from below. After **Turn over**, it's on the right. So don't check polarity by it.
+3. **Should a unit that's written after every number be binding?** It's only evidence. A small board in "mm" that has real collisions can be drawn in inches, where they vanish, though the page then warns that no unit fits well.
+4. **Are the standard sizes safe to trust?** They haven't been checked against datasheets. A bare 0603 is taken as imperial, and a bare SOT-23 is turned as in KiCad, whichever tool wrote the file. The alternative is to leave bare names without a size.
+5. **Can 1,250 or 1.250 mean thousands?** A point is always decimal, and so is a comma in a file that has semicolons or other decimal commas. So 1,250 mils may be read as 1.25. The alternative is to list such rows as not drawn.
+6. **Should Protel's rows be trusted when a cell may be missing?** They end in a free comment, so a blank rotation before the comment "100" reads as 100°. Refusing that would also refuse every row with no comment.
+7. **Should the report list the notes, and the sizes and columns that you chose?** It only counts the notes, and a row such as `U1 SOT-23 ? ? 0 top` above the headings is one.
+8. **Is nine tenths too much to ask of a flip?** One that brings in 4 parts of 5 is named, but the summary says "Doesn't line up" and not "Looks mirrored".
+
 ## Using it
 
 1. Drop a file on the page, paste its rows, or try a sample.
@@ -22,28 +35,32 @@ A web page that draws a circuit board's component placement file, and weighs the
 | Parts on opposite sides never collide. | No collision can be made of parts on opposite sides, and a part is marked only if it overlaps another on its own side. Every such part is marked, whatever its name or package, and every such pair is listed unless the list is cut short at its limit. The words for each side are fixed, and no other word is taken for one. | Whether two rotated rectangles overlap, which is compared with polygon clipping, and tried on each side of the micron. That a side's case and spaces are ignored. |
 | Every row is drawn, or listed with a reason. | From the file's text to the list of its lines, each line that isn't blank appears exactly once. Each row is laid out with an outline, or else is in the list of undrawn rows, with its own reason, which isn't empty. | What counts as the end of a line, splitting a line into cells, that a sound row is read and not refused, and that a flawed one gets the right reason. |
 | A component's row isn't taken for a note. | A note is what its reason says, such as a line that starts with `#`. No note splits into three or more numbers or sides, and none would read as a part, whichever three columns are chosen for X, Y and the rotation. | That a more badly damaged row is still a row, and that exporters' usual notes are notes. Finding the headings. |
-| A part is laid out as its row has it. | Its name, package, position, rotation and side are from its own row's cells, unless you gave a side for the whole file. It keeps them in the layout and in the list of lines. Its center is that position, flipped and scaled as chosen, and its outline is turned by that rotation, reversed on the underside if you ask. | Which heading means which column, reading a number, finding the middle for a flip, and working out an outline's corners. |
+| A part is laid out as its row has it. | Its name, package, position, rotation and side are from its own row's cells, unless you gave a side for the whole file. It keeps them in the layout and in the list of lines. Its center is that position, flipped and scaled as chosen, and its outline is turned by that rotation, reversed on the underside if you ask. | Which heading means which column, that a row's cells haven't slipped into other columns, reading a number and its decimal mark, finding the middle for a flip, and working out an outline's corners. |
 | An unknown package never gets a guessed size. | A part gets an outline just if the table has both lengths under its package's name, as Stet's `unicode.name_key` compares names, which ignores case and surrounding spaces. The outline has those lengths. Of two entries with one name, the later counts. | The standard sizes, which a test lists again in full, and the chips' are checked against their codes. Editing and saving the table. |
 | Units are labeled as inferred until they're confirmed. | The label starts with the unit in use, and ends in "inferred" unless they're confirmed. A new file, other columns or trying a unit leaves them unconfirmed, and new evidence never changes confirmed units. The compiler checks that nothing but the Confirm button's own view reaches `Job.confirm`. | Which unit is inferred, and that the button confirms the one that it names. Only job.stet can set a confirmation, so a function that's added there needs its own claim. |
-| Repeated names are pointed out. | Every name that's on two rows is found, with just the rows that have it. | Reading the name of a flawed row. One that's commented out, or has an open quote, has none. |
+| Repeated names are pointed out. | Every name that's on two rows is found, with just the rows that have it. | Reading the name of a flawed row. One that's commented out, or is from a joined file that doesn't match, has none. |
 
 The compiler also checks that the page's code never uses the network. That the file isn't stored is only tested.
 
 The proofs are about calls that return, so they don't rule out a panic: indexes and arithmetic are checked at run time. They're about the rules in site/src/rules. The state beside that folder, which passes each rule's answer to the next, is only tested. So are the views in site/src/views, the report, mirroring and the limits on a file's size.
 
-slow/mistakes.txt lists mistakes that a test or a claim has to catch. `slow/plant_mistakes.py` plants each in a copy of the project, and fails if one gets past. It takes about five minutes.
+slow/mistakes.txt lists mistakes that a test or a claim has to catch. `slow/plant_mistakes.py` plants each in a copy of the project, and fails if one gets past. It takes about ten minutes.
 
 ## What it decides for itself
 
-**Files.** Cells may be separated by commas, semicolons, tabs or spaces, with one row to a line. Headings are recognized in the styles of KiCad, Altium and EasyEDA, and in Chinese. Those were tested on made-up files, and no real exports. Text may be UTF-8, UTF-16 with a byte-order mark, GBK or Latin-1. A row with a blank rotation or side, or the wrong number of cells, is listed and not repaired. A file may have up to 2 MB and 20,000 lines. One of 10,000 parts takes about five seconds to open, and above 2,000 the drawing leaves out most names.
+**Files.** Cells may be separated by commas, semicolons, tabs or spaces, with one row to a line. Headings are recognized in the styles of KiCad, Altium and EasyEDA, and in Chinese. Those were tested on made-up files, and no real exports. The headings are the first of the top 200 lines that names the most columns, and you can choose among the first 200 columns. Text may be UTF-8, UTF-16 with a byte-order mark, GBK or Latin-1. Latin-1 that's also valid GBK is shown as that, which garbles "µF" but no number. A file may have up to 2 MB and 20,000 lines. One of 10,000 parts takes about five seconds to open, and one of 20,000 about 25. Above 2,000 parts the drawing leaves out most names.
+
+**Damaged rows.** A row with a blank rotation or side, or the wrong number of cells, is listed and not repaired. Spare separators are allowed, but a row that's longer than the others is listed if its cells may have slipped. A slip that leaves a row the usual length is only noticed if a cell then can't be read.
+
+**Joined files.** Two files may be pasted as one. Rows under headings in another order, or under a mention of another unit, are listed and not drawn.
 
 **Rows and notes.** A note is a line of headings, a line above the first of those, a comment that starts with `#`, or a line of empty cells. But a line is a row, wherever it stands and however it starts, if any separator gives it three cells that are numbers or sides. So is a preamble or a comment that has a cell for every column, with three filled in, unless the file is separated by spaces. In doubt it's a row, since a row that can't be drawn is in the report. Notes are only counted there, and **Rows** lists them, so look there for a row that's too damaged to pass either test. A row behind a `#` is listed as commented out, and isn't drawn. A spreadsheet's error, such as `#REF!`, doesn't start a comment.
 
-**Sizes.** The standard ones are nominal bodies with their leads, turned as KiCad turns them, and haven't been checked against datasheets. A bare 0603 is the imperial one. Names that come in several sizes, such as SOIC-8 and QFN-32, have no standard size. A part with no size is a cross, and isn't checked for collisions.
+**Sizes.** The standard ones are nominal bodies with their leads, turned as KiCad turns them. Names that come in several sizes, such as SOIC-8 and QFN-32, have no standard size. A part with no size is a cross, and isn't checked for collisions.
 
-**Units.** Each unit gets points against it for overlaps, an odd board size, an odd share of the board covered, and disagreeing with a unit that the file mentions. The fewest points win, and a tie goes to the smaller board. The page says when the result is narrow, tied or poor. The thresholds, in unit_evidence.stet, are rules of thumb.
+**Units.** Each unit gets points against it for overlaps, an odd board size, an odd share of the board covered, and disagreeing with a unit that the file mentions. The parts are weighed with the flip and rotations that you've chosen. A mention such as "0.001 inch" is ignored. The fewest points win, and a tie goes to the smaller board. The page says when the result is narrow, tied or poor. The thresholds, in unit_evidence.stet, are rules of thumb.
 
-**Mirroring.** The underside is tried with X or Y negated, and flipped about the middle of the top side's parts. A flip is pointed out if it brings clearly more parts into the top's area, or clearly more capacitors (C1) under chips (U1, IC1). That area has a margin, and grows if the underside spans more. No flip is applied until you choose it. A flip moves only positions, since exporters differ about rotations, which have their own checkbox.
+**Mirroring.** The underside is tried with X or Y negated, and flipped about the middle of the top side's parts. A flip is pointed out if it brings clearly more parts into the top's area, or clearly more capacitors (C1) under chips (U1, IC1). That area has a margin, and grows if the underside spans more. No flip is applied until you choose it. Rotations have their own checkbox.
 
 **Collisions.** An outline is a rectangle centered on the file's position, and turned counterclockwise. Outlines collide if they cross by more than a micron, so touching is allowed and clearance isn't checked. Up to 200 pairs are listed.
 
