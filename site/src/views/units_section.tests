@@ -135,3 +135,39 @@ test "the evidence for the unit in use is about the board that's drawn, whatever
     }
   }
 }
+
+// As millimeters, these are two pairs that collide. As inches, they're far apart.
+const marked_mm = """
+  Ref,Package,X,Y,Rot,Side
+  R1,0603,1mm,1mm,0,top
+  R2,0603,2mm,1mm,0,top
+  R3,0603,8mm,6mm,0,top
+  R4,0603,9mm,6mm,0,top
+  """
+
+test "a file with mm after every position is drawn in millimeters, which are only inferred" {
+  tab = open_with(marked_mm)
+  expect text_of(tab, "#units-label") == "Millimeters, inferred"
+  expect text_of(tab, "#collisions b") == "R1 and R2 | R3 and R4"
+  expect text_of(tab, "#collisions small") == "Top side, 0.600 mm deep | Top side, 0.600 mm deep"
+  expect text_of(tab, "#units .verdict")
+    == "The file writes millimeters after every position, but inches fit better. Ask the customer."
+
+  expect tab.count(css("#units .choice")) == 3
+  tab.click("Inches")
+  expect text_of(tab, "#units-label") == "Inches on trial, millimeters inferred"
+  tab.click("Confirm inches")
+  expect text_of(tab, "#units-label") == "Inches, confirmed"
+}
+
+test "mm in the headings, or after only some numbers, can be outweighed" {
+  tab = open_with(
+    each(
+      marked_mm.replace("mm", "").replace("X,Y", "X(mm),Y(mm)"),
+      marked_mm.replace("9mm,6mm", "9mm,6"),
+    )
+  )
+  expect text_of(tab, "#units-label") == "Inches, inferred"
+  expect text_of(tab, "#units .verdict")
+    == "No unit fits well. Inches fit least badly. Ask the customer."
+}
