@@ -98,3 +98,41 @@ test "the area that's covered is that of the busier side" {
   text = "U1 LQFP-48 0 0 0 {busier}\nU2 LQFP-48 27 0 0 {busier}\nU3 LQFP-48 0 0 0 {other}"
   expect weigh(text).trials[0].coverage.is_near(50.0, 1e-9)
 }
+
+data Position { x: u8, y: u8, has_size: Bool }
+type Positions = List<Position> where 1 <= it.size <= 12
+
+// A row for each position, with `suffix` after its X and its Y.
+fn rows_at(positions: [Position], suffix: Str) -> Text {
+  positions
+    .map(at => "R,{if at.has_size { "1206" } else { "USB" }},{at.x}{suffix},{at.y}{suffix},0,top\n")
+    .join("")
+}
+
+test "a unit after every placed position is inferred, whatever else fits" (
+  positions: Positions,
+  unit: Unit,
+  heading: Unit,
+) {
+  headings = "Ref,Package,X({heading.symbol}),Y({heading.symbol}),Rot,Side\n"
+  for unplaced in ["", "#R,1206,1,2,0,top", "R,1206,1{unit.symbol},2,,top"] {
+    text = headings + rows_at(positions, unit.symbol) + unplaced
+    expect weigh(text, hint: unit).likeliest == unit
+  }
+}
+
+test "if one placed number lacks its unit, the others' is just a mention" (
+  positions: Positions,
+  unit: Unit,
+) {
+  for odd in ["R,1206,1_,2,0,top", "R,USB,1_,2,0,bottom", "R,1206,1,2_,0,top"] {
+    // Two copies outnumber the odd row, so that every row is placed.
+    file = rows_at(positions + positions, "_") + odd
+    expect verdict(file.replace("_", unit.symbol), hint: unit)
+      == verdict(file.replace("_", ""), hint: unit)
+  }
+}
+
+test "a unit isn't inferred from rows that aren't placed" {
+  expect verdict("R1,0603,1in,2in,,top") == (:millimeter, :tied)
+}
