@@ -13,12 +13,11 @@ The spec doesn't settle these, and each can give an engineer a wrong answer.
 
 1. **Should a flip also reverse the underside's rotations?** It moves only positions, since exporters differ. Until the checkbox matches the file, parts at 45° can show collisions that aren't there, or hide real ones.
 2. **Which end of an underside part should be marked?** It's the left edge at 0° as seen from the top, even if rotations are from below. After **Turn over**, it's on the right. So don't check polarity by it.
-3. **Should a unit that's written after every number be binding?** It's only evidence. A small board in "mm" that has real collisions can be drawn in inches, where they vanish, though the page then warns that no unit fits well.
-4. **Are the standard sizes safe to trust?** They haven't been checked against datasheets. A bare 0603 is taken as imperial, and a bare SOT-23 is turned as in KiCad, whichever tool wrote the file. The alternative is to leave bare names without a size.
-5. **Can 1,250 or 1.250 mean thousands?** A point is always decimal, and so is a comma in a file that has semicolons or other decimal commas. So 1,250 mils may be read as 1.25. The alternative is to list such rows as not drawn.
-6. **Should Protel's rows be trusted when a cell may be missing?** They end in a free comment, so a blank rotation before the comment "100" reads as 100°. Refusing that would also refuse every row with no comment.
-7. **Should the report list the notes, and the sizes and columns that you chose?** It only counts the notes, and a row such as `U1 SOT-23 ? ? 0 top` above the headings is one.
-8. **Is nine tenths too much to ask of a flip?** One that brings in 4 parts of 5 is named, but the summary says "Doesn't line up" and not "Looks mirrored".
+3. **Are the standard sizes safe to trust?** They haven't been checked against datasheets. A bare 0603 is taken as imperial, and a bare SOT-23 is turned as in KiCad, whichever tool wrote the file. The alternative is to leave bare names without a size.
+4. **Can 1,250 or 1.250 mean thousands?** A point is always decimal, and so is a comma in a file that has semicolons or other decimal commas. So 1,250 mils may be read as 1.25. The alternative is to list such rows as not drawn.
+5. **Should Protel's rows be trusted when a cell may be missing?** They end in a free comment, so a blank rotation before the comment "100" reads as 100°. Refusing that would also refuse every row with no comment.
+6. **Should the report list the notes, and the sizes and columns that you chose?** It only counts the notes, and a row such as `U1 SOT-23 ? ? 0 top` above the headings is one.
+7. **Is nine tenths too much to ask of a flip?** One that brings in 4 parts of 5 is named, but the summary says "Doesn't line up" and not "Looks mirrored".
 
 ## Using it
 
@@ -37,7 +36,8 @@ The spec doesn't settle these, and each can give an engineer a wrong answer.
 | A component's row isn't taken for a note. | A note is what its reason says, such as a line that starts with `#`. No note splits into three or more numbers or sides, and none would read as a part, whichever three columns are chosen for X, Y and the rotation. | That a more badly damaged row is still a row, and that exporters' usual notes are notes. Finding the headings. |
 | A part is laid out as its row has it. | Its name, package, position, rotation and side are from its own row's cells, unless you gave a side for the whole file. It keeps them in the layout and in the list of lines. Its center is that position, flipped and scaled as chosen, and its outline is turned by that rotation, reversed on the underside if you ask. | Which heading means which column, that a row's cells haven't slipped into other columns, reading a number and its decimal mark, finding the middle for a flip, and working out an outline's corners. |
 | An unknown package never gets a guessed size. | A part gets an outline just if the table has both lengths under its package's name, as Stet's `unicode.name_key` compares names, which ignores case and surrounding spaces. The outline has those lengths. Of two entries with one name, the later counts. | The standard sizes, which a test lists again in full, and the chips' are checked against their codes. Editing and saving the table. |
-| Units are labeled as inferred until they're confirmed. | The label starts with the unit in use, and ends in "inferred" unless they're confirmed. A new file, other columns or trying a unit leaves them unconfirmed, and new evidence never changes confirmed units. The compiler checks that nothing but the Confirm button's own view reaches `Job.confirm`. | Which unit is inferred, and that the button confirms the one that it names. Only job.stet can set a confirmation, so a function that's added there needs its own claim. |
+| Units are labeled as inferred until they're confirmed. | The label starts with the unit in use, and ends in "inferred" unless they're confirmed. A new file, other columns or trying a unit leaves them unconfirmed, and new evidence never changes confirmed units. The compiler checks that nothing but the Confirm button's own view reaches `Job.confirm`. | Which unit has the fewest points, and that the button confirms the one that it names. Only job.stet can set a confirmation, so a function that's added there needs its own claim. |
+| A unit that's written after every placed position is the inferred one. | Just then is it called written, and it's inferred whatever the points are. A part's written unit is the one after both its X and its Y. | Reading the unit in a cell, and which units the verdict says fit better. |
 | Repeated names are pointed out. | Every name that's on two rows is found, with just the rows that have it. | Reading the name of a flawed row. One that's commented out, or is from a joined file that doesn't match, has none. |
 
 The compiler also checks that the page's code never uses the network. That the file isn't stored is only tested.
@@ -58,7 +58,9 @@ slow/mistakes.txt lists mistakes that a test or a claim has to catch. `slow/plan
 
 **Sizes.** The standard ones are nominal bodies with their leads, turned as KiCad turns them. Names that come in several sizes, such as SOIC-8 and QFN-32, have no standard size. A part with no size is a cross, and isn't checked for collisions.
 
-**Units.** Each unit gets points against it for overlaps, an odd board size, an odd share of the board covered, and disagreeing with a unit that the file mentions. The parts are weighed with the flip and rotations that you've chosen. A mention such as "0.001 inch" is ignored. The fewest points win, and a tie goes to the smaller board. The page says when the result is narrow, tied or poor. The thresholds, in unit_evidence.stet, are rules of thumb.
+**Units.** If at least one row is placed, with an outline or a cross, and every placed row has the same unit after both its X and its Y, that unit is the inferred one. It still has to be confirmed. The verdict names any unit with fewer points against it, and then says to ask the customer. A unit in a heading, in a note or after only some numbers is mere evidence, so a small board with real collisions can still be drawn in larger units, where they vanish.
+
+**Points.** Each unit gets points against it for overlaps, an odd board size, an odd share of the board covered, and disagreeing with a unit that the file mentions. The parts are weighed with the flip and rotations that you've chosen. A mention such as "0.001 inch" is ignored. Unless a unit is written throughout, the fewest points win, and a tie goes to the smaller board. The page says when the result is narrow, tied or poor. The thresholds, in unit_evidence.stet, are rules of thumb.
 
 **Mirroring.** The underside is tried with X or Y negated, and flipped about the middle of the top side's parts. A flip is pointed out if it brings clearly more parts into the top's area, or clearly more capacitors (C1) under chips (U1, IC1). That area has a margin, and grows if the underside spans more. No flip is applied until you choose it. Rotations have their own checkbox.
 

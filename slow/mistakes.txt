@@ -41,8 +41,8 @@ stet test site/src/rules/standard_packages.tests
 
 A part is read with X for its Y
 site/src/rules/rows.stet
-- y: @position(cells, :y)
-+ y: @position(cells, :x)
+- y: y.number
++ y: x.number
 stet prove site/src/rules/rows.stet
 
 A placed part has another rotation than its row

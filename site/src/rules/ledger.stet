@@ -124,7 +124,7 @@ spec fn Listing.shows(self, part: Part) -> Bool {
 }
 
 fn listing_of(part: Part, status: Status, reason: Str) -> Listing {
-  Part { line, name, package, x, y, degrees, side } = part
+  Part { line, name, package, x, y, degrees, side, .. } = part
   Listing { line, status, reason, name, package, x, y, degrees, side: side.label }
 }
 

@@ -1,6 +1,7 @@
 // Reads each row as a part, or finds what's wrong with it. Nothing that's missing is filled in.
 import ./cells {
-  Side, count_values, is_value, read_degrees, read_measure, read_side, shows_decimal_comma, split,
+  Measure, Side, count_values, is_value, read_degrees, read_measure, read_side, shows_decimal_comma,
+  split,
 }
 import ./columns { Columns, Field }
 import ./joins { Mismatch, find_mismatches }
@@ -11,8 +12,18 @@ import ./units { Unit }
 
 part proofs/rows
 
-// `x` and `y` are as the file has them, in units that aren't known yet.
-pub data Part { key line: Int, name: Text, package: Text, x: F64, y: F64, degrees: F64, side: Side }
+// `x` and `y` are as the file has them, in units that aren't known yet. `written_unit` is the one
+// that's after both of them, if any.
+pub data Part {
+  key line: Int,
+  name: Text,
+  package: Text,
+  x: F64,
+  y: F64,
+  written_unit: Unit? = none,
+  degrees: F64,
+  side: Side,
+}
 
 pub type Flaw =
   | commented_out
@@ -84,6 +95,9 @@ spec fn has_numbers_of(part: Part, cells: [Text], columns: Columns, has_comma: B
     and read_degrees(cell_for(cells, columns, :rotation), has_decimal_comma: has_comma)
       is some(degrees)
     and identical((part.x, part.y, part.degrees), (x.number, y.number, degrees))
+    and (every unit: Unit {
+      (part.written_unit == unit) == (x.unit == unit and y.unit == unit)
+    })
 }
 
 spec fn cell_for(cells: [Text], columns: Columns, field: Field) -> Str {
@@ -151,12 +165,14 @@ fn Reader.part(self, cells: [Text], line: Int) -> Part {
   proof counts_three_values(self, cells, cells.size)
   if not lines_up(cells, @format) { fail Flaw.cell_count(cells.size, @format.column_count) }
   if may_be_shifted(cells, @format, @columns, @usual_length) { fail Flaw.shifted }
+  (x, y) = (@position(cells, :x), @position(cells, :y))
   Part {
     line,
     name: @cell(cells, :reference),
     package: @cell(cells, :package),
-    x: @position(cells, :x),
-    y: @position(cells, :y),
+    x: x.number,
+    y: y.number,
+    written_unit: if x.unit == y.unit { x.unit } else { none },
     degrees: @degrees(cells),
     side: @side(cells),
   }
@@ -175,14 +191,14 @@ fn Reader.needed_cell(self, cells: [Text], field: Field) -> Text {
   cell
 }
 
-fn Reader.position(self, cells: [Text], field: Field) -> F64 {
+fn Reader.position(self, cells: [Text], field: Field) -> Measure {
   claim if succeeds { @has_value(cells, field) }
 
   cell = @needed_cell(cells, field)
   measure =
     read_measure(cell, has_decimal_comma: @has_decimal_comma) else fail Flaw.unreadable(field, cell)
   if measure.unit is some(unit) and @unit != unit { fail Flaw.odd_unit(unit) }
-  measure.number
+  measure
 }
 
 fn Reader.degrees(self, cells: [Text]) -> F64 {

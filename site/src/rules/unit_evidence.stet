@@ -29,7 +29,8 @@ pub data Trial {
   hint: Unit?,
 }
 
-pub type Confidence = clear | narrow | tied | poor
+// A unit is `written` if every placed row has it after both its X and its Y.
+pub type Confidence = written | clear | narrow | tied | poor
 
 pub data Weighing { trials: List<Trial>, likeliest: Unit, confidence: Confidence }
 
@@ -40,15 +41,60 @@ pub fn weigh_units(
   flip: Flip = :as_written,
   are_angles_from_below: Bool = false,
 ) -> Weighing {
+  // A written unit is the inferred one, whatever the points are, and no other is called written.
+  claim every unit: Unit {
+    is_written_throughout(unit, rows)
+      == (result.confidence == :written and result.likeliest == unit)
+  }
+
   trials = Unit.all.map(
     unit => Trial(lay_out(rows, sizes, Reading { unit, flip, are_angles_from_below }), unit, hint)
   )
+  if written_unit(rows) is some(unit) {
+    return Weighing { trials, likeliest: unit, confidence: :written }
+  }
+
   points = trials.map(trial => trial.points()).sorted()
   Weighing {
     likeliest: likeliest(trials),
     confidence: confidence(points[0], points[1] - points[0]),
     trials,
   }
+}
+
+spec fn is_written_throughout(unit: Unit, rows: [Row]) -> Bool {
+  (any row in rows { row.content is :part(_) })
+    and (every row in rows {
+      if row.content is :part(part) { part.written_unit == unit }
+    })
+}
+
+fn written_unit(rows: [Row]) -> Unit? {
+  claim every unit: Unit { (result == unit) == is_written_throughout(unit, rows) }
+
+  var shared: Unit? = none
+  for done, row in rows {
+    invariant (shared is none) == not rows[..done].any(other => other.content is :part(_))
+    invariant every other in rows[..done] {
+      if other.content is :part(part) { part.written_unit == shared }
+    }
+
+    :part(part) = row.content else continue
+    unit = try part.written_unit
+    if (shared else unit) != unit { return none }
+    shared = unit
+  }
+
+  shared
+}
+
+// The units with fewer points against them than the inferred one, best first.
+pub fn Weighing.better_fits(self) -> List<Unit> {
+  inferred = @trials[Int(@likeliest)].points()
+  @trials
+    .filter(trial => trial.points() < inferred)
+    .sorted_by(trial => trial.points())
+    .map(trial => trial.unit)
 }
 
 // A tie goes to the smaller board, since spreading parts out always hides their overlaps.

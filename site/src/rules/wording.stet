@@ -46,11 +46,19 @@ fn rounded(number: F64) -> Text {
 pub fn units_verdict(weighing: Weighing) -> Text {
   best = weighing.likeliest.label
   match weighing.confidence {
+    :written => why_written(weighing)
     :clear => "{best} fit far better than the others."
     :narrow => "{best} fit best, but only just. Check with the customer."
     :tied => "{best} tie with another unit, so the evidence can't decide. Ask the customer."
     :poor => "No unit fits well. {best} fit least badly. Ask the customer."
   }
+}
+
+fn why_written(weighing: Weighing) -> Text {
+  reason = "The file writes {weighing.likeliest.label.lower_ascii()} after every position"
+  better = weighing.better_fits().map(unit => unit.label.lower_ascii())
+  if better.is_empty() { return "{reason}." }
+  "{reason}, but {better.join(" and ")} fit better. Ask the customer."
 }
 
 pub table mirroring_label(verdict: Verdict) -> Str {

@@ -3,6 +3,7 @@ import ./cells { Side }
 import ./columns { Columns }
 import ./helpers { rows_of, standard_sizes }
 import ./mirroring { check_mirroring }
+import ./unit_evidence { weigh_units }
 
 test "if only a flip brings in most of the underside, the verdict names one that does" {
   // The top's area ends at about 58 along X and 48 along Y.
@@ -28,4 +29,17 @@ test "columns that were guessed are called so, however many, and whatever side i
   only_side: Side? = each(none, some(Side.top), some(Side.bottom))
   job.set_columns(Columns { ..job.columns, only_side })
   expect columns_caution(job)?.contains("With no headings, the columns were taken as") == true
+}
+
+test "the verdict on a written unit names each unit that has fewer points against it" {
+  (rows, verdict) = each(
+    ("R1 2512 0mm 0mm 0 top\nR2 2512 30mm 20mm 0 top", "millimeters after every position."),
+    ("R1 0603 5in 5in 0 top", "inches after every position."),
+    (
+      "R1 0603 0mil 0mil 0 top\nR2 0603 9mil 6mil 0 top",
+      "mils after every position, but millimeters and inches fit better. Ask the customer.",
+    ),
+  )
+  expect units_verdict(weigh_units(rows_of(rows), standard_sizes, none))
+    == "The file writes {verdict}"
 }

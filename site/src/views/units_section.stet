@@ -25,7 +25,8 @@ pub view UnitsSection() {
       <p>
         "A plausible board is 10 to 400 mm long. At most a fifth of its parts overlap, and they "
         "cover 1% to 80% of its busier side. The further a unit is from that, the more counts "
-        "against it. Parts with no size count only toward the board's size."
+        "against it. Parts with no size count only toward the board's size. A unit that's "
+        "written after every placed position is inferred, whatever counts against it."
       </p>
     </details>
   </section>
