@@ -175,3 +175,21 @@ test "a file that contradicts itself above its rows, or in one, is still one fil
     """)
     == ["7.000", "7.000"]
 }
+
+test "a comma that can't mark thousands is decimal, even in a file that writes 500.5" {
+  (cell, x) = each(("0,250", "0.250"), ("1,25", "1.250"))
+  expect outcomes("""
+    Ref;Package;X;Y;Rot;Side
+    R1;0603;{cell};500.5;0;top
+    R2;0603;900.5;900;0;top
+    R3;0603;700;900;0;top
+    """)
+    == [x, "900.500", "700.000"]
+}
+
+test "1,250 is 1.25 between semicolons, if no position has a point" {
+  read =
+    contents("Ref;Package;X;Y;Rot;Side\nR1;0603;1,250;5,500;0;top\nR2;0603;20,500;15,000;0;top")
+  expect read is [:part(first), :part(second)]
+    and [first.x, first.y, second.x, second.y] == [1.25, 5.5, 20.5, 15.0]
+}
