@@ -14,10 +14,9 @@ The spec doesn't settle these, and each can give an engineer a wrong answer.
 1. **Should a flip also reverse the underside's rotations?** It moves only positions, since exporters differ. Until the checkbox matches the file, parts at 45° can show collisions that aren't there, or hide real ones.
 2. **Which end of an underside part should be marked?** It's the left edge at 0° as seen from the top, even if rotations are from below. After **Turn over**, it's on the right. So don't check polarity by it.
 3. **Are the standard sizes safe to trust?** They haven't been checked against datasheets. A bare 0603 is taken as imperial, and a bare SOT-23 is turned as in KiCad, whichever tool wrote the file. The alternative is to leave bare names without a size.
-4. **Can 1,250 or 1.250 mean thousands?** A point is always decimal, and so is a comma in a file that has semicolons or other decimal commas. So 1,250 mils may be read as 1.25. The alternative is to list such rows as not drawn.
-5. **Should Protel's rows be trusted when a cell may be missing?** They end in a free comment, so a blank rotation before the comment "100" reads as 100°. Refusing that would also refuse every row with no comment.
-6. **Should the report list the notes, and the sizes and columns that you chose?** It only counts the notes, and a row such as `U1 SOT-23 ? ? 0 top` above the headings is one.
-7. **Is nine tenths too much to ask of a flip?** One that brings in 4 parts of 5 is named, but the summary says "Doesn't line up" and not "Looks mirrored".
+4. **Should Protel's rows be trusted when a cell may be missing?** They end in a free comment, so a blank rotation before the comment "100" reads as 100°. Refusing that would also refuse every row with no comment.
+5. **Should the report list the notes, and the sizes and columns that you chose?** It only counts the notes, and a row such as `U1 SOT-23 ? ? 0 top` above the headings is one.
+6. **Is nine tenths too much to ask of a flip?** One that brings in 4 parts of 5 is named, but the summary says "Doesn't line up" and not "Looks mirrored".
 
 ## Using it
 
@@ -34,7 +33,7 @@ The spec doesn't settle these, and each can give an engineer a wrong answer.
 | Parts on opposite sides never collide. | No collision can be made of parts on opposite sides, and a part is marked only if it overlaps another on its own side. Every such part is marked, whatever its name or package, and every such pair is listed unless the list is cut short at its limit. The words for each side are fixed, and no other word is taken for one. | Whether two rotated rectangles overlap, which is compared with polygon clipping, and tried on each side of the micron. That a side's case and spaces are ignored. |
 | Every row is drawn, or listed with a reason. | From the file's text to the list of its lines, each line that isn't blank appears exactly once. Each row is laid out with an outline, or else is in the list of undrawn rows, with its own reason, which isn't empty. | What counts as the end of a line, splitting a line into cells, that a sound row is read and not refused, and that a flawed one gets the right reason. |
 | A component's row isn't taken for a note. | A note is what its reason says, such as a line that starts with `#`. No note splits into three or more numbers or sides, and none would read as a part, whichever three columns are chosen for X, Y and the rotation. | That a more badly damaged row is still a row, and that exporters' usual notes are notes. Finding the headings. |
-| A part is laid out as its row has it. | Its name, package, position, rotation and side are from its own row's cells, unless you gave a side for the whole file. It keeps them in the layout and in the list of lines. Its center is that position, flipped and scaled as chosen, and its outline is turned by that rotation, reversed on the underside if you ask. | Which heading means which column, that a row's cells haven't slipped into other columns, reading a number and its decimal mark, finding the middle for a flip, and working out an outline's corners. |
+| A part is laid out as its row has it. | Its name, package, position, rotation and side are from its own row's cells, unless you gave a side for the whole file. It keeps them in the layout and in the list of lines. Its center is that position, flipped and scaled as chosen, and its outline is turned by that rotation, reversed on the underside if you ask. | Which heading means which column, that a row's cells haven't slipped into other columns, reading a number and its decimal mark, refusing a comma that may mark thousands, finding the middle for a flip, and working out an outline's corners. |
 | An unknown package never gets a guessed size. | A part gets an outline just if the table has both lengths under its package's name, as Stet's `unicode.name_key` compares names, which ignores case and surrounding spaces. The outline has those lengths. Of two entries with one name, the later counts. | The standard sizes, which a test lists again in full, and the chips' are checked against their codes. Editing and saving the table. |
 | Units are labeled as inferred until they're confirmed. | The label starts with the unit in use, and ends in "inferred" unless they're confirmed. A new file, other columns or trying a unit leaves them unconfirmed, and new evidence never changes confirmed units. The compiler checks that nothing but the Confirm button's own view reaches `Job.confirm`. | Which unit has the fewest points, and that the button confirms the one that it names. Only job.stet can set a confirmation, so a function that's added there needs its own claim. |
 | A unit that's written after every placed position is the inferred one. | Just then is it called written, and it's inferred whatever the points are. A part's written unit is the one after both its X and its Y. | Reading the unit in a cell, and which units the verdict says fit better. |
@@ -49,6 +48,8 @@ slow/mistakes.txt lists mistakes that a test or a claim has to catch. `slow/plan
 ## What it decides for itself
 
 **Files.** Cells may be separated by commas, semicolons, tabs or spaces, with one row to a line. Headings are recognized in the styles of KiCad, Altium and EasyEDA, and in Chinese. Those were tested on made-up files, and no real exports. The headings are the first of the top 200 lines that names the most columns, and you can choose among the first 200 columns. Text may be UTF-8, UTF-16 with a byte-order mark, GBK or Latin-1. Latin-1 that's also valid GBK is shown as that, which garbles "µF" but no number. A file may have up to 2 MB and 20,000 lines. One of 10,000 parts takes about five seconds to open, and one of 20,000 about 25. Above 2,000 parts the drawing leaves out most names.
+
+**Commas and points.** A position is doubtful if it has one to three digits, other than a lone zero, then a comma and exactly three digits, with or without a sign or a unit. If any X or Y has a decimal point, even in a row that's damaged or commented out, a row with a doubtful position is listed and not drawn. Otherwise a comma is decimal if the file is separated by semicolons or has other decimal commas, so 1,250 mils can still be read as 1.25 where no position has a point. A point is always decimal, so 1.250 is never 1250.
 
 **Damaged rows.** A row with a blank rotation or side, or the wrong number of cells, is listed and not repaired. Spare separators are allowed, but a row that's longer than the others is listed if its cells may have slipped. A slip that leaves a row the usual length is only noticed if a cell then can't be read.
 

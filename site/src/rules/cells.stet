@@ -58,6 +58,22 @@ pub fn shows_decimal_comma(cell: Str) -> Bool {
   fraction.size != 3 or digits == "0" or digits.size > 3
 }
 
+// Whether a cell is a number such as 1,250 or -12,500mil.
+pub fn may_mark_thousands(cell: Str) -> Bool {
+  (whole, some(fraction)) = cut_unit(cell).0.cut(',') else return false
+  digits = whole.strip_prefix("-") else whole.strip_prefix("+") else whole
+  1 <= digits.size <= 3
+    and digits != "0"
+    and fraction.size == 3
+    and [digits, fraction].all(group => group.bytes.all(byte => byte.is_digit()))
+}
+
+// Whether a cell is a number such as 500.5 or 1,250.5.
+pub fn shows_decimal_point(cell: Str) -> Bool {
+  (whole, some(fraction)) = cut_unit(cell).0.cut('.') else return false
+  "{whole.replace(",", "")}.{fraction}".to_float() is not none
+}
+
 fn read_number(text: Str, has_decimal_comma: Bool) -> F64? {
   number = try if has_decimal_comma { text.replace(",", ".").to_float() } else { text.to_float() }
   if number.abs() <= largest_number { number } else { none }

@@ -36,6 +36,8 @@ test "rotations and sides are read as the common tools write them" {
 test "no text makes a reader panic" (text: Text, separator: Separator) {
   _ = split(text, separator)
   _ = shows_decimal_comma(text)
+  _ = shows_decimal_point(text)
+  _ = may_mark_thousands(text)
   _ = read_degrees(text)
 }
 

@@ -1,7 +1,7 @@
 // Reads each row as a part, or finds what's wrong with it. Nothing that's missing is filled in.
 import ./cells {
-  Measure, Side, count_values, is_value, read_degrees, read_measure, read_side, shows_decimal_comma,
-  split,
+  Measure, Side, count_values, is_value, may_mark_thousands, read_degrees, read_measure, read_side,
+  shows_decimal_comma, shows_decimal_point, split,
 }
 import ./columns { Columns, Field }
 import ./joins { Mismatch, find_mismatches }
@@ -35,6 +35,7 @@ pub type Flaw =
   | blank(Field)
   | unreadable(field: Field, cell: Text)
   | odd_unit(Unit)
+  | doubtful_comma(field: Field, cell: Text)
 
 pub type Content = part(Part) | flawed(Flaw)
 
@@ -46,6 +47,7 @@ data Reader {
   format: Format,
   columns: Columns,
   has_decimal_comma: Bool,
+  has_decimal_point: Bool,
   unit: Unit?,
   usual_length: Length,
   mismatches: Map<Int, Mismatch>,
@@ -67,6 +69,7 @@ pub fn read_rows(sheet: Sheet, columns: Columns) -> List<Row> {
     format: sheet.format,
     columns,
     has_decimal_comma: has_decimal_comma(sheet, columns),
+    has_decimal_point: has_decimal_point(sheet, columns),
     unit: hinted_unit(sheet, columns),
     usual_length: usual_length(sheet),
     mismatches: find_mismatches(sheet),
@@ -133,6 +136,15 @@ fn has_decimal_comma(sheet: Sheet, columns: Columns) -> Bool {
     or numeric.any(position => sheet.column(position).any(cell => shows_decimal_comma(cell)))
 }
 
+// Even a row that's damaged or commented out shows how the file writes its positions.
+fn has_decimal_point(sheet: Sheet, columns: Columns) -> Bool {
+  positions = [Field.x, Field.y].filter_map(field => columns.positions.get(field))
+  sheet.rows.any(line => {
+    cells = cells_despite_quotes(line.text, sheet.format.separator)
+    positions.any(at => cells.get(at) is some(cell) and shows_decimal_point(cell))
+  })
+}
+
 fn Reader.row(self, line: Line) -> Row {
   claim if has_few_values(line.text) and has_three_number_columns(@columns) {
     result.content is :flawed(_)
@@ -166,7 +178,7 @@ fn Reader.part(self, cells: [Text], line: Int) -> Part {
   if not lines_up(cells, @format) { fail Flaw.cell_count(cells.size, @format.column_count) }
   if may_be_shifted(cells, @format, @columns, @usual_length) { fail Flaw.shifted }
   (x, y) = (@position(cells, :x), @position(cells, :y))
-  Part {
+  part = Part {
     line,
     name: @cell(cells, :reference),
     package: @cell(cells, :package),
@@ -176,6 +188,14 @@ fn Reader.part(self, cells: [Text], line: Int) -> Part {
     degrees: @degrees(cells),
     side: @side(cells),
   }
+
+  // This comes last, so that a row with a definite flaw is listed for that.
+  for field in [Field.x, Field.y] {
+    cell = @cell(cells, field)
+    if @has_decimal_point and may_mark_thousands(cell) { fail Flaw.doubtful_comma(field, cell) }
+  }
+
+  part
 }
 
 // Returns "" if the field has no column, or the row ends before it.
@@ -232,5 +252,6 @@ pub fn Flaw.reason(self) -> Text {
     :unreadable(:side, cell) => "Its side, “{cell}”, is neither top nor bottom."
     :unreadable(field, cell) => "Its {field.noun}, “{cell}”, can't be read as a number."
     :odd_unit(unit) => "Its position is marked “{unit.symbol}”, unlike the rest of the file."
+    :doubtful_comma(field, cell) => "The comma in its {field.noun}, “{cell}”, may mark thousands, since the file also has decimal points."
   }
 }

@@ -84,7 +84,7 @@ test "a row from Protel may end in a comment of several words" {
   ) == ["7.000"]
 }
 
-test "a row behind a # is listed, and has no say in how the others are read" {
+test "a row behind a # is listed, and has no say in the others' units" {
   reason = "It starts with “#”, so it seems to be commented out."
   expect outcomes("#R1,0603,1mil,2mil,0,top\n #R2,0603,3mil,2mil,0,top\nR3,0603,7mm,2mm,0,top")
     == [reason, reason, "7.000"]
