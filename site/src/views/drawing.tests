@@ -1,4 +1,4 @@
-import test_tabs { css }
+import test_tabs { BrowserTab, css }
 import ../page_helpers { open_with, text_of }
 
 with test_tabs
@@ -45,4 +45,35 @@ test "a cross is drawn on its own side" {
 test "a name is at the middle of its part, and runs along it" {
   expect open_with(framed).attribute(css(".body text"), "transform")
     == "translate(20,-10) rotate(-90) scale(0.112)"
+}
+
+// The ends of the mark that's drawn for a line of the file, in order. Y points down.
+fn mark_of(tab: BrowserTab, line: Int) -> List<Text> {
+  path = tab.attribute(css(".stage [data-line='{line}'] .edge"), "d") else panic("it has a mark")
+  path.trim_prefix("M").words().list().map(point => Text(point)).sorted()
+}
+
+test "a diode that's rotated from below has its mark at the same end, whichever way it's seen" {
+  tab = open_with("""
+    Ref,Package,X,Y,Rot,Side
+    R1,0603,0,0,0,top
+    R2,0603,30,20,0,top
+    D1,SOD-123,10,10,0,bottom
+    D2,SOD-123,20,10,90,bottom
+    """)
+
+  // Unticked and from above, D1's is on its left and D2's is at its bottom.
+  expect mark_of(tab, 4) == ["8.15,-10.8", "8.15,-9.2"]
+  expect mark_of(tab, 5) == ["19.2,-8.15", "20.8,-8.15"]
+
+  // So they are when ticked and from below, where the centers are at -10 and -20.
+  tab.click("Underside rotations are as seen from below")
+  tab.click("Turn over")
+  expect mark_of(tab, 4) == ["-11.85,-10.8", "-11.85,-9.2"]
+  expect mark_of(tab, 5) == ["-19.2,-8.15", "-20.8,-8.15"]
+
+  // Turned back, D1's is on its right.
+  tab.click("Turn over")
+  expect mark_of(tab, 4) == ["11.85,-10.8", "11.85,-9.2"]
+  expect mark_of(tab, 5) == ["19.2,-8.15", "20.8,-8.15"]
 }
