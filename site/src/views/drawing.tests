@@ -1,5 +1,5 @@
 import test_tabs { BrowserTab, css }
-import ../page_helpers { open_with, text_of }
+import ../page_helpers { open_with, outline_of, text_of }
 
 with test_tabs
 
@@ -47,10 +47,14 @@ test "a name is at the middle of its part, and runs along it" {
     == "translate(20,-10) rotate(-90) scale(0.112)"
 }
 
-// The ends of the mark that's drawn for a line of the file, in order. Y points down.
+// A path's points, whichever way round it goes. Y points down.
+fn points_of(path: Str) -> List<Text> {
+  path.trim_prefix("M").trim_suffix("Z").words().list().map(point => Text(point)).sorted()
+}
+
+// The ends of the mark that's drawn for a line of the file.
 fn mark_of(tab: BrowserTab, line: Int) -> List<Text> {
-  path = tab.attribute(css(".stage [data-line='{line}'] .edge"), "d") else panic("it has a mark")
-  path.trim_prefix("M").words().list().map(point => Text(point)).sorted()
+  points_of(tab.attribute(css(".stage [data-line='{line}'] .edge"), "d") else panic("it has one"))
 }
 
 test "a diode that's rotated from below has its mark at the same end, whichever way it's seen" {
@@ -76,4 +80,35 @@ test "a diode that's rotated from below has its mark at the same end, whichever 
   tab.click("Turn over")
   expect mark_of(tab, 4) == ["11.85,-10.8", "11.85,-9.2"]
   expect mark_of(tab, 5) == ["19.2,-8.15", "20.8,-8.15"]
+}
+
+// All that's drawn for a line of the file: its corners, its mark and where its name is.
+fn look_of(tab: BrowserTab, line: Int) -> (List<Text>, List<Text>, Text?) {
+  outline = outline_of(tab, line) else panic("it has an outline")
+  name = tab.attribute(css(".stage [data-line='{line}'] text"), "transform")
+  (points_of(outline), mark_of(tab, line), name)
+}
+
+test "seen from where its rotation is measured, an underside part looks as a top part does" {
+  set_time_limit(120s)
+  (package, is_from_below) = (each("SOD-123", "SOT-23"), each(false, true))
+  angles = [0, 30, 45, 90, 135, 180, 200, 270, -60, 405]
+
+  // Each pair lands on one spot, since turning the board over negates X.
+  sign = if is_from_below { "-" } else { "" }
+  pairs = angles.map(
+    angle => "D1,{package},10mm,5mm,{angle},top\nD2,{package},{sign}10mm,5mm,{angle},bottom"
+  )
+  tab = open_with(pairs.join("\n"))
+  if is_from_below { tab.click("Underside rotations are as seen from below") }
+  tops = List.filled_by(angles.size, i => look_of(tab, 2 * i + 1))
+  if is_from_below { tab.click("Turn over") }
+  for i, angle in angles { expect (angle, look_of(tab, 2 * i + 2)) == (angle, tops[i]) }
+}
+
+test "the checkbox leaves the top side's marks alone" {
+  tab = open_with("{framed}\nC1,1206,15,5,0,bottom")
+  before = look_of(tab, 2)
+  tab.click("Underside rotations are as seen from below")
+  expect look_of(tab, 2) == before
 }
