@@ -47,8 +47,8 @@ stet prove site/src/rules/rows.stet
 
 A placed part has another rotation than its row
 site/src/rules/board.stet
-- Placed { part, size, outline }
-+ Placed { part: Part { ..part, degrees: 0.0 }, size, outline }
+- Placed { part, size, outline,
++ Placed { part: Part { ..part, degrees: 0.0 }, size, outline,
 stet prove site/src/rules/board.stet
 
 A part with no size has another package than its row

@@ -19,8 +19,9 @@ pub table Flip | label: Str {
 // The things that a file leaves unsaid.
 pub data Reading { unit: Unit, flip: Flip = :as_written, are_angles_from_below: Bool = false }
 
-// A part that's drawn with its outline.
-pub data Placed { part: Part, size: Dimensions, outline: Outline }
+// A part that's drawn with its outline. If its rotation is as seen from below, then from the top
+// it's a mirror image.
+pub data Placed { part: Part, size: Dimensions, outline: Outline, is_mirror_image: Bool }
 
 // A part whose position is known, whether or not its size is.
 pub data Spot { part: Part, center: Point }
@@ -59,9 +60,10 @@ pub fn lay_out(rows: [Row], sizes: SizeTable, reading: Reading) -> Board {
       :part(part) => {
         center = center_of(part, reading, middle)
         if sizes.size_of(part.package) is some(size) {
-          outline =
-            Outline(center, to_float(size.width), to_float(size.height), degrees_of(part, reading))
-          board.placed.push(Placed { part, size, outline })
+          is_mirror_image = part.side == :bottom and reading.are_angles_from_below
+          degrees = if is_mirror_image { -part.degrees } else { part.degrees }
+          outline = Outline(center, to_float(size.width), to_float(size.height), degrees)
+          board.placed.push(Placed { part, size, outline, is_mirror_image })
         } else {
           board.unsized.push(Spot { part, center })
         }
@@ -129,6 +131,7 @@ spec fn is_at(part: Part, center: Point, reading: Reading, axis: Point) -> Bool 
 spec fn is_turned_as_written(placed: Placed, reading: Reading) -> Bool {
   is_reversed = placed.part.side == :bottom and reading.are_angles_from_below
   placed.outline.is_turned_by(if is_reversed { -placed.part.degrees } else { placed.part.degrees })
+    and placed.is_mirror_image == is_reversed
 }
 
 // This is in the file's own units.
@@ -154,10 +157,6 @@ fn center_of(part: Part, reading: Reading, middle: Point) -> Point {
   }
 
   Point { x: x * reading.unit.millimeters, y: y * reading.unit.millimeters }
-}
-
-fn degrees_of(part: Part, reading: Reading) -> F64 {
-  if part.side == :bottom and reading.are_angles_from_below { -part.degrees } else { part.degrees }
 }
 
 // Every part that has a position.

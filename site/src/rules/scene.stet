@@ -1,5 +1,5 @@
 // Turns a board's millimeters into a drawing's coordinates, in which Y points down.
-import ./board { Board }
+import ./board { Board, Placed }
 import ./cells { Side }
 import ./geometry { Bounds, Outline, Point }
 
@@ -66,10 +66,10 @@ pub fn Scene.dots_path(self, board: Board, side: Side) -> Text {
   spots.map(spot => "M{@coordinates(spot.center)}h0").join("")
 }
 
-// The edge that's on the left at 0°, which shows which way round a part is.
-pub fn Scene.marked_edge(self, outline: Outline) -> Text {
-  corners = outline.corners()
-  @path([corners[3], corners[0]])
+// The edge that's on the left at 0°, as seen from where the part's rotation is measured.
+pub fn Scene.marked_edge(self, placed: Placed) -> Text {
+  corners = placed.outline.corners()
+  @path(if placed.is_mirror_image { [corners[2], corners[1]] } else { [corners[3], corners[0]] })
 }
 
 // A power of ten that gives from 3 to 30 squares.

@@ -43,7 +43,7 @@ pub view Drawing(side: Side, scene: Scene) {
 view Body(placed: Placed, scene: Scene) {
   <Pickable part={placed.part} class="body {kind_of(placed.part.name).name}">
     <path class="outline" d={scene.outline_path(placed.outline)}/>
-    <path class="edge" d={scene.marked_edge(placed.outline)}/>
+    <path class="edge" d={scene.marked_edge(placed)}/>
     if shows_name(placed.part.line) {
       <text transform={scene.name_transform(placed.outline, placed.part.label())}>
         {placed.part.label()}
