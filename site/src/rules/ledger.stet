@@ -10,7 +10,7 @@ pub table Status | label: Str {
   drawn          | "Drawn"
   colliding      | "Collides"
   unsized        | "No size"
-  unread         | "Unreadable"
+  unread         | "Not placed"
   note           | "Not a row"
 }
 

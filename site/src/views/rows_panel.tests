@@ -33,7 +33,7 @@ test "the table of rows has every line that isn't blank, and leads to a part" {
   tab = open_with(mixed)
   tab.click("Rows")
   expect text_of(tab, "#rows td .badge")
-    == "Not a row | Drawn | Unreadable | No size | Unreadable | No size | Drawn | Not a row"
+    == "Not a row | Drawn | Not placed | No size | Not placed | No size | Drawn | Not a row"
   expect text_of(tab, "#rows tbody tr:nth-child(2) > :nth-child(n+3)")
     == "10 | 10.0625 | 90 | Top | Drawn"
   tab.click(css("#rows button", text: "R5"))
@@ -45,7 +45,7 @@ test "the table of rows says which parts collide, and why a line wasn't read" {
     "# Top\nR1,2512,10,10,0,top\nR2,2512,10,10,0,top\nR3,2512,10,10,0,bottom\nR4,2512,1,1,,top"
   )
   tab.click("Rows")
-  expect text_of(tab, "#rows td .badge") == "Not a row | Collides | Collides | Drawn | Unreadable"
+  expect text_of(tab, "#rows td .badge") == "Not a row | Collides | Collides | Drawn | Not placed"
   expect text_of(tab, "#rows td small")
     == "It's a comment. | 2512 | 2512 | 2512 | Its rotation is blank."
 }
