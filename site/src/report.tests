@@ -1,4 +1,4 @@
-import test_tabs
+import test_tabs { css }
 import ./page_helpers { open_with, text_of }
 
 with test_tabs
@@ -91,4 +91,47 @@ test "the report says that the columns were assumed, even once a side has been g
   expect tab.downloads()[0]
     .text()
     .contains("With no headings, the columns were taken as name, package, X, Y and rotation.")
+}
+
+test "2,000 sound rows and one that's commented out are counted in one style" {
+  set_time_limit(120s)
+  grid = List.filled_by(2000, i => "R{i + 1},0603,{i % 50 * 3},{i / 50 * 3},0,top\n")
+  tab = open_with("Ref,Package,X,Y,Rot,Side\n{grid.join("")}#R0,0603,20,15,0,top")
+  tab.click("Save report")
+  expect tab.downloads()[0].text().contains("Outlines are drawn for 2,000 of 2,001 rows.")
+
+  // Sorting twice brings the last line to the top.
+  tab.click("Rows")
+  for _ in 0..2 { tab.click(css("#rows th button", text: "Line")) }
+  expect tab.texts(css("#rows td .badge")).first() == "Not placed"
+  expect tab.texts(css("#rows td small")).first()
+    == "It starts with “#”, so it seems to be commented out."
+}
+
+fn has_four_digits_in_a_row(text: Str) -> Bool {
+  text.bytes.map(byte => if byte.is_digit() { u8('9') } else { byte }).contains("9999")
+}
+
+test "no sentence has a count without its commas, on the page or in the report" {
+  set_time_limit(180s)
+
+  // These are a heap of 1,100 capacitors under a chip, once they're flipped. If 200 more stay
+  // outside, that's too few to be sure of.
+  (x, outside) = each(("-20", 0), ("80", 0), ("-20", 200))
+  rows: List<Text> = [
+    "R1,SOT23,0mm,0mm,0,top\nR2,SOT23,100mm,50mm,0,top\nU1,DPAK,20mm,20mm,0,top\n",
+    "C1,SOT23,{x}mm,20mm,0,bottom\n".repeat(1100),
+    "C2,SOT23,-150mm,20mm,0,bottom\n".repeat(outside),
+    List.filled_by(2000, i => "J{i / 2},P{i / 2},50mm,30mm,0,top\n").join(""),
+    "# A note\n".repeat(1000),
+  ]
+  tab = open_with(rows.join(""))
+  tab.click("Show C1")
+  tab.click("Save report")
+
+  // The number of a line isn't a count.
+  report = tab.downloads()[0].text()
+  sentences = tab.texts(css(".verdict, .fact, figcaption, .stage footer > span, .badge"))
+    + report.lines().filter(line => not line.contains("Line")).map(line => Text(line))
+  expect sentences.filter(sentence => has_four_digits_in_a_row(sentence)) == []
 }

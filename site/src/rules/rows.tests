@@ -193,3 +193,8 @@ test "1,250 is 1.25 between semicolons, if no position has a point" {
   expect read is [:part(first), :part(second)]
     and [first.x, first.y, second.x, second.y] == [1.25, 5.5, 20.5, 15.0]
 }
+
+test "a row's cells and the file's columns are counted in one style" {
+  expect outcomes("{headings}{",Note".repeat(1194)}\nR1,0603,1,2,0,top{",x".repeat(1094)}")
+    == ["It has 1,100 cells, and the file has 1,200 columns."]
+}
