@@ -44,7 +44,7 @@ fn collision_lines() -> List<Text> {
 
 fn repeat_lines() -> List<Text> {
   repeats = bench.repeats.map(repeat => "{repeat.name}: {wording.repeat_detail(repeat)}")
-  ["Repeated names: {repeats.size}"] + repeats
+  ["Repeated names: {repeats.size.with_commas()}"] + repeats
 }
 
 fn undrawn_lines() -> List<Text> {

@@ -244,8 +244,7 @@ pub fn Flaw.reason(self) -> Text {
     :commented_out => "It starts with “#”, so it seems to be commented out."
     :other_file(mismatch) => mismatch.reason()
     :open_quote => "A quotation mark isn't closed."
-    :cell_count(found, expected) =>
-      "It has {found.with_noun("cell", "cells")}, and the file has {expected} columns."
+    :cell_count(found, expected) => "It has {found.with_noun("cell", "cells")}, and the file has {expected.with_commas()} columns."
     :shifted => "It has extra cells, so some may have slipped into the wrong columns."
     :no_column(field) => "No column is chosen for the {field.noun}."
     :blank(field) => "Its {field.noun} is blank."

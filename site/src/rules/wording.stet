@@ -19,7 +19,7 @@ pub fn checks_of(trial: Trial) -> List<Check> {
     },
     Check {
       label: "Parts overlapping",
-      figure: "{trial.colliding} of {trial.board.placed.size}",
+      figure: share(trial.colliding, trial.board.placed.size),
       rating: trial.overlap_rating(),
     },
     Check {
@@ -38,6 +38,8 @@ pub fn checks_of(trial: Trial) -> List<Check> {
 
   checks
 }
+
+pub fn share(count: Int, total: Int) -> Text { "{count.with_commas()} of {total.with_commas()}" }
 
 fn rounded(number: F64) -> Text {
   if number < 100.0 { number.to_fixed(1) } else { number.round().to_int_clamped().with_commas() }
@@ -83,7 +85,7 @@ fn why_displaced(mirroring: Mirroring) -> Text {
   outside = "Most of the underside lies outside the top side's area"
   if mirroring.fits.min_by(fit => -fit.inside) is some(best)
       and best.inside * 2 >= mirroring.parts {
-    "{outside}. “{best.flip.label}” brings in {best.inside} of {mirroring.parts} parts, so it may be mirrored, but that's too few to be sure."
+    "{outside}. “{best.flip.label}” brings in {share(best.inside, mirroring.parts)} parts, so it may be mirrored, but that's too few to be sure."
   } else {
     "{outside}, and no flip brings it in. The sides may have different origins."
   }
@@ -92,20 +94,21 @@ fn why_displaced(mirroring: Mirroring) -> Text {
 fn why_mirrored(mirroring: Mirroring, best: Fit) -> Text {
   written = mirroring.fit_for(:as_written)
   if best.inside - written.inside >= best.under_chips - written.under_chips {
-    "“{best.flip.label}” puts {best.inside} of {mirroring.parts} underside parts within the top side's area, against {written.inside} as written."
+    "“{best.flip.label}” puts {share(best.inside, mirroring.parts)} underside parts within the top side's area, against {written.inside.with_commas()} as written."
   } else {
-    "“{best.flip.label}” puts {best.under_chips} of {mirroring.capacitors} underside capacitors beneath a chip, against {written.under_chips} as written."
+    "“{best.flip.label}” puts {share(best.under_chips, mirroring.capacitors)} underside capacitors beneath a chip, against {written.under_chips.with_commas()} as written."
   }
 }
 
 // This also says what wasn't checked, so that finding nothing isn't taken for a clean board.
 pub fn collisions_verdict(collisions: Collisions, board: Board) -> Text {
+  parts = collisions.lines.size.with_commas()
   found = if collisions.is_cut_short {
-    "{collisions.lines.size} parts collide. Only {collisions.pairs.size} of the pairs are listed."
+    "{parts} parts collide. Only {collisions.pairs.size.with_commas()} of the pairs are listed."
   } else if collisions.lines.is_empty() {
     "No outlines collide."
   } else {
-    "{collisions.lines.size} parts collide, in {collisions.pairs.size.with_noun("pair", "pairs")}."
+    "{parts} parts collide, in {collisions.pairs.size.with_noun("pair", "pairs")}."
   }
 
   unchecked = board.unsized.size + board.unread.size
@@ -131,8 +134,7 @@ pub fn repeat_detail(repeat: Repeat) -> Text {
 }
 
 pub fn rows_verdict(sheet: Sheet, board: Board) -> Text {
-  drawn =
-    "Outlines are drawn for {board.placed.size} of {sheet.rows.size.with_noun("row", "rows")}."
+  drawn = "Outlines are drawn for {board.placed.size.with_commas()} of {sheet.rows.size.with_noun("row", "rows")}."
   if sheet.notes.is_empty() { return drawn }
   "{drawn} The file also has {sheet.notes.size.with_noun("line", "lines")} of headings or comments."
 }

@@ -1,6 +1,6 @@
 // The ways that the underside could be flipped, with the evidence for each.
 import ../rules/mirroring { Fit, Verdict }
-import ../rules/wording { mirroring_label, mirroring_verdict }
+import ../rules/wording { mirroring_label, mirroring_verdict, share }
 import ../bench
 import ./thumbnail { Thumbnail }
 
@@ -58,10 +58,10 @@ view FitCard(fit: Fit) {
     </span>
     <Thumbnail board={fit.board}/>
     <span class="fact">
-      <small>"In top's area"</small><b>"{fit.inside} of {bench.mirroring.parts}"</b>
+      <small>"In top's area"</small><b>{share(fit.inside, bench.mirroring.parts)}</b>
     </span>
     <span class="fact">
-      <small>"Caps under ICs"</small><b>"{fit.under_chips} of {bench.mirroring.capacitors}"</b>
+      <small>"Caps under ICs"</small><b>{share(fit.under_chips, bench.mirroring.capacitors)}</b>
     </span>
   </label>
 }

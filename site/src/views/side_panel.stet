@@ -31,7 +31,7 @@ pub view SidePanel() {
       view label(tab) {
         {tab.label}
         if tab == :packages and @missing > 0 {
-          <span class="badge warning">"{@missing} missing"</span>
+          <span class="badge warning">"{@missing.with_commas()} missing"</span>
         }
       }
     </tabs.Tabs>

@@ -125,7 +125,7 @@ view Picked(spots: [Spot]) {
       </li>
     }
   </ul>
-  if spots.size > 2 { <span>"and {spots.size - 2} more"</span> }
+  if spots.size > 2 { <span>"and {(spots.size - 2).with_commas()} more"</span> }
   <button class="small ghost icon" aria-label="Clear the selection" on.click={picking.pick([])}>
     <Icon name={icons.x}/>
   </button>
