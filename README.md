@@ -11,11 +11,10 @@ A web page that draws a circuit board's component placement file, and weighs the
 
 The spec doesn't settle these, and each can give an engineer a wrong answer.
 
-1. **Should a flip also reverse the underside's rotations?** It moves only positions, since exporters differ. Until the checkbox matches the file, parts at 45° can show collisions that aren't there, or hide real ones.
-2. **Are the standard sizes safe to trust?** They haven't been checked against datasheets. A bare 0603 is taken as imperial, and a bare SOT-23 is turned as in KiCad, whichever tool wrote the file. The alternative is to leave bare names without a size.
-3. **Should Protel's rows be trusted when a cell may be missing?** They end in a free comment, so a blank rotation before the comment "100" reads as 100°. Refusing that would also refuse every row with no comment.
-4. **Should the report list the notes, and the sizes and columns that you chose?** It only counts the notes, and a row such as `U1 SOT-23 ? ? 0 top` above the headings is one.
-5. **Is nine tenths too much to ask of a flip?** One that brings in 4 parts of 5 is named, but the summary says "Doesn't line up" and not "Looks mirrored".
+1. **Are the standard sizes safe to trust?** They haven't been checked against datasheets. A bare 0603 is taken as imperial, and a bare SOT-23 is turned as in KiCad, whichever tool wrote the file. The alternative is to leave bare names without a size.
+2. **Should Protel's rows be trusted when a cell may be missing?** They end in a free comment, so a blank rotation before the comment "100" reads as 100°. Refusing that would also refuse every row with no comment.
+3. **Should the report list the notes, and the sizes and columns that you chose?** It only counts the notes, and a row such as `U1 SOT-23 ? ? 0 top` above the headings is one.
+4. **Is nine tenths too much to ask of a flip?** One that brings in 4 parts of 5 is named, but the summary says "Doesn't line up" and not "Looks mirrored".
 
 ## Using it
 
@@ -30,6 +29,7 @@ The spec doesn't settle these, and each can give an engineer a wrong answer.
 | Rule | Proved | Only tested |
 |-|-|-|
 | Parts on opposite sides never collide. | No collision can be made of parts on opposite sides, and a part is marked only if it overlaps another on its own side. Every such part is marked, whatever its name or package, and every such pair is listed unless the list is cut short at its limit. The words for each side are fixed, and no other word is taken for one. | Whether two rotated rectangles overlap, which is compared with polygon clipping, and tried on each side of the micron. That a side's case and spaces are ignored. |
+| You're told if the rotations checkbox would change which parts collide. | In the unit and flip in use, just the parts that would start or stop colliding are found, and there's a finding just if there are any. | That it's compared with the collisions that are shown, and its words on the page and in the report. |
 | Every row is drawn, or listed with a reason. | From the file's text to the list of its lines, each line that isn't blank appears exactly once. Each row is laid out with an outline, or else is in the list of undrawn rows, with its own reason, which isn't empty. | What counts as the end of a line, splitting a line into cells, that a sound row is read and not refused, and that a flawed one gets the right reason. |
 | A component's row isn't taken for a note. | A note is what its reason says, such as a line that starts with `#`. No note splits into three or more numbers or sides, and none would read as a part, whichever three columns are chosen for X, Y and the rotation. | That a more badly damaged row is still a row, and that exporters' usual notes are notes. Finding the headings. |
 | A part is laid out as its row has it. | Its name, package, position, rotation and side are from its own row's cells, unless you gave a side for the whole file. It keeps them in the layout and in the list of lines. Its center is that position, flipped and scaled as chosen, and its outline is turned by that rotation, reversed on the underside if you ask. | Which heading means which column, that a row's cells haven't slipped into other columns, reading a number and its decimal mark, refusing a comma that may mark thousands, finding the middle for a flip, and working out an outline's corners and its marked edge. |
@@ -62,11 +62,11 @@ slow/mistakes.txt lists mistakes that a test or a claim has to catch. `slow/plan
 
 **Points.** Each unit gets points against it for overlaps, an odd board size, an odd share of the board covered, and disagreeing with a unit that the file mentions. The parts are weighed with the flip and rotations that you've chosen. A mention such as "0.001 inch" is ignored. Unless a unit is written throughout, the fewest points win, and a tie goes to the smaller board. The page says when the result is narrow, tied or poor. The thresholds, in unit_evidence.stet, are rules of thumb.
 
-**Mirroring.** The underside is tried with X or Y negated, and flipped about the middle of the top side's parts. A flip is pointed out if it brings clearly more parts into the top's area, or clearly more capacitors (C1) under chips (U1, IC1). That area has a margin, and grows if the underside spans more. No flip is applied until you choose it. Rotations have their own checkbox.
+**Mirroring.** The underside is tried with X or Y negated, and flipped about the middle of the top side's parts. A flip is pointed out if it brings clearly more parts into the top's area, or clearly more capacitors (C1) under chips (U1, IC1). That area has a margin, and grows if the underside spans more. No flip is applied until you choose it. A flip moves only positions, since exporters differ, and rotations have their own checkbox.
 
 **The mark.** The white edge of an outline shows its rotation. It isn't pin 1, which a placement file doesn't give. It's the left edge at 0° as seen from above, or from below for an underside part once **Underside rotations are as seen from below** is ticked. After **Turn over**, that part then looks as a top part of the same rotation does from above. Turning the board never moves the mark to the part's other end.
 
-**Collisions.** An outline is a rectangle centered on the file's position, and turned counterclockwise. Outlines collide if they cross by more than a micron, so touching is allowed and clearance isn't checked. Up to 200 pairs are listed.
+**Collisions.** An outline is a rectangle centered on the file's position, and turned counterclockwise. Outlines collide if they cross by more than a micron, so touching is allowed and clearance isn't checked. Up to 200 pairs are listed. If switching the rotations checkbox would change which parts collide, in the unit and flip in use, the page and the report say how many would start and how many would stop. They say nothing if the same parts would collide in other pairs.
 
 ## Stet's parts
 

@@ -1,7 +1,7 @@
 // The file that's being inspected, and all that follows from it.
 import ./rules/board { Flip, lay_out }
 import ./rules/cells { Side }
-import ./rules/collisions { find_collisions }
+import ./rules/collisions { find_collisions, if_angles_switched }
 import ./rules/columns { Columns, Field }
 import ./rules/job { Job }
 import ./rules/ledger { list_undrawn }
@@ -38,6 +38,7 @@ pub live board = lay_out(@rows, library.sizes, @reading)
 pub live undrawn = list_undrawn(@board)
 pub live mirroring = check_mirroring(@rows, library.sizes, @reading)
 pub live collisions = find_collisions(@board.placed, most_pairs_listed)
+pub live other_angles = if_angles_switched(@rows, library.sizes, @reading, @collisions.lines)
 pub live repeats = find_repeats(@rows)
 pub live repeated_lines = Set.of(@repeats.flat_map(repeat => repeat.lines()))
 

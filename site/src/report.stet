@@ -37,9 +37,14 @@ fn underside_lines() -> List<Text> {
 }
 
 fn collision_lines() -> List<Text> {
+  var lines: List<Text> = ["Collisions: {wording.collisions_verdict(bench.collisions, bench.board)}"]
+  if bench.other_angles is some(difference) {
+    lines.push(wording.angles_caution(difference, bench.reading))
+  }
+
   pairs = bench.collisions.deepest_first()
     .map(pair => "{wording.collision_title(pair)}: {wording.collision_detail(pair)}")
-  ["Collisions: {wording.collisions_verdict(bench.collisions, bench.board)}"] + pairs
+  lines + pairs
 }
 
 fn repeat_lines() -> List<Text> {

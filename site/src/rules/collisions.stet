@@ -1,6 +1,8 @@
 // Finds the parts whose rotated outlines collide.
-import ./board { Placed }
+import ./board { Placed, Reading, lay_out }
 import ./geometry { overlap, overlap_depth }
+import ./packages { SizeTable }
+import ./rows { Row }
 
 // No code can make a collision of parts that are on opposite sides.
 pub type Collision { pub readonly first: Placed, pub readonly second: Placed }
@@ -9,6 +11,9 @@ pub type Collision { pub readonly first: Placed, pub readonly second: Placed }
 // `lines` has the line of every part that collides. In the wrong units a board is one heap, with
 // millions of pairs, so `pairs` may be cut short.
 pub data Collisions { lines: Set<Int>, pairs: List<Collision>, is_cut_short: Bool }
+
+// The lines of the parts that would start to collide, and of those that would stop.
+pub data Difference { starting: Set<Int>, stopping: Set<Int> }
 
 // What a sweep finds. `is_hit` has an item for each part.
 data Sweep { is_hit: List<Bool>, pairs: List<Collision>, is_cut_short: Bool }
@@ -80,6 +85,43 @@ pub fn find_collisions(parts: [Placed], most_pairs: Size) -> Collisions {
   }
 
   Collisions { lines, pairs, is_cut_short }
+}
+
+// What would change if the underside's rotations were seen from the other side, in the same unit
+// and flip. `colliding` has the lines that collide now. Returns none if they'd be the same.
+pub fn if_angles_switched(
+  rows: [Row],
+  sizes: SizeTable,
+  reading: Reading,
+  colliding: Set<Int>,
+) -> Difference? {
+  spec other = Reading {
+    unit: reading.unit,
+    flip: reading.flip,
+    are_angles_from_below: not reading.are_angles_from_below,
+  }
+
+  // Each part whose collision depends on the switch is counted, and no other is.
+  claim if lay_out(rows, sizes, other) returns board
+      and find_collisions(board.placed, 0) returns found {
+    every line: Int {
+      (is_colliding, would_collide) = (colliding.has(line), found.lines.has(line))
+      if result is some(difference) {
+        difference.starting.has(line) == (would_collide and not is_colliding)
+          and difference.stopping.has(line) == (is_colliding and not would_collide)
+      } else {
+        would_collide == is_colliding
+      }
+    }
+  }
+
+  claim if result is some(difference) { difference.starting.size + difference.stopping.size > 0 }
+
+  switched = Reading { ..reading, are_angles_from_below: not reading.are_angles_from_below }
+  lines = find_collisions(lay_out(rows, sizes, switched).placed, 0).lines
+  (starting, stopping) = (lines.difference(colliding), colliding.difference(lines))
+  if starting.is_empty() and stopping.is_empty() { return none }
+  Difference { starting, stopping }
 }
 
 // Goes from left to right, and compares each part with those that start before it ends.

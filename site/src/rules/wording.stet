@@ -1,6 +1,6 @@
 // The findings in words, for both the page and its report.
-import ./board { Board }
-import ./collisions { Collision, Collisions }
+import ./board { Board, Reading }
+import ./collisions { Collision, Collisions, Difference }
 import ./columns { Field }
 import ./job { Job }
 import ./mirroring { Fit, Mirroring, Verdict }
@@ -114,6 +114,16 @@ pub fn collisions_verdict(collisions: Collisions, board: Board) -> Text {
   unchecked = board.unsized.size + board.unread.size
   if unchecked == 0 { return found }
   "{found} {unchecked.with_noun("row has", "rows have")} no outline, and couldn't be checked."
+}
+
+pub fn angles_caution(difference: Difference, reading: Reading) -> Text {
+  other = if reading.are_angles_from_below { "above" } else { "below" }
+  (starting, stopping) = (parts_or_none(difference.starting), parts_or_none(difference.stopping))
+  "With underside rotations seen from {other}, {starting} would start to collide and {stopping} would stop."
+}
+
+fn parts_or_none(lines: Set<Int>) -> Text {
+  if lines.is_empty() { "none" } else { lines.size.with_noun("part", "parts") }
 }
 
 pub fn collision_title(pair: Collision) -> Text {

@@ -1,5 +1,7 @@
 // The parts that collide or share a name. Pressing one shows it in the drawing.
-import ../rules/wording { collision_detail, collision_title, collisions_verdict, repeat_detail }
+import ../rules/wording {
+  angles_caution, collision_detail, collision_title, collisions_verdict, repeat_detail,
+}
 import ../bench
 import ./stage
 
@@ -7,6 +9,9 @@ pub view CollisionsSection() {
   <section id="collisions" class="finding">
     <h2>"Collisions"</h2>
     <p class="verdict">{collisions_verdict(bench.collisions, bench.board)}</p>
+    if bench.other_angles is some(difference) {
+      <p class="alert warning">{angles_caution(difference, bench.reading)}</p>
+    }
     <ul>
       for pair in bench.collisions.deepest_first()
           key (pair.first.part.line, pair.second.part.line) {

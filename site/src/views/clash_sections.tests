@@ -1,4 +1,4 @@
-import test_tabs { css, wait }
+import test_tabs { BrowserTab, css, wait }
 import ../page_helpers { open_with, outline_of, paste, text_of }
 
 with test_tabs
@@ -69,4 +69,80 @@ test "turning the board over mirrors the drawing, and says so" {
   expect text_of(tab, "figcaption .count")
     == "4 parts, seen through the board | 3 parts, seen from below"
   expect outline_of(tab, 3) == "M-8.4,-9.2 -11.6,-9.2 -11.6,-10.8 -8.4,-10.8Z"
+}
+
+const from_below = "Underside rotations are as seen from below"
+
+// C1 and C2 lie side by side, and end to end if they're turned the other way.
+const slanted = """
+  Ref,Package,X,Y,Rot,Side
+  R1,0603,0,0,0,top
+  R2,0603,30,20,0,top
+  C1,1206,10,10,45,bottom
+  C2,1206,11.5,8.5,45,bottom
+  """
+
+// What's under Collisions, after a check that the report has the same words.
+fn findings_of(tab: BrowserTab) -> List<Text> {
+  titles = tab.texts(css("#collisions b"))
+  details = tab.texts(css("#collisions small"))
+  shown =
+    tab.texts(css("#collisions p")) + List.filled_by(titles.size, i => "{titles[i]}: {details[i]}")
+  tab.click("Save report")
+  report = (tab.downloads().last() else panic("it was saved")).text()
+  expect report.contains("\nCollisions: {shown.join("\n  ")}\n\n")
+  shown
+}
+
+test "it says how many parts would start or stop colliding if the rotations were switched" {
+  tab = open_with(slanted)
+  expect findings_of(tab) == [
+    "No outlines collide.",
+    "With underside rotations seen from below, 2 parts would start to collide and none would stop.",
+  ]
+  expect text_of(tab, ".part.colliding") == "" and tab.texts(css("#summary b"))[1] == "0"
+
+  tab.click(from_below)
+  expect findings_of(tab) == [
+    "2 parts collide, in 1 pair.",
+    "With underside rotations seen from above, none would start to collide and 2 parts would stop.",
+    "C1 and C2: Bottom side, 1.079 mm deep",
+  ]
+}
+
+test "it says so even if as many parts would collide either way" {
+  tab = open_with("{slanted}\nC3,1206,20,10,45,bottom\nC4,1206,21.5,11.5,45,bottom")
+  expect findings_of(tab) == [
+    "2 parts collide, in 1 pair.",
+    "With underside rotations seen from below, 2 parts would start to collide and 2 parts would stop.",
+    "C3 and C4: Bottom side, 1.079 mm deep",
+  ]
+  expect text_of(tab, ".part.colliding") == "C3 | C4"
+}
+
+test "it says nothing of the rotations if the same parts collide either way" {
+  tab = open_with(slanted.replace(",45,", ",90,"))
+  for _ in 0..2 {
+    expect findings_of(tab)
+      == ["2 parts collide, in 1 pair.", "C1 and C2: Bottom side, 0.100 mm deep"]
+    tab.click(from_below)
+  }
+}
+
+test "what it says of the rotations is about the unit and the flip in use" {
+  tab = open_with(slanted)
+  tab.click("X negated")
+  expect text_of(tab, "#collisions .alert")
+    == "With underside rotations seen from below, none would start to collide and 2 parts would stop."
+  tab.click("Inches")
+  expect findings_of(tab) == ["No outlines collide."]
+}
+
+test "a part is counted even if the list of pairs is cut short" {
+  tab = open_with("{slanted}{"\nR,0603,0,0,0,top".repeat(30)}")
+  tab.click("Millimeters")
+  expect findings_of(tab)[..2] == [
+    "31 parts collide. Only 200 of the pairs are listed.",
+    "With underside rotations seen from below, 2 parts would start to collide and none would stop.",
+  ]
 }
