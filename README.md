@@ -13,8 +13,7 @@ The spec doesn't settle these, and each can give an engineer a wrong answer.
 
 1. **Are the standard sizes safe to trust?** They haven't been checked against datasheets. A bare 0603 is taken as imperial, and a bare SOT-23 is turned as in KiCad, whichever tool wrote the file. The alternative is to leave bare names without a size.
 2. **Should Protel's rows be trusted when a cell may be missing?** They end in a free comment, so a blank rotation before the comment "100" reads as 100°. Refusing that would also refuse every row with no comment.
-3. **Should the report list the notes, and the sizes and columns that you chose?** It only counts the notes, and a row such as `U1 SOT-23 ? ? 0 top` above the headings is one.
-4. **Is nine tenths too much to ask of a flip?** One that brings in 4 parts of 5 is named, but the summary says "Doesn't line up" and not "Looks mirrored".
+3. **Is nine tenths too much to ask of a flip?** One that brings in 4 parts of 5 is named, but the summary says "Doesn't line up" and not "Looks mirrored".
 
 ## Using it
 
@@ -22,7 +21,7 @@ The spec doesn't settle these, and each can give an engineer a wrong answer.
 2. Under **Package sizes**, fill in those that are missing. Your sizes are kept in this browser.
 3. Under **Findings**, compare the three units and confirm one. Try the flips of the underside. Press a collision or a repeated name to zoom in on it.
 4. **Rows** says what became of each line. **File** shows the text, and lets you choose the columns.
-5. **Save report** writes the findings as text, to send to the customer.
+5. **Save report** writes the findings as text, to send to the customer. It ends with what was assumed: the size of each package that a placed row names and whose size that is, the column for each field, any side that you gave for the whole file, and each note.
 
 ## Its rules
 
@@ -30,7 +29,7 @@ The spec doesn't settle these, and each can give an engineer a wrong answer.
 |-|-|-|
 | Parts on opposite sides never collide. | No collision can be made of parts on opposite sides, and a part is marked only if it overlaps another on its own side. Every such part is marked, whatever its name or package, and every such pair is listed unless the list is cut short at its limit. The words for each side are fixed, and no other word is taken for one. | Whether two rotated rectangles overlap, which is compared with polygon clipping, and tried on each side of the micron. That a side's case and spaces are ignored. |
 | You're told if the rotations checkbox would change which parts collide. | In the unit and flip in use, just the parts that would start or stop colliding are found, and there's a finding just if there are any. | That it's compared with the collisions that are shown, and its words on the page and in the report. |
-| Every row is drawn, or listed with a reason. | From the file's text to the list of its lines, each line that isn't blank appears exactly once. Each row is laid out with an outline, or else is in the list of undrawn rows, with its own reason, which isn't empty. | What counts as the end of a line, splitting a line into cells, that a sound row is read and not refused, and that a flawed one gets the right reason. |
+| Every row is drawn, or listed with a reason. | From the file's text to the list of its lines, each line that isn't blank appears exactly once. Each row is laid out with an outline, or else is in the list of undrawn rows, with its own reason, which isn't empty. | What counts as the end of a line, splitting a line into cells, that a sound row is read and not refused, that a flawed one gets the right reason, and that the report has every line that isn't blank and has no outline. |
 | A component's row isn't taken for a note. | A note is what its reason says, such as a line that starts with `#`. No note splits into three or more numbers or sides, and none would read as a part, whichever three columns are chosen for X, Y and the rotation. | That a more badly damaged row is still a row, and that exporters' usual notes are notes. Finding the headings. |
 | A part is laid out as its row has it. | Its name, package, position, rotation and side are from its own row's cells, unless you gave a side for the whole file. It keeps them in the layout and in the list of lines. Its center is that position, flipped and scaled as chosen, and its outline is turned by that rotation, reversed on the underside if you ask. | Which heading means which column, that a row's cells haven't slipped into other columns, reading a number and its decimal mark, refusing a comma that may mark thousands, finding the middle for a flip, and working out an outline's corners and its marked edge. |
 | An unknown package never gets a guessed size. | A part gets an outline just if the table has both lengths under its package's name, as Stet's `unicode.name_key` compares names, which ignores case and surrounding spaces. The outline has those lengths. Of two entries with one name, the later counts. | The standard sizes, which a test lists again in full, and the chips' are checked against their codes. Editing and saving the table. |
@@ -54,7 +53,7 @@ slow/mistakes.txt lists mistakes that a test or a claim has to catch. `slow/plan
 
 **Joined files.** Two files may be pasted as one. Rows under headings in another order, or under a mention of another unit, are listed and not drawn.
 
-**Rows and notes.** A note is a line of headings, a line above the first of those, a comment that starts with `#`, or a line of empty cells. But a line is a row, wherever it stands and however it starts, if any separator gives it three cells that are numbers or sides. So is a preamble or a comment that has a cell for every column, with three filled in, unless the file is separated by spaces. In doubt it's a row, since a row that can't be drawn is in the report. Notes are only counted there, and **Rows** lists them, so look there for a row that's too damaged to pass either test. A row behind a `#` is listed as commented out, and isn't drawn. A spreadsheet's error, such as `#REF!`, doesn't start a comment.
+**Rows and notes.** A note is a line of headings, a line above the first of those, a comment that starts with `#`, or a line of empty cells. But a line is a row, wherever it stands and however it starts, if any separator gives it three cells that are numbers or sides. So is a preamble or a comment that has a cell for every column, with three filled in, unless the file is separated by spaces. In doubt it's a row. One that's too damaged to pass either test, such as `U1 SOT-23 ? ? 0 top` above the headings, is a note and isn't counted among the rows, so read the notes that the report quotes. A row behind a `#` is listed as commented out, and isn't drawn. A spreadsheet's error, such as `#REF!`, doesn't start a comment.
 
 **Sizes.** The standard ones are nominal bodies with their leads, turned as KiCad turns them. Names that come in several sizes, such as SOIC-8 and QFN-32, have no standard size. A part with no size is a cross, and isn't checked for collisions.
 

@@ -1,7 +1,10 @@
 // The findings as plain text, to send to the customer.
 import browser
+import ./rules/columns { Field }
+import ./rules/package_list { list_packages }
 import ./rules/wording
 import ./bench
+import ./library
 
 pub fn download() {
   sections: List<List<Text>> = [
@@ -11,6 +14,9 @@ pub fn download() {
     collision_lines(),
     repeat_lines(),
     undrawn_lines(),
+    package_lines(),
+    column_lines(),
+    note_lines(),
   ]
   text = sections.map(lines => "{lines.join("\n  ")}\n").join("\n")
   Files.download(File([text], "{bench.job.file_name} report.txt"))
@@ -37,7 +43,9 @@ fn underside_lines() -> List<Text> {
 }
 
 fn collision_lines() -> List<Text> {
-  var lines: List<Text> = ["Collisions: {wording.collisions_verdict(bench.collisions, bench.board)}"]
+  var lines: List<Text> = [
+    "Collisions: {wording.collisions_verdict(bench.collisions, bench.board)}",
+  ]
   if bench.other_angles is some(difference) {
     lines.push(wording.angles_caution(difference, bench.reading))
   }
@@ -61,4 +69,21 @@ fn undrawn_lines() -> List<Text> {
   }
 
   lines
+}
+
+fn package_lines() -> List<Text> {
+  packages = list_packages(bench.rows, library.sizes, library.standard)
+    .filter(package => package.parts > 0)
+    .map(package => "{package.name}: {wording.package_detail(package)}")
+  ["Packages: {packages.size.with_commas()}"] + packages
+}
+
+fn column_lines() -> List<Text> {
+  [Text("Columns:")] + Field.all.map(field => wording.column_detail(bench.job, field))
+}
+
+// A row that's damaged enough passes for a note, so each is quoted in full.
+fn note_lines() -> List<Text> {
+  notes = bench.job.sheet.notes.map(note => "Line {note.line.number}: “{note.line.text}”")
+  ["Notes: {notes.size.with_commas()}"] + notes
 }

@@ -1,4 +1,4 @@
-import test_tabs { css }
+import test_tabs { BrowserTab, css }
 import ./page_helpers { open_with, text_of }
 
 with test_tabs
@@ -35,6 +35,20 @@ test "the report has every finding, and calls the units inferred until they're c
     Rows: Outlines are drawn for 4 of 5 rows. The file also has 1 line of headings or comments.
       Line 6, R4: Its rotation is blank.
 
+    Packages: 1
+      1206: 3.2 × 1.6 mm, standard
+
+    Columns:
+      Name is read from column 1, “Ref”.
+      Package is read from column 2, “Package”.
+      X is read from column 3, “X”.
+      Y is read from column 4, “Y”.
+      Rotation is read from column 5, “Rot”.
+      Side is read from column 6, “Side”.
+
+    Notes: 1
+      Line 1: “Ref,Package,X,Y,Rot,Side”
+
     """
 
   tab.click("Confirm millimeters")
@@ -59,6 +73,21 @@ test "the report counts the rows above the headings, and those that start with #
       Line 2, R2: Its Y position, “?”, can't be read as a number.
       Line 5: It starts with “#”, so it seems to be commented out.
 
+    Packages: 1
+      0603: 1.6 × 0.8 mm, standard
+
+    Columns:
+      Name is read from column 1, “Ref”.
+      Package is read from column 2, “Package”.
+      X is read from column 3, “X”.
+      Y is read from column 4, “Y”.
+      Rotation is read from column 5, “Rot”.
+      Side is read from column 6, “Side”.
+
+    Notes: 2
+      Line 3: “Ref,Package,X,Y,Rot,Side”
+      Line 7: “# End”
+
     """
 }
 
@@ -79,6 +108,20 @@ test "the report says what was assumed and chosen, and which parts had no size" 
     Rows: Outlines are drawn for 2 of 3 rows.
       With no headings, the columns were taken as name, package, X, Y, rotation and side.
       Line 3, J1: “USB” has no size in the table, so a cross marks its position.
+
+    Packages: 2
+      USB: no size
+      2512: 6.3 × 3.2 mm, standard
+
+    Columns:
+      Name is read from column 1.
+      Package is read from column 2.
+      X is read from column 3.
+      Y is read from column 4.
+      Rotation is read from column 5.
+      Side is read from column 6.
+
+    Notes: 0
 
     """
 }
@@ -134,4 +177,105 @@ test "no sentence has a count without its commas, on the page or in the report" 
   sentences = tab.texts(css(".verdict, .fact, figcaption, .stage footer > span, .badge"))
     + report.lines().filter(line => not line.contains("Line")).map(line => Text(line))
   expect sentences.filter(sentence => has_four_digits_in_a_row(sentence)) == []
+}
+
+// Saves the report, and returns the lines under one of its titles.
+fn section_of(tab: BrowserTab, title: Str) -> List<Text> {
+  tab.click("Save report")
+  report = (tab.downloads().last() else panic("it was saved")).text()
+  section = report.cut_text("\n{title}:").1 else panic("it has that section")
+  section.cut_text("\n\n").0.lines()[1..].map(line => Text(line.trim()))
+}
+
+fn enter_sizes(tab: BrowserTab, sizes: [(Str, Str)]) {
+  tab.click(css("[role=tab]:nth-of-type(2)"))
+  for (field, length) in sizes {
+    tab.type(field, length)
+    tab.press("enter")
+  }
+}
+
+test "the report gives the sizes and columns that it used, and quotes each note" {
+  tab = open_with("""
+    U1 SOT-23 ? ? 0 top
+    Ref Package X Y Rot Side
+    R1 0603 10 5 0 top
+    R2 0603 14 5 0 top
+    J1 USB-C 20 15 0 top
+    J2 HDR 30 15 0 top
+    """)
+  enter_sizes(tab, [("USB-C along X", "8.94"), ("USB-C along Y", "7.3")])
+  expect section_of(tab, "Packages")
+    == ["HDR: no size", "USB-C: 8.94 × 7.3 mm, the engineer's own", "0603: 1.6 × 0.8 mm, standard"]
+  expect section_of(tab, "Columns") == [
+    "Name is read from column 1, “Ref”.",
+    "Package is read from column 2, “Package”.",
+    "X is read from column 3, “X”.",
+    "Y is read from column 4, “Y”.",
+    "Rotation is read from column 5, “Rot”.",
+    "Side is read from column 6, “Side”.",
+  ]
+  expect section_of(tab, "Notes")
+    == ["Line 1: “U1 SOT-23 ? ? 0 top”", "Line 2: “Ref Package X Y Rot Side”"]
+}
+
+test "a package is given once however it's spelled, as it's been edited, and only if it's placed" {
+  tab = open_with("""
+    Q1,SOT-23,0,0,0,top
+    Q2,sot-23,9,0,0,bottom
+    R1,0603,0,9,0,top
+    R2,0805,9,9,0,top
+    R3,1206,?,9,0,top
+    R4,,5,5,0,top
+    """)
+  enter_sizes(tab, [("0603 along X", "2"), ("0805 along Y", "")])
+  expect section_of(tab, "Packages")
+    == ["0603: 2 × 0.8 mm, the engineer's own", "0805: no size", "SOT-23: 2.4 × 2.9 mm, standard"]
+}
+
+test "the report has the columns that were chosen, and a side for the whole file while it's used" {
+  tab = open_with("Ref,X,Y,Rot,,Pad X,Face\nR1,1,2,0,0603,3,top")
+  tab.click("File")
+  tab.type("X", "Pad X")
+  tab.type("Every part is on", "Bottom")
+  expect section_of(tab, "Columns") == [
+    "Name is read from column 1, “Ref”.",
+    "Package has no column.",
+    "X is read from column 6, “Pad X”.",
+    "Y is read from column 3, “Y”.",
+    "Rotation is read from column 4, “Rot”.",
+    "Side has no column, and was given as bottom for the whole file.",
+  ]
+
+  tab.type("Side", "Face")
+  expect section_of(tab, "Columns").last() == "Side is read from column 7, “Face”."
+}
+
+table Kind  | text: Str {
+  sound     | "R1,0603,1,2,0,top"
+  unsized   | "J1,USB,1,2,0,bottom"
+  flawed    | "R2,0603,?,2,0,top"
+  doubtful  | "R3,0603,\"1,250\",2.5,\"0,5\",top"
+  commented | "#R4,0603,1,2,0,top"
+  damaged   | "U1 SOT-23 ? ? 0 top"
+  headings  | "Ref,Package,X,Y,Rot,Side"
+  comment   | " # End"
+  empty     | ",,,,,"
+  blank     | " "
+}
+
+test "each line that isn't blank has an outline, or else is in the report once" {
+  // Each kind of line comes both above the first headings and below them, or else there are none.
+  others = Kind.all.filter(kind => kind != :headings)
+  kinds = each(others + [Kind.headings] + others + [Kind.headings], others)
+  lines = kinds.map(kind => Text(kind.text))
+  tab = open_with(lines.join("\n"))
+  listed = section_of(tab, "Rows") + section_of(tab, "Notes")
+  for i, line in lines {
+    outlines = tab.count(css(".stage [data-line='{i + 1}'] .outline"))
+    mentions = listed.count(
+      entry => entry.starts_with("Line {i + 1}:") or entry.starts_with("Line {i + 1},")
+    )
+    expect (line, outlines + mentions) == (line, Int(not line.is_blank()))
+  }
 }

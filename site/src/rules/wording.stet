@@ -5,6 +5,8 @@ import ./columns { Field }
 import ./job { Job }
 import ./mirroring { Fit, Mirroring, Verdict }
 import ./names { Repeat }
+import ./package_list { PackageLine }
+import ./packages { to_float }
 import ./sheet { Sheet }
 import ./unit_evidence { Rating, Trial, Weighing }
 
@@ -147,6 +149,25 @@ pub fn rows_verdict(sheet: Sheet, board: Board) -> Text {
   drawn = "Outlines are drawn for {board.placed.size.with_commas()} of {sheet.rows.size.with_noun("row", "rows")}."
   if sheet.notes.is_empty() { return drawn }
   "{drawn} The file also has {sheet.notes.size.with_noun("line", "lines")} of headings or comments."
+}
+
+pub fn package_detail(package: PackageLine) -> Text {
+  (some(width), some(height)) = (package.width, package.height) else return "no size"
+  source = if package.source == :standard { "standard" } else { "the engineer's own" }
+  "{to_float(width)} × {to_float(height)} mm, {source}"
+}
+
+// Columns count from 1 here, as they do under File.
+pub fn column_detail(job: Job, field: Field) -> Text {
+  if job.columns.positions.get(field) is some(at) {
+    heading = job.sheet.format.headings.get(at) else ""
+    named = if heading.is_empty() { "" } else { ", “{heading}”" }
+    "{field.label} is read from column {at + 1}{named}."
+  } else if field == :side and job.columns.only_side is some(side) {
+    "{field.label} has no column, and was given as {side.name} for the whole file."
+  } else {
+    "{field.label} has no column."
+  }
 }
 
 // Returns none if every column that's needed was named by a heading, or chosen by the engineer.

@@ -43,3 +43,11 @@ test "the verdict on a written unit names each unit that has fewer points agains
   expect units_verdict(weigh_units(rows_of(rows), standard_sizes, none))
     == "The file writes {verdict}"
 }
+
+test "a column whose heading is blank is given by its number alone" {
+  var job = Job("a.csv", "Ref,,X,Y\nR1,0603,1,2")
+  var columns = job.columns
+  columns.positions[:package] = 1
+  job.set_columns(columns)
+  expect column_detail(job, :package) == "Package is read from column 2."
+}
