@@ -7,14 +7,6 @@ A web page that draws a circuit board's component placement file, and weighs the
     stet prove
     stet release        # writes the site to site/dist
 
-## Questions for the owner
-
-The spec doesn't settle these, and each can give an engineer a wrong answer.
-
-1. **Are the standard sizes safe to trust?** They haven't been checked against datasheets. A bare 0603 is taken as imperial, and a bare SOT-23 is turned as in KiCad, whichever tool wrote the file. The alternative is to leave bare names without a size.
-2. **Should Protel's rows be trusted when a cell may be missing?** They end in a free comment, so a blank rotation before the comment "100" reads as 100°. Refusing that would also refuse every row with no comment.
-3. **Is nine tenths too much to ask of a flip?** One that brings in 4 parts of 5 is named, but the summary says "Doesn't line up" and not "Looks mirrored".
-
 ## Using it
 
 1. Drop a file on the page, paste its rows, or try a sample.
@@ -43,29 +35,29 @@ The proofs are about calls that return, so they don't rule out a panic: indexes 
 
 slow/mistakes.txt lists mistakes that a test or a claim has to catch. `slow/plant_mistakes.py` plants each in a copy of the project, and fails if one gets past. It takes about ten minutes.
 
-## What it decides for itself
+## What it decides, and the limits
 
 **Files.** Cells may be separated by commas, semicolons, tabs or spaces, with one row to a line. Headings are recognized in the styles of KiCad, Altium and EasyEDA, and in Chinese. Those were tested on made-up files, and no real exports. The headings are the first of the top 200 lines that names the most columns, and you can choose among the first 200 columns. Text may be UTF-8, UTF-16 with a byte-order mark, GBK or Latin-1. Latin-1 that's also valid GBK is shown as that, which garbles "µF" but no number. A file may have up to 2 MB and 20,000 lines. One of 10,000 parts takes about five seconds to open, and one of 20,000 about 25. Above 2,000 parts the drawing leaves out most names.
 
 **Commas and points.** A position is doubtful if it has one to three digits, other than a lone zero, then a comma and exactly three digits, with or without a sign or a unit. If any X or Y has a decimal point, even in a row that's damaged or commented out, a row with a doubtful position is listed and not drawn. Otherwise a comma is decimal if the file is separated by semicolons or has other decimal commas, so 1,250 mils can still be read as 1.25 where no position has a point. A point is always decimal, so 1.250 is never 1250.
 
-**Damaged rows.** A row with a blank rotation or side, or the wrong number of cells, is listed and not repaired. Spare separators are allowed, but a row that's longer than the others is listed if its cells may have slipped. A slip that leaves a row the usual length is only noticed if a cell then can't be read.
+**Damaged rows.** A row with a blank rotation or side, or the wrong number of cells, is listed and not repaired. Spare separators are allowed, but a row that's longer than the others is listed if its cells may have slipped. A slip that leaves a row the usual length is only noticed if a cell then can't be read. Protel's rows end in a free comment, and are trusted, so a blank rotation before the comment "100" reads as 100°.
 
 **Joined files.** Two files may be pasted as one. Rows under headings in another order, or under a mention of another unit, are listed and not drawn.
 
 **Rows and notes.** A note is a line of headings, a line above the first of those, a comment that starts with `#`, or a line of empty cells. But a line is a row, wherever it stands and however it starts, if any separator gives it three cells that are numbers or sides. So is a preamble or a comment that has a cell for every column, with three filled in, unless the file is separated by spaces. In doubt it's a row. One that's too damaged to pass either test, such as `U1 SOT-23 ? ? 0 top` above the headings, is a note and isn't counted among the rows, so read the notes that the report quotes. A row behind a `#` is listed as commented out, and isn't drawn. A spreadsheet's error, such as `#REF!`, doesn't start a comment.
 
-**Sizes.** The standard ones are nominal bodies with their leads, turned as KiCad turns them. Names that come in several sizes, such as SOIC-8 and QFN-32, have no standard size. A part with no size is a cross, and isn't checked for collisions.
+**Sizes.** The standard ones are nominal bodies with their leads, turned as KiCad turns them, whichever tool wrote the file. They haven't been checked against datasheets, and a bare code such as 0603 is taken as imperial. Names that come in several sizes, such as SOIC-8 and QFN-32, have no standard size. A part with no size is a cross, and isn't checked for collisions.
 
 **Units.** If at least one row is placed, with an outline or a cross, and every placed row has the same unit after both its X and its Y, that unit is the inferred one. It still has to be confirmed. The verdict names any unit with fewer points against it, and then says to ask the customer. A unit in a heading, in a note or after only some numbers is mere evidence, so a small board with real collisions can still be drawn in larger units, where they vanish.
 
 **Points.** Each unit gets points against it for overlaps, an odd board size, an odd share of the board covered, and disagreeing with a unit that the file mentions. The parts are weighed with the flip and rotations that you've chosen. A mention such as "0.001 inch" is ignored. Unless a unit is written throughout, the fewest points win, and a tie goes to the smaller board. The page says when the result is narrow, tied or poor. The thresholds, in unit_evidence.stet, are rules of thumb.
 
-**Mirroring.** The underside is tried with X or Y negated, and flipped about the middle of the top side's parts. A flip is pointed out if it brings clearly more parts into the top's area, or clearly more capacitors (C1) under chips (U1, IC1). That area has a margin, and grows if the underside spans more. No flip is applied until you choose it. A flip moves only positions, since exporters differ, and rotations have their own checkbox.
+**Mirroring.** The underside is tried with X or Y negated, and flipped about the middle of the top side's parts. A flip is pointed out if it brings clearly more parts into the top's area, or clearly more capacitors (C1) under chips (U1, IC1). It also has to leave nine tenths of the underside in that area, so one that brings in 4 parts of 5 is named, but the summary says "Doesn't line up" and not "Looks mirrored". The area has a margin, and grows if the underside spans more. No flip is applied until you choose it. A flip moves only positions, since exporters differ, and rotations have their own checkbox.
 
 **The mark.** The white edge of an outline shows its rotation. It isn't pin 1, which a placement file doesn't give. It's the left edge at 0° as seen from above, or from below for an underside part once **Underside rotations are as seen from below** is ticked. After **Turn over**, that part then looks as a top part of the same rotation does from above. Turning the board never moves the mark to the part's other end.
 
-**Collisions.** An outline is a rectangle centered on the file's position, and turned counterclockwise. Outlines collide if they cross by more than a micron, so touching is allowed and clearance isn't checked. Up to 200 pairs are listed. If switching the rotations checkbox would change which parts collide, in the unit and flip in use, the page and the report say how many would start and how many would stop. They say nothing if the same parts would collide in other pairs.
+**Collisions.** An outline is a rectangle centered on the file's position, and turned counterclockwise. Outlines collide if they cross by more than a micron, so touching is allowed and clearance isn't checked. Up to 200 pairs are listed. If switching the rotations checkbox would change which parts collide, in the unit and flip in use, the page and the report say how many would start and how many would stop. They say nothing if the same parts would collide in other pairs. Switching it also weighs the units again, so until they're confirmed it can change the inferred unit, and the collisions with it. That isn't foretold.
 
 ## Stet's parts
 
