@@ -151,6 +151,7 @@ fn Reader.row(self, line: Line) -> Row {
   }
 
   claim result.line == line
+  claim if result.content is :part(part) { part.line == line.number }
   claim if result.content is :part(part) { is_written_in(part, line, @format, @columns) }
 
   if is_comment(line.text) {
@@ -173,6 +174,8 @@ fn Reader.row(self, line: Line) -> Row {
 
 fn Reader.part(self, cells: [Text], line: Int) -> Part {
   claim if succeeds and has_three_number_columns(@columns) { count_values(cells) >= 3 }
+  claim if succeeds { result.line == line }
+  claim if succeeds { has_numbers_of(result, cells, @columns, @has_decimal_comma) }
 
   proof counts_three_values(self, cells, cells.size)
   if not lines_up(cells, @format) { fail Flaw.cell_count(cells.size, @format.column_count) }
