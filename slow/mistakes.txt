@@ -248,3 +248,47 @@ site/src/bench.stet
 - flip: @job.flip,
 + flip: :as_written,
 stet test site/src/views/units_section.tests
+
+# Written units, doubtful commas, the underside's rotations and what the report assumed.
+
+A unit after X alone counts as written
+site/src/rules/rows.stet
+- if x.unit == y.unit { x.unit } else { none }
++ x.unit
+stet test site/src/rules/unit_evidence.tests
+
+A row with no unit is passed over in looking for the written one
+site/src/rules/unit_evidence.stet
+- try part.written_unit
++ part.written_unit else continue
+stet prove site/src/rules/unit_evidence.stet
+
+A unit that only ties with the written one is said to fit better
+site/src/rules/unit_evidence.stet
+- trial.points() < inferred
++ trial.points() <= inferred and trial.unit != @likeliest
+stet test site/src/rules/wording.tests
+
+A doubtful comma is only looked for in X
+site/src/rules/rows.stet
+- for field in [Field.x, Field.y] {
++ for field in [Field.x] {
+stet test site/src/rules/whole_files.tests
+
+A mirror image is marked at the same edge as any part
+site/src/rules/scene.stet
+- [corners[2], corners[1]]
++ [corners[0], corners[3]]
+stet test site/src/views/drawing.tests
+
+The other rotations are tried without the flip
+site/src/rules/collisions.stet
+- switched = Reading { ..reading,
++ switched = Reading { unit: reading.unit,
+stet prove site/src/rules/collisions.stet
+
+The report has only the notes that are comments
+site/src/report.stet
+- bench.job.sheet.notes.map(
++ bench.job.sheet.notes.filter(note => note.kind == :comment).map(
+stet test site/src/report.tests
