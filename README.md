@@ -20,13 +20,13 @@ A web page that draws a circuit board's component placement file, and weighs the
 | Rule | Proved | Only tested |
 |-|-|-|
 | Parts on opposite sides never collide. | No collision can be made of parts on opposite sides, and a part is marked only if it overlaps another on its own side. Every such part is marked, whatever its name or package, and every such pair is listed unless the list is cut short at its limit. The words for each side are fixed, and no other word is taken for one. | Whether two rotated rectangles overlap, which is compared with polygon clipping, and tried on each side of the micron. That a side's case and spaces are ignored. |
-| You're told if the rotations checkbox would change which parts collide. | In the unit and flip in use, just the parts that would start or stop colliding are found, and there's a finding just if there are any. | That it's compared with the collisions that are shown, and its words on the page and in the report. |
+| You're told if the rotations checkbox would change which parts collide. | In the unit and flip in use, every part that would start or stop colliding is found, and no other. If there's none, nothing is reported. | That it's compared with the collisions that are shown, and its words on the page and in the report. |
 | Every row is drawn, or listed with a reason. | From the file's text to the list of its lines, each line that isn't blank appears exactly once. Each row is laid out with an outline, or else is in the list of undrawn rows, with its own reason, which isn't empty. | What counts as the end of a line, splitting a line into cells, that a sound row is read and not refused, that a flawed one gets the right reason, and that the report has every line that isn't blank and has no outline. |
 | A component's row isn't taken for a note. | A note is what its reason says, such as a line that starts with `#`. No note splits into three or more numbers or sides, and none would read as a part, whichever three columns are chosen for X, Y and the rotation. | That a more badly damaged row is still a row, and that exporters' usual notes are notes. Finding the headings. |
 | A part is laid out as its row has it. | Its name, package, position, rotation and side are from its own row's cells, unless you gave a side for the whole file. It keeps them in the layout and in the list of lines. Its center is that position, flipped and scaled as chosen, and its outline is turned by that rotation, reversed on the underside if you ask. | Which heading means which column, that a row's cells haven't slipped into other columns, reading a number and its decimal mark, refusing a comma that may mark thousands, finding the middle for a flip, and working out an outline's corners and its marked edge. |
 | An unknown package never gets a guessed size. | A part gets an outline just if the table has both lengths under its package's name, as Stet's `unicode.name_key` compares names, which ignores case and surrounding spaces. The outline has those lengths. Of two entries with one name, the later counts. | The standard sizes, which a test lists again in full, and the chips' are checked against their codes. Editing and saving the table. |
 | Units are labeled as inferred until they're confirmed. | The label starts with the unit in use, and ends in "inferred" unless they're confirmed. A new file, other columns or trying a unit leaves them unconfirmed, and new evidence never changes confirmed units. The compiler checks that nothing but the Confirm button's own view reaches `Job.confirm`. | Which unit has the fewest points, and that the button confirms the one that it names. Only job.stet can set a confirmation, so a function that's added there needs its own claim. |
-| A unit that's written after every placed position is the inferred one. | Just then is it called written, and it's inferred whatever the points are. A part's written unit is the one after both its X and its Y. | Reading the unit in a cell, and which units the verdict says fit better. |
+| A unit that's written after every placed position is the inferred one. | If there's a placed row, and all of them have one unit after both X and Y, that unit is inferred whatever the points are. In no other case is a unit taken as written. | Reading the unit in a cell, and the verdict's words, with the units that it says fit better. |
 | Repeated names are pointed out. | Every name that's on two rows is found, with just the rows that have it. | Reading the name of a flawed row. One that's commented out, or is from a joined file that doesn't match, has none. |
 
 The compiler also checks that the page's code never uses the network. That the file isn't stored is only tested.
@@ -51,13 +51,13 @@ slow/mistakes.txt lists mistakes that a test or a claim has to catch. `slow/plan
 
 **Units.** If at least one row is placed, with an outline or a cross, and every placed row has the same unit after both its X and its Y, that unit is the inferred one. It still has to be confirmed. The verdict names any unit with fewer points against it, and then says to ask the customer. A unit in a heading, in a note or after only some numbers is mere evidence, so a small board with real collisions can still be drawn in larger units, where they vanish.
 
-**Points.** Each unit gets points against it for overlaps, an odd board size, an odd share of the board covered, and disagreeing with a unit that the file mentions. The parts are weighed with the flip and rotations that you've chosen. A mention such as "0.001 inch" is ignored. Unless a unit is written throughout, the fewest points win, and a tie goes to the smaller board. The page says when the result is narrow, tied or poor. The thresholds, in unit_evidence.stet, are rules of thumb.
+**Points.** Each unit gets points against it for overlaps, an odd board size, an odd share of the board covered, and disagreeing with a unit that the file mentions. The parts are weighed with the flip and rotations that you've chosen. A mention such as "0.001 inch" is ignored. Unless a unit is written throughout, the fewest points win, a tie goes to the smaller board, and the page says when the result is narrow, tied or poor. The thresholds, in unit_evidence.stet, are rules of thumb.
 
 **Mirroring.** The underside is tried with X or Y negated, and flipped about the middle of the top side's parts. A flip is pointed out if it brings clearly more parts into the top's area, or clearly more capacitors (C1) under chips (U1, IC1). It also has to leave nine tenths of the underside in that area, so one that brings in 4 parts of 5 is named, but the summary says "Doesn't line up" and not "Looks mirrored". The area has a margin, and grows if the underside spans more. No flip is applied until you choose it. A flip moves only positions, since exporters differ, and rotations have their own checkbox.
 
 **The mark.** The white edge of an outline shows its rotation. It isn't pin 1, which a placement file doesn't give. It's the left edge at 0° as seen from above, or from below for an underside part once **Underside rotations are as seen from below** is ticked. After **Turn over**, that part then looks as a top part of the same rotation does from above. Turning the board never moves the mark to the part's other end.
 
-**Collisions.** An outline is a rectangle centered on the file's position, and turned counterclockwise. Outlines collide if they cross by more than a micron, so touching is allowed and clearance isn't checked. Up to 200 pairs are listed. If switching the rotations checkbox would change which parts collide, in the unit and flip in use, the page and the report say how many would start and how many would stop. They say nothing if the same parts would collide in other pairs. Switching it also weighs the units again, so until they're confirmed it can change the inferred unit, and the collisions with it. That isn't foretold.
+**Collisions.** An outline is a rectangle centered on the file's position, and turned counterclockwise. Outlines collide if they cross by more than a micron, so touching is allowed and clearance isn't checked. Up to 200 pairs are listed. If switching the rotations checkbox would change which parts collide, in the unit and flip in use, the page and the report say how many would start and how many would stop. They say nothing if the same parts would collide in other pairs. Switching it also weighs the units again, so until they're confirmed it can change the inferred unit, and the collisions with it. The page doesn't warn of that beforehand.
 
 ## Stet's parts
 
