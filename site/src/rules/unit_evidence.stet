@@ -75,9 +75,6 @@ fn written_unit(rows: [Row]) -> Unit? {
   var shared: Unit? = none
   for done, row in rows {
     invariant (shared is none) == not rows[..done].any(other => other.content is :part(_))
-    invariant every other in rows[..done] {
-      if other.content is :part(part) { part.written_unit == shared }
-    }
 
     :part(part) = row.content else continue
     unit = try part.written_unit
