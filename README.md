@@ -49,6 +49,14 @@ slow/mistakes.txt lists mistakes that a test or a claim has to catch. `slow/plan
 
 **Sizes.** The standard ones are nominal bodies with their leads, turned as KiCad turns them, whichever tool wrote the file. They haven't been checked against datasheets, and a bare code such as 0603 is taken as imperial. Names that come in several sizes, such as SOIC-8 and QFN-32, have no standard size. A part with no size is a cross, and isn't checked for collisions.
 
+**Customers.** A package is looked up in the chosen customer's table, then in your own, then in the standard one, and the first line for that name decides, even if it gives no size. Editing, swapping, resetting, importing and exporting act on the chosen customer's table, or on your own if none is chosen. Adding a customer chooses them, and Delete is for the chosen one. Each tab has its own choice. Opening a file or a sample, reloading, or deleting that customer in any tab leaves none chosen, but a file that's refused changes nothing.
+
+**Same as.** A line may link its package to another in place of lengths, as it is or with X and Y swapped. The other name is looked up in the same order, so a link in your own table can lead to the chosen customer's line. Links that loop, or end at a package with no size, give no size, and show neither length. Typing a length over a link or over another table's size makes a plain line that keeps the other length shown. Swap on another table's link copies the link, switched. The search offers the first 50 matches, with an exact one first, and never the package itself.
+
+**Importing and exporting.** A file of sizes is separated by commas, and its first line that isn't blank is `Package,Along X,Along Y,Same as,Swapped`. It has a placement file's encodings and limits, and is taken whole or not at all. Spaces around a cell are ignored, and so is the case of the headings and of `yes`. A length has a decimal point, and never a comma. A line that's only a name still needs its five cells, and `,,,,` is a line with a blank name. A link may name a package that no table has yet. A line that replaces another brings its own spelling of the name. The export puts `'` before a name that a spreadsheet would run as a formula, and importing takes it off again. A spreadsheet that saves the file may turn 0603 into 603, which is another name.
+
+**Whose size.** The table always says whose line decides. With no customer chosen, the report words a line that isn't a link as it always has: "no size" doesn't say whose line that is, and a line of yours that only repeats the standard one is "standard".
+
 **Units.** If at least one row is placed, with an outline or a cross, and every placed row has the same unit after both its X and its Y, that unit is the inferred one. It still has to be confirmed. The verdict names any unit with fewer points against it, and then says to ask the customer. A unit in a heading, in a note or after only some numbers is mere evidence, so a small board with real collisions can still be drawn in larger units, where they vanish.
 
 **Points.** Each unit gets points against it for overlaps, an odd board size, an odd share of the board covered, and disagreeing with a unit that the file mentions. The parts are weighed with the flip and rotations that you've chosen. A mention such as "0.001 inch" is ignored. Unless a unit is written throughout, the fewest points win, a tie goes to the smaller board, and the page says when the result is narrow, tied or poor. The thresholds, in unit_evidence.stet, are rules of thumb.
