@@ -28,7 +28,12 @@ pub data Listing {
 
 pub Listing is fields.Fields
 
-pub fn list_lines(board: Board, notes: [Note], colliding: Set<Int>) -> List<Listing> {
+pub fn list_lines(
+  board: Board,
+  sizes: SizeTable,
+  notes: [Note],
+  colliding: Set<Int>,
+) -> List<Listing> {
   claim result.size == board.placed.size + board.unsized.size + board.unread.size + notes.size
   claim every number: Int {
     times_listed(result, number)
@@ -41,7 +46,7 @@ pub fn list_lines(board: Board, notes: [Note], colliding: Set<Int>) -> List<List
     result.any(listing => listing.status == status and listing.shows(placed.part))
   }
 
-  claim explains_undrawn(result, board)
+  claim explains_undrawn(result, board, sizes)
   claim every note in notes {
     result.any(listing => listing.explains(note.line.number, :note, note.kind.reason))
   }
@@ -58,17 +63,18 @@ pub fn list_lines(board: Board, notes: [Note], colliding: Set<Int>) -> List<List
 
   prove every number: Int { times_listed(drawn, number) == board.times_drawn(number) }
 
-  (drawn + list_undrawn(board) + others).sorted_by(listing => listing.line)
+  (drawn + list_undrawn(board, sizes) + others).sorted_by(listing => listing.line)
 }
 
 // Every row that has no outline, with the reason.
-pub fn list_undrawn(board: Board) -> List<Listing> {
+pub fn list_undrawn(board: Board, sizes: SizeTable) -> List<Listing> {
   claim result.size == board.unsized.size + board.unread.size
   claim every number: Int { times_listed(result, number) == board.times_undrawn(number) }
-  claim explains_undrawn(result, board)
+  claim explains_undrawn(result, board, sizes)
   claim every listing in result { not listing.reason.is_empty() }
 
-  unsized = board.unsized.map(spot => listing_of(spot.part, :unsized, why_unsized(spot.part)))
+  unsized =
+    board.unsized.map(spot => listing_of(spot.part, :unsized, why_unsized(spot.part, sizes)))
   flawed = board.unread.map(unread_listing)
 
   prove every number: Int {
@@ -90,7 +96,7 @@ pub proof fn each_line_is_listed_once(
   claim if Sheet.from_text(text) returns sheet
       and read_rows(sheet, columns) returns rows
       and lay_out(rows, sizes, reading) returns board
-      and list_lines(board, sheet.notes, colliding) returns listings {
+      and list_lines(board, sizes, sheet.notes, colliding) returns listings {
     times_listed(listings, number) == Int(is_written_on(with_plain_line_ends(text).lines(), number))
   }
 }
@@ -99,11 +105,11 @@ spec fn times_listed(listings: [Listing], number: Int) -> Int {
   listings.count(listing => listing.line == number)
 }
 
-spec fn explains_undrawn(listings: [Listing], board: Board) -> Bool {
+spec fn explains_undrawn(listings: [Listing], board: Board, sizes: SizeTable) -> Bool {
   (every spot in board.unsized {
     listings.any(
       listing => listing.shows(spot.part)
-        and listing.explains(spot.part.line, :unsized, why_unsized(spot.part))
+        and listing.explains(spot.part.line, :unsized, why_unsized(spot.part, sizes))
     )
   })
     and (every unread in board.unread {
@@ -137,7 +143,13 @@ fn unread_listing(unread: Unread) -> Listing {
   }
 }
 
-fn why_unsized(part: Part) -> Text {
+fn why_unsized(part: Part, sizes: SizeTable) -> Text {
   if part.package.is_empty() { return "It names no package, so a cross marks its position." }
-  "“{part.package}” has no size in the table, so a cross marks its position."
+  lack = match sizes.end_of(part.package) {
+    none => "leads to links that loop"
+    some(end) if end.name != part.package => "leads to “{end.name}”, which has no size"
+    else => "has no size in the table"
+  }
+
+  "“{part.package}” {lack}, so a cross marks its position."
 }

@@ -2,6 +2,7 @@
 import extra/data_table { FilterOption, column }
 import ../rules/ledger { Listing, Status, list_lines }
 import ../bench
+import ../library
 import ../picking
 import ./stage
 
@@ -25,7 +26,8 @@ table tone_of(status: Status) -> Literal {
 }
 
 pub view RowsPanel() {
-  live listings = list_lines(bench.board, bench.job.sheet.notes, bench.collisions.lines)
+  live listings =
+    list_lines(bench.board, library.sizes, bench.job.sheet.notes, bench.collisions.lines)
   live table = data_table.table(@listings, listing => "{listing.line}", columns)
 
   <section id="rows" class="finding">
