@@ -24,3 +24,40 @@ pub fn text_of(tab: BrowserTab, selector: Str) -> Text { tab.texts(css(selector)
 pub fn outline_of(tab: BrowserTab, line: Int) -> Text? {
   tab.attribute(css(".stage [data-line='{line}'] .outline"), "d")
 }
+
+pub fn show_sizes(tab: BrowserTab) { tab.click(css("[role=tab]:nth-of-type(2)")) }
+
+pub fn enter(tab: BrowserTab, field: Str, text: Str) {
+  tab.type(field, text)
+  tab.press("enter")
+}
+
+pub fn give_size(tab: BrowserTab, package: Str, width: Str, height: Str) {
+  enter(tab, "{package} along X", width)
+  enter(tab, "{package} along Y", height)
+}
+
+pub fn make_same_as(tab: BrowserTab, package: Str, other: Str, is_swapped: Bool = false) {
+  tab.click("Make {package} the same as another")
+  if is_swapped { tab.click("With X and Y swapped") }
+  enter(tab, "Search for the other package", other)
+}
+
+// A package's lengths in the table of sizes, such as "1.6 by 0.8".
+pub fn size_shown(tab: BrowserTab, package: Str) -> Text {
+  ["X", "Y"]
+    .map(axis => tab.value("{package} along {axis}").to_float().map(it => "{it}") else "blank")
+    .join(" by ")
+}
+
+pub fn saved_report(tab: BrowserTab) -> Text {
+  tab.click("Save report")
+  (tab.downloads().last() else panic("it was saved")).text()
+}
+
+// Saves the report, and returns the lines under one of its titles.
+pub fn section_of(tab: BrowserTab, title: Str) -> List<Text> {
+  report = saved_report(tab)
+  section = report.cut_text("\n{title}:").1 else panic("it has that section")
+  section.cut_text("\n\n").0.lines()[1..].map(line => Text(line.trim()))
+}

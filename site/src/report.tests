@@ -1,5 +1,5 @@
 import test_tabs { BrowserTab, css }
-import ./page_helpers { open_with, text_of }
+import ./page_helpers { open_with, section_of, text_of }
 
 with test_tabs
 
@@ -177,14 +177,6 @@ test "no sentence has a count without its commas, on the page or in the report" 
   sentences = tab.texts(css(".verdict, .fact, figcaption, .stage footer > span, .badge"))
     + report.lines().filter(line => not line.contains("Line")).map(line => Text(line))
   expect sentences.filter(sentence => has_four_digits_in_a_row(sentence)) == []
-}
-
-// Saves the report, and returns the lines under one of its titles.
-fn section_of(tab: BrowserTab, title: Str) -> List<Text> {
-  tab.click("Save report")
-  report = (tab.downloads().last() else panic("it was saved")).text()
-  section = report.cut_text("\n{title}:").1 else panic("it has that section")
-  section.cut_text("\n\n").0.lines()[1..].map(line => Text(line.trim()))
 }
 
 fn enter_sizes(tab: BrowserTab, sizes: [(Str, Str)]) {

@@ -129,6 +129,14 @@ pub fn SizeTable.size_of(self, name: Str) -> Dimensions? {
   if end.is_swapped { Dimensions { width: size.height, height: size.width } } else { size }
 }
 
+// A half-filled line shows the length that it has, but a link shows both or neither.
+pub fn SizeTable.lengths_shown(self, name: Str) -> (Length?, Length?) {
+  entry = @entries.get(key_of(name)) else return (none, none)
+  if entry.link is none { return (entry.width, entry.height) }
+  size = @size_of(name)
+  (size?.width, size?.height)
+}
+
 fn written_on(entry: Entry) -> Dimensions? {
   Dimensions { width: try entry.width, height: try entry.height }
 }

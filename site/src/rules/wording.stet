@@ -6,7 +6,7 @@ import ./job { Job }
 import ./mirroring { Fit, Mirroring, Verdict }
 import ./names { Repeat }
 import ./package_list { PackageLine }
-import ./packages { to_float }
+import ./packages { Link, to_float }
 import ./sheet { Sheet }
 import ./unit_evidence { Rating, Trial, Weighing }
 
@@ -152,6 +152,15 @@ pub fn rows_verdict(sheet: Sheet, board: Board) -> Text {
 }
 
 pub fn package_detail(package: PackageLine) -> Text {
+  link = package.link else return size_detail(package)
+  "{size_detail(package)}, the same as {link_detail(link)}"
+}
+
+pub fn link_detail(link: Link) -> Text {
+  if link.is_swapped { "{link.name}, swapped" } else { link.name }
+}
+
+fn size_detail(package: PackageLine) -> Text {
   (some(width), some(height)) = (package.width, package.height) else return "no size"
   source = if package.source == :standard { "standard" } else { "the engineer's own" }
   "{to_float(width)} × {to_float(height)} mm, {source}"

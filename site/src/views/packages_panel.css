@@ -1,4 +1,5 @@
-.name { overflow-wrap: anywhere }
+.name, .same-as { overflow-wrap: anywhere }
+.same-as { display: block; color: var(--muted-foreground) }
 input[inputmode] { width: 4.4rem; min-height: 1.8rem; padding: 0.15rem 0.4rem; text-align: end }
 input:invalid { border-color: var(--destructive); outline-color: var(--destructive) }
 .buttons { display: inline-flex }

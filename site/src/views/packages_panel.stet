@@ -2,8 +2,10 @@
 import icons { Icon }
 import extra/data_table { column }
 import ../rules/package_list { PackageLine, Source, list_packages }
+import ../rules/wording { link_detail }
 import ../bench
 import ../library
+import ./same_as_dialog { SameAsDialog }
 
 const columns: List<data_table.Column> = [
   column("name", "Package", cell_class: "wrap"),
@@ -11,7 +13,7 @@ const columns: List<data_table.Column> = [
   column("width", "Along X", sortable: false),
   column("height", "Along Y", sortable: false),
   column("source", "Source", sortable: false),
-  data_table.actions_column("Actions", width: 84),
+  data_table.actions_column("Actions", width: 112),
 ]
 
 table tone_of(source: Source) -> Literal {
@@ -22,6 +24,7 @@ table tone_of(source: Source) -> Literal {
 
 pub view PackagesPanel() {
   var shows_unused = false
+  var linking: PackageLine? = none
   live lines = list_packages(bench.rows, library.sizes, library.standard)
     .filter(line => @shows_unused or line.parts > 0)
   live table = data_table.table(@lines, line => line.name, columns)
@@ -37,15 +40,31 @@ pub view PackagesPanel() {
       </label>
     </div>
     <data_table.Table table={@table} label="Package sizes" empty="This file names no packages.">
-      view cell(line, field) { <Cell line={line} field={field}/> }
+      view cell(line, field) {
+        <Cell line={line} field={field} on.link={@linking = line}/>
+      }
     </data_table.Table>
     <data_table.Footer table={@table}/>
+    if @linking is some(line) {
+      <SameAsDialog
+        key={line.name}
+        line={line}
+        on.pick={
+          library.change(line.name, :same_as(value))
+          @linking = none
+        }
+        on.close={@linking = none}
+      />
+    }
   </section>
 }
 
-view Cell(line: PackageLine, field: Str) {
+view Cell(line: PackageLine, field: Str, on.link) {
   match field {
-    "name" => <span class="name">{line.name}</span>
+    "name" => {
+      <span class="name">{line.name}</span>
+      if line.link is some(link) { <small class="same-as">"Same as {link_detail(link)}"</small> }
+    }
     "parts" => "{line.parts}"
     "width" => <input
       inputmode="decimal"
@@ -60,19 +79,27 @@ view Cell(line: PackageLine, field: Str) {
       on.change={library.change(line.name, :height(value))}
     />
     "source" => <span class="badge {tone_of(line.source)}">{line.source.label}</span>
-    else => <Actions line={line}/>
+    else => <Actions line={line} on.link={on.link()}/>
   }
 }
 
-view Actions(line: PackageLine) {
+view Actions(line: PackageLine, on.link) {
   live is_edited = library.sizes.entry_for(line.name) != library.standard.entry_for(line.name)
 
   <span class="buttons">
     <button
       class="small ghost icon"
+      aria-label="Make {line.name} the same as another"
+      data-tip="Same as…"
+      on.click={on.link()}
+    >
+      <Icon name={icons.link}/>
+    </button>
+    <button
+      class="small ghost icon"
       aria-label="Swap X and Y of {line.name}"
       data-tip="Swap X and Y"
-      disabled={line.width == line.height}
+      disabled={line.link is none and line.width == line.height}
       on.click={library.change(line.name, :swap)}
     >
       <Icon name={icons.arrow_left_right}/>

@@ -1,22 +1,15 @@
 import test_tabs { BrowserTab, css, wait }
-import ../page_helpers { open_with, outline_of, paste, text_of }
+import ../page_helpers { enter, open_with, outline_of, paste, show_sizes, text_of }
 
 with test_tabs
 
 const with_socket =
   "R1,2512,10,10,0,top\nJ1,USB,16,10,0,top\nJ2,usb,40,30,0,top\nR2,2512,40,10,0,top"
 
-fn show_sizes(tab: BrowserTab) { tab.click(css("[role=tab]:nth-of-type(2)")) }
-
 fn open_sizes() -> BrowserTab {
   tab = open_with(with_socket)
   show_sizes(tab)
   tab
-}
-
-fn enter(tab: BrowserTab, field: Str, text: Str) {
-  tab.type(field, text)
-  tab.press("enter")
 }
 
 test "an unknown package has no outline until both of its sizes are given" {

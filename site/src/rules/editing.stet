@@ -1,0 +1,34 @@
+// Changes to the lines of one table.
+import ./packages { Entry, Length, Link, SizeTable, key_of }
+
+pub type Change = width(Length?) | height(Length?) | same_as(Link) | swap | reset
+
+// `beneath` has the lines of the tables that are looked in after this one.
+pub fn apply(edit entries: List<Entry>, beneath: [Entry], name: Str, how: Change) {
+  // No other package's line is lost, changed or added.
+  claim every entry: Entry {
+    key_of(entry.name) == key_of(name) or entries.has(entry) == (old entries).has(entry)
+  }
+
+  claim if how is :reset { entries.all(entry => key_of(entry.name) != key_of(name)) }
+
+  changed = changed_line(SizeTable(beneath + entries), name, how)
+  entries.retain(other => key_of(other.name) != key_of(name))
+  if changed is some(entry) { entries.push(entry) }
+}
+
+fn changed_line(sizes: SizeTable, name: Str, how: Change) -> Entry? {
+  line = sizes.entry_for(name) else Entry { name }
+  (width, height) = sizes.lengths_shown(name)
+  match (how, line.link) {
+    (:width(length), _) => Entry { name: line.name, width: length, height, link: none }
+    (:height(length), _) => Entry { name: line.name, width, height: length, link: none }
+    (:same_as(link), _) => Entry { name: line.name, link }
+    (:swap, some(link)) => Entry {
+      name: line.name,
+      link: Link { ..link, is_swapped: not link.is_swapped },
+    }
+    (:swap, none) => Entry { name: line.name, width: height, height: width, link: none }
+    (:reset, _) => none
+  }
+}
