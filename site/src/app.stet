@@ -1,4 +1,5 @@
 import uploads
+import widgets/dialog
 import widgets/toasts
 import widgets/tooltips
 import ./bench
@@ -22,6 +23,7 @@ view Page() {
       <Stage/>
       <SidePanel key={bench.files_opened}/>
     </main>
+    <dialog.ConfirmDialog/>
     <toasts.ToastList/>
     <tooltips.Tooltips/>
   </uploads.DropZone>

@@ -45,6 +45,7 @@ pub live repeated_lines = Set.of(@repeats.flat_map(repeat => repeat.lines()))
 pub fn open(file_name: Str, text: Str) {
   @job = Job(file_name, text)
   @files_opened += 1
+  library.choose(none)
 }
 
 pub fn try_unit(unit: Unit) {

@@ -50,6 +50,14 @@ pub fn size_shown(tab: BrowserTab, package: Str) -> Text {
     .join(" by ")
 }
 
+// This also chooses them.
+pub fn add_customer(tab: BrowserTab, name: Str) {
+  tab.click("Add a customer")
+  enter(tab, "Customer's name", name)
+}
+
+pub fn choose(tab: BrowserTab, name: Str) { tab.type("Customer", name) }
+
 pub fn saved_report(tab: BrowserTab) -> Text {
   tab.click("Save report")
   (tab.downloads().last() else panic("it was saved")).text()

@@ -8,7 +8,7 @@ import ./library
 
 pub fn download() {
   sections: List<List<Text>> = [
-    ["Placement file report: {bench.job.file_name}"],
+    title_lines(),
     units_lines(),
     underside_lines(),
     collision_lines(),
@@ -20,6 +20,12 @@ pub fn download() {
   ]
   text = sections.map(lines => "{lines.join("\n  ")}\n").join("\n")
   Files.download(File([text], "{bench.job.file_name} report.txt"))
+}
+
+fn title_lines() -> List<Text> {
+  var lines: List<Text> = ["Placement file report: {bench.job.file_name}"]
+  if library.customer is some(name) { lines.push("Customer: {name}") }
+  lines
 }
 
 fn units_lines() -> List<Text> {
@@ -72,9 +78,9 @@ fn undrawn_lines() -> List<Text> {
 }
 
 fn package_lines() -> List<Text> {
-  packages = list_packages(bench.rows, library.sizes, library.standard)
+  packages = list_packages(bench.rows, library.tables)
     .filter(package => package.parts > 0)
-    .map(package => "{package.name}: {wording.package_detail(package)}")
+    .map(package => "{package.name}: {wording.package_detail(package, library.customer)}")
   ["Packages: {packages.size.with_commas()}"] + packages
 }
 

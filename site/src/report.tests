@@ -271,3 +271,10 @@ test "each line that isn't blank has an outline, or else is in the report once" 
     expect (line, outlines + mentions) == (line, Int(not line.is_blank()))
   }
 }
+
+test "with no customer, the engineer's copy of a standard size is reported as standard" {
+  tab = open_with("R1,0603,0,0,0,top")
+  enter_sizes(tab, [("0603 along X", "2"), ("0603 along X", "1.6")])
+  expect section_of(tab, "Packages") == ["0603: 1.6 × 0.8 mm, standard"]
+  expect text_of(tab, "#packages td .badge") == "Yours" and tab.is_enabled("Reset 0603")
+}

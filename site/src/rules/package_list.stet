@@ -3,12 +3,10 @@ import fields
 import text_search
 import ./packages { Entry, Length, Link, SizeTable, key_of }
 import ./rows { Row }
+import ./standard_packages { standard_entries }
+import ./tables { Source, Tables }
 
-pub table Source | label: Str {
-  missing        | "No size"
-  own            | "Yours"
-  standard       | "Standard"
-}
+const standard = SizeTable(standard_entries)
 
 pub data PackageLine {
   key name: Text,
@@ -16,22 +14,23 @@ pub data PackageLine {
   width: Length?,
   height: Length?,
   link: Link?,
-  source: Source,
+  source: Source?,
+  repeats_standard: Bool,
 }
 
 pub PackageLine is fields.Fields
 
-// Lists the file's packages and the table's. Those with no standard size come first, since they
+// Lists the file's packages and the tables'. Those with no standard size come first, since they
 // need attention. Editing a size never changes the order, so no line moves while it's being filled
 // in.
-pub fn list_packages(rows: [Row], sizes: SizeTable, standard: SizeTable) -> List<PackageLine> {
+pub fn list_packages(rows: [Row], tables: Tables) -> List<PackageLine> {
   var lines = Map<Text, PackageLine>()
-  for key, entry in sizes.entries { lines[key] = line_for(entry, sizes, standard) }
+  for key, entry in tables.sizes.entries { lines[key] = line_for(entry, tables) }
   for row in rows {
     :part(part) = row.content else continue
     key = key_of(part.package)
     if key.is_empty() { continue }
-    lines.get_or_insert(key, line_for(Entry { name: part.package }, sizes, standard)).parts += 1
+    lines.get_or_insert(key, line_for(Entry { name: part.package }, tables)).parts += 1
   }
 
   lines.values().sorted_by(line => (standard.entries.has(key_of(line.name)), key_of(line.name)))
@@ -47,15 +46,14 @@ pub fn search_packages(lines: [PackageLine], typed: Str, other_than: Str) -> Lis
     .sorted_by(line => key_of(line.name) != wanted)
 }
 
-fn line_for(entry: Entry, sizes: SizeTable, standard: SizeTable) -> PackageLine {
-  (width, height) = sizes.lengths_shown(entry.name)
-  source: Source = if width is none or height is none {
-    :missing
-  } else if standard.entry_for(entry.name) == entry {
-    :standard
-  } else {
-    :own
+fn line_for(entry: Entry, tables: Tables) -> PackageLine {
+  (width, height) = tables.sizes.lengths_shown(entry.name)
+  PackageLine {
+    name: entry.name,
+    width,
+    height,
+    link: entry.link,
+    source: tables.source_of(entry.name),
+    repeats_standard: standard.entry_for(entry.name) == entry,
   }
-
-  PackageLine { name: entry.name, width, height, link: entry.link, source }
 }

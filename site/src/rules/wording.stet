@@ -151,19 +151,36 @@ pub fn rows_verdict(sheet: Sheet, board: Board) -> Text {
   "{drawn} The file also has {sheet.notes.size.with_noun("line", "lines")} of headings or comments."
 }
 
-pub fn package_detail(package: PackageLine) -> Text {
-  link = package.link else return size_detail(package)
-  "{size_detail(package)}, the same as {link_detail(link)}"
+pub fn package_detail(package: PackageLine, customer: Text?) -> Text {
+  size = match (package.width, package.height) {
+    (some(width), some(height)) => "{to_float(width)} × {to_float(height)} mm"
+    else => "no size"
+  }
+
+  source = package.source else return size
+
+  // With no customer and no link, all that matters is whether a size is the standard one.
+  if customer is none and package.link is none {
+    if package.width is none or package.height is none { return size }
+    if package.repeats_standard { return "{size}, standard" }
+  }
+
+  whose = match source {
+    :customer => "from {table_name(customer)}"
+    :own => "the engineer's own"
+    :standard => "standard"
+  }
+
+  link = package.link else return "{size}, {whose}"
+  "{size}, {whose}, the same as {link_detail(link)}"
 }
 
 pub fn link_detail(link: Link) -> Text {
   if link.is_swapped { "{link.name}, swapped" } else { link.name }
 }
 
-fn size_detail(package: PackageLine) -> Text {
-  (some(width), some(height)) = (package.width, package.height) else return "no size"
-  source = if package.source == :standard { "standard" } else { "the engineer's own" }
-  "{to_float(width)} × {to_float(height)} mm, {source}"
+pub fn table_name(customer: Text?) -> Text {
+  customer.map(name => "{name}'s table") else "your own table"
 }
 
 // Columns count from 1 here, as they do under File.

@@ -4,3 +4,6 @@ input[inputmode] { width: 4.4rem; min-height: 1.8rem; padding: 0.15rem 0.4rem; t
 input:invalid { border-color: var(--destructive); outline-color: var(--destructive) }
 .buttons { display: inline-flex }
 .buttons button { margin: 0 }
+h2 { overflow-wrap: anywhere }
+.sources { display: inline-grid; gap: 0.15rem; justify-items: start }
+.sources .badge { width: max-content; max-width: 7rem; white-space: normal; overflow-wrap: anywhere }

@@ -1,10 +1,12 @@
 // The editable table of package sizes.
 import icons { Icon }
 import extra/data_table { column }
-import ../rules/package_list { PackageLine, Source, list_packages }
-import ../rules/wording { link_detail }
+import ../rules/package_list { PackageLine, list_packages }
+import ../rules/tables { Source }
+import ../rules/wording { link_detail, table_name }
 import ../bench
 import ../library
+import ./customers_section { CustomersSection }
 import ./same_as_dialog { SameAsDialog }
 
 const columns: List<data_table.Column> = [
@@ -16,22 +18,23 @@ const columns: List<data_table.Column> = [
   data_table.actions_column("Actions", width: 112),
 ]
 
-table tone_of(source: Source) -> Literal {
-  :missing  => "warning"
-  :own      => "primary"
-  :standard => "muted"
+pub view PackagesPanel() {
+  <CustomersSection/>
+  <SizesSection key={library.customer else ""} owner={library.customer}/>
 }
 
-pub view PackagesPanel() {
+// `owner` is the customer whose table is edited, or none for the engineer's own.
+view SizesSection(owner: Text?) {
   var shows_unused = false
   var linking: PackageLine? = none
-  live lines = list_packages(bench.rows, library.sizes, library.standard)
-    .filter(line => @shows_unused or line.parts > 0)
+  live lines =
+    list_packages(bench.rows, library.tables).filter(line => @shows_unused or line.parts > 0)
   live table = data_table.table(@lines, line => line.name, columns)
 
   <section id="packages" class="finding" tabindex="-1">
+    <header><h2>"Editing {table_name(owner)}"</h2></header>
     <p class="muted">
-      "Sizes are from 0.001 to 1000 mm, with the leads, at a rotation of 0°. A package has no outline until both are filled in. Your sizes are kept in this browser for later files."
+      "Sizes are from 0.001 to 1000 mm, with the leads, at a rotation of 0°. A package has no outline until both are filled in. It's looked up in the chosen customer's table, then in your own, then in the standard one. The tables are kept in this browser."
     </p>
     <div class="row">
       <data_table.Search table={@table} label="Search packages"/>
@@ -41,7 +44,7 @@ pub view PackagesPanel() {
     </div>
     <data_table.Table table={@table} label="Package sizes" empty="This file names no packages.">
       view cell(line, field) {
-        <Cell line={line} field={field} on.link={@linking = line}/>
+        <Cell owner={owner} line={line} field={field} on.link={@linking = line}/>
       }
     </data_table.Table>
     <data_table.Footer table={@table}/>
@@ -50,7 +53,7 @@ pub view PackagesPanel() {
         key={line.name}
         line={line}
         on.pick={
-          library.change(line.name, :same_as(value))
+          library.change(owner, line.name, :same_as(value))
           @linking = none
         }
         on.close={@linking = none}
@@ -59,7 +62,7 @@ pub view PackagesPanel() {
   </section>
 }
 
-view Cell(line: PackageLine, field: Str, on.link) {
+view Cell(owner: Text?, line: PackageLine, field: Str, on.link) {
   match field {
     "name" => {
       <span class="name">{line.name}</span>
@@ -70,21 +73,29 @@ view Cell(line: PackageLine, field: Str, on.link) {
       inputmode="decimal"
       aria-label="{line.name} along X"
       value={line.width}
-      on.change={library.change(line.name, :width(value))}
+      on.change={library.change(owner, line.name, :width(value))}
     />
     "height" => <input
       inputmode="decimal"
       aria-label="{line.name} along Y"
       value={line.height}
-      on.change={library.change(line.name, :height(value))}
+      on.change={library.change(owner, line.name, :height(value))}
     />
-    "source" => <span class="badge {tone_of(line.source)}">{line.source.label}</span>
-    else => <Actions line={line} on.link={on.link()}/>
+    "source" => <span class="sources">
+      if line.width is none or line.height is none { <span class="badge warning">"No size"</span> }
+      match line.source {
+        some(:customer) => <span class="badge hue-1">{owner else ""}</span>
+        some(:own) => <span class="badge primary">"Yours"</span>
+        some(:standard) => <span class="badge muted">"Standard"</span>
+        none => {}
+      }
+    </span>
+    else => <Actions owner={owner} line={line} on.link={on.link()}/>
   }
 }
 
-view Actions(line: PackageLine, on.link) {
-  live is_edited = library.sizes.entry_for(line.name) != library.standard.entry_for(line.name)
+view Actions(owner: Text?, line: PackageLine, on.link) {
+  live has_line = line.source == if owner is none { Source.own } else { Source.customer }
 
   <span class="buttons">
     <button
@@ -100,16 +111,16 @@ view Actions(line: PackageLine, on.link) {
       aria-label="Swap X and Y of {line.name}"
       data-tip="Swap X and Y"
       disabled={line.link is none and line.width == line.height}
-      on.click={library.change(line.name, :swap)}
+      on.click={library.change(owner, line.name, :swap)}
     >
       <Icon name={icons.arrow_left_right}/>
     </button>
     <button
       class="small ghost icon"
       aria-label="Reset {line.name}"
-      data-tip="Forget your size"
-      disabled={not @is_edited}
-      on.click={library.change(line.name, :reset)}
+      data-tip="Remove from {table_name(owner)}"
+      disabled={not @has_line}
+      on.click={library.change(owner, line.name, :reset)}
     >
       <Icon name={icons.undo_2}/>
     </button>

@@ -18,7 +18,7 @@ test "an unknown package has no outline until both of its sizes are given" {
   expect text_of(tab, "[role=tab] .badge") == "1 missing"
   enter(tab, "USB along X", "8")
   expect text_of(tab, ".part.cross") == "J1 | J2" and text_of(tab, ".part.colliding") == ""
-  expect text_of(tab, "#packages td .badge") == "No size | Standard"
+  expect text_of(tab, "#packages td .badge") == "No size | Yours | Standard"
 
   enter(tab, "USB along Y", "6")
   expect outline_of(tab, 2) == "M12,-7 20,-7 20,-13 12,-13Z"

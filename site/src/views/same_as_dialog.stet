@@ -11,7 +11,7 @@ const most_offered = 50
 pub view SameAsDialog(line: PackageLine, on.pick: Link, on.close) {
   var typed = ""
   var is_swapped = line.link?.is_swapped else false
-  live known = list_packages([], library.sizes, library.standard)
+  live known = list_packages([], library.tables)
   live matches = search_packages(@known, @typed, other_than: line.name)
 
   <dialog.Dialog aria-label="Same as" on.close={on.close()}>
@@ -29,7 +29,9 @@ pub view SameAsDialog(line: PackageLine, on.pick: Link, on.close) {
         on.pick={on.pick(Link { name: value.name, is_swapped: @is_swapped })}
       >
         view row(package) {
-          <span class="offer"><b>{package.name}</b><small>{package_detail(package)}</small></span>
+          <span class="offer">
+            <b>{package.name}</b><small>{package_detail(package, library.customer)}</small>
+          </span>
         }
       </combobox.Combobox>
       if @matches.size > most_offered {

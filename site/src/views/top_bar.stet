@@ -3,6 +3,7 @@ import uploads
 import widgets/dialog
 import widgets/menus
 import ../bench
+import ../library
 import ../opening
 import ../report
 import ../samples { Sample }
@@ -14,6 +15,9 @@ pub view TopBar() {
   <header class="top-bar">
     <h1><Icon name={icons.circuit_board}/>"Placement File Inspector"</h1>
     <span id="file-name">{bench.job.file_name}</span>
+    <span id="customer" class="badge" class.primary={library.customer is not none} role="status">
+      {library.customer.map(name => "Customer: {name}") else "No customer"}
+    </span>
     <UnitsBadge id="units-label" role="status"/>
     <div class="row end">
       <menus.Menu class="ghost">

@@ -1,0 +1,1 @@
+select { width: 14rem; max-width: 100% }
