@@ -5,6 +5,8 @@ import unicode
 pub type Millimeters = Decimal(3)
 pub type Length = Millimeters where 0 < it <= 1000, "A size is more than 0 and at most 1000 mm."
 
+pub const length_limits: Str = "A length is from 0.001 to 1000 mm, with at most three decimals."
+
 // A package's extent along X and along Y, when its rotation is 0.
 pub data Dimensions { width: Length, height: Length }
 

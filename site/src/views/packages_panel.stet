@@ -1,7 +1,9 @@
 // The editable table of package sizes.
 import icons { Icon }
+import notices
 import extra/data_table { column }
 import ../rules/package_list { PackageLine, list_packages }
+import ../rules/packages { length_limits }
 import ../rules/tables { Source }
 import ../rules/wording { link_detail, table_name }
 import ../bench
@@ -48,6 +50,17 @@ view SizesSection(owner: Text?) {
       }
     </data_table.Table>
     <data_table.Footer table={@table}/>
+    // A field's own notice says only that its text isn't valid. Other notices pass this view by.
+    <notices.Notices id="refusals">
+      view show(notice) {
+        if notice.kind == :invalid {
+          <p class="alert danger">
+            <span>"{notice.text} {length_limits}"</span>
+            <notices.Buttons notice={notice}/>
+          </p>
+        }
+      }
+    </notices.Notices>
     if @linking is some(line) {
       <SameAsDialog
         key={line.name}

@@ -26,11 +26,25 @@ test "an unknown package has no outline until both of its sizes are given" {
   expect text_of(tab, "#packages td .badge") == "Yours | Standard"
 }
 
-test "what isn't a size is refused" {
+const refusal =
+  "USB along Y: This isn't valid. A length is from 0.001 to 1000 mm, with at most three decimals."
+
+test "a refusal still says what's allowed once the field has been left" {
+  tab = open_sizes()
+  tab.type("USB along Y", "0")
+  tab.press("tab")
+  expect text_of(tab, "#refusals .alert > span") == refusal and tab.value("USB along Y") == ""
+}
+
+test "what isn't a size is refused, with the limits" {
   tab = open_sizes()
   enter(tab, "USB along X", "8")
-  enter(tab, "USB along Y", each("0", "-2", "six", "5000"))
+  enter(tab, "USB along Y", each("0", "-2", "six", "5000", "1.0005"))
   expect text_of(tab, ".part.cross") == "J1 | J2"
+  expect text_of(tab, "#refusals .alert > span") == refusal
+
+  enter(tab, "USB along Y", "6")
+  expect text_of(tab, ".part.cross") == "" and text_of(tab, "#refusals") == ""
 }
 
 test "a standard size can be swapped, cleared and brought back" {
