@@ -5,6 +5,8 @@ import widgets/tooltips
 import ./bench
 import ./opening
 import ./rules/job
+import ./sharing
+import ./views/sharing_controls { RejectionDialog }
 import ./views/side_panel { SidePanel }
 import ./views/stage { Stage }
 import ./views/top_bar { TopBar }
@@ -23,6 +25,7 @@ view Page() {
       <Stage/>
       <SidePanel key={bench.files_opened}/>
     </main>
+    if sharing.rejection is some(rejection) { <RejectionDialog rejection={rejection}/> }
     <dialog.ConfirmDialog/>
     <toasts.ToastList/>
     <tooltips.Tooltips/>

@@ -2,7 +2,7 @@
 import json { Json }
 import storage
 import unicode
-import ./rules/editing { Change, apply }
+import ./rules/editing { Change, apply, merge }
 import ./rules/packages { Entry, key_of }
 import ./rules/standard_packages { standard_entries }
 import ./rules/tables { Tables }
@@ -60,4 +60,18 @@ pub fn change(owner: Text?, name: Str, how: Change) {
   } else {
     @own.change(it => apply(edit it.entries, standard_entries, name, how))
   }
+}
+
+// Returns none if there's no such customer.
+pub fn entries_of(owner: Text?) -> List<Entry>? {
+  name = owner else return @own.value.entries
+  @customers.all.get(key_of(name))?.entries
+}
+
+// Returns how many lines were replaced, or none if there's no such customer.
+pub fn import_entries(owner: Text?, imported: [Entry]) -> Int? {
+  name = owner else return @own.change(it => merge(edit it.entries, imported))
+  var replaced: Int? = none
+  @customers.change(key_of(name), it => replaced = merge(edit it.entries, imported))
+  replaced
 }

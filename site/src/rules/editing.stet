@@ -17,6 +17,23 @@ pub fn apply(edit entries: List<Entry>, beneath: [Entry], name: Str, how: Change
   if changed is some(entry) { entries.push(entry) }
 }
 
+// Replaces the lines that have the same names as imported ones, and keeps the rest. Returns how
+// many were replaced.
+pub fn merge(edit entries: List<Entry>, imported: [Entry]) -> Int {
+  claim entries.size == (old entries).size + imported.size - result
+  claim every entry: Entry {
+    is_replaced = imported.any(other => key_of(other.name) == key_of(entry.name))
+    entries.has(entry) == (imported.has(entry) or ((old entries).has(entry) and not is_replaced))
+  }
+
+  size_before = entries.size
+  keys = Set.of(imported.map(entry => key_of(entry.name)))
+  entries.retain(entry => not keys.has(key_of(entry.name)))
+  replaced = size_before - entries.size
+  entries.extend(imported)
+  replaced
+}
+
 fn changed_line(sizes: SizeTable, name: Str, how: Change) -> Entry? {
   line = sizes.entry_for(name) else Entry { name }
   (width, height) = sizes.lengths_shown(name)

@@ -10,6 +10,7 @@ import ../bench
 import ../library
 import ./customers_section { CustomersSection }
 import ./same_as_dialog { SameAsDialog }
+import ./sharing_controls { SharingButtons }
 
 const columns: List<data_table.Column> = [
   column("name", "Package", cell_class: "wrap"),
@@ -34,7 +35,7 @@ view SizesSection(owner: Text?) {
   live table = data_table.table(@lines, line => line.name, columns)
 
   <section id="packages" class="finding" tabindex="-1">
-    <header><h2>"Editing {table_name(owner)}"</h2></header>
+    <header><h2>"Editing {table_name(owner)}"</h2><SharingButtons owner={owner}/></header>
     <p class="muted">
       "Sizes are from 0.001 to 1000 mm, with the leads, at a rotation of 0°. A package has no outline until both are filled in. It's looked up in the chosen customer's table, then in your own, then in the standard one. The tables are kept in this browser."
     </p>
