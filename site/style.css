@@ -27,7 +27,7 @@ main { display: grid; grid-template: minmax(0, 1fr) / minmax(0, 1fr) clamp(35rem
 h1 { display: flex; gap: 0.5rem; align-items: center; margin: 0; font-size: 1.05rem }
 h1 svg { color: var(--primary-text) }
 #file-name { color: var(--muted-foreground); overflow-wrap: anywhere }
-#customer { white-space: normal; overflow-wrap: anywhere }
+#customer { max-width: 100%; white-space: normal; overflow-wrap: anywhere }
 textarea { min-height: 12rem; max-height: 50vh; font-family: var(--font-mono, monospace) }
 
 .app.dropping::after {

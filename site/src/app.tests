@@ -1,5 +1,5 @@
 import test_tabs { css, open_tab }
-import ./page_helpers { open_with, text_of }
+import ./page_helpers { add_customer, make_same_as, open_with, show_sizes, text_of }
 
 with test_tabs
 
@@ -31,6 +31,16 @@ test "no panel is wider than a phone" {
     tab.click(css("[role=tab]:nth-of-type({position})"))
     expect not tab.overflows_horizontally(css("html"))
   }
+}
+
+test "long names of customers and packages don't make the sizes wider than a phone" {
+  set_time_limit(120s)
+  tab = open_with("R1,RESC1608X55N_WITH_A_LONG_SUFFIX_OF_ITS_OWN,0,0,0,top")
+  tab.resize(390, 800)
+  show_sizes(tab)
+  add_customer(tab, "ShenzhenPrecisionElectronicsManufacturingCompanyLimited")
+  make_same_as(tab, "RESC1608X55N_WITH_A_LONG_SUFFIX_OF_ITS_OWN", "QFN-32-1EP")
+  expect text_of(tab, ".part.cross") == "" and not tab.overflows_horizontally(css("html"))
 }
 
 test "odd files have every row drawn or counted, and break no panel" {

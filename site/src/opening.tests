@@ -1,5 +1,7 @@
 import test_tabs { BrowserTab, TabStorageArea, css, open_tab, wait }
-import ./page_helpers { drop, open_with, outline_of, text_of }
+import ./page_helpers {
+  add_customer, drop, make_same_as, open_with, outline_of, show_sizes, text_of,
+}
 
 with test_tabs
 
@@ -111,6 +113,17 @@ test "nothing is stored of a file but the packages that are given a size" {
   tab.press("enter")
   tab.reload()
   expect all_stored(tab).contains("USB") and not all_stored(tab).contains("SECRET")
+}
+
+test "a customer's record has only their name and their lines" {
+  tab = open_with("SECRET1,603,1,2,0,top\nJ2,SECRET2,9,2,0,top")
+  show_sizes(tab)
+  add_customer(tab, " Acme ")
+  make_same_as(tab, "603", "0603")
+  tab.reload()
+  expect tab.stored_file("customers/acme")?.text()
+    == `{"name":"Acme","entries":[{"name":"603","link":{"name":"0603","is_swapped":false}}]}`
+  expect not all_stored(tab).contains("SECRET")
 }
 
 fn all_stored(tab: BrowserTab) -> Text {

@@ -6,5 +6,14 @@ input:invalid { border-color: var(--destructive); outline-color: var(--destructi
 .buttons button { margin: 0 }
 h2 { overflow-wrap: anywhere }
 .sources { display: inline-grid; gap: 0.15rem; justify-items: start }
-.sources .badge { width: max-content; max-width: 5.2rem; white-space: normal; overflow-wrap: anywhere }
+
+.sources .badge {
+  width: max-content;
+  max-width: 5.2rem;
+  padding-block: 0.15rem;
+  line-height: 1.25;
+  white-space: normal;
+  overflow-wrap: anywhere;
+}
+
 section :global(#refusals) { position: sticky; bottom: 0; z-index: 2; background: var(--background) }

@@ -36,7 +36,7 @@ pub view RejectionDialog(rejection: Rejection) {
       </p>
       <data_table.Table table={@table} label="Bad lines" cards={false}/>
       if @table.page_count > 1 { <data_table.Footer table={@table}/> }
-      <footer><button on.click={sharing.dismiss()}>"Close"</button></footer>
+      <footer><button autofocus on.click={sharing.dismiss()}>"Close"</button></footer>
     </div>
   </dialog.Dialog>
 }

@@ -80,6 +80,12 @@ test "no other control confirms the units, or withdraws a confirmation" {
     "Package sizes",
     "Swap X and Y of 1206",
     "Reset 1206",
+    "Export",
+    "Add a customer",
+    "Cancel",
+    "Make 1206 the same as another",
+    "With X and Y swapped",
+    "Cancel",
     "Include those not in this file",
     "Rows",
     css("#rows button", text: "R1"),
