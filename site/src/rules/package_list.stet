@@ -1,12 +1,12 @@
 // The table of package sizes, as it's shown beside a file.
 import fields
 import text_search
-import ./packages { Entry, Length, Link, SizeTable, key_of }
+import ./packages { Entry, Length, Link, key_of }
 import ./rows { Row }
 import ./standard_packages { standard_entries }
 import ./tables { Source, Tables }
 
-const standard = SizeTable(standard_entries)
+const standard = Map.of(standard_entries, entry => (key_of(entry.name), entry))
 
 pub data PackageLine {
   key name: Text,
@@ -33,7 +33,7 @@ pub fn list_packages(rows: [Row], tables: Tables) -> List<PackageLine> {
     lines.get_or_insert(key, line_for(Entry { name: part.package }, tables)).parts += 1
   }
 
-  lines.values().sorted_by(line => (standard.entries.has(key_of(line.name)), key_of(line.name)))
+  lines.values().sorted_by(line => (standard.has(key_of(line.name)), key_of(line.name)))
 }
 
 // The packages whose names have what was typed. One that's called just that comes first.
@@ -54,6 +54,6 @@ fn line_for(entry: Entry, tables: Tables) -> PackageLine {
     height,
     link: entry.link,
     source: tables.source_of(entry.name),
-    repeats_standard: standard.entry_for(entry.name) == entry,
+    repeats_standard: standard.get(key_of(entry.name)) == entry,
   }
 }

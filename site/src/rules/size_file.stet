@@ -48,6 +48,9 @@ fn read_lines(lines: [Str]) -> Contents {
   var has_headings = false, first_lines = Map<Text, Int>()
   var entries = List<Entry>(), bad_lines = List<BadLine>()
   for index, line in lines {
+    invariant Int(has_headings) + entries.size + bad_lines.size
+      == lines[..index].count(it => not is_blank(it))
+
     if is_blank(line) { continue }
     cells = split(unicode.trim(line), :commas)
     if not has_headings {
