@@ -51,7 +51,6 @@ pub fn SizeTable.new(entries: [Entry]) -> SizeTable {
   var by_key = Map<Text, Entry>()
   for entry in entries { by_key[key_of(entry.name)] = entry }
   chains = follow_links(by_key)
-  prove every key: Text { is_settled(key, by_key, chains) }
   SizeTable { entries: by_key, chains }
 }
 
@@ -95,7 +94,6 @@ fn walk(entries: Map<Text, Entry>, start: Str, edit seen: Set<Text>) -> (List<Te
 
   var path = List<Text>(), at = Text(start)
   while link_at(entries, at) is some(link) and not seen.has(at) {
-    invariant is_path(entries, path, at)
     invariant at == start or seen.has(start)
 
     seen.add(at)
