@@ -17,7 +17,7 @@ stet prove site/src/rules/sheet.stet
 
 Swap X and Y confirms the units
 site/src/views/packages_panel.stet
-- library.change(line.name, :swap)
+- library.change(owner, line.name, :swap)
 + bench.confirm_units()
 stet check
 
@@ -77,8 +77,8 @@ stet prove site/src/rules/collisions.stet
 
 A package's name matches without its hyphens
 site/src/rules/packages.stet
-- { unicode.name_key(name) }
-+ { unicode.name_key(name.replace("-", "")) }
+- Text { unicode.name_key(name) }
++ Text { unicode.name_key(name.replace("-", "")) }
 stet prove site/src/rules/packages.stet
 
 # What once got past the page tests.
@@ -292,3 +292,65 @@ site/src/report.stet
 - bench.job.sheet.notes.map(
 + bench.job.sheet.notes.filter(note => note.kind == :comment).map(
 stet test site/src/report.tests
+
+# Customers, links, and files of sizes.
+
+Two swaps don't cancel out
+site/src/rules/packages.stet
+- rest.end.is_swapped != link.is_swapped
++ rest.end.is_swapped or link.is_swapped
+stet prove site/src/rules/packages.stet
+
+A link to a link that's been followed is taken for a loop
+site/src/rules/packages.stet
+- has_looped = seen.has(stop) and not chains.has(stop)
++ has_looped = seen.has(stop)
+stet prove site/src/rules/packages.stet
+
+The engineer's line hides the customer's
+site/src/rules/tables.stet
+- SizeTable(beneath + customer)
++ SizeTable(beneath + customer + own)
+stet prove site/src/rules/tables.stet
+
+A customer's edit doesn't keep the engineer's other length
+site/src/library.stet
+- beneath = standard_entries + @own.value.entries
++ beneath = standard_entries
+stet test site/src/views/customers_section.tests
+
+The customer stays chosen for the next file
+site/src/bench.stet
+- library.choose(none)
++ library.choose(library.customer)
+stet test site/src/views/customers_section.tests
+
+A customer who's deleted in another tab is chosen again once they're added
+site/src/library.stet
+- , on.outside_change: forget_if_deleted())
++ , shows_notice: true)
+stet test site/src/views/customers_section.tests
+
+A customer is deleted whatever the answer
+site/src/views/customers_section.stet
+- if is_sure {
++ if is_sure or not name.is_empty() {
+stet test site/src/views/customers_section.tests
+
+An import keeps the good lines of a bad file
+site/src/rules/size_file.stet
+- if bad_lines.is_empty() { :entries
++ if bad_lines.is_empty() or not entries.is_empty() { :entries
+stet prove site/src/rules/size_file.stet
+
+An import keeps the mark before a formula
+site/src/rules/size_file.stet
+- csv.unescape_formula(cell)
++ cell
+stet test site/src/rules/size_file.tests
+
+The export is always the engineer's table
+site/src/sharing.stet
+- library.entries_of(owner)
++ library.entries_of(none)
+stet test site/src/sharing.tests
