@@ -10,10 +10,10 @@ A web page that draws a circuit board's component placement file, and weighs the
 ## Using it
 
 1. Drop a file on the page, paste its rows, or try a sample.
-2. Under **Package sizes**, fill in those that are missing. Your sizes are kept in this browser.
+2. Under **Package sizes**, choose the customer, or add them. Fill in the sizes that are missing, or make a package the same as another. Your table and each customer's are kept in this browser, and **Export** and **Import** share one as CSV.
 3. Under **Findings**, compare the three units and confirm one. Try the flips of the underside. Press a collision or a repeated name to zoom in on it.
 4. **Rows** says what became of each line. **File** shows the text, and lets you choose the columns.
-5. **Save report** writes the findings as text, to send to the customer. It ends with what was assumed: the size of each package that a placed row names and whose size that is, the column for each field, any side that you gave for the whole file, and each note.
+5. **Save report** writes the findings as text, to send to the customer. It names the chosen customer, and ends with what was assumed: the size of each package that a placed row names, whose line that is and what it's the same as, the column for each field, any side that you gave for the whole file, and each note.
 
 ## Its rules
 
@@ -24,7 +24,9 @@ A web page that draws a circuit board's component placement file, and weighs the
 | Every row is drawn, or listed with a reason. | From the file's text to the list of its lines, each line that isn't blank appears exactly once. Each row is laid out with an outline, or else is in the list of undrawn rows, with its own reason, which isn't empty. | What counts as the end of a line, splitting a line into cells, that a sound row is read and not refused, that a flawed one gets the right reason, and that the report has every line that isn't blank and has no outline. |
 | A component's row isn't taken for a note. | A note is what its reason says, such as a line that starts with `#`. No note splits into three or more numbers or sides, and none would read as a part, whichever three columns are chosen for X, Y and the rotation. | That a more badly damaged row is still a row, and that exporters' usual notes are notes. Finding the headings. |
 | A part is laid out as its row has it. | Its name, package, position, rotation and side are from its own row's cells, unless you gave a side for the whole file. It keeps them in the layout and in the list of lines. Its center is that position, flipped and scaled as chosen, and its outline is turned by that rotation, reversed on the underside if you ask. | Which heading means which column, that a row's cells haven't slipped into other columns, reading a number and its decimal mark, refusing a comma that may mark thousands, finding the middle for a flip, and working out an outline's corners and its marked edge. |
-| An unknown package never gets a guessed size. | A part gets an outline just if the table has both lengths under its package's name, as Stet's `unicode.name_key` compares names, which ignores case and surrounding spaces. The outline has those lengths. Of two entries with one name, the later counts. | The standard sizes, which a test lists again in full, and the chips' are checked against their codes. Editing and saving the table. |
+| An unknown package never gets a guessed size. | A part gets an outline just if its package's name leads, by any number of links, to a line with both lengths. Names are compared as Stet's `unicode.name_key` does, which ignores case and surrounding spaces. The outline has those lengths, swapped once for each link that's swapped, so links that loop give none. | The standard sizes, which a test lists again in full, and the chips' are checked against their codes. Whether a cross's reason rightly says that its links loop, or where they end. The lengths that the table and the report show. |
+| One customer's table never changes what's drawn or reported for another, or with none chosen. | Given a customer's table, your own and the standard one, each name has its line from the first that has one, and is credited to that table. An edit changes no other package's line in its table, and Reset leaves none for that package. | That only the chosen customer's table is looked in, and only the one shown is edited. The line that an edit makes, which is compared with a plain model. Adding, choosing, deleting and saving, in one tab and in two. |
+| An import is taken whole or not at all, and an exported table comes back the same. | A file that's accepted gives as many lines as it has under its headings, not counting blank ones. Merging puts every one in the table, drops the lines of the same names, keeps the rest and adds no other. | Which lines are bad and why, reading a line's cells, the counts in the message, and that a refused file changes nothing. That an export comes back the same, which is tried on generated tables and on names made of quotes, separators and formula signs. |
 | Units are labeled as inferred until they're confirmed. | The label starts with the unit in use, and ends in "inferred" unless they're confirmed. A new file, other columns or trying a unit leaves them unconfirmed, and new evidence never changes confirmed units. The compiler checks that nothing but the Confirm button's own view reaches `Job.confirm`. | Which unit has the fewest points, and that the button confirms the one that it names. Only job.stet can set a confirmation, so a function that's added there needs its own claim. |
 | A unit that's written after every placed position is the inferred one. | If there's a placed row, and all of them have one unit after both X and Y, that unit is inferred whatever the points are. In no other case is a unit taken as written. | Reading the unit in a cell, and the verdict's words, with the units that it says fit better. |
 | Repeated names are pointed out. | Every name that's on two rows is found, with just the rows that have it. | Reading the name of a flawed row. One that's commented out, or is from a joined file that doesn't match, has none. |
@@ -49,11 +51,11 @@ slow/mistakes.txt lists mistakes that a test or a claim has to catch. `slow/plan
 
 **Sizes.** The standard ones are nominal bodies with their leads, turned as KiCad turns them, whichever tool wrote the file. They haven't been checked against datasheets, and a bare code such as 0603 is taken as imperial. Names that come in several sizes, such as SOIC-8 and QFN-32, have no standard size. A part with no size is a cross, and isn't checked for collisions.
 
-**Customers.** A package is looked up in the chosen customer's table, then in your own, then in the standard one, and the first line for that name decides, even if it gives no size. Editing, swapping, resetting, importing and exporting act on the chosen customer's table, or on your own if none is chosen. Adding a customer chooses them, and Delete is for the chosen one. Each tab has its own choice. Opening a file or a sample, reloading, or deleting that customer in any tab leaves none chosen, but a file that's refused changes nothing.
+**Customers.** A package is looked up in the chosen customer's table, then in your own, then in the standard one, and the first line for that name decides, even if it gives no size. Editing, swapping, resetting, importing and exporting act on the chosen customer's table, or on your own if none is chosen. Adding a customer chooses them, and Delete is for the chosen one. Each tab has its own choice. Opening a file or a sample, reloading, or deleting that customer in any tab leaves none chosen, but a file that's refused changes nothing. Your own table has about 5 MB of the browser's storage, and the customers' have as much as it allows. If a change can't be saved, the page says so, and it lasts only until a reload.
 
 **Same as.** A line may link its package to another in place of lengths, as it is or with X and Y swapped. The other name is looked up in the same order, so a link in your own table can lead to the chosen customer's line. Links that loop, or end at a package with no size, give no size, and show neither length. Typing a length over a link or over another table's size makes a plain line that keeps the other length shown. Swap on another table's link copies the link, switched. The search offers the first 50 matches, with an exact one first, and never the package itself.
 
-**Importing and exporting.** A file of sizes is separated by commas, and its first line that isn't blank is `Package,Along X,Along Y,Same as,Swapped`. It has a placement file's encodings and limits, and is taken whole or not at all. Spaces around a cell are ignored, and so is the case of the headings and of `yes`. A length has a decimal point, and never a comma. A line that's only a name still needs its five cells, and `,,,,` is a line with a blank name. A link may name a package that no table has yet. A line that replaces another brings its own spelling of the name. The export puts `'` before a name that a spreadsheet would run as a formula, and importing takes it off again. A spreadsheet that saves the file may turn 0603 into 603, which is another name.
+**Importing and exporting.** A file of sizes is separated by commas, and its first line that isn't blank is `Package,Along X,Along Y,Same as,Swapped`. It has a placement file's encodings and limits, and is taken whole or not at all. Spaces around a cell are ignored, and so is the case of the headings and of `yes`. A length has a decimal point, and never a comma. A line that's only a name still needs its five cells, and `,,,,` is a line with a blank name. A link may name a package that no table has yet. A line that replaces another brings its own spelling of the name. A table has no limit of its own, so several imports can make one that's too large for a file. It's still exported in full, and the page says to split it before importing. The export puts `'` before a name that a spreadsheet would run as a formula, and importing takes it off again. A spreadsheet that saves the file may turn 0603 into 603, which is another name.
 
 **Whose size.** The table always says whose line decides. With no customer chosen, the report words a line that isn't a link as it always has: "no size" doesn't say whose line that is, and a line of yours that only repeats the standard one is "standard".
 
@@ -69,10 +71,10 @@ slow/mistakes.txt lists mistakes that a test or a claim has to catch. `slow/plan
 
 ## Stet's parts
 
-It uses the look, data_table, zoomable, code_view, uploads, icons, dialog, toasts, tabs, menus and tooltips. These were left out:
+It uses the look, data_table, zoomable, code_view, uploads, icons, dialog, toasts, tabs, menus, tooltips and combobox. These were left out:
 
 - data_table's grid, since plain fields show at a glance which sizes are waiting to be filled in.
 - panes, since the two halves have to become one scrolling column on a phone.
-- combobox and shortcuts, since the tables' search finds a part, and the drawing has its own keys.
+- shortcuts, since the drawing has its own keys.
 
 The units and flips are radio cards and not tables, since each is a choice with a picture.
