@@ -14,6 +14,7 @@ A web page that draws a circuit board's component placement file, and weighs the
 3. Under **Findings**, compare the three units and confirm one. Try the flips of the underside. Press a collision or a repeated name to zoom in on it.
 4. **Rows** says what became of each line. **File** shows the text, and lets you choose the columns.
 5. **Save report** writes the findings as text, to send to the customer. It names the chosen customer, and ends with what was assumed: the size of each package that a placed row names, whose line that is and what it's the same as, the column for each field, any side that you gave for the whole file, and each note.
+6. **Save positions** writes what's drawn as CSV for a placement machine, in millimeters, with both sides as seen from above. Confirm the units and choose the flip first.
 
 ## Its rules
 
@@ -68,6 +69,10 @@ slow/mistakes.txt lists mistakes that a test or a claim has to catch. `slow/plan
 **The mark.** The white edge of an outline shows its rotation. It isn't pin 1, which a placement file doesn't give. It's the left edge at 0° as seen from above, or from below for an underside part once **Underside rotations are as seen from below** is ticked. After **Turn over**, that part then looks as a top part of the same rotation does from above. Turning the board never moves the mark to the part's other end.
 
 **Collisions.** An outline is a rectangle centered on the file's position, and turned counterclockwise. Outlines collide if they cross by more than a micron, so touching is allowed and clearance isn't checked. Up to 200 pairs are listed. If switching the rotations checkbox would change which parts collide, in the unit and flip in use, the page and the report say how many would start and how many would stop. They say nothing if the same parts would collide in other pairs. Switching it also weighs the units again, so until they're confirmed it can change the inferred unit, and the collisions with it. The page doesn't warn of that beforehand.
+
+**Saved positions.** The file is UTF-8 with a byte-order mark, under the headings `Ref,Package,X (mm),Y (mm),Rot,Side`. Each placed row has one line, in the file's order, even if it's a cross, collides or repeats a name. X and Y are its center, by the unit and flip in use. Rot is the row's own number, whatever the rotations checkbox says. All three are rounded to four decimals, and zero has no minus sign. The page says how many rows were left out, which counts those that are commented out, and no notes. With no placed row, the button is disabled. Positions can be saved before the units are confirmed, but then the file's name and the page both say that they're inferred. A machine needs the row's own Ref and Package, so no `'` is put before one that a spreadsheet would run as a formula. A Ref that starts with `#` is quoted, so that its line isn't a comment.
+
+**Opening saved positions.** In millimeters, with no flip and the checkbox as it was, they draw the same board, but for rounding. Opening a file clears the checkbox and the customer, so choose those again. The usual limits apply, and a saved file can pass them, since it may gain headings and longer numbers. It's still saved in full, and the page says if it's over 2 MB or 20,000 lines, or has a position beyond 1,000,000,000 mm, which is the largest number that's read.
 
 ## Stet's parts
 
