@@ -24,10 +24,15 @@ main { display: grid; grid-template: minmax(0, 1fr) / minmax(0, 1fr) clamp(35rem
   border-bottom: 1px solid var(--border);
 }
 
+.top-bar .ghost { padding-inline: 0.5rem }
 h1 { display: flex; gap: 0.5rem; align-items: center; margin: 0; font-size: 1.05rem }
 h1 svg { color: var(--primary-text) }
 #file-name { color: var(--muted-foreground); overflow-wrap: anywhere }
 #customer { max-width: 100%; white-space: normal; overflow-wrap: anywhere }
+
+/* A toast may quote a file's name, which can be one long word. */
+[data-kind] { overflow-wrap: anywhere }
+
 textarea { min-height: 12rem; max-height: 50vh; font-family: var(--font-mono, monospace) }
 
 .app.dropping::after {

@@ -111,6 +111,7 @@ test "nothing is stored of a file but the packages that are given a size" {
   tab.click(css("[role=tab]:nth-of-type(2)"))
   tab.type("USB along X", "8")
   tab.press("enter")
+  tab.click("Save positions")
   tab.reload()
   expect all_stored(tab).contains("USB") and not all_stored(tab).contains("SECRET")
 }

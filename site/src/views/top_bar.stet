@@ -5,6 +5,7 @@ import widgets/menus
 import ../bench
 import ../library
 import ../opening
+import ../positions
 import ../report
 import ../samples { Sample }
 import ./units_section { UnitsBadge }
@@ -29,7 +30,12 @@ pub view TopBar() {
         }
       </menus.Menu>
       <button class="ghost" on.click={@is_pasting = true}>"Paste rows"</button>
-      <button class="ghost" on.click={report.download()}>"Save report"</button>
+      <div class="row">
+        <button class="ghost" on.click={report.download()}>"Save report"</button>
+        <button class="ghost" disabled={not positions.can_be_saved} on.click={positions.download()}>
+          "Save positions"
+        </button>
+      </div>
       <uploads.FileButton class="primary" multiple={false} on.files={opening.open_files(value)}>
         <Icon name={icons.upload}/>
         <span>"Open" <span class="wide-only">" or drop a file"</span></span>

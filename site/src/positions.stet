@@ -1,0 +1,31 @@
+// Saving what's drawn, for a placement machine.
+import browser
+import widgets/toasts
+import ./rules/position_file { write_positions }
+import ./bench
+
+pub live can_be_saved = bench.board.placed.size + bench.board.unsized.size > 0
+
+pub fn download() {
+  var name = "{bench.job.file_name} positions in mm", cautions = List<Text>()
+  left_out = bench.board.unread.size
+  if left_out > 0 {
+    cautions.push("{left_out.with_noun("row was", "rows were")} left out, as Findings explains.")
+  }
+
+  // The headings say millimeters either way, so it's the name that carries the doubt.
+  if not bench.job.is_confirmed() {
+    units = bench.units_label.lower_ascii()
+    name.add(" (from {units})")
+    cautions.push("The units aren't confirmed: {units}.")
+  }
+
+  Files.download(File([write_positions(bench.board)], "{name}.csv"))
+  if not cautions.is_empty() {
+    toasts.show(
+      "The positions in {bench.job.file_name} were saved. {cautions.join(" ")}",
+      kind: :warning,
+      duration: 15s,
+    )
+  }
+}

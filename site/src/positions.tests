@@ -1,0 +1,149 @@
+import test_tabs { BrowserTab, css, open_tab, wait }
+import ./page_helpers { drop, open_with, outline_of, paste, text_of }
+
+with test_tabs
+
+const headings = "Ref,Package,X,Y,Rot,Side"
+
+fn open_rows(rows: [Str]) -> BrowserTab { open_with("{headings}\n{rows.join("\n")}") }
+
+fn confirm(tab: BrowserTab, unit: Str) {
+  tab.click(unit)
+  tab.click("Confirm {unit.lower_ascii()}")
+}
+
+fn save(tab: BrowserTab) -> Text {
+  earlier = tab.downloads().size
+  tab.click("Save positions")
+  tab.downloads()[earlier].body.utf8() else panic("it's UTF-8")
+}
+
+fn file_of(lines: [Str]) -> Text {
+  "\u{feff}Ref,Package,X (mm),Y (mm),Rot,Side\r\n{lines.join("\r\n")}\r\n"
+}
+
+// This leaves out the button that dismisses one.
+fn warnings(tab: BrowserTab) -> Text { text_of(tab, "[data-kind=warning]").replace(" ×", "") }
+
+test "inches are saved as millimeters, with a cross, under the open file's name" {
+  tab = open_tab("/")
+  rows = "R1,0603,0.5,0.25,90,top\nJ1,USB-C,1,-0.1,-90,top\nC1,0402,2,1,0,B"
+  drop(tab, "Board.txt", "{headings}\n{rows}".bytes)
+  confirm(tab, "Inches")
+  expect save(tab) == file_of([
+    "R1,0603,12.7000,6.3500,90.0000,top",
+    "J1,USB-C,25.4000,-2.5400,-90.0000,top",
+    "C1,0402,50.8000,25.4000,0.0000,bottom",
+  ])
+  expect tab.downloads()[0].name == "Board.txt positions in mm.csv"
+  expect text_of(tab, ".part.cross") == "J1" and warnings(tab) == ""
+}
+
+fn open_negated_mils() -> BrowserTab {
+  tab = open_rows([
+    "U1,SOT-23,1000,500,0,top",
+    "C1,0603,-1000.1,500,270,bottom",
+    "C2,0603,0,100,45,bottom",
+  ])
+  confirm(tab, "Mils")
+  tab.click("X negated")
+  tab
+}
+
+const negated_mils = file_of([
+  "U1,SOT-23,25.4000,12.7000,0.0000,top",
+  "C1,0603,25.4025,12.7000,270.0000,bottom",
+  "C2,0603,0.0000,2.5400,45.0000,bottom",
+])
+
+test "the flip is saved, and the rotations checkbox, turning over and zooming aren't" {
+  tab = open_negated_mils()
+  expect save(tab) == negated_mils
+  tab.click("Underside rotations are as seen from below")
+  expect save(tab) == negated_mils
+  tab.click("Turn over")
+  expect save(tab) == negated_mils
+  tab.click(css("#figure-bottom [aria-label='Zoom in']"))
+  expect save(tab) == negated_mils
+}
+
+test "the saved file opens as the same board, and saves the same again" {
+  set_time_limit(120s)
+  are_from_below = each(false, true)
+  tab = open_negated_mils()
+  if are_from_below { tab.click("Underside rotations are as seen from below") }
+  outlines = [2, 3, 4].filter_map(line => outline_of(tab, line))
+  drop(tab, "saved.csv", save(tab).bytes)
+  confirm(tab, "Millimeters")
+  if are_from_below { tab.click("Underside rotations are as seen from below") }
+  expect text_of(tab, "#side-top .body") == "U1" and text_of(tab, "#side-bottom .body") == "C1 | C2"
+  expect text_of(tab, "[data-flip=as_written] b").ends_with("| 1 of 2")
+  expect tab.count(css(".part.colliding")) == 0
+  expect [2, 3, 4].filter_map(line => outline_of(tab, line)) == outlines and outlines.size == 3
+  expect save(tab) == negated_mils
+}
+
+test "a flip about the middle moves only the underside" {
+  (flip, last) = each(
+    ("Flipped in X", "C1,0603,45.0000,5.0000,0.0000,bottom"),
+    ("Flipped in Y", "C1,0603,15.0000,25.0000,0.0000,bottom"),
+  )
+  tab = open_rows(["R1,0603,10,5,0,top", "R2,0603,50,25,0,top", "C1,0603,15,5,0,bottom"])
+  confirm(tab, "Millimeters")
+  tab.click(flip)
+  expect save(tab)
+    == file_of(["R1,0603,10.0000,5.0000,0.0000,top", "R2,0603,50.0000,25.0000,0.0000,top", last])
+}
+
+test "decimal commas are saved as points, and a package with a comma is quoted" {
+  tab = open_with("Ref;Package;X;Y;Rot;Side\nJ1;插座, 2P;1,5;2,25;90,5;顶层")
+  confirm(tab, "Millimeters")
+  expect save(tab) == file_of([`J1,"插座, 2P",1.5000,2.2500,90.5000,top`])
+}
+
+test "parts that collide and repeat a name are saved, and a row that's left out is counted" {
+  tab = open_rows(["R1,0603,10,5,0,top", "R1,0603,11,5,0,top", "R2,0603,?,5,0,top", "# revision B"])
+  confirm(tab, "Millimeters")
+  expect save(tab)
+    == file_of(["R1,0603,10.0000,5.0000,0.0000,top", "R1,0603,11.0000,5.0000,0.0000,top"])
+  expect warnings(tab)
+    == "The positions in Pasted text were saved. 1 row was left out, as Findings explains."
+}
+
+test "with no placed row, nothing can be saved" {
+  tab = open_with(each("{headings}\nR2,0603,?,5,0,top", headings))
+  expect tab.is_disabled("Save positions")
+  paste(tab, "J1,USB,1,2,0,bottom")
+  expect not tab.is_disabled("Save positions")
+}
+
+test "units that aren't confirmed are called inferred in the file's name and on the page" {
+  (unit, x, label) = each(
+    ("Mils", "0.0254", "mils, inferred"),
+    ("Inches", "25.4000", "inches on trial, mils inferred"),
+  )
+  tab = open_rows(["R1,0603,1mil,0mil,0,top", "#R2,0603,9mil,0mil,0,top", "R3,0603"])
+  tab.click(unit)
+  expect save(tab) == file_of(["R1,0603,{x},0.0000,0.0000,top"])
+  expect tab.downloads()[0].name == "Pasted text positions in mm (from {label}).csv"
+  expect warnings(tab)
+    == "The positions in Pasted text were saved. "
+      + "2 rows were left out, as Findings explains. The units aren't confirmed: {label}."
+  expect text_of(tab, "#units-label").lower_ascii() == label
+}
+
+test "on a phone, the button is beside Save report, and its warning fits" {
+  set_time_limit(120s)
+  width = each(320, 390)
+  tab = open_tab("/")
+  tab.resize(width, 800)
+  drop(tab, "{"LongName".repeat(10)}.csv", "R1,0603,1,2,0,top".bytes)
+  tab.click("Save positions")
+  wait(1s)
+  (report, button) = (tab.bounding_box("Save report"), tab.bounding_box("Save positions"))
+  expect button.y == report.y and button.x + button.width <= F64(width)
+  warning = tab.bounding_box(css("[data-kind=warning]"))
+  expect warning.x >= 0.0 and warning.x + warning.width <= F64(width)
+  expect not tab.overflows_horizontally(css("html"))
+  expect not tab.overflows_horizontally(css("[data-kind=warning]"))
+}
