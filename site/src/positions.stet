@@ -1,8 +1,9 @@
 // Saving what's drawn, for a placement machine.
 import browser
 import widgets/toasts
-import ./rules/position_file { write_positions }
+import ./rules/position_file { count_too_far, write_positions }
 import ./bench
+import ./text_files { check_limits }
 
 pub live can_be_saved = bench.board.placed.size + bench.board.unsized.size > 0
 
@@ -20,7 +21,19 @@ pub fn download() {
     cautions.push("The units aren't confirmed: {units}.")
   }
 
-  Files.download(File([write_positions(bench.board)], "{name}.csv"))
+  text = write_positions(bench.board)
+  Files.download(File([text], "{name}.csv"))
+
+  // With its headings and longer numbers, it can pass a limit that the open file kept to.
+  check_limits(text) catch refusal {
+    cautions.push("The saved file has to be split before it's opened here. {refusal.reason}")
+  }
+
+  too_far = count_too_far(bench.board)
+  if too_far > 0 {
+    cautions.push("{too_far.with_noun("part is", "parts are")} too far out to be read here again.")
+  }
+
   if not cautions.is_empty() {
     toasts.show(
       "The positions in {bench.job.file_name} were saved. {cautions.join(" ")}",

@@ -132,6 +132,26 @@ test "units that aren't confirmed are called inferred in the file's name and on 
   expect text_of(tab, "#units-label").lower_ascii() == label
 }
 
+test "positions that outgrow a file's limit are saved in full, with a warning" {
+  set_time_limit(120s)
+  name = "R".repeat(1_999_980)
+  tab = open_tab("/")
+  drop(tab, "big.csv", "{name},0603,1,2,0,top".bytes)
+  confirm(tab, "Millimeters")
+  expect save(tab) == file_of(["{name},0603,1.0000,2.0000,0.0000,top"])
+  expect warnings(tab)
+    == "The positions in big.csv were saved. "
+      + "The saved file has to be split before it's opened here. It's over 2 MB."
+}
+
+test "a position that's too large to read again is saved, with a warning" {
+  tab = open_rows(["R1,0603,1e8,0,0,top"])
+  confirm(tab, "Inches")
+  expect save(tab) == file_of(["R1,0603,2540000000.0000,0.0000,0.0000,top"])
+  expect warnings(tab)
+    == "The positions in Pasted text were saved. 1 part is too far out to be read here again."
+}
+
 test "on a phone, the button is beside Save report, and its warning fits" {
   set_time_limit(120s)
   width = each(320, 390)

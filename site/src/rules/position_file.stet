@@ -1,6 +1,7 @@
 // What's drawn, as a CSV file for a placement machine.
 import csv
 import ./board { Board, Spot }
+import ./cells { read_measure }
 import ./sheet { is_comment }
 
 const headings: List<Text> = ["Ref", "Package", "X (mm)", "Y (mm)", "Rot", "Side"]
@@ -8,6 +9,13 @@ const headings: List<Text> = ["Ref", "Package", "X (mm)", "Y (mm)", "Rot", "Side
 pub fn write_positions(board: Board) -> Text {
   lines = in_file_order(board).map(spot => csv_line(cells_of(spot)))
   "\u{feff}{csv_line(headings)}{lines.join("")}"
+}
+
+// Scaling or flipping can take a position past the largest number that a file may have.
+pub fn count_too_far(board: Board) -> Int {
+  board.spots().count(
+    spot => [spot.center.x, spot.center.y].any(it => read_measure(four_decimals(it)) is none)
+  )
 }
 
 fn in_file_order(board: Board) -> List<Spot> { board.spots().sorted_by(spot => spot.part.line) }

@@ -47,6 +47,18 @@ test "a name is the row's own, and is quoted only where it has to be" {
     == ["{as_ref},{as_package},1.0000,2.0000,3.0000,top"]
 }
 
+test "the parts that are too far out are those that aren't read back" {
+  (position, flip, count) = each(
+    ("1e9,-1e9", Flip.as_written, 0),
+    ("0,0", Flip.left_right, 0),
+    ("-0.0001,0", Flip.left_right, 1),
+    ("0,0.0001", Flip.top_bottom, 1),
+  )
+  rows = rows_of("R1,0603,5e8,-5e8,0,top\nJ1,USB,{position},0,bottom")
+  board = lay_out(rows, standard_sizes, Reading { unit: :millimeter, flip })
+  expect count_too_far(board) == count and board_of(write_positions(board)).unread.size == count
+}
+
 table Piece | text: Str {
   letter    | "a"
   chinese   | "插"
