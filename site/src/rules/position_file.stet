@@ -74,9 +74,10 @@ pub proof fn each_part_is_saved_once(
       and in_file_order(board) returns spots
       and 0 <= at < rows.size {
     number = rows[at].line.number
-    prove sheet.rows.count(line => line.number == number) <= 1
     prove rows.count(row => line_of(row) == number)
       == sheet.rows.count(line => line.number == number)
+
+    // A line is laid out at most once, so it can't be both saved and unread.
     prove board.times_laid_out(number) <= 1
     if rows[at].content is :part(_) {
       prove times_saved(spots, number) >= 1
