@@ -354,3 +354,53 @@ site/src/sharing.stet
 - library.entries_of(owner)
 + library.entries_of(none)
 stet test site/src/sharing.tests
+
+# Saving positions.
+
+Saved positions leave out the crosses
+site/src/rules/position_file.stet
+- board.spots().sorted_by(
++ board.spots().first_items(board.placed.size).sorted_by(
+stet prove site/src/rules/position_file.stet
+
+Saved positions put the crosses last
+site/src/rules/position_file.stet
+- .sorted_by(spot => spot.part.line)
++ .sorted_by(spot => board.unsized.has(spot))
+stet test site/src/rules/position_file.tests
+
+Saved positions have the file's own Y
+site/src/rules/position_file.stet
+- four_decimals(spot.center.y),
++ four_decimals(spot.part.y),
+stet prove site/src/rules/position_file.stet
+
+Saved positions have a minus zero
+site/src/rules/position_file.stet
+- if text == "-0.0000" {
++ if number == 0.0 {
+stet test site/src/rules/position_file.tests
+
+Saved positions let a name comment its line out
+site/src/rules/position_file.stet
+- if is_comment(line) and
++ if is_comment(line) and line.size < 9 and
+stet test site/src/rules/position_file.tests
+
+Saved positions count crosses as left out
+site/src/positions.stet
+- bench.board.unread.size
++ bench.undrawn.size
+stet test site/src/positions.tests
+
+Saved positions need an outline
+site/src/positions.stet
+- bench.board.placed.size + bench.board.unsized.size
++ bench.board.placed.size
+stet test site/src/positions.tests
+
+Saved positions lose the word that their units are inferred
+site/src/positions.stet
+- " (from {units})"
++ ""
+stet test site/src/positions.tests
