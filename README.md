@@ -28,9 +28,11 @@ A web page that draws a circuit board's component placement file, and weighs the
 | An unknown package never gets a guessed size. | A part gets an outline just if its package's name leads, by any number of links, to a line with both lengths. Names are compared as Stet's `unicode.name_key` does, which ignores case and surrounding spaces. The outline has those lengths, swapped once for each link that's swapped, so links that loop give none. | The standard sizes, which a test lists again in full, and the chips' are checked against their codes. Whether a cross's reason rightly says that its links loop, or where they end. The lengths that the table and the report show. |
 | One customer's table never changes what's drawn or reported for another, or with none chosen. | Given a customer's table, your own and the standard one, each name has its line from the first that has one, and is credited to that table. An edit changes no other package's line in its table, and Reset leaves none for that package. | That only the chosen customer's table is looked in, and only the one shown is edited. The line that an edit makes, which is compared with a plain model. Adding, choosing, deleting and saving, in one tab and in two. |
 | An import is taken whole or not at all, and an exported table comes back the same. | A file that's accepted gives as many lines as it has under its headings, not counting blank ones. Merging puts every one in the table, drops the lines of the same names, keeps the rest and adds no other. | Which lines are bad and why, reading a line's cells, the counts in the message, and that a refused file changes nothing. That an export comes back the same, which is tried on generated tables and on names made of quotes, separators and formula signs. |
-| Units are labeled as inferred until they're confirmed. | The label starts with the unit in use, and ends in "inferred" unless they're confirmed. A new file, other columns or trying a unit leaves them unconfirmed, and new evidence never changes confirmed units. The compiler checks that nothing but the Confirm button's own view reaches `Job.confirm`. | Which unit has the fewest points, and that the button confirms the one that it names. Only job.stet can set a confirmation, so a function that's added there needs its own claim. |
+| Units are labeled as inferred until they're confirmed. | The label starts with the unit in use, and ends in "inferred" unless they're confirmed. A new file, other columns or trying a unit leaves them unconfirmed, and new evidence never changes confirmed units. The compiler checks that nothing but the Confirm button's own view reaches `Job.confirm`. | Which unit has the fewest points, that the button confirms the one that it names, and that positions saved before that have the label in their file's name. Only job.stet can set a confirmation, so a function that's added there needs its own claim. |
 | A unit that's written after every placed position is the inferred one. | If there's a placed row, and all of them have one unit after both X and Y, that unit is inferred whatever the points are. In no other case is a unit taken as written. | Reading the unit in a cell, and the verdict's words, with the units that it says fit better. |
 | Repeated names are pointed out. | Every name that's on two rows is found, with just the rows that have it. | Reading the name of a flawed row. One that's commented out, or is from a joined file that doesn't match, has none. |
+| Every placed row is in the saved positions exactly once, where it's drawn and on its own side. | Under the headings there's one line for each row that reads as a part, with an outline or a cross, and for no other, in the order of their line numbers. Its cells are the part's name, package, center as laid out, own rotation and side. The numbers are as Stet's `to_fixed(4)` rounds them, and none is -0.0000. | The headings' words, joining and quoting a line's cells, that the board saved is the one shown, the file's name, and the count of rows left out. |
+| Saved positions draw the same board again, but for rounding. | Nothing. | It's tried on generated boards in any unit and flip, and on names made of quotes, separators and `#`. A file that's past the limits on size or numbers doesn't open whole, and the warning of that is tested. |
 
 The compiler also checks that the page's code never uses the network. That the file isn't stored is only tested.
 
@@ -70,7 +72,7 @@ slow/mistakes.txt lists mistakes that a test or a claim has to catch. `slow/plan
 
 **Collisions.** An outline is a rectangle centered on the file's position, and turned counterclockwise. Outlines collide if they cross by more than a micron, so touching is allowed and clearance isn't checked. Up to 200 pairs are listed. If switching the rotations checkbox would change which parts collide, in the unit and flip in use, the page and the report say how many would start and how many would stop. They say nothing if the same parts would collide in other pairs. Switching it also weighs the units again, so until they're confirmed it can change the inferred unit, and the collisions with it. The page doesn't warn of that beforehand.
 
-**Saved positions.** The file is UTF-8 with a byte-order mark, under the headings `Ref,Package,X (mm),Y (mm),Rot,Side`. Each placed row has one line, in the file's order, even if it's a cross, collides or repeats a name. X and Y are its center, by the unit and flip in use. Rot is the row's own number, whatever the rotations checkbox says. All three are rounded to four decimals, and zero has no minus sign. The page says how many rows were left out, which counts those that are commented out, and no notes. With no placed row, the button is disabled. Positions can be saved before the units are confirmed, but then the file's name and the page both say that they're inferred. A machine needs the row's own Ref and Package, so no `'` is put before one that a spreadsheet would run as a formula. A Ref that starts with `#` is quoted, so that its line isn't a comment.
+**Saved positions.** The file is UTF-8 with a byte-order mark, under the headings `Ref,Package,X (mm),Y (mm),Rot,Side`. Each placed row has one line, in the file's order, even if it's a cross, collides or repeats a name. X and Y are its center, by the unit and flip in use. Rot is the row's own number, whatever the rotations checkbox says. All three are rounded to four decimals, and zero has no minus sign. The page says how many rows were left out, which counts those that are commented out, and no notes. With no placed row, the button is disabled. Positions can be saved before the units are confirmed, but then the file's name and the page both say that they're inferred. A machine needs the row's own Ref and Package, so no `'` is put before one that a spreadsheet would run as a formula. Open it in a spreadsheet only if you would the customer's file. A Ref that starts with `#` is quoted, so that its line isn't a comment.
 
 **Opening saved positions.** In millimeters, with no flip and the checkbox as it was, they draw the same board, but for rounding. Opening a file clears the checkbox and the customer, so choose those again. The usual limits apply, and a saved file can pass them, since it may gain headings and longer numbers. It's still saved in full, and the page says if it's over 2 MB or 20,000 lines, or has a position beyond 1,000,000,000 mm, which is the largest number that's read.
 
