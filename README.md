@@ -72,7 +72,7 @@ slow/mistakes.txt lists mistakes that a test or a claim has to catch. `slow/plan
 
 **Collisions.** An outline is a rectangle centered on the file's position, and turned counterclockwise. Outlines collide if they cross by more than a micron, so touching is allowed and clearance isn't checked. Up to 200 pairs are listed. If switching the rotations checkbox would change which parts collide, in the unit and flip in use, the page and the report say how many would start and how many would stop. They say nothing if the same parts would collide in other pairs. Switching it also weighs the units again, so until they're confirmed it can change the inferred unit, and the collisions with it. The page doesn't warn of that beforehand.
 
-**Saved positions.** The file is UTF-8 with a byte-order mark, under the headings `Ref,Package,X (mm),Y (mm),Rot,Side`. Each placed row has one line, in the file's order, even if it's a cross, collides or repeats a name. X and Y are its center, by the unit and flip in use. Rot is the row's own number, whatever the rotations checkbox says. All three are rounded to four decimals, and zero has no minus sign. The page says how many rows were left out, which counts those that are commented out, and no notes. With no placed row, the button is disabled. Positions can be saved before the units are confirmed, but then the file's name and the page both say that they're inferred. A machine needs the row's own Ref and Package, so no `'` is put before one that a spreadsheet would run as a formula. Open it in a spreadsheet only if you would the customer's file. A Ref that starts with `#` is quoted, so that its line isn't a comment.
+**Saved positions.** The file is UTF-8 with a byte-order mark, under the headings `Ref,Package,X (mm),Y (mm),Rot,Side`. Each placed row has one line, in the file's order, even if it's a cross, collides or repeats a name. X and Y are its center, by the unit and flip in use. Rot is the row's own number, whatever the rotations checkbox says. All three are rounded to four decimals, and zero has no minus sign. The page says how many rows were left out, which counts those that are commented out, and no notes. With no placed row, the button is disabled. Positions can be saved before the units are confirmed, but then the file's name and the page both say that they're inferred. A machine needs the row's own Ref and Package, so no `'` is put before one that a spreadsheet would run as a formula. The saved file is no safer to open in a spreadsheet than the customer's. A Ref that starts with `#` is quoted, so that its line isn't a comment.
 
 **Opening saved positions.** In millimeters, with no flip and the checkbox as it was, they draw the same board, but for rounding. Opening a file clears the checkbox and the customer, so choose those again. The usual limits apply, and a saved file can pass them, since it may gain headings and longer numbers. It's still saved in full, and the page says if it's over 2 MB or 20,000 lines, or has a position beyond 1,000,000,000 mm, which is the largest number that's read.
 
