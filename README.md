@@ -18,25 +18,27 @@ A web page that draws a circuit board's component placement file, and weighs the
 
 ## Its rules
 
+**Reading a file is only tested,** in every rule below. That means finding its lines, headings and cells, reading a number, unit or side from a cell, and deciding which rows are too damaged to place. So the proofs wouldn't notice if "bottom" were read as the top.
+
 | Rule | Proved | Only tested |
 |-|-|-|
-| Parts on opposite sides never collide. | No collision can be made of parts on opposite sides, and a part is marked only if it overlaps another on its own side. Every such part is marked, whatever its name or package, and every such pair is listed unless the list is cut short at its limit. The words for each side are fixed, and no other word is taken for one. | Whether two rotated rectangles overlap, which is compared with polygon clipping, and tried on each side of the micron. That a side's case and spaces are ignored. |
-| You're told if the rotations checkbox would change which parts collide. | In the unit and flip in use, every part that would start or stop colliding is found, and no other. If there's none, nothing is reported. | That it's compared with the collisions that are shown, and its words on the page and in the report. |
-| Every row is drawn, or listed with a reason. | From the file's text to the list of its lines, each line that isn't blank appears exactly once. Each row is laid out with an outline, or else is in the list of undrawn rows, with its own reason, which isn't empty. | What counts as the end of a line, splitting a line into cells, that a sound row is read and not refused, that a flawed one gets the right reason, and that the report has every line that isn't blank and has no outline. |
-| A component's row isn't taken for a note. | A note is what its reason says, such as a line that starts with `#`. No note splits into three or more numbers or sides, and none would read as a part, whichever three columns are chosen for X, Y and the rotation. | That a more badly damaged row is still a row, and that exporters' usual notes are notes. Finding the headings. |
-| A part is laid out as its row has it. | Its name, package, position, rotation and side are from its own row's cells, unless you gave a side for the whole file. It keeps them in the layout and in the list of lines. Its center is that position, flipped and scaled as chosen, and its outline is turned by that rotation, reversed on the underside if you ask. | Which heading means which column, that a row's cells haven't slipped into other columns, reading a number and its decimal mark, refusing a comma that may mark thousands, finding the middle for a flip, and working out an outline's corners and its marked edge. |
-| An unknown package never gets a guessed size. | A part gets an outline just if its package's name leads, by any number of links, to a line with both lengths. Names are compared as Stet's `unicode.name_key` does, which ignores case and surrounding spaces. The outline has those lengths, swapped once for each link that's swapped, so links that loop give none. | The standard sizes, which a test lists again in full, and the chips' are checked against their codes. Whether a cross's reason rightly says that its links loop, or where they end. The lengths that the table and the report show. |
-| One customer's table never changes what's drawn or reported for another, or with none chosen. | Given a customer's table, your own and the standard one, each name has its line from the first that has one, and is credited to that table. An edit changes no other package's line in its table, and Reset leaves none for that package. | That only the chosen customer's table is looked in, and only the one shown is edited. The line that an edit makes, which is compared with a plain model. Adding, choosing, deleting and saving, in one tab and in two. |
-| An import is taken whole or not at all, and an exported table comes back the same. | A file that's accepted gives as many lines as it has under its headings, not counting blank ones. Merging puts every one in the table, drops the lines of the same names, keeps the rest and adds no other. | Which lines are bad and why, reading a line's cells, the counts in the message, and that a refused file changes nothing. That an export comes back the same, which is tried on generated tables and on names made of quotes, separators and formula signs. |
-| Units are labeled as inferred until they're confirmed. | The label starts with the unit in use, and ends in "inferred" unless they're confirmed. A new file, other columns or trying a unit leaves them unconfirmed, and new evidence never changes confirmed units. The compiler checks that nothing but the Confirm button's own view reaches `Job.confirm`. | Which unit has the fewest points, that the button confirms the one that it names, and that positions saved before that have the label in their file's name. Only job.stet can set a confirmation, so a function that's added there needs its own claim. |
-| A unit that's written after every placed position is the inferred one. | If there's a placed row, and all of them have one unit after both X and Y, that unit is inferred whatever the points are. In no other case is a unit taken as written. | Reading the unit in a cell, and the verdict's words, with the units that it says fit better. |
-| Repeated names are pointed out. | Every name that's on two rows is found, with just the rows that have it. | Reading the name of a flawed row. One that's commented out, or is from a joined file that doesn't match, has none. |
-| Every placed row is in the saved positions exactly once, where it's drawn and on its own side. | Under the headings there's one line for each row that reads as a part, with an outline or a cross, and for no other, in the order of their line numbers. Its cells are the part's name, package, center as laid out, own rotation and side. The numbers are as Stet's `to_fixed(4)` rounds them, and none is -0.0000. | The headings' words, joining and quoting a line's cells, that the board saved is the one shown, the file's name, and the count of rows left out. |
-| Saved positions draw the same board again, but for rounding. | Nothing. | It's tried on generated boards in any unit and flip, and on names made of quotes, separators and `#`. A file that's past the limits on size or numbers doesn't open whole, and the warning of that is tested. |
+| Parts on opposite sides never collide. | A part collides just if its outline overlaps another's on the same side. Every such pair is listed, until the list is full. | Whether two rotated outlines overlap, which is compared with a second method. |
+| You're told if the rotations checkbox would change which parts collide. | In the unit and flip in use, every part that would start or stop colliding is found, and no other. If there's none, nothing is reported. | That it's compared with the collisions that are shown, and its words. |
+| Every row is drawn, or listed with a reason. | Each line that isn't blank is in the list of lines exactly once. Each row has an outline, or else is among those not drawn, with a reason. | That a sound row is placed, and that a damaged one gets the right reason. |
+| A component's row isn't taken for a note. | No note would read as a part, whichever three columns are chosen for X, Y and the rotation. A note is what its reason says, such as a line that starts with `#`. | That a damaged row is still a row, and that exporters' usual notes are notes. A row that's damaged enough can pass for a note. |
+| A part is laid out as its row has it. | Its name, package, position, rotation and side are read from its own row, unless you gave a side for the whole file. Its center is that position, flipped and scaled as chosen. Its outline is turned by that rotation, reversed on the underside if you ask. | Finding the middle for a flip, and an outline's corners and marked edge. Noticing that a row's cells have slipped, or that joined files differ in their columns or units. Some of those are missed, as REVIEWS.md shows. |
+| An unknown package never gets a guessed size. | A part gets an outline just if its package's line has both lengths, or links lead from it to a line that has. The outline has those lengths, swapped once for each swapped link. Names have to match, but for case and the spaces around them. | The standard sizes, the reason that's given for a cross, and the lengths that the table and the report show. |
+| One customer's table never changes what's drawn or reported for another, or with none chosen. | Only the order of looking up, and that an edit keeps to its line. A package's line comes from the first of the customer's table, your own and the standard one that has it. An edit changes no other line of its table, and Reset removes the line. | The rule itself: that only the chosen customer's table is looked in, and only the one shown is edited. The line that an edit makes. Adding, choosing, deleting and saving, in one tab and in two. |
+| An import is taken whole or not at all, and an exported table comes back the same. | A file that's accepted gives one package for each line under its headings that isn't blank. Each goes into the table, in place of any line of the same name, and nothing else changes. | That a good file is accepted, and a bad one is refused and changes nothing. The counts in the message. That an export comes back the same. |
+| Units are labeled as inferred until they're confirmed. | The label starts with the unit in use, and ends in "inferred" unless it's confirmed. A new file, other columns or trying a unit leaves the units unconfirmed, and new evidence never changes confirmed ones. Only the Confirm button confirms them. | Which unit fits best, that the button confirms the one that it names, and that positions saved before then have the label in their file's name. |
+| A unit that's written after every placed position is the inferred one. | If there's a placed row, and all of them have one unit after both X and Y, that unit is inferred, however badly it fits. In no other case is a unit taken as written. | The verdict's words, with the units that it says fit better. |
+| Repeated names are pointed out. | Once each row has been given its name, every name that's on two rows is found, with just the rows that have it. | Giving each row its name, even a sound row. One that's commented out, or is from a joined file that doesn't match, has none. |
+| Every placed row is in the saved positions exactly once, where it's drawn and on its own side. | There's one line for each outline and each cross, in the file's order, and no other under the headings. It has the part's name, package, center, own rotation and side. Numbers are rounded to four decimals, and none is -0.0000. | The headings, the commas and quotes between the cells, that the board saved is the one shown, the file's name, and the count of rows left out. |
+| Saved positions draw the same board again, but for rounding. | Nothing. | It's tried on generated boards in any unit and flip, and on names made of quotes, separators and `#`. A file that's past the limits on size or numbers doesn't open whole, and the page warns of that. |
 
 The compiler also checks that the page's code never uses the network. That the file isn't stored is only tested.
 
-The proofs are about calls that return, so they don't rule out a panic: indexes and arithmetic are checked at run time. They're about the rules in site/src/rules. The state beside that folder, which passes each rule's answer to the next, is only tested. So are the views in site/src/views, the report, mirroring and the limits on a file's size.
+The proofs are about the rules in site/src/rules. Passing one rule's answer to the next, and showing it on the page or in the report, is only tested. So are mirroring and the limits on a file's size. The proofs don't rule out a panic either, since indexes and arithmetic are checked at run time. Only job.stet can set a confirmation, so a function that's added there needs its own claim.
 
 slow/mistakes.txt lists mistakes that a test or a claim has to catch. `slow/plant_mistakes.py` plants each in a copy of the project, and fails if one gets past. It takes about ten minutes.
 
