@@ -44,3 +44,49 @@ These may be deliberate, and README.md names most of them. But each can now reac
 8. **Should a badly damaged row count as left out?** `U1 SOT-23 ? ? 0 top` above the headings is a note, so U1 is missing from the saved file and saving says nothing.
 9. **Should the page say which encoding it guessed?** The Latin-1 package `Gehäuse_0603` is saved as `Geh鋟se_0603`, which a machine won't match.
 10. **Should a formula be saved as it is?** The Ref `=1+1` is, so a customer's formula would run if the saved file were opened in a spreadsheet.
+
+## 2027-01-08, of fe4597a
+
+I tried the built page in Chromium, mostly where the review above didn't. The code is the same, so its bugs and questions stand. H and the slashes mean what they do there.
+
+- The drawing: 36 random boards at three window sizes, with flips, the checkbox and Turn over. Every outline and mark agreed with a separate model, and pressing a collision always brought it into view.
+- The verdicts: 300 generated boards with a known unit and flip. The unit was right for 262. Of the other 38, the page voiced its doubt for 35, and 3 tiny or nearly empty boards were said to "fit far better". No mirrored board was said to line up.
+- Storage: two tabs on your own table, filling it past 5 MB, and reloading or closing the browser just after an edit. Nothing was lost without a warning.
+- Made-up files in the styles of Altium, KiCad, EasyEDA and Protel. Dropping, pasting, opening a changed file again, choosing other columns, and searching and sorting Rows. About 1,400 odd names came back the same from saved positions and from an export.
+- Eight of the largest files, such as 19,999 crosses, 19,999 parts on one spot and 1.8 MB on one line. No step took over 5 seconds.
+
+### Bugs
+
+**1. Joined files in different units are drawn and saved in one, if they state their units in Chinese.** It's the harm of bugs 1 and 2 above, from other input.
+
+- Input: `# 单位：毫米` / `位号,封装,X坐标,Y坐标,角度,层` / `R1,0603,10,5,0,top` / `R2,0603,50,25,0,top` / `# 单位：英寸` / the headings again / `C1,0603,0.5,0.25,0,bottom` / `C2,0603,1.5,0.75,0,bottom`. Confirm millimeters, and save positions.
+- Right: C1 and C2 are listed and not drawn, since README.md says that of rows "under a mention of another unit". They are with `# Unit: 毫米` and `# Unit: 英寸`.
+- Seen: they're said to collide, though they're an inch apart, and are saved at 0.5, 0.25 and 1.5, 0.75 mm. The page says "Millimeters fit far better than the others" and "Rows not drawn 0", and saving gives no warning.
+- The same happens under H with `# Unit：mm` and `# Unit：inch`, whose colon is the Chinese one, with `# Units: mm.` and `# Units: inches.`, and with `# (Unit: mm)` and `# (Unit: inch)`.
+
+**2. A joined file's rows are read in the wrong order, if the page doesn't know the headings that moved.**
+
+- Input: H / `R1,0603,10,5,0,top` / `R2,0603,50,25,0,top` / `Ref,Package,Theta,X Coord,Y Coord,Side` / `C1,0603,90,15,5,bottom`. Confirm millimeters, and save positions.
+- Right: C1 is listed and not drawn, since README.md says that of "rows under headings in another order". It's really at 15, 5 and 90°.
+- Seen: it's saved as `C1,0603,90.0000,15.0000,5.0000,bottom`, with no caution about the columns. Saving says that 1 row was left out, but that's the second line of headings.
+
+**3. A cross hides the collision that you zoom in on, and takes the clicks meant for other parts.**
+
+- Input: H / `R1,0603,0,0,0,top` / `R2,0603,300,200,0,top` / `C1,0402,150,100,0,top` / `C2,0402,150.5,100,0,top` / `TP1,TestPoint,153,100,0,top`. Choose and confirm millimeters, and press "C1 and C2" under Collisions.
+- Right: C1 and C2 are seen colliding, as README.md's "Press a collision or a repeated name to zoom in on it" promises. TP1 is 2.5 mm from the nearer one.
+- Seen: neither can be seen at all. TP1's cross is drawn over 8 mm wide, with solid arms over 1 mm thick, and covers both. Zooming further enlarges it with them, and clicking either part's center picks TP1.
+- It happens on ordinary boards too. On one of 100 × 80 mm, with 18 parts of an unknown package in rows 2 mm apart and at a pitch of 1.2 mm, the crosses and their names merge into a block that can't be read when zoomed in. Clicking a cross's center picked another part for 17 of the 18.
+
+### For the owner to decide
+
+I saw each of these.
+
+1. **Should the page warn of a unit that's none of its three?** `# Unit = cm` / `Ref,Package,X (cm),Y (cm),Rot,Side` / `U1,LQFP-48,0,0,0,top` / `U2,LQFP-48,2,1.5,0,top` gives "Inches fit far better than the others", and the verdict doesn't mention centimeters. Confirmed, U2 is saved at 50.8, 38.1 and not 20, 15. `# Unit = 0.01 mm` passes for mils in the same way, and a file in centimeters that's joined to one in millimeters is read as millimeters.
+2. **Should a unit "fit far better" when no part has a size?** A strip of 60 `LED2835`, 20 mm apart, gives "Mils fit far better than the others" on the board's length alone, and is drawn 30 mm long. A new customer's files are the likeliest to have no sizes.
+3. **Should a doubtful heading for the name get a caution?** Under `Item,Part,Location,Package,X,Y,Rot,Side`, the part number is taken for the name and saved as Ref, though R1 is under Location. Under `Name,Designators,Footprint,X,Y,Rot,Side`, the value `10k` is.
+4. **Should a slip that keeps a row's length be caught where it can be?** README.md names this gap. Between spaces, under `Designator Layer Footprint X Y Rotation Comment`, the row `R2 top 30 25 90 100` has a blank footprint. It's a cell short, but is saved as the package "30" at 25, 90 and 100°.
+5. **Should one part be enough for "Looks mirrored"?** It is in H / `R1,0603,-20,-10,0,top` / `R2,0603,10,10,0,top` / `C1,0603,18,0,0,bottom`, where C1 only lies 8 mm beyond the top's parts. Of the 87 mirrored boards that got this verdict, 4 were given a flip about the wrong axis.
+6. **Should the 200 listed collisions be the deepest?** They're sorted deepest first, but aren't chosen that way. With 201 pairs that cross by 0.01 mm, and two LQFP-48s almost on top of each other to their right, the report names neither chip. It does say that the list is cut short.
+7. **Should one bad byte spoil a whole file?** A UTF-8 file with Chinese headings and sides, cut short inside its last character, is read as Latin-1. No row is placed, and each is said to have a side such as "é¡¶å±".
+8. **Should dropping a file of sizes on Import import it?** It's opened as a placement file, in place of the one that was open.
+9. **Should pressing a collision zoom further on a narrow board?** On one of 10 × 600 mm, a 1206 can be left 3 to 9 pixels wide.
