@@ -167,3 +167,38 @@ test "on a phone, the button is beside Save report, and its warning fits" {
   expect not tab.overflows_horizontally(css("html"))
   expect not tab.overflows_horizontally(css("[data-kind=warning]"))
 }
+
+const top_rows = "R1,0603,10,5,0,top\nR2,0603,50,25,0,top"
+
+const saved_top: List<Text> = [
+  "R1,0603,10.0000,5.0000,0.0000,top", "R2,0603,50.0000,25.0000,0.0000,top",
+]
+
+const inch_row = "C1,0603,1,0.5,0,bottom"
+
+// The reason that's given for the row with this name, if it isn't drawn.
+fn reason_for(tab: BrowserTab, name: Str) -> Text? {
+  rows = tab.texts(css("#undrawn tbody tr"))
+  rows.filter_map(row => row.cut_text(" {name} ").1.map(reason => Text(reason))).first()
+}
+
+test "a joined file in inches isn't saved in millimeters, however the two say so" {
+  set_time_limit(120s)
+  (first, second, mark) = each(
+    ("# 单位：毫米", "# 单位：英寸", ","),
+    ("# Unit：mm", "# Unit：inch", ","),
+    ("# Units: mm.", "# Units: inches.", ","),
+    ("# (Unit: mm)", "# (Unit: inch)", ","),
+    (`"Units used: mm"`, `"Units used: inches"`, ","),
+    ("Units used: mm;;;;;", "Units used: inches;;;;;", ";"),
+  )
+  file = "{first}\n{headings}\n{top_rows}\n{second}\n{headings}\n{inch_row}".replace(",", mark)
+  tab = open_with(file)
+  confirm(tab, "Millimeters")
+  expect save(tab) == file_of(saved_top)
+  expect reason_for(tab, "C1")
+    == "Line 5 gives it “in”, unlike the rows above that. Open that file by itself."
+
+  paste(tab, file.replace(second, first))
+  expect text_of(tab, ".part.body") == "R1 | R2 | C1"
+}

@@ -45,6 +45,12 @@ test "units that the file mentions are evidence, and not a confirmation" {
   expect text_of(tab, "#units-label") == "Inches, inferred"
 }
 
+test "so are units that it mentions in Chinese" {
+  tab = open_with("# 单位：毫米\nRef,Package,X,Y,Rot,Side\nR1,0603,10,5,0,top\nR2,0603,50,25,0,top")
+  expect tab.texts(css("[data-unit=millimeter] .fact")).last() == "The file mentions millimeters"
+  expect text_of(tab, "#units-label") == "Millimeters, inferred"
+}
+
 test "the evidence counts the same overlaps as the drawing, whichever way the underside turns" {
   tab = open_with(
     "C1,1206,0,0,45,bottom\nC2,1206,2,2,45,bottom\nC3,1206,20,9,0,bottom\nC4,1206,0,9,0,bottom"
