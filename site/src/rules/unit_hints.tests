@@ -1,3 +1,6 @@
+import sim
+import ./helpers { rows_of }
+
 // Puts a phrase in each place where a file may mention its units.
 fn hints_from(phrase: Str) -> List<Unit?> {
   files: List<Text> = [
@@ -6,6 +9,12 @@ fn hints_from(phrase: Str) -> List<Unit?> {
     "Units: {phrase}\nRef,X,Y",
     "Units used:,{phrase},\nRef,X,Y",
     "## Unit = {phrase}, Angle = deg.\nRef,X,Y",
+    "Ref,X ({phrase}.),Y ({phrase}.)",
+    "Ref,X（单位：{phrase}）,Y（单位：{phrase}）",
+    "Units: {phrase}. Revision 2\nRef,X,Y",
+    "Board 1 (Unit: {phrase}) 2027\nRef,X,Y",
+    "Units used:;\"{phrase}\";;\nRef;X;Y",
+    "设计单位：华强，单位：{phrase}，角度：度\nRef,X,Y",
   ]
   files.map(text => {
     sheet = Sheet.from_text(text)
@@ -29,10 +38,58 @@ test "a unit is found wherever it's mentioned, with or without “in”" {
 
 test "a fraction of a unit is never taken for that unit" {
   (_, word) = each_word()
-  phrase = each("0.001 _", "1/1000 _", "_/100", "_ x 1000", "tenths of a _", "in 0.1 _")
+  phrase = each("0.001 _", "1/1000 _", "_/100", "_ x 1000", "tenths of a _", "in 0.1 _", "_ x .001")
   expect hints_from(phrase.replace("_", word)).all(hint => hint is none)
 }
 
 test "“in” before any other word isn't a unit" {
   expect hints_from(each("in stock", "in production", "in microns")).all(hint => hint is none)
+}
+
+const wrappers: List<Text> = [
+  "_",
+  `"_"`,
+  "'_'",
+  "“_”",
+  "(_)",
+  "[_]",
+  "\{_}",
+  "<_>",
+  "（_）",
+  "【_】",
+  "「_」",
+]
+
+// A line that mentions a unit, with `_` in the unit's place. `mark` is the file's separator.
+fn any_mention(mark: Str) -> Text {
+  start = sim.one_of(["", "# ", "## "])
+  label = sim.one_of(["Unit", "UNITS", "Units used", "单位", "坐标单位"])
+  colon = sim.one_of([":", ": ", " = ", "：", " ： ", "：\u{3000}", "＝"])
+  stop = sim.one_of(["", ".", "。"])
+  wrapper = sim.one_of(wrappers)
+  mention = sim.one_of([
+    wrapper.replace("_", "{label}{colon}_{stop}"),
+    wrapper.replace("_", "{label}{colon}_") + stop,
+    "{label}{colon}{wrapper}{stop}",
+  ])
+  "{start}{mention}{mark.repeat(Sim.below(7))}"
+}
+
+test "however it's punctuated, a mention is evidence, and keeps another unit's rows out" (
+  first: Unit,
+  second: Unit,
+) {
+  for mark in [",", ";", "\t", " "] {
+    for _ in 0..10 {
+      mention = any_mention(mark)
+      part = "Ref,Package,X,Y,Rot,Side\nR1,0603,1,2,0,top\n".replace(",", mark)
+      files = [first, second].map(unit => "{mention.replace("_", unit.symbol)}\n{part}")
+      sheet = Sheet.from_text(files[0])
+      expect (mention, hinted_unit(sheet, sheet.format.likely_columns())) == (mention, some(first))
+
+      drawn = rows_of(files.join("")).filter(row => row.content is :part(_))
+      expect (mention, drawn.map(row => row.line.number))
+        == (mention, if first == second { [3, 6] } else { [3] })
+    }
+  }
 }
