@@ -52,6 +52,8 @@ slow/mistakes.txt lists mistakes that a test or a claim has to catch. `slow/plan
 
 **Joined files.** Two files may be pasted as one. Rows under headings in another order, or under a mention of another unit, are listed and not drawn.
 
+**Mentions of a unit.** A line mentions a unit if it has “Unit” or `单位`, then a colon or an equals sign, and then the unit, as in `## Unit = mm, Angle = deg.`, `Units used: in inches` and `单位：毫米`. The colon may be the Chinese one. The mention or its unit may be in quotes or brackets, and may come before a full stop or spare separators. A heading such as `X (mm)` is a mention too. The words are mm, millimeters, millimetres, 毫米, in, inch, inches, 英寸, mil, mils and thou, in any case. Nothing else counts, such as `All in inches`, `Unit: 0.001 inch`, or a mention on a line that has three cells that are numbers or sides.
+
 **Rows and notes.** A note is a line of headings, a line above the first of those, a comment that starts with `#`, or a line of empty cells. But a line is a row, wherever it stands and however it starts, if any separator gives it three cells that are numbers or sides. So is a preamble or a comment that has a cell for every column, with three filled in, unless the file is separated by spaces. In doubt it's a row. One that's too damaged to pass either test, such as `U1 SOT-23 ? ? 0 top` above the headings, is a note and isn't counted among the rows, so read the notes that the report quotes. A row behind a `#` is listed as commented out, and isn't drawn. A spreadsheet's error, such as `#REF!`, doesn't start a comment.
 
 **Sizes.** The standard ones are nominal bodies with their leads, turned as KiCad turns them, whichever tool wrote the file. They haven't been checked against datasheets, and a bare code such as 0603 is taken as imperial. Names that come in several sizes, such as SOIC-8 and QFN-32, have no standard size. A part with no size is a cross, and isn't checked for collisions.
@@ -66,7 +68,7 @@ slow/mistakes.txt lists mistakes that a test or a claim has to catch. `slow/plan
 
 **Units.** If at least one row is placed, with an outline or a cross, and every placed row has the same unit after both its X and its Y, that unit is the inferred one. It still has to be confirmed. The verdict names any unit with fewer points against it, and then says to ask the customer. A unit in a heading, in a note or after only some numbers is mere evidence, so a small board with real collisions can still be drawn in larger units, where they vanish.
 
-**Points.** Each unit gets points against it for overlaps, an odd board size, an odd share of the board covered, and disagreeing with a unit that the file mentions. The parts are weighed with the flip and rotations that you've chosen. A mention such as "0.001 inch" is ignored. Unless a unit is written throughout, the fewest points win, a tie goes to the smaller board, and the page says when the result is narrow, tied or poor. The thresholds, in unit_evidence.stet, are rules of thumb.
+**Points.** Each unit gets points against it for overlaps, an odd board size, an odd share of the board covered, and disagreeing with a unit that the file mentions. The parts are weighed with the flip and rotations that you've chosen. Unless a unit is written throughout, the fewest points win, a tie goes to the smaller board, and the page says when the result is narrow, tied or poor. The thresholds, in unit_evidence.stet, are rules of thumb.
 
 **Mirroring.** The underside is tried with X or Y negated, and flipped about the middle of the top side's parts. A flip is pointed out if it brings clearly more parts into the top's area, or clearly more capacitors (C1) under chips (U1, IC1). It also has to leave nine tenths of the underside in that area, so one that brings in 4 parts of 5 is named, but the summary says "Doesn't line up" and not "Looks mirrored". The area has a margin, and grows if the underside spans more. No flip is applied until you choose it. A flip moves only positions, since exporters differ, and rotations have their own checkbox.
 

@@ -176,10 +176,10 @@ const saved_top: List<Text> = [
 
 const inch_row = "C1,0603,1,0.5,0,bottom"
 
-// The reason that's given for the row with this name, if it isn't drawn.
-fn reason_for(tab: BrowserTab, name: Str) -> Text? {
+// What's listed for a line that isn't drawn: its name, if it has one, and the reason.
+fn listing_of(tab: BrowserTab, line: Int) -> Text? {
   rows = tab.texts(css("#undrawn tbody tr"))
-  rows.filter_map(row => row.cut_text(" {name} ").1.map(reason => Text(reason))).first()
+  rows.filter_map(row => row.strip_prefix("{line} ").map(rest => Text(rest))).first()
 }
 
 test "a joined file in inches isn't saved in millimeters, however the two say so" {
@@ -196,7 +196,7 @@ test "a joined file in inches isn't saved in millimeters, however the two say so
   tab = open_with(file)
   confirm(tab, "Millimeters")
   expect save(tab) == file_of(saved_top)
-  expect reason_for(tab, "C1")
+  expect listing_of(tab, 7)
     == "Line 5 gives it “in”, unlike the rows above that. Open that file by itself."
 
   paste(tab, file.replace(second, first))

@@ -19,17 +19,40 @@ fn usual_suffix(cells: [Text]) -> Unit? {
   Unit.all.first_where(unit => measures.count(measure => measure.unit == unit) * 2 > measures.size)
 }
 
-// Only the word after a colon or an equals sign counts, or "a unit with mil spec parts" would.
+// Only the word after a colon or an equals sign counts, or "a unit with mil spec parts" would. Each
+// "unit" is tried, since 单位 can also mean a company.
 pub fn unit_stated_in(line: Str) -> Unit? {
-  plain = (try line.lower_ascii().cut_text("unit").1).replace("=", ":")
-  phrase = try (try plain.cut(':').1).split(',').list().first_where(part => not part.is_blank())
-  unit_called(try unit_words(phrase).first())
+  for rest in line.lower_ascii().replace("单位", "unit").split_text("unit")[1..] {
+    plain = plainly_punctuated(rest)
+    after_colon = plain.cut(':').1 else continue
+    phrase = after_colon.split(',').list().first_where(part => not part.is_blank()) else continue
+    if unit_called(unit_words(phrase).first() else continue) is some(unit) { return unit }
+  }
+
+  none
 }
 
 pub fn first_unit_in(heading: Str) -> Unit? {
-  var plain = heading.lower_ascii()
-  for bracket in ["(", ")", "[", "]", "（", "）"] { plain = plain.replace(bracket, " ") }
+  plain = plainly_punctuated(heading.lower_ascii()).replace(",", " ").replace(":", " ")
   unit_words(plain).filter_map(word => unit_called(word)).first()
+}
+
+// Whatever ends a phrase becomes a comma, and whatever opens one becomes a space.
+fn plainly_punctuated(text: Str) -> Text {
+  var plain = ""
+  for character in text.chars {
+    match character {
+      '=' | '：' | '＝' => plain.add(":")
+      ',' | ';' | '\t' | '，' | '；' | '。' => plain.add(" , ")
+      ')' | ']' | '}' | '>' | '）' | '】' | '」' | '”' | '’' => plain.add(" , ")
+      '(' | '[' | '{' | '<' | '（' | '【' | '「' | '“' | '‘' | '\u{3000}' => plain.add(" ")
+      '\'' => plain.add("\"")
+      else => plain.push_char(character)
+    }
+  }
+
+  // These end a phrase only before a space, since a point may be decimal, and a quote may open one.
+  "{plain} ".replace("\" ", " , ").replace("\"", " ").replace(". ", " , ")
 }
 
 // The words of a phrase that may name its unit. "0.001 inch" and "tenths of a mil" have none, and

@@ -13,6 +13,7 @@ fn hints_from(phrase: Str) -> List<Unit?> {
     "Ref,X（单位：{phrase}）,Y（单位：{phrase}）",
     "Units: {phrase}. Revision 2\nRef,X,Y",
     "Board 1 (Unit: {phrase}) 2027\nRef,X,Y",
+    "\"Units: {phrase}\" 2027\nRef X Y",
     "Units used:;\"{phrase}\";;\nRef;X;Y",
     "设计单位：华强，单位：{phrase}，角度：度\nRef,X,Y",
   ]
