@@ -202,3 +202,36 @@ test "a joined file in inches isn't saved in millimeters, however the two say so
   paste(tab, file.replace(second, first))
   expect text_of(tab, ".part.body") == "R1 | R2 | C1"
 }
+
+const marked_rows = "R1,0603,10mm,5mm,0,top\nR2,0603,50mm,25mm,0,top"
+
+test "a file that mentions inches isn't saved with one that has mm after its numbers" {
+  (start, line, left_out) = each(
+    ("# Unit = inches\n{headings}", 6, "1 row was"),
+    // Headings that are spelled differently are listed as a row.
+    ("Ref,Package,X (in),Y (in),Rot,Side", 5, "2 rows were"),
+  )
+  tab = open_rows([marked_rows, start, inch_row])
+  confirm(tab, "Millimeters")
+  expect save(tab) == file_of(saved_top)
+  expect listing_of(tab, line)
+    == "Line 4 gives it “in”, unlike the rows above that. Open that file by itself."
+  expect warnings(tab)
+    == "The positions in Pasted text were saved. {left_out} left out, as Findings explains."
+}
+
+test "if the file in inches comes first, it's the one that's saved" {
+  start = each("# Unit = inches\n{headings}", "Ref,Package,X (in),Y (in),Rot,Side")
+  tab = open_with("{start}\n{inch_row}\n{headings}\n{marked_rows}")
+  expect tab.texts(css("[data-unit=inch] .fact")).last() == "The file mentions inches"
+  expect tab.count(css("#undrawn tbody tr"), showing: "marked “mm”") == 2
+  confirm(tab, "Inches")
+  expect save(tab) == file_of(["C1,0603,25.4000,12.7000,0.0000,bottom"])
+}
+
+test "units after the numbers outrank a mention, and the usual one wins among them" {
+  (odd_row, listed) = each(("", ""), ("C1,0603,1000mil,500mil,0,bottom", "C1"))
+  tab = open_with("# Unit = inches\n{headings}\n{odd_row}\n{marked_rows}")
+  expect text_of(tab, ".part") == "R1 | R2" and text_of(tab, "#undrawn td:nth-child(2)") == listed
+  expect text_of(tab, "#units-label") == "Millimeters, inferred"
+}
