@@ -26,7 +26,8 @@ A web page that draws a circuit board's component placement file, and weighs the
 | You're told if the rotations checkbox would change which parts collide. | In the unit and flip in use, every part that would start or stop colliding is found, and no other. If there's none, nothing is reported. | That it's compared with the collisions that are shown, and its words. |
 | Every row is drawn, or listed with a reason. | Each line that isn't blank is in the list of lines exactly once. Each row has an outline, or else is among those not drawn, with a reason. | That a sound row is placed, and that a damaged one gets the right reason. |
 | A component's row isn't taken for a note. | No note would read as a part, whichever three columns are chosen for X, Y and the rotation. A note is what its reason says, such as a line that starts with `#`. | That a damaged row is still a row, and that exporters' usual notes are notes. A row that's damaged enough can pass for a note. |
-| A part is laid out as its row has it. | Its name, package, position, rotation and side are read from its own row, unless you gave a side for the whole file. Its center is that position, flipped and scaled as chosen. Its outline is turned by that rotation, reversed on the underside if you ask. | Finding the middle for a flip, and an outline's corners and marked edge. Noticing that a row's cells have slipped, or that joined files differ in their columns or units. Some of those are missed, as REVIEWS.md shows. |
+| A part is laid out as its row has it. | Its name, package, position, rotation and side are read from its own row, unless you gave a side for the whole file. Its center is that position, flipped and scaled as chosen. Its outline is turned by that rotation, reversed on the underside if you ask. | Finding the middle for a flip, and an outline's corners and marked edge. Noticing that a row's cells have slipped, or that joined files differ in their columns. Some of those are missed, as REVIEWS.md shows. |
+| Rows in different units are never drawn or saved together. | Every placed row that states a unit, after its numbers or by the mention that was found above it, states the same one. | Finding the latest mention, which unit stays, and that the rows which agree with it are drawn. |
 | An unknown package never gets a guessed size. | A part gets an outline just if its package's line has both lengths, or links lead from it to a line that has. The outline has those lengths, swapped once for each swapped link. Names have to match, but for case and the spaces around them. | The standard sizes, the reason that's given for a cross, and the lengths that the table and the report show. |
 | One customer's table never changes what's drawn or reported for another, or with none chosen. | Only the order of looking up, and that an edit keeps to its line. A package's line comes from the first of the customer's table, your own and the standard one that has it. An edit changes no other line of its table, and Reset removes the line. | The rule itself: that only the chosen customer's table is looked in, and only the one shown is edited. The line that an edit makes. Adding, choosing, deleting and saving, in one tab and in two. |
 | An import is taken whole or not at all, and an exported table comes back the same. | A file that's accepted gives one package for each line under its headings that isn't blank. Each goes into the table, in place of any line of the same name, and nothing else changes. | That a good file is accepted, and a bad one is refused and changes nothing. The counts in the message. That an export comes back the same. |
@@ -50,9 +51,11 @@ slow/mistakes.txt lists mistakes that a test or a claim has to catch. `slow/plan
 
 **Damaged rows.** A row with a blank rotation or side, or the wrong number of cells, is listed and not repaired. Spare separators are allowed, but a row that's longer than the others is listed if its cells may have slipped. A slip that leaves a row the usual length is only noticed if a cell then can't be read. Protel's rows end in a free comment, and are trusted, so a blank rotation before the comment "100" reads as 100°.
 
-**Joined files.** Two files may be pasted as one. Rows under headings in another order, or under a mention of another unit, are listed and not drawn.
+**Joined files.** Two files may be pasted as one. Rows under headings in another order are listed and not drawn.
 
-**Mentions of a unit.** A line mentions a unit if it has “Unit” or `单位`, then a colon or an equals sign, and then the unit, as in `## Unit = mm, Angle = deg.`, `Units used: in inches` and `单位：毫米`. The colon may be the Chinese one. The mention or its unit may be in quotes or brackets, and may come before a full stop or spare separators. A heading such as `X (mm)` is a mention too. The words are mm, millimeters, millimetres, 毫米, in, inch, inches, 英寸, mil, mils and thou, in any case. Nothing else counts, such as `All in inches`, `Unit: 0.001 inch`, or a mention on a line that has three cells that are numbers or sides.
+**Stated units.** A row's stated unit is the one after its numbers, or else the latest mention above it. Rows that state different units are never drawn together. The first row's unit stays, the others are listed, and the one that stays is what “The file mentions”. But where only the units after numbers disagree, the most common stays, or the first of a tie. That's decided among the rows above any that goes by a mention, and holds only if such rows agree with it, and no two rows are under mentions that differ. A row that's commented out or has no position has no say. **A file that states no unit is read in the other's, with no warning.** If no row goes by a mention, and no unit is after more rows' X than are plain, it's the marked rows that are listed, unless a note gives their unit.
+
+**Mentions of a unit.** A line mentions a unit if it has “Unit” or `单位`, then a colon or an equals sign, and then the unit, as in `## Unit = mm, Angle = deg.`, `Units used: in inches` and `单位：毫米`. The colon may be the Chinese one. The mention or its unit may be in quotes or brackets, and may come before a full stop or spare separators. A unit in the heading of X, or else of Y, is a mention too, as in `X (mm)`. The words are mm, millimeters, millimetres, 毫米, in, inch, inches, 英寸, mil, mils and thou, in any case. Nothing else counts, such as `All in inches`, `Unit: 0.001 inch`, or a mention on a line that has three cells that are numbers or sides.
 
 **Rows and notes.** A note is a line of headings, a line above the first of those, a comment that starts with `#`, or a line of empty cells. But a line is a row, wherever it stands and however it starts, if any separator gives it three cells that are numbers or sides. So is a preamble or a comment that has a cell for every column, with three filled in, unless the file is separated by spaces. In doubt it's a row. One that's too damaged to pass either test, such as `U1 SOT-23 ? ? 0 top` above the headings, is a note and isn't counted among the rows, so read the notes that the report quotes. A row behind a `#` is listed as commented out, and isn't drawn. A spreadsheet's error, such as `#REF!`, doesn't start a comment.
 

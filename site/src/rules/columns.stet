@@ -17,6 +17,11 @@ pub fn Columns.gives(self, field: Field) -> Bool {
   @positions.has(field) or (field == :side and @only_side is not none)
 }
 
+// Returns none if the field has no column, or the line ends before it.
+pub fn Columns.cell(self, cells: [Text], field: Field) -> Str? {
+  try cells.get(try @positions.get(field))
+}
+
 // The likeliest heading comes first. Altium's "Ref X" and "Pad X" aren't here, since they aren't
 // the middle of the part.
 table headings_for(field: Field) -> Str {

@@ -1,41 +1,55 @@
 // Two files may be pasted as one. Every row is read by one set of columns and drawn in one unit, so
-// this finds the lines that are from a file which differs in those.
+// this finds what the lines above each row say of those.
 import ./cells { count_values, is_value }
-import ./columns { Columns }
-import ./sheet { Sheet, columns_named, headings_in }
-import ./unit_hints { first_unit_in, unit_stated_in }
+import ./columns { Columns, Field }
+import ./mentions { first_unit_in, unit_stated_in }
+import ./sheet { Format, Sheet, cells_despite_quotes, columns_named, headings_in }
 import ./units { Unit }
 
 // `line` is where the other file says so.
 pub type Mismatch = other_order(line: Int) | other_unit(line: Int, unit: Unit)
 
-// The keys are the numbers of lines.
-pub fn find_mismatches(sheet: Sheet) -> Map<Int, Mismatch> {
+// A mention that `follows_rows` may start another file.
+pub data Mention { line: Int, unit: Unit, follows_rows: Bool }
+
+// The latest mention above a line, and what's wrong with the latest headings, if anything.
+pub data Context { mention: Mention? = none, mismatch: Mismatch? = none }
+
+// The keys are the numbers of lines. Headings and mentions themselves are left out.
+pub fn find_contexts(sheet: Sheet, columns: Columns) -> Map<Int, Context> {
   own = sheet.format.likely_columns()
-  var found = Map<Int, Mismatch>()
-  var other_order: Int? = none, latest_mention: (Int, Unit)? = none, own_unit: Unit? = none
+  var found = Map<Int, Context>(), context = Context {}, follows_rows = false
   for i, text in sheet.text.lines() {
     line = i + 1
-    cells = headings_in(text, sheet.format.separator) else continue
-    if cells.size >= own.positions.size
-        and not cells.any(cell => is_value(cell))
-        and columns_named(cells, sheet.format.separator) is some(named) {
-      other_order = if disagree(own, named) { line } else { none }
-      if named.positions.get(:x) is some(x) and first_unit_in(cells[x]) is some(unit) {
-        latest_mention = (line, unit)
+    cells = headings_in(text, sheet.format.separator)
+      else cells_despite_quotes(text, sheet.format.separator)
+    if named_by_headings(cells, sheet.format, own) is some(named) {
+      context.mismatch = if disagree(own, named) { :other_order(line) } else { none }
+      in_force = if context.mismatch is none { columns } else { named }
+      if (unit_in_headings(cells, in_force) else unit_stated_in(text)) is some(unit) {
+        context.mention = Mention { line, unit, follows_rows }
       }
     } else if unit_stated_in(text) is some(unit) and count_values(cells) < 3 {
-      latest_mention = (line, unit)
-    } else if other_order is some(headings) {
-      found[line] = :other_order(headings)
-    } else if latest_mention is some((mention, unit)) {
-      // The first part that has a mention above it settles the file's own unit.
-      if own_unit is none and count_values(cells) >= 3 { own_unit = unit }
-      if (own_unit else unit) != unit { found[line] = :other_unit(mention, unit) }
+      context.mention = Mention { line, unit, follows_rows }
+    } else {
+      found[line] = context
+      follows_rows = follows_rows or count_values(cells) >= 3
     }
   }
 
   found
+}
+
+// Returns none unless these cells are headings. `own` is what the file's own headings name.
+fn named_by_headings(cells: [Text], format: Format, own: Columns) -> Columns? {
+  if not cells.is_empty() and cells == format.headings { return own }
+  if cells.size < own.positions.size or cells.any(cell => is_value(cell)) { return none }
+  columns_named(cells, format.separator)
+}
+
+// Only the heading of an X or a Y counts, since a height may be in another unit.
+fn unit_in_headings(cells: [Text], columns: Columns) -> Unit? {
+  [Field.x, Field.y].filter_map(field => first_unit_in(try columns.cell(cells, field))).first()
 }
 
 fn disagree(a: Columns, b: Columns) -> Bool {

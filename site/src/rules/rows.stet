@@ -4,10 +4,10 @@ import ./cells {
   shows_decimal_comma, shows_decimal_point, split,
 }
 import ./columns { Columns, Field }
-import ./joins { Mismatch, find_mismatches }
+import ./joins { Context, Mention, Mismatch, find_contexts }
 import ./sheet { Format, Line, Sheet, cells_despite_quotes, has_few_values, is_comment }
 import ./shifts { Length, lines_up, may_be_shifted, usual_length }
-import ./unit_hints { hinted_unit }
+import ./unit_hints { hinted_unit_in, marked_unit }
 import ./units { Unit }
 
 part proofs/rows
@@ -35,6 +35,7 @@ pub type Flaw =
   | blank(Field)
   | unreadable(field: Field, cell: Text)
   | odd_unit(Unit)
+  | odd_mention(Mention)
   | doubtful_comma(field: Field, cell: Text)
 
 pub type Content = part(Part) | flawed(Flaw)
@@ -50,7 +51,7 @@ data Reader {
   has_decimal_point: Bool,
   unit: Unit?,
   usual_length: Length,
-  mismatches: Map<Int, Mismatch>,
+  contexts: Map<Int, Context>,
 }
 
 pub fn read_rows(sheet: Sheet, columns: Columns) -> List<Row> {
@@ -65,17 +66,46 @@ pub fn read_rows(sheet: Sheet, columns: Columns) -> List<Row> {
     if row.content is :part(part) { is_written_in(part, row.line, sheet.format, columns) }
   }
 
+  // Every part that's stated in a unit is stated in the same one.
+  spec above = find_contexts(sheet, columns)
+  claim every row in result {
+    if row.content is :part(_) and split(row.line.text, sheet.format.separator) is some(cells) {
+      states_no_other(
+        hinted_unit_in(sheet, columns, above),
+        cells,
+        columns,
+        has_decimal_comma(sheet, columns),
+        above.get(row.line.number),
+      )
+    }
+  }
+
+  contexts = find_contexts(sheet, columns)
   reader = Reader {
     format: sheet.format,
     columns,
     has_decimal_comma: has_decimal_comma(sheet, columns),
     has_decimal_point: has_decimal_point(sheet, columns),
-    unit: hinted_unit(sheet, columns),
+    unit: hinted_unit_in(sheet, columns, contexts),
     usual_length: usual_length(sheet),
-    mismatches: find_mismatches(sheet),
+    contexts,
   }
 
   sheet.rows.map(line => reader.row(line))
+}
+
+// A row's stated unit is the one after its numbers, or else the latest mention above it.
+spec fn states_no_other(
+  unit: Unit?,
+  cells: [Text],
+  columns: Columns,
+  has_comma: Bool,
+  context: Context?,
+) -> Bool {
+  x = read_measure(cell_for(cells, columns, :x), has_decimal_comma: has_comma)?.unit
+  y = read_measure(cell_for(cells, columns, :y), has_decimal_comma: has_comma)?.unit
+  stated = x else y else context?.mention?.unit
+  (stated is none or stated == unit) and (y is none or y == unit)
 }
 
 spec fn is_written_in(part: Part, line: Line, format: Format, columns: Columns) -> Bool {
@@ -153,12 +183,15 @@ fn Reader.row(self, line: Line) -> Row {
   claim result.line == line
   claim if result.content is :part(part) { part.line == line.number }
   claim if result.content is :part(part) { is_written_in(part, line, @format, @columns) }
+  claim if result.content is :part(_) and split(line.text, @format.separator) is some(cells) {
+    states_no_other(@unit, cells, @columns, @has_decimal_comma, @contexts.get(line.number))
+  }
 
   if is_comment(line.text) {
     return Row { line, name: "", content: :flawed(:commented_out) }
   }
 
-  if @mismatches.get(line.number) is some(mismatch) {
+  if @mismatch_of(line) is some(mismatch) {
     return Row { line, name: "", content: :flawed(:other_file(mismatch)) }
   }
 
@@ -172,15 +205,37 @@ fn Reader.row(self, line: Line) -> Row {
   Row { line, name, content: :part(part) }
 }
 
+// Returns none unless the row is from a joined file that differs.
+fn Reader.mismatch_of(self, line: Line) -> Mismatch? {
+  context = try @contexts.get(line.number)
+  if context.mismatch is not none { return context.mismatch }
+  mention = try context.mention
+  if not mention.follows_rows or (try @unit) == mention.unit { return none }
+
+  // A unit after the row's own numbers outranks the mention.
+  marked = marked_unit(cells_despite_quotes(line.text, @format.separator), @columns)
+  if (marked else mention.unit) != mention.unit { return none }
+  :other_unit(mention.line, mention.unit)
+}
+
 fn Reader.part(self, cells: [Text], line: Int) -> Part {
   claim if succeeds and has_three_number_columns(@columns) { count_values(cells) >= 3 }
   claim if succeeds { result.line == line }
   claim if succeeds { has_numbers_of(result, cells, @columns, @has_decimal_comma) }
+  claim if succeeds {
+    states_no_other(@unit, cells, @columns, @has_decimal_comma, @contexts.get(line))
+  }
 
   proof counts_three_values(self, cells, cells.size)
   if not lines_up(cells, @format) { fail Flaw.cell_count(cells.size, @format.column_count) }
   if may_be_shifted(cells, @format, @columns, @usual_length) { fail Flaw.shifted }
   (x, y) = (@position(cells, :x), @position(cells, :y))
+  if (x.unit, y.unit) is (none, none)
+      and @contexts.get(line)?.mention is some(mention)
+      and @unit != mention.unit {
+    fail Flaw.odd_mention(mention)
+  }
+
   part = Part {
     line,
     name: @cell(cells, :reference),
@@ -202,10 +257,7 @@ fn Reader.part(self, cells: [Text], line: Int) -> Part {
 }
 
 // Returns "" if the field has no column, or the row ends before it.
-fn Reader.cell(self, cells: [Text], field: Field) -> Text {
-  position = @columns.positions.get(field) else return ""
-  cells.get(position) else ""
-}
+fn Reader.cell(self, cells: [Text], field: Field) -> Text { @columns.cell(cells, field) else "" }
 
 fn Reader.needed_cell(self, cells: [Text], field: Field) -> Text {
   if not @columns.positions.has(field) { fail Flaw.no_column(field) }
@@ -254,6 +306,8 @@ pub fn Flaw.reason(self) -> Text {
     :unreadable(:side, cell) => "Its side, “{cell}”, is neither top nor bottom."
     :unreadable(field, cell) => "Its {field.noun}, “{cell}”, can't be read as a number."
     :odd_unit(unit) => "Its position is marked “{unit.symbol}”, unlike the rest of the file."
+    :odd_mention(mention) =>
+      "Line {mention.line} gives it “{mention.unit.symbol}”, unlike the first row."
     :doubtful_comma(field, cell) => "The comma in its {field.noun}, “{cell}”, may mark thousands, since the file also has decimal points."
   }
 }

@@ -1,3 +1,5 @@
+import ./unit_hints { hinted_unit }
+
 const headings = "Ref,Package,X,Y,Rot,Side"
 
 fn contents(text: Str) -> List<Content> {
@@ -174,6 +176,16 @@ test "a file that contradicts itself above its rows, or in one, is still one fil
     R2,0603,7,2,0,top,
     """)
     == ["7.000", "7.000"]
+}
+
+test "a plain row isn't drawn under a mention that the first row's own unit overrides" {
+  expect outcomes("# Unit = inches\n{headings}\nR1,0603,7mm,2mm,0,top\nR2,0603,1,2,0,top")
+    == ["7.000", "Line 1 gives it “in”, unlike the first row."]
+}
+
+test "a row that's commented out or has no position doesn't settle the unit" {
+  row = each("#R1,0603,1,2,0,top", "R1,0603,1,?,0,top")
+  expect outcomes("# Unit = inch\n{headings}\n{row}\n# Unit = mm\nR2,0603,7,2,0,top")[1] == "7.000"
 }
 
 test "a comma that can't mark thousands is decimal, even in a file that writes 500.5" {

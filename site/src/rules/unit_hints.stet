@@ -1,64 +1,74 @@
 // Most files don't state their units, but some mention them. That's evidence, and no more, since a
 // script may have converted the numbers and left the words.
-import ./cells { read_measure }
-import ./columns { Columns }
-import ./sheet { Sheet }
-import ./units { Unit, unit_called }
+import ./cells { Measure, read_measure, split }
+import ./columns { Columns, Field }
+import ./joins { Context, find_contexts }
+import ./mentions { first_unit_in, unit_stated_in }
+import ./sheet { Sheet, is_comment }
+import ./units { Unit }
 
-// Looks after the numbers, then in X's heading, and then for a line such as "## Unit = mm".
+// What the file says of one row's unit. `marked` is the unit after its X, or else after its Y.
+data Statement { marked: Unit?, is_x_marked: Bool, mentioned: Unit? }
+
+fn Statement.goes_by_mention(self) -> Bool { @marked is none and @mentioned is not none }
+
+// The one unit that a drawn row may state.
 pub fn hinted_unit(sheet: Sheet, columns: Columns) -> Unit? {
+  hinted_unit_in(sheet, columns, find_contexts(sheet, columns))
+}
+
+// Looks at what's stated of the rows, then in X's heading, and then in any note.
+pub fn hinted_unit_in(sheet: Sheet, columns: Columns, contexts: Map<Int, Context>) -> Unit? {
   position = try columns.positions.get(:x)
-  if usual_suffix(sheet.column(position)) is some(unit) { return unit }
+  if kept_unit(statements_in(sheet, columns, contexts)) is some(unit) { return unit }
   if first_unit_in(sheet.format.headings.get(position) else "") is some(unit) { return unit }
   sheet.notes.filter_map(note => unit_stated_in(note.line.text)).first()
 }
 
-// Returns the unit that's written after more than half of the numbers.
-fn usual_suffix(cells: [Text]) -> Unit? {
-  measures = cells.filter_map(cell => read_measure(cell, has_decimal_comma: true))
-  Unit.all.first_where(unit => measures.count(measure => measure.unit == unit) * 2 > measures.size)
-}
-
-// Only the word after a colon or an equals sign counts, or "a unit with mil spec parts" would. Each
-// "unit" is tried, since 单位 can also mean a company.
-pub fn unit_stated_in(line: Str) -> Unit? {
-  for rest in line.lower_ascii().replace("单位", "unit").split_text("unit")[1..] {
-    plain = plainly_punctuated(rest)
-    after_colon = plain.cut(':').1 else continue
-    phrase = after_colon.split(',').list().first_where(part => not part.is_blank()) else continue
-    if unit_called(unit_words(phrase).first() else continue) is some(unit) { return unit }
-  }
-
-  none
-}
-
-pub fn first_unit_in(heading: Str) -> Unit? {
-  plain = plainly_punctuated(heading.lower_ascii()).replace(",", " ").replace(":", " ")
-  unit_words(plain).filter_map(word => unit_called(word)).first()
-}
-
-// Whatever ends a phrase becomes a comma, and whatever opens one becomes a space.
-fn plainly_punctuated(text: Str) -> Text {
-  var plain = ""
-  for character in text.chars {
-    match character {
-      '=' | '：' | '＝' => plain.add(":")
-      ',' | ';' | '\t' | '，' | '；' | '。' => plain.add(" , ")
-      ')' | ']' | '}' | '>' | '）' | '】' | '」' | '”' | '’' => plain.add(" , ")
-      '(' | '[' | '{' | '<' | '（' | '【' | '「' | '“' | '‘' | '\u{3000}' => plain.add(" ")
-      '\'' => plain.add("\"")
-      else => plain.push_char(character)
+// A row has no say if it's commented out, is under other headings, or has no position.
+fn statements_in(sheet: Sheet, columns: Columns, contexts: Map<Int, Context>) -> List<Statement> {
+  sheet.rows.filter_map(line => {
+    context = try contexts.get(line.number)
+    if is_comment(line.text) or context.mismatch is not none { return none }
+    cells = try split(line.text, sheet.format.separator)
+    (x, y) = (try measure_in(cells, columns, :x), try measure_in(cells, columns, :y))
+    Statement {
+      marked: x.unit else y.unit,
+      is_x_marked: x.unit is not none,
+      mentioned: context.mention?.unit,
     }
-  }
-
-  // These end a phrase only before a space, since a point may be decimal, and a quote may open one.
-  "{plain} ".replace("\" ", " , ").replace("\"", " ").replace(". ", " , ")
+  })
 }
 
-// The words of a phrase that may name its unit. "0.001 inch" and "tenths of a mil" have none, and
-// "in" means inches only at the end.
-fn unit_words(phrase: Str) -> List<Str> {
-  words = phrase.words().list()
-  if phrase.bytes.any(byte => byte.is_digit()) or words.has("of") { return [] }
-  words.filter(word => word != "in" or words.last() == "in")
+// The unit after a row's X, or else after its Y.
+pub fn marked_unit(cells: [Text], columns: Columns) -> Unit? {
+  measure_in(cells, columns, :x)?.unit else measure_in(cells, columns, :y)?.unit
+}
+
+fn measure_in(cells: [Text], columns: Columns, field: Field) -> Measure? {
+  read_measure(try columns.cell(cells, field), has_decimal_comma: true)
+}
+
+// The first stated unit stays, but where only the units after numbers disagree, the usual one does.
+fn kept_unit(rows: [Statement]) -> Unit? {
+  first = rows.filter_map(row => row.marked else row.mentioned).first()
+  leading = rows[..rows.find_where(row => row.goes_by_mention()) else rows.size]
+  usual = most_common(leading.filter_map(row => row.marked)) else return first
+
+  mentions = rows.filter_map(row => row.mentioned)
+  if mentions.any(unit => unit != mentions[0]) { return first }
+  if leading.size < rows.size {
+    return if mentions[0] == usual { usual } else { first }
+  }
+
+  // Among rows that state nothing, a few marks are strays.
+  marks = rows.count(row => row.is_x_marked and row.marked == usual)
+  if marks > rows.count(row => not row.is_x_marked) { usual } else { none }
+}
+
+// A tie goes to the one that comes first.
+fn most_common(units: [Unit]) -> Unit? {
+  Unit.all
+    .filter(unit => units.has(unit))
+    .min_by(unit => (-units.count(other => other == unit), units.find(unit) else 0))
 }
