@@ -235,3 +235,27 @@ test "units after the numbers outrank a mention, and the usual one wins among th
   expect text_of(tab, ".part") == "R1 | R2" and text_of(tab, "#undrawn td:nth-child(2)") == listed
   expect text_of(tab, "#units-label") == "Millimeters, inferred"
 }
+
+test "rows under headings that the page doesn't know aren't saved by the first file's" {
+  (second, row) = each(
+    ("Ref,Package,Theta,X Coord,Y Coord,Side", "C1,0603,90,15,5,bottom"),
+    ("Ref,Package,X Coord,Y Coord,Theta,Side", "C1,0603,15,5,90,bottom"),
+  )
+  tab = open_rows([top_rows, second, row])
+  confirm(tab, "Millimeters")
+  expect save(tab) == file_of(saved_top)
+  expect listing_of(tab, 5)
+    == "It's under the headings on line 4, which don't match those that the columns are read by. "
+      + "Open that file by itself."
+}
+
+test "rows under headings that mean the same are saved, and so are those under a damaged row" {
+  tab = open_rows([
+    top_rows.replace("\n", "\nU1,SOT-23,?,?,?,?\n"),
+    "Designator,Footprint,Mid X,Mid Y,Rotation,Layer",
+    "C1,0603,15,5,90,bottom",
+  ])
+  confirm(tab, "Millimeters")
+  expect save(tab) == file_of(saved_top + [Text("C1,0603,15.0000,5.0000,90.0000,bottom")])
+  expect listing_of(tab, 3) == "U1 Its X position, “?”, can't be read as a number."
+}
