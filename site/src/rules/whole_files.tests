@@ -1,8 +1,11 @@
 // Writes files of known parts in many layouts, and checks what's read from them.
 import random
+import sim
 import ./cells { Side }
+import ./columns { Columns, Field }
 import ./helpers { rows_of }
-import ./rows { Row }
+import ./rows { Row, read_rows }
+import ./sheet { Sheet }
 import ./units { Unit }
 
 table Column | heading: Str {
@@ -265,4 +268,109 @@ test "a rotation isn't doubted, and a row with another flaw keeps that reason" {
       "R1;0603;1,250;2.5mm;0;top",
     )
   )
+}
+
+// Words that the page knows to mean the same, and words that it doesn't know.
+table Wording | headings: Str {
+  usual       | "Ref,Package,X,Y,Rot,Side,Comment"
+  shouted     | "REF,PACKAGE,X,Y,ROT,SIDE,COMMENT"
+  altium      | "Designator,Footprint,Center-X,Center-Y,Rotation,Layer,Description"
+  chinese     | "位号,封装,X坐标,Y坐标,角度,层,备注"
+  strange     | "Item,Case,Coord(X),Coord(Y),Theta,Face,Remark"
+  stranger    | "Id,Body,East,North,Turn,Surface,Note"
+}
+
+// A wording for each column. Three of those that are read are known, as headings need.
+fn any_wordings() -> List<Wording> {
+  known = shuffled(u64(Sim.below(1000))).filter(column => column != :remark).first_items(3)
+  Column.all.map(
+    column => sim.one_of(if known.has(column) { Wording.all[..4] } else { Wording.all[..] })
+  )
+}
+
+fn Layout.worded(self, wordings: [Wording]) -> Text {
+  @order
+    .map(column => Text(wordings[Int(column)].headings.split(',').list()[Int(column)]))
+    .join(@mark)
+}
+
+fn Layout.with_swap(self, one: Column, other: Column) -> Layout {
+  var order = @order
+  order.swap(Int(one), Int(other))
+  Layout { ..self, order }
+}
+
+test "a joined file is drawn just if each column that's read is known to be the same" (
+  seed: u64,
+  one: Column,
+  other: Column,
+) {
+  for mark in [",", ";", "\t", " "] {
+    first = Layout { order: shuffled(seed), mark }
+    for second in [
+      first,
+      first.with_swap(one, other),
+      Layout { order: shuffled(seed +% 1), mark },
+    ] {
+      wordings = any_wordings()
+      known = wordings[..6].count(wording => wording is not (:strange | :stranger))
+
+      // Between spaces, a line of mostly unknown words is a sentence.
+      if mark == " " and known < 4 { continue }
+      start = sim.one_of(["", "# ", "\u{feff}"])
+      lines = [first.headings(), first.row(1), start + second.worded(wordings), second.row(2)]
+      rows = rows_of(lines.join("\n"))
+      expect rows is [above, .., _] and is_part(above, 1)
+      if second.order == first.order and known == 6 {
+        expect rows.last() is some(row) and is_part(row, 2)
+      } else {
+        expect rows.last()?.content is some(:flawed(flaw)) and flaw.reason().contains("line 3")
+      }
+    }
+  }
+}
+
+test "so it is where the columns were chosen by hand, under headings that aren't known" (
+  seed: u64,
+  one: Column,
+  other: Column,
+) {
+  first = Layout { order: shuffled(seed), mark: "," }
+  second = first.with_swap(one, other)
+  wordings = any_wordings()
+  headings = second.worded(wordings)
+  lines = [first.worded(wordings), first.row(1), headings.upper_ascii(), second.row(2)]
+  positions = Map.of(Field.all, field => {
+    (field, first.order.find(Column.all[Int(field)]) else panic("it has that column"))
+  })
+
+  rows = read_rows(Sheet.from_text(lines.join("\n")), Columns { positions })
+  expect rows is [above, .., below]
+    and is_part(above, 1)
+    and (if one == other { is_part(below, 2) } else { below.content is :flawed(_) })
+}
+
+test "no part is drawn by another's headings if the strange ones come first" (seed: u64) {
+  first = Layout { order: shuffled(seed), mark: "," }
+  second = Layout { order: shuffled(seed +% 1), mark: "," }
+  rows = rows_of(
+    [first.worded(any_wordings()), first.row(1), second.headings(), second.row(2)].join("\n")
+  )
+  expect rows.all(row => is_part(row, 1) or is_part_or_listed(row, 2))
+}
+
+test "a damaged row isn't taken for headings, even if it has their words" (seed: u64) {
+  for mark in [",", ";", "\t", " "] {
+    layout = Layout { order: shuffled(seed), mark }
+    for _ in 0..10 {
+      damaged = layout.order.map(column => if column == :name {
+        Text(sim.one_of(["U1", "LED12", "TP3"]))
+      } else {
+        Text(sim.one_of(["?", "n/a", "#REF!", "SOT-23", column.heading, column.heading]))
+      })
+
+      rows = rows_of([layout.headings(), damaged.join(mark), layout.row(1)].join("\n"))
+      expect rows.last() is some(row) and is_part(row, 1)
+    }
+  }
 }
