@@ -26,8 +26,8 @@ A web page that draws a circuit board's component placement file, and weighs the
 | You're told if the rotations checkbox would change which parts collide. | In the unit and flip in use, every part that would start or stop colliding is found, and no other. If there's none, nothing is reported. | That it's compared with the collisions that are shown, and its words. |
 | Every row is drawn, or listed with a reason. | Each line that isn't blank is in the list of lines exactly once. Each row has an outline, or else is among those not drawn, with a reason. | That a sound row is placed, and that a damaged one gets the right reason. |
 | A component's row isn't taken for a note. | No note would read as a part, whichever three columns are chosen for X, Y and the rotation. A note is what its reason says, such as a line that starts with `#`. | That a damaged row is still a row, and that exporters' usual notes are notes. A row that's damaged enough can pass for a note. |
-| A part is laid out as its row has it. | Its name, package, position, rotation and side are read from its own row, unless you gave a side for the whole file. Its center is that position, flipped and scaled as chosen. Its outline is turned by that rotation, reversed on the underside if you ask. | Finding the middle for a flip, and an outline's corners and marked edge. Noticing that a row's cells have slipped, or that joined files differ in their columns. Some of those are missed, as REVIEWS.md shows. |
-| Rows in different units are never drawn or saved together. | Every placed row that states a unit, after its numbers or by the mention that was found above it, states the same one. | Finding the latest mention, which unit stays, and that the rows which agree with it are drawn. |
+| A part is laid out as its row has it. | Its name, package, position, rotation and side are read from its own row, unless you gave a side for the whole file. Its center is that position, flipped and scaled as chosen. Its outline is turned by that rotation, reversed on the underside if you ask. | Finding the middle for a flip, and an outline's corners and marked edge. Noticing that a row's cells have slipped, which is sometimes missed. |
+| Rows in different units, or under headings that don't match, are never drawn or saved together. | Every placed row that states a unit, after its numbers or by the mention that was found above it, states the same one. No placed row is under headings that were found not to match. | Finding the latest mention and the latest headings, and comparing those. Which unit stays, and that the rows which agree are drawn. |
 | An unknown package never gets a guessed size. | A part gets an outline just if its package's line has both lengths, or links lead from it to a line that has. The outline has those lengths, swapped once for each swapped link. Names have to match, but for case and the spaces around them. | The standard sizes, the reason that's given for a cross, and the lengths that the table and the report show. |
 | One customer's table never changes what's drawn or reported for another, or with none chosen. | Only the order of looking up, and that an edit keeps to its line. A package's line comes from the first of the customer's table, your own and the standard one that has it. An edit changes no other line of its table, and Reset removes the line. | The rule itself: that only the chosen customer's table is looked in, and only the one shown is edited. The line that an edit makes. Adding, choosing, deleting and saving, in one tab and in two. |
 | An import is taken whole or not at all, and an exported table comes back the same. | A file that's accepted gives one package for each line under its headings that isn't blank. Each goes into the table, in place of any line of the same name, and nothing else changes. | That a good file is accepted, and a bad one is refused and changes nothing. The counts in the message. That an export comes back the same. |
@@ -51,7 +51,7 @@ slow/mistakes.txt lists mistakes that a test or a claim has to catch. `slow/plan
 
 **Damaged rows.** A row with a blank rotation or side, or the wrong number of cells, is listed and not repaired. Spare separators are allowed, but a row that's longer than the others is listed if its cells may have slipped. A slip that leaves a row the usual length is only noticed if a cell then can't be read. Protel's rows end in a free comment, and are trusted, so a blank rotation before the comment "100" reads as 100°.
 
-**Joined files.** Two files may be pasted as one. Rows under headings in another order are listed and not drawn.
+**Joined files.** Two files may be pasted as one. The rows under another line of headings are drawn only if each column that's read has the same heading there, or one that the page knows to mean the same. Otherwise they're listed, and the reason names that line. So they are if a likelier heading for that column is elsewhere on the line, as Designator is for Name. The headings to match are those that the columns are read by, which are a later file's if they name more columns than the first's. A line is recognized as headings if it has three that the page knows, no number or side, and a cell for each column that the file's own headings name. Between spaces, half of its words have to be known. A line with a name such as U1 in the name's column is a damaged row, unless a known heading has moved. **Headings that are too strange to be recognized are listed as a damaged row, and the rows under them are read by the wrong columns if they can be.**
 
 **Stated units.** A row's stated unit is the one after its numbers, or else the latest mention above it. Rows that state different units are never drawn together. The first row's unit stays, the others are listed, and the one that stays is what “The file mentions”. But where only the units after numbers disagree, the most common stays, or the first of a tie. That's decided among the rows above any that goes by a mention, and holds only if such rows agree with it, and no two rows are under mentions that differ. A row that's commented out or has no position has no say. **A file that states no unit is read in the other's, with no warning.** If no row goes by a mention, and no unit is after more rows' X than are plain, it's the marked rows that are listed, unless a note gives their unit.
 

@@ -22,6 +22,10 @@ pub fn Columns.cell(self, cells: [Text], field: Field) -> Str? {
   try cells.get(try @positions.get(field))
 }
 
+pub fn Columns.field_at(self, position: Int) -> Field? {
+  Field.all.first_where(field => @positions.get(field) == position)
+}
+
 // The likeliest heading comes first. Altium's "Ref X" and "Pad X" aren't here, since they aren't
 // the middle of the part.
 table headings_for(field: Field) -> Str {
@@ -35,8 +39,13 @@ table headings_for(field: Field) -> Str {
 
 // "Center-X (mm)" becomes "centerx".
 fn plain_heading(heading: Str) -> Text {
-  var plain = heading.cut('(').0.cut('[').0.cut_text("（").0.lower_ascii()
-  for mark in [" ", "-", "_", ".", "#"] { plain = plain.replace(mark, "") }
+  without_marks(heading.cut('(').0.cut('[').0.cut_text("（").0)
+}
+
+// A joined file may bring its byte-order mark along.
+pub fn without_marks(heading: Str) -> Text {
+  var plain = heading.lower_ascii()
+  for mark in [" ", "-", "_", ".", "#", "\u{feff}"] { plain = plain.replace(mark, "") }
   plain
 }
 

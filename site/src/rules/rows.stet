@@ -66,8 +66,13 @@ pub fn read_rows(sheet: Sheet, columns: Columns) -> List<Row> {
     if row.content is :part(part) { is_written_in(part, row.line, sheet.format, columns) }
   }
 
-  // Every part that's stated in a unit is stated in the same one.
+  // No part is under headings that don't match.
   spec above = find_contexts(sheet, columns)
+  claim every row in result {
+    if row.content is :part(_) { above.get(row.line.number)?.mismatch is none }
+  }
+
+  // Every part that's stated in a unit is stated in the same one.
   claim every row in result {
     if row.content is :part(_) and split(row.line.text, sheet.format.separator) is some(cells) {
       states_no_other(
@@ -183,6 +188,7 @@ fn Reader.row(self, line: Line) -> Row {
   claim result.line == line
   claim if result.content is :part(part) { part.line == line.number }
   claim if result.content is :part(part) { is_written_in(part, line, @format, @columns) }
+  claim if result.content is :part(_) { @contexts.get(line.number)?.mismatch is none }
   claim if result.content is :part(_) and split(line.text, @format.separator) is some(cells) {
     states_no_other(@unit, cells, @columns, @has_decimal_comma, @contexts.get(line.number))
   }

@@ -132,6 +132,12 @@ test "a second file's rows aren't read by the first's headings" {
     == "It's under the headings on line 3, which are in another order. Open that file by itself."
 }
 
+test "nor are they if a likelier heading for one of the columns is elsewhere" {
+  first = "Name,Package,X,Y,Rot,Side,Note"
+  expect outcomes("{first}\n{first.replace("Note", "Designator")}\n10k,0603,7,2,0,top,R1").last()
+    == "It's under the headings on line 2, which are in another order. Open that file by itself."
+}
+
 test "a comment that names a few columns doesn't start a second file" {
   expect outcomes("{headings}\n# X, Y, rotation\nR1,0603,7,2,0,top") == ["7.000"]
 }
