@@ -374,3 +374,20 @@ test "a damaged row isn't taken for headings, even if it has their words" (seed:
     }
   }
 }
+
+test "a sign changes nothing but the sign of its own number" {
+  whole = each("", "0", "00", "1", "12", "123", "1234")
+  number = "{whole}{each("", ",5", ",25", ",250", ",2500", ".250", ",250.5")}{each("", "mm")}"
+  (before, after) = each(("", ";5;0"), ("5;", ";0"), ("5;5;", ""))
+  for mark in [",", ";", "\t", " "] {
+    [plain, plus, minus] = ["", "+", "-"].map(sign => {
+      file = "Ref;X;Y;Rot;Side\nQ1;{before}{sign}{number}{after};top\nQ2;1,250;5;0;top"
+      rows_of(with_mark(file, mark)).map(row => match row.content {
+        :part(part) => some([part.x.abs(), part.y.abs(), part.degrees.abs()])
+        :flawed(_) => none
+      })
+    }) else panic("there are three")
+
+    expect plus == plain and minus == plain
+  }
+}
