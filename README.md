@@ -47,7 +47,7 @@ slow/mistakes.txt lists mistakes that a test or a claim has to catch. `slow/plan
 
 **Files.** Cells may be separated by commas, semicolons, tabs or spaces, with one row to a line. Headings are recognized in the styles of KiCad, Altium and EasyEDA, and in Chinese. Those were tested on made-up files, and no real exports. The headings are the first of the top 200 lines that names the most columns, and you can choose among the first 200 columns. Text may be UTF-8, UTF-16 with a byte-order mark, GBK or Latin-1. Latin-1 that's also valid GBK is shown as that, which garbles "µF" but no number. A file may have up to 2 MB and 20,000 lines. One of 10,000 parts takes about five seconds to open, and one of 20,000 about 25. Above 2,000 parts the drawing leaves out most names.
 
-**Commas and points.** A position is doubtful if it has one to three digits, other than a lone zero, then a comma and exactly three digits, with or without a sign or a unit. If any X or Y has a decimal point, even in a row that's damaged or commented out, a row with a doubtful position is listed and not drawn. Otherwise a comma is decimal if the file is separated by semicolons or has other decimal commas, so 1,250 mils can still be read as 1.25 where no position has a point. A point is always decimal, so 1.250 is never 1250.
+**Commas and points.** A position is doubtful if it has one to three digits, other than a lone zero, then a comma and exactly three digits, with or without a sign or a unit. If any X or Y has a decimal point, even in a row that's damaged or commented out, a row with a doubtful position is listed and not drawn. Otherwise a comma is decimal if the file is separated by semicolons or has other decimal commas, so 1,250 mils can still be read as 1.25 where no position has a point. A point is always decimal, so 1.250 is never 1250. A sign makes no difference to any of this.
 
 **Damaged rows.** A row with a blank rotation or side, or the wrong number of cells, is listed and not repaired. Spare separators are allowed, but a row that's longer than the others is listed if its cells may have slipped. A slip that leaves a row the usual length is only noticed if a cell then can't be read. Protel's rows end in a free comment, and are trusted, so a blank rotation before the comment "100" reads as 100°.
 

@@ -53,19 +53,23 @@ fn split_at_spaces(line: Str) -> List<Text>? {
 // Whether a cell is a number whose comma can only be a decimal mark. In 1,250 it could be either.
 pub fn shows_decimal_comma(cell: Str) -> Bool {
   if read_measure(cell, has_decimal_comma: true) is none { return false }
-  (whole, some(fraction)) = cut_unit(cell).0.cut(',') else return false
-  digits = whole.strip_prefix("-") else whole
+  (digits, fraction) = cut_comma(cell) else return false
   fraction.size != 3 or digits == "0" or digits.size > 3
 }
 
 // Whether a cell is a number such as 1,250 or -12,500mil.
 pub fn may_mark_thousands(cell: Str) -> Bool {
-  (whole, some(fraction)) = cut_unit(cell).0.cut(',') else return false
-  digits = whole.strip_prefix("-") else whole.strip_prefix("+") else whole
+  (digits, fraction) = cut_comma(cell) else return false
   1 <= digits.size <= 3
     and digits != "0"
     and fraction.size == 3
     and [digits, fraction].all(group => group.bytes.all(byte => byte.is_digit()))
+}
+
+// What's on each side of a number's comma, without its sign or its unit.
+fn cut_comma(cell: Str) -> (Str, Str)? {
+  (whole, some(fraction)) = cut_unit(cell).0.cut(',') else return none
+  (whole.strip_prefix("-") else whole.strip_prefix("+") else whole, fraction)
 }
 
 // Whether a cell is a number such as 500.5 or 1,250.5.
