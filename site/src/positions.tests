@@ -274,3 +274,48 @@ test "a plus sign doesn't decide whether a comma is decimal" {
   expect save(tab) == file_of(lines)
   expect tab.count(css("#undrawn tbody tr")) == 3 - lines.size
 }
+
+fn saved_name(tab: BrowserTab) -> Text { (tab.downloads().last() else panic("it was saved")).name }
+
+const mirrored_rows = "C1,0603,-15,5,0,bottom\nC2,0603,-30,20,0,bottom"
+const displaced_rows = "C1,0603,215,205,0,bottom\nC2,0603,230,220,0,bottom"
+
+test "an underside that's in doubt is saved unchanged, and the page and the name say so" {
+  (rows, saved, doubt) = each(
+    (mirrored_rows, "C1,0603,-15.0000,5.0000,0.0000,bottom", "looks mirrored"),
+    (displaced_rows, "C1,0603,215.0000,205.0000,0.0000,bottom", "doesn't line up"),
+  )
+  tab = open_rows([top_rows, rows])
+  confirm(tab, "Millimeters")
+  expect save(tab).lines()[3] == saved
+  expect saved_name(tab) == "Pasted text positions in mm (underside {doubt}).csv"
+  expect warnings(tab)
+    == "The positions in Pasted text were saved. "
+      + "The underside {doubt}, and is unchanged, since no flip is chosen."
+}
+
+test "once it's negated, there's no warning" {
+  tab = open_rows([top_rows, mirrored_rows])
+  confirm(tab, "Millimeters")
+  tab.click("X negated")
+  expect save(tab).lines()[3] == "C1,0603,15.0000,5.0000,0.0000,bottom"
+  expect saved_name(tab) == "Pasted text positions in mm.csv" and warnings(tab) == ""
+}
+
+test "a flip about the middle is called approximate, beside any doubt of the units" {
+  (flip, is_confirmed) = (each("Flipped in X", "Flipped in Y"), each(true, false))
+  tab = open_rows([top_rows, "C1,0603,15,5,0,bottom"])
+  if is_confirmed { confirm(tab, "Millimeters") }
+  tab.click(flip)
+  _ = save(tab)
+  (from, unconfirmed) = if is_confirmed {
+    ("", "")
+  } else {
+    (" (from millimeters, inferred)", "The units aren't confirmed: millimeters, inferred. ")
+  }
+
+  expect saved_name(tab) == "Pasted text positions in mm{from} (underside is approximate).csv"
+  expect warnings(tab)
+    == "The positions in Pasted text were saved. {unconfirmed}"
+      + "The underside is approximate, being flipped about the middle of the top side's parts."
+}
