@@ -319,3 +319,38 @@ test "a flip about the middle is called approximate, beside any doubt of the uni
     == "The positions in Pasted text were saved. {unconfirmed}"
       + "The underside is approximate, being flipped about the middle of the top side's parts."
 }
+
+test "whatever the verdict and the flip, the page and the name doubt the underside just if due" {
+  set_time_limit(120s)
+  (rows, verdict) = each(
+    (mirrored_rows, "Looks mirrored"),
+    (displaced_rows, "Doesn't line up"),
+    ("C1,0603,15,5,0,bottom", "Can't tell"),
+    (
+      "U1,LQFP-48,15,10,0,top\nC1,0402,14,9,0,bottom\nC2,0402,16,9,0,bottom\nC3,0402,15,11,0,bottom",
+      "Lines up",
+    ),
+    ("C1,0603,?,5,0,bottom", "Not compared"),
+  )
+  flips: List<Text> = ["As written", "X negated", "Y negated", "Flipped in X", "Flipped in Y"]
+  tab = open_rows([top_rows, rows])
+  confirm(tab, "Millimeters")
+  expect text_of(tab, "#mirroring .badge") == verdict
+  for flip in flips.first_items(if verdict == "Not compared" { 1 } else { 5 }) {
+    if flip != "As written" { tab.click(flip) }
+    _ = save(tab)
+    for doubt in ["looks mirrored", "doesn't line up", "is approximate"] {
+      is_due = if doubt == "is approximate" {
+        flip.starts_with("Flipped")
+      } else {
+        flip == "As written" and verdict.lower_ascii() == doubt
+      }
+
+      said = [saved_name(tab), warnings(tab)].map(text => text.contains("underside {doubt}"))
+      expect (flip, doubt, said) == (flip, doubt, [is_due, is_due])
+    }
+
+    // This lets the warning go.
+    wait(20s)
+  }
+}
