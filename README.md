@@ -35,6 +35,7 @@ A web page that draws a circuit board's component placement file, and weighs the
 | A unit that's written after every placed position is the inferred one. | If there's a placed row, and all of them have one unit after both X and Y, that unit is inferred, however badly it fits. In no other case is a unit taken as written. | The verdict's words, with the units that it says fit better. |
 | Repeated names are pointed out. | Once each row has been given its name, every name that's on two rows is found, with just the rows that have it. | Giving each row its name, even a sound row. One that's commented out, or is from a joined file that doesn't match, has none. |
 | Every placed row is in the saved positions exactly once, where it's drawn and on its own side. | There's one line for each outline and each cross, in the file's order, and no other under the headings. It has the part's name, package, center, own rotation and side. Numbers are rounded to four decimals, and none is -0.0000. | The headings, the commas and quotes between the cells, that the board saved is the one shown, the file's name, and the count of rows left out. |
+| Positions are never saved without a warning while the underside is in doubt. | Nothing. | The warning and the file's name, for every verdict with every flip. |
 | Saved positions draw the same board again, but for rounding. | Nothing. | It's tried on generated boards in any unit and flip, and on names made of quotes, separators and `#`. A file that's past the limits on size or numbers doesn't open whole, and the page warns of that. |
 
 The compiler also checks that the page's code never uses the network. That the file isn't stored is only tested.
@@ -79,7 +80,7 @@ slow/mistakes.txt lists mistakes that a test or a claim has to catch. `slow/plan
 
 **Collisions.** An outline is a rectangle centered on the file's position, and turned counterclockwise. Outlines collide if they cross by more than a micron, so touching is allowed and clearance isn't checked. Up to 200 pairs are listed. If switching the rotations checkbox would change which parts collide, in the unit and flip in use, the page and the report say how many would start and how many would stop. They say nothing if the same parts would collide in other pairs. Switching it also weighs the units again, so until they're confirmed it can change the inferred unit, and the collisions with it. The page doesn't warn of that beforehand.
 
-**Saved positions.** The file is UTF-8 with a byte-order mark, under the headings `Ref,Package,X (mm),Y (mm),Rot,Side`. Each placed row has one line, in the file's order, even if it's a cross, collides or repeats a name. X and Y are its center, by the unit and flip in use. Rot is the row's own number, whatever the rotations checkbox says. All three are rounded to four decimals, and zero has no minus sign. The page says how many rows were left out, which counts those that are commented out, and no notes. With no placed row, the button is disabled. Positions can be saved before the units are confirmed, but then the file's name and the page both say that they're inferred. A machine needs the row's own Ref and Package, so no `'` is put before one that a spreadsheet would run as a formula. The saved file is no safer to open in a spreadsheet than the customer's. A Ref that starts with `#` is quoted, so that its line isn't a comment.
+**Saved positions.** The file is UTF-8 with a byte-order mark, under the headings `Ref,Package,X (mm),Y (mm),Rot,Side`. Each placed row has one line, in the file's order, even if it's a cross, collides or repeats a name. X and Y are its center, by the unit and flip in use. Rot is the row's own number, whatever the rotations checkbox says. All three are rounded to four decimals, and zero has no minus sign. The page says how many rows were left out, which counts those that are commented out, and no notes. With no placed row, the button is disabled. Positions can be saved before the units are confirmed, but then the file's name and the page both say that they're inferred. Both also say if the underside “Looks mirrored” or “Doesn't line up” while no flip is chosen, and that it's approximate with Flipped in X or Y, which are about the middle of the top side's parts. Saving is never refused for that. X negated and Y negated get no warning, even if they don't line the underside up. A machine needs the row's own Ref and Package, so no `'` is put before one that a spreadsheet would run as a formula. The saved file is no safer to open in a spreadsheet than the customer's. A Ref that starts with `#` is quoted, so that its line isn't a comment.
 
 **Opening saved positions.** In millimeters, with no flip and the checkbox as it was, they draw the same board, but for rounding. Opening a file clears the checkbox and the customer, so choose those again. The usual limits apply, and a saved file can pass them, since it may gain headings and longer numbers. It's still saved in full, and the page says if it's over 2 MB or 20,000 lines, or has a position beyond 1,000,000,000 mm, which is the largest number that's read.
 

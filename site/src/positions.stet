@@ -2,6 +2,7 @@
 import browser
 import widgets/toasts
 import ./rules/position_file { count_too_far, write_positions }
+import ./rules/wording { underside_doubt }
 import ./bench
 import ./text_files { check_limits }
 
@@ -19,6 +20,11 @@ pub fn download() {
     units = bench.units_label.lower_ascii()
     name.add(" (from {units})")
     cautions.push("The units aren't confirmed: {units}.")
+  }
+
+  if underside_doubt(bench.mirroring.verdict, bench.job.flip) is some(doubt) {
+    name.add(" (underside {doubt.state})")
+    cautions.push("The underside {doubt.state}, {doubt.cause}.")
   }
 
   text = write_positions(bench.board)

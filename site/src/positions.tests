@@ -35,8 +35,11 @@ test "inches are saved as millimeters, with a cross, under the open file's name"
     "J1,USB-C,25.4000,-2.5400,-90.0000,top",
     "C1,0402,50.8000,25.4000,0.0000,bottom",
   ])
-  expect tab.downloads()[0].name == "Board.txt positions in mm.csv"
-  expect text_of(tab, ".part.cross") == "J1" and warnings(tab) == ""
+  expect tab.downloads()[0].name == "Board.txt positions in mm (underside doesn't line up).csv"
+  expect text_of(tab, ".part.cross") == "J1"
+  expect warnings(tab)
+    == "The positions in Board.txt were saved. "
+      + "The underside doesn't line up, and is unchanged, since no flip is chosen."
 }
 
 fn open_negated_mils() -> BrowserTab {

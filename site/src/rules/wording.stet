@@ -1,5 +1,5 @@
 // The findings in words, for both the page and its report.
-import ./board { Board, Reading }
+import ./board { Board, Flip, Reading }
 import ./collisions { Collision, Collisions, Difference }
 import ./columns { Field }
 import ./job { Job }
@@ -71,6 +71,24 @@ pub table mirroring_label(verdict: Verdict) -> Str {
   :displaced   => "Doesn't line up"
   :aligned     => "Lines up"
   :undecided   => "Can't tell"
+}
+
+// `state` says what's doubtful of the underside, and `cause` goes on from that in a sentence.
+pub data Doubt { state: Text, cause: Text }
+
+// Returns none if the underside's positions can be saved with no warning.
+pub fn underside_doubt(verdict: Verdict, flip: Flip) -> Doubt? {
+  match (flip, verdict) {
+    (:left_right | :top_bottom, _) => Doubt {
+      state: "is approximate",
+      cause: "being flipped about the middle of the top side's parts",
+    }
+    (:as_written, :mirrored(_) | :displaced) => Doubt {
+      state: mirroring_label(verdict).lower_ascii(),
+      cause: "and is unchanged, since no flip is chosen",
+    }
+    (:as_written, :one_sided | :aligned | :undecided) | (:negate_x | :negate_y, _) => none
+  }
 }
 
 pub fn mirroring_verdict(mirroring: Mirroring) -> Text {
