@@ -1,4 +1,4 @@
-import test_tabs { BrowserTab, css }
+import test_tabs { BrowserTab, css, wait }
 import ../page_helpers { open_with, outline_of, text_of }
 
 with test_tabs
@@ -111,4 +111,49 @@ test "the checkbox leaves the top side's marks alone" {
   before = look_of(tab, 2)
   tab.click("Underside rotations are as seen from below")
   expect look_of(tab, 2) == before
+}
+
+const close_pair = """
+  Ref,Package,X,Y,Rot,Side
+  R1,0603,0,0,0,top
+  R2,0603,300,200,0,top
+  C1,0402,150,100,0,top
+  C2,0402,150.5,100,0,top
+  """
+
+fn zoom_in_on_pair(crosses: Str) -> BrowserTab {
+  tab = open_with("{close_pair}\n{crosses}")
+  tab.click("Millimeters")
+  tab.click("Confirm millimeters")
+  tab.click("Show C1 and C2")
+  wait(1s)
+  tab
+}
+
+// Clicks a position on the top side, and returns the name of what's then picked.
+fn pick_at(tab: BrowserTab, x: F64, y: F64) -> Text {
+  tab.point_at(css("#side-top"), x, -y)
+  tab.pointer_down()
+  tab.pointer_up()
+  wait(1s)
+  text_of(tab, "#picked strong")
+}
+
+test "a cross doesn't hide the collision that's zoomed in on, or take its clicks" {
+  set_time_limit(120s)
+  tab = zoom_in_on_pair("TP1,TestPoint,153,100,0,top")
+  cross = tab.bounding_box(css(".cross"))
+  expect not tab.bounding_boxes(css(".colliding .outline")).any(box => box.overlaps(cross))
+  expect [149.75, 150.75, 153.0].map(x => pick_at(tab, x, 100.0)) == ["C1", "C2", "TP1"]
+}
+
+test "zooming in parts crosses that are close together" {
+  set_time_limit(120s)
+  xs = [147.0, 148.2, 149.4, 150.6, 151.8, 153.0]
+  tab = zoom_in_on_pair(List.filled_by(6, i => "D{i + 1},TestPoint,{xs[i]},102,0,top").join("\n"))
+  boxes = tab.bounding_boxes(css(".cross"))
+  for i, x in xs {
+    expect boxes.count(box => box.overlaps(boxes[i])) == 1
+    expect pick_at(tab, x, 102.0) == "D{i + 1}"
+  }
 }
