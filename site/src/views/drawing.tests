@@ -1,4 +1,4 @@
-import test_tabs { BrowserTab, css, wait }
+import test_tabs { BoundingBox, BrowserTab, css, wait }
 import ../page_helpers { open_with, outline_of, text_of }
 
 with test_tabs
@@ -155,5 +155,46 @@ test "zooming in parts crosses that are close together" {
   for i, x in xs {
     expect boxes.count(box => box.overlaps(boxes[i])) == 1
     expect pick_at(tab, x, 102.0) == "D{i + 1}"
+  }
+}
+
+// The arms of the cross on line 7, its name, and the area that takes its clicks.
+fn pieces_of_cross(tab: BrowserTab) -> List<BoundingBox> {
+  ["path", "text", "circle"].map(tag => tab.bounding_box(css("[data-line='7'] {tag}")))
+}
+
+fn center_of(box: BoundingBox) -> (F64, F64) { (box.x + box.width / 2.0, box.y + box.height / 2.0) }
+
+test "however the board is zoomed, a cross keeps its size on the screen and its position" {
+  set_time_limit(180s)
+  more = "\nTP,TestPoint,20,20,0,top".repeat(each(0, 400))
+  tab = open_with("{close_pair}\nR3,0402,151,99,0,top\nTP1,TestPoint,151,99,0,top{more}")
+  tab.click("Millimeters")
+  wait(1s)
+  whole = pieces_of_cross(tab)
+  var last_width = tab.bounding_box(css("[data-line='6'] .outline")).width
+  for step in ["Zoom in", "-15", "-70", "Show C1 and C2", "25", "Zoom out", "-400", "900"] {
+    if step.to_float() is some(turn) {
+      tab.scroll_by(css("#figure-top .window"), 0.0, turn)
+    } else {
+      tab.click(
+        if step.starts_with("Zoom") { css("#figure-top [aria-label='{step}']") } else { step }
+      )
+    }
+
+    wait(1s)
+
+    // R3 is on the same spot, and shows that each step did zoom.
+    outline = tab.bounding_box(css("[data-line='6'] .outline"))
+    expect not outline.width.is_near(last_width, 0.01)
+    last_width = outline.width
+
+    pieces = pieces_of_cross(tab)
+    for i, piece in pieces {
+      expect piece.width.is_near(whole[i].width, 0.2) and piece.height.is_near(whole[i].height, 0.2)
+    }
+
+    (center, position) = (center_of(pieces[0]), center_of(outline))
+    expect center.0.is_near(position.0, 0.2) and center.1.is_near(position.1, 0.2)
   }
 }
