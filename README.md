@@ -40,7 +40,7 @@ A web page that draws a circuit board's component placement file, and weighs the
 
 The compiler also checks that the page's code never uses the network. That the file isn't stored is only tested.
 
-The proofs are about the rules in site/src/rules. Passing one rule's answer to the next, and showing it on the page or in the report, is only tested. So are mirroring and the limits on a file's size. The proofs don't rule out a panic either, since indexes and arithmetic are checked at run time. Only job.stet can set a confirmation, so a function that's added there needs its own claim.
+The proofs are about the rules in site/src/rules. Passing one rule's answer to the next, and showing it on the page or in the report, is only tested. So are mirroring, the crosses' size on the screen and the limits on a file's size. The proofs don't rule out a panic either, since indexes and arithmetic are checked at run time. Only job.stet can set a confirmation, so a function that's added there needs its own claim.
 
 slow/mistakes.txt lists mistakes that a test or a claim has to catch. `slow/plant_mistakes.py` plants each in a copy of the project, and fails if one gets past. It takes about ten minutes.
 
@@ -75,6 +75,8 @@ slow/mistakes.txt lists mistakes that a test or a claim has to catch. `slow/plan
 **Points.** Each unit gets points against it for overlaps, an odd board size, an odd share of the board covered, and disagreeing with a unit that the file mentions. The parts are weighed with the flip and rotations that you've chosen. Unless a unit is written throughout, the fewest points win, a tie goes to the smaller board, and the page says when the result is narrow, tied or poor. The thresholds, in unit_evidence.stet, are rules of thumb.
 
 **Mirroring.** The underside is tried with X or Y negated, and flipped about the middle of the top side's parts. A flip is pointed out if it brings clearly more parts into the top's area, or clearly more capacitors (C1) under chips (U1, IC1). It also has to leave nine tenths of the underside in that area, so one that brings in 4 parts of 5 is named, but the summary says "Doesn't line up" and not "Looks mirrored". The area has a margin, and grows if the underside spans more. No flip is applied until you choose it. A flip moves only positions, since exporters differ, and rotations have their own checkbox.
+
+**Crosses.** A cross, its name and the area that takes its clicks keep their size on the screen at any zoom. A board of over 500 parts is too slow to draw again at every step, so during a pinch or small turns of the wheel, its crosses catch up whenever the zoom pauses or has changed threefold. A step that doubles or halves the zoom, as the buttons do, resizes them at once.
 
 **The mark.** The white edge of an outline shows its rotation. It isn't pin 1, which a placement file doesn't give. It's the left edge at 0° as seen from above, or from below for an underside part once **Underside rotations are as seen from below** is ticked. After **Turn over**, that part then looks as a top part of the same rotation does from above. Turning the board never moves the mark to the part's other end.
 

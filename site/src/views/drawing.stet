@@ -16,12 +16,18 @@ fn shows_name(line: Int) -> Bool {
     or (not bench.collisions.is_cut_short and bench.collisions.lines.has(line))
 }
 
-pub view Drawing(side: Side, scene: Scene) {
+pub view Drawing(side: Side, scene: Scene, zoom: F64) {
   // The largest come first, so that none hides a smaller one that it collides with.
   live near_side = bench.board.placed
     .filter(placed => placed.part.side == side)
     .sorted_by(placed => -placed.size.width.units * placed.size.height.units)
   live far_side = scene.side_path(bench.board, if side == :top { :bottom } else { :top })
+
+  // Lines get thinner at each doubling, so that most steps of a zoom needn't restyle every part.
+  live line_width = scene.dot() / zoom.log2().floor().exp2()
+
+  // Crosses shrink as the board is enlarged, so that they keep their size on the screen.
+  live cross_scale = scene.dot() / zoom
 
   <svg
     id="side-{side.name}"
@@ -29,13 +35,15 @@ pub view Drawing(side: Side, scene: Scene) {
     role="img"
     aria-label="The parts on the {side.name} side"
   >
-    <path class="grid" d={scene.grid_path()}/>
-    <path class="far-side" d={@far_side}/>
-    for placed in @near_side key placed.part.line {
-      <Body placed={placed} scene={scene}/>
-    }
+    <g style.--dot="{@line_width}px">
+      <path class="grid" d={scene.grid_path()}/>
+      <path class="far-side" d={@far_side}/>
+      for placed in @near_side key placed.part.line {
+        <Body placed={placed} scene={scene}/>
+      }
+    </g>
     for spot in bench.board.unsized if spot.part.side == side key spot.part.line {
-      <Cross spot={spot} scene={scene}/>
+      <Cross spot={spot} scene={scene} scale={@cross_scale}/>
     }
   </svg>
 }
@@ -53,11 +61,11 @@ view Body(placed: Placed, scene: Scene) {
 }
 
 // A cross has no area, so it can't be taken for the size of the part.
-view Cross(spot: Spot, scene: Scene) {
+view Cross(spot: Spot, scene: Scene, scale: F64) {
   <Pickable
     part={spot.part}
     class="cross"
-    transform="translate({scene.coordinates(spot.center)}) scale({scene.dot()})"
+    transform="translate({scene.coordinates(spot.center)}) scale({scale})"
   >
     <circle r="8"/>
     <path d="M-6,0H6M0,-6V6"/>

@@ -167,7 +167,7 @@ fn center_of(box: BoundingBox) -> (F64, F64) { (box.x + box.width / 2.0, box.y +
 
 test "however the board is zoomed, a cross keeps its size on the screen and its position" {
   set_time_limit(180s)
-  more = "\nTP,TestPoint,20,20,0,top".repeat(each(0, 400))
+  more = "\nTP,TestPoint,20,20,0,top".repeat(each(0, 600))
   tab = open_with("{close_pair}\nR3,0402,151,99,0,top\nTP1,TestPoint,151,99,0,top{more}")
   tab.click("Millimeters")
   wait(1s)
@@ -175,7 +175,7 @@ test "however the board is zoomed, a cross keeps its size on the screen and its 
   var last_width = tab.bounding_box(css("[data-line='6'] .outline")).width
   for step in ["Zoom in", "-15", "-70", "Show C1 and C2", "25", "Zoom out", "-400", "900"] {
     if step.to_float() is some(turn) {
-      tab.scroll_by(css("#figure-top .window"), 0.0, turn)
+      tab.scroll_by(css("#side-top"), 0.0, turn)
     } else {
       tab.click(
         if step.starts_with("Zoom") { css("#figure-top [aria-label='{step}']") } else { step }
@@ -197,4 +197,24 @@ test "however the board is zoomed, a cross keeps its size on the screen and its 
     (center, position) = (center_of(pieces[0]), center_of(outline))
     expect center.0.is_near(position.0, 0.2) and center.1.is_near(position.1, 0.2)
   }
+}
+
+test "a large board's crosses follow a button at once, and small turns of the wheel at a pause" {
+  set_time_limit(120s)
+  tab = open_with(
+    "{close_pair}\nTP1,TestPoint,153,100,0,top{"\nTP,TestPoint,9,9,0,top".repeat(600)}"
+  )
+  tab.click("Millimeters")
+  cross = css("[data-line='6']")
+  whole = tab.attribute(cross, "transform")
+  tab.click(css("#figure-top [aria-label='Zoom in']"))
+  doubled = tab.attribute(cross, "transform")
+  expect doubled != whole
+  for _ in 0..3 {
+    tab.scroll_by(css("#side-top"), 0.0, -10.0)
+    expect tab.attribute(cross, "transform") == doubled
+  }
+
+  wait(1s)
+  expect tab.attribute(cross, "transform") != doubled
 }

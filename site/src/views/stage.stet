@@ -9,7 +9,12 @@ import ../bench
 import ../picking
 import ./drawing { Drawing }
 
+// A board of this many parts can be drawn again at every step of a zoom.
+const most_parts_redrawn = 500
+
 var shown = Zoom()
+var last_scale = 1.0
+var settled_scale = 1.0
 var is_turned_over = false
 
 live picture = Scene(bench.board.bounds(), is_turned_over: @is_turned_over)
@@ -17,8 +22,19 @@ live picture = Scene(bench.board.bounds(), is_turned_over: @is_turned_over)
 // Any board can be enlarged until about 5 mm of it fills the window.
 live most_zoom = max(4.0, max(@picture.width(), @picture.height()) / 5.0)
 
-// Lines get thinner at each doubling, so that most steps of a zoom needn't restyle every part.
-live line_width = @picture.dot() / @shown.scale.log2().floor().exp2()
+// The zoom that lines and crosses are sized for.
+live is_large = bench.board.placed.size + bench.board.unsized.size > most_parts_redrawn
+live drawn_scale = if @is_large { @settled_scale } else { @shown.scale }
+
+// A large board follows a jump at once. Small steps wait for a pause, or until they add up.
+task settle_zoom {
+  restart on @shown.scale
+
+  (step, drift) = (@shown.scale / @last_scale, @shown.scale / @settled_scale)
+  @last_scale = @shown.scale
+  if 0.5 < step < 2.0 and 1.0 / 3.0 < drift < 3.0 { await sleep(400ms) }
+  @settled_scale = @shown.scale
+}
 
 task show_whole_board {
   restart on bench.files_opened, bench.reading.unit, bench.reading.flip
@@ -52,11 +68,7 @@ pub view Stage() {
     for side in Side.all {
       <figure id="figure-{side.name}">
         <Caption side={side}/>
-        <div
-          class="window"
-          style.--shape="{@picture.width() / @picture.height()}"
-          style.--dot="{@line_width}px"
-        >
+        <div class="window" style.--shape="{@picture.width() / @picture.height()}">
           <Zoomable
             label="{side.label} side"
             zoom={edit @shown}
@@ -64,7 +76,7 @@ pub view Stage() {
             fills={true}
             wheel_zooms={true}
           >
-            <Drawing side={side} scene={@picture}/>
+            <Drawing side={side} scene={@picture} zoom={@drawn_scale}/>
           </Zoomable>
           if bench.board.bounds_of(side) is none { <NoParts/> }
         </div>
