@@ -84,6 +84,18 @@ slow/mistakes.txt lists mistakes that a test or a claim has to catch. `slow/plan
 
 **Saved positions.** The file is UTF-8 with a byte-order mark, under the headings `Ref,Package,X (mm),Y (mm),Rot,Side`. Each placed row has one line, in the file's order, even if it's a cross, collides or repeats a name. X and Y are its center, by the unit and flip in use. Rot is the row's own number, whatever the rotations checkbox says. All three are rounded to four decimals, and zero has no minus sign. The page says how many rows were left out, which counts those that are commented out, and no notes. With no placed row, the button is disabled. Positions can be saved before the units are confirmed, but then the file's name and the page both say that they're inferred. Both also say if the underside “Looks mirrored” or “Doesn't line up” while no flip is chosen, and that it's approximate with Flipped in X or Y, which are about the middle of the top side's parts. Saving is never refused for that. X negated and Y negated get no warning, even if they don't line the underside up. A machine needs the row's own Ref and Package, so no `'` is put before one that a spreadsheet would run as a formula. The saved file is no safer to open in a spreadsheet than the customer's. A Ref that starts with `#` is quoted, so that its line isn't a comment.
 
+**What can still be saved wrongly, with no warning.** Besides the limits above on commas, damaged rows, notes and joined files:
+
+- A file in centimeters, or in hundredths of a millimeter, is taken for one of the three units, even if it says what it's in. If no part has a size, a unit can “fit far better” on the board's length alone.
+- A file with only an underside can't be flipped, and isn't said to be mirrored. “Looks mirrored” can rest on one part, or suggest the wrong axis.
+- The middle of the top side's parts moves if one of their rows isn't placed, and a flipped underside moves twice as far.
+- A file with no headings that's pasted above one with headings is read by those.
+- The brackets in a heading don't choose or convert a column. So `X (pad 1)` can be taken for the center, `Rotation (rad)` is read as degrees, and `X (mm),Y (mil)` as one unit.
+- The wrong column can be saved as Ref, such as Part in place of Location.
+- Between spaces, a blank cell in a row that ends in a comment shifts the cells after it.
+- A name is saved garbled if the encoding was guessed wrongly, as it is for some Latin-1, and for UTF-8 with one bad byte.
+- A commented-out row is saved if a joined file's byte-order mark comes just before its `#`.
+
 **Opening saved positions.** In millimeters, with no flip and the checkbox as it was, they draw the same board, but for rounding. Opening a file clears the checkbox and the customer, so choose those again. The usual limits apply, and a saved file can pass them, since it may gain headings and longer numbers. It's still saved in full, and the page says if it's over 2 MB or 20,000 lines, or has a position beyond 1,000,000,000 mm, which is the largest number that's read.
 
 ## Stet's parts

@@ -1,5 +1,7 @@
 # Reviews
 
+Since these were written, every bug has been fixed but the first review's third, and saving now warns of the underside that its questions 2 and 3 ask about. The other findings stand.
+
 ## 2027-01-08, of 40db95e
 
 I tried the built page in Chromium. Below, a slash separates lines, and H stands for `Ref,Package,X,Y,Rot,Side`.
