@@ -54,7 +54,7 @@ slow/mistakes.txt lists mistakes that a test or a claim has to catch. `slow/plan
 
 **Joined files.** Two files may be pasted as one. The rows under another line of headings are drawn only if each column that's read has the same heading there, or one that the page knows to mean the same. Otherwise they're listed, and the reason names that line. So they are if a likelier heading for that column is elsewhere on the line, as Designator is for Name. The headings to match are those that the columns are read by, which are a later file's if they name more columns than the first's. A line is recognized as headings if it has three that the page knows, no number or side, and a cell for each column that the file's own headings name. Between spaces, half of its words have to be known. A line with a name such as U1 in the name's column is a damaged row, unless a known heading has moved. **Headings that are too strange to be recognized are listed as a damaged row, and the rows under them are read by the wrong columns if they can be.**
 
-**Stated units.** A row's stated unit is the one after its numbers, or else the latest mention above it. Rows that state different units are never drawn together. The first row's unit stays, the others are listed, and the one that stays is what “The file mentions”. But where only the units after numbers disagree, the most common stays, or the first of a tie. That's decided among the rows above any that goes by a mention, and holds only if such rows agree with it, and no two rows are under mentions that differ. A row that's commented out or has no position has no say. **A file that states no unit is read in the other's, with no warning.** If no row goes by a mention, and no unit is after more rows' X than are plain, it's the marked rows that are listed, unless a note gives their unit.
+**Stated units.** A row's stated unit is the one after its numbers, or else the latest mention above it. Rows that state different units are never drawn together. The first row's unit stays, the others are listed, and the one that stays is what “The file mentions”. But where only the units after numbers disagree, the usual one stays. That's the most common among the rows down to the first that goes by a mention, or the first of a tie. It gives way to the first row's if such a row disagrees with it, or if rows are under mentions that differ. A row that's commented out or has no position has no say. **A file that states no unit is read in the other's, with no warning.** But if no row goes by a mention, and at least as many have a plain X as have the usual unit after it, those that have a unit are listed as strays, unless a note gives it too.
 
 **Mentions of a unit.** A line mentions a unit if it has “Unit” or `单位`, then a colon or an equals sign, and then the unit, as in `## Unit = mm, Angle = deg.`, `Units used: in inches` and `单位：毫米`. The colon may be the Chinese one. The mention or its unit may be in quotes or brackets, and may come before a full stop or spare separators. A unit in the heading of X, or else of Y, is a mention too, as in `X (mm)`. The words are mm, millimeters, millimetres, 毫米, in, inch, inches, 英寸, mil, mils and thou, in any case. Nothing else counts, such as `All in inches`, `Unit: 0.001 inch`, or a mention on a line that has three cells that are numbers or sides.
 
