@@ -239,8 +239,8 @@ stet test site/src/rules/whole_files.tests
 
 A joined file may be in any unit
 site/src/rules/joins.stet
-- if own_unit is none and count_values
-+ if count_values
+- found[line] = context
++ found[line] = Context { ..context, mention: none }
 stet test site/src/rules/whole_files.tests
 
 The evidence ignores the flip
@@ -404,3 +404,53 @@ site/src/positions.stet
 - " (from {units})"
 + ""
 stet test site/src/positions.tests
+
+# Stated units, later headings, signs, a doubtful underside and crosses.
+
+Stated: a plain row is drawn against the mention above it
+site/src/rules/rows.stet
+- and @unit != mention.unit {
++ and @unit != mention.unit and mention.follows_rows {
+stet prove site/src/rules/rows.stet
+
+Stated: the last row's unit stays
+site/src/rules/unit_hints.stet
+- row.marked else row.mentioned).first()
++ row.marked else row.mentioned).last()
+stet test site/src/rules/joins.tests
+
+Stated: a decimal point ends a mention
+site/src/rules/mentions.stet
+- .replace(". ", " , ")
++ .replace(".", " , ")
+stet test site/src/rules/unit_hints.tests
+
+Headings: any two that aren't known are the same
+site/src/rules/joins.stet
+- @words_at(at) == other.words_at(at)
++ @words_at(at) is not none
+stet test site/src/rules/whole_files.tests
+
+Headings: a damaged row starts a file
+site/src/rules/joins.stet
+- if has_part_name and not disagree
++ if has_part_name and disagree
+stet test site/src/rules/whole_files.tests
+
+Signs: a plus is a digit
+site/src/rules/cells.stet
+- else whole.strip_prefix("+") else whole
++ else whole
+stet test site/src/rules/whole_files.tests
+
+Doubt: the underside's isn't in the file's name
+site/src/positions.stet
+- " (underside {doubt.state})"
++ ""
+stet test site/src/positions.tests
+
+Crosses: they shrink only at each doubling
+site/src/views/drawing.stet
+- cross_scale = scene.dot() / zoom
++ cross_scale = @line_width
+stet test site/src/views/drawing.tests
