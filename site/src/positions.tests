@@ -357,3 +357,143 @@ test "whatever the verdict and the flip, the page and the name doubt the undersi
     wait(20s)
   }
 }
+
+const example = """
+  Ref,Package,X,Y,Rot,Side
+  R1,0603,400,200,0,top
+  R2,0603,440,200,0,top
+  U1,SOT-23,1200,800,90,top
+  J1,USB-C,800,100,0,top
+  C1,0603,-400,200,0,bottom
+  C1,0603,-1100,700,0,bottom
+  """
+
+fn open_dropped(text: Str) -> BrowserTab {
+  tab = open_tab("/")
+  drop(tab, "f.csv", text.bytes)
+  tab
+}
+
+test "a mirrored board in mils has its mistakes found, and is saved in millimeters" {
+  name = each("f.csv", "Pasted text")
+  tab = if name == "f.csv" { open_dropped(example) } else { open_with(example) }
+  expect text_of(tab, "#units-label") == "Mils, inferred"
+  expect text_of(tab, "#mirroring .badge") == "Looks mirrored"
+  expect text_of(tab, "#collisions b, #collisions small") == "R1 and R2 | Top side, 0.584 mm deep"
+  expect text_of(tab, "#repeats b, #repeats small") == "C1 | Lines 6 (bottom), 7 (bottom)"
+  expect text_of(tab, ".part.cross") == "J1"
+  expect listing_of(tab, 5) == "J1 “USB-C” has no size in the table, so a cross marks its position."
+
+  tab.click("X negated")
+  tab.click("Confirm mils")
+  expect save(tab) == file_of([
+    "R1,0603,10.1600,5.0800,0.0000,top",
+    "R2,0603,11.1760,5.0800,0.0000,top",
+    "U1,SOT-23,30.4800,20.3200,90.0000,top",
+    "J1,USB-C,20.3200,2.5400,0.0000,top",
+    "C1,0603,10.1600,5.0800,0.0000,bottom",
+    "C1,0603,27.9400,17.7800,0.0000,bottom",
+  ])
+  expect saved_name(tab) == "{name} positions in mm.csv" and warnings(tab) == ""
+}
+
+// The lines of the file that have an outline, from first to last.
+fn lines_drawn(tab: BrowserTab, line_count: Int) -> List<Int> {
+  List
+    .filled_by(line_count, i => i + 1)
+    .filter(line => tab.count(css(".stage [data-line='{line}'] .outline")) > 0)
+}
+
+test "a later file's row in another unit has no name, unless its own mark is what differs" {
+  tab = open_dropped("""
+    # Unit = mm
+    {headings}
+    {top_rows}
+    # Unit = inches
+    R1,0603,1,0.5,,bottom
+    R2,0603,100mil,50mil,,bottom
+    R3,0603,20mm,10mm,0,bottom
+    """)
+  expect lines_drawn(tab, 8) == [3, 4, 8]
+  expect tab.texts(css("#undrawn tbody tr")) == [
+    "6 Line 5 gives it “in”, unlike the rows above that. Open that file by itself.",
+    "7 R2 Its position is marked “mil”, unlike the rest of the file.",
+  ]
+  expect text_of(tab, "#repeats b") == "R2"
+}
+
+test "a row that the first row overrules keeps its name, and a damaged one keeps its reason" {
+  tab = open_dropped("""
+    # Unit = inches
+    {headings}
+    R1,0603,10mm,5mm,0,top
+    R1,0603,1,2,,top
+    R2,0603,?,2,0,top
+    R3,0603,1,2,0
+    """)
+  expect lines_drawn(tab, 6) == [3]
+  expect tab.texts(css("#undrawn tbody tr")) == [
+    "4 R1 Line 1 gives it “in”, unlike the first row.",
+    "5 R2 Its X position, “?”, can't be read as a number.",
+    "6 R3 It has 5 cells, and the file has 6 columns.",
+  ]
+  expect text_of(tab, "#repeats b") == "R1"
+}
+
+// The unit that the evidence says the file mentions, if any.
+fn unit_mentioned(tab: BrowserTab) -> Text? {
+  facts = tab.texts(css("[data-unit=millimeter] .fact"))
+  facts.filter_map(fact => fact.strip_prefix("The file mentions ").map(unit => Text(unit))).first()
+}
+
+test "a stray mark is listed and isn't evidence, unless a note gives its unit too" {
+  file = "{headings}\n{top_rows}\nR3,0603,30mm,10mm,0,top"
+  tab = open_dropped(file)
+  expect listing_of(tab, 4) == "R3 Its position is marked “mm”, unlike the rest of the file."
+  expect text_of(tab, ".part.body") == "R1 | R2" and unit_mentioned(tab) is none
+
+  drop(tab, "f.csv", "{file}\n# Unit = mm".bytes)
+  expect text_of(tab, ".part.body") == "R1 | R2 | R3" and unit_mentioned(tab) == "millimeters"
+}
+
+test "the unit in a heading follows the column that's chosen for X" {
+  tab = open_dropped("""
+    Ref,Package,X (mm),Y,Rot,Side,Pad X (mil)
+    R1,0603,10,5,0,top,400
+    R2,0603,50,25,0,top,2000
+    """)
+  expect unit_mentioned(tab) == "millimeters"
+  expect text_of(tab, "#units-label") == "Millimeters, inferred"
+
+  tab.click("File")
+  tab.type("X", "Pad X (mil)")
+  tab.click("Findings")
+  expect text_of(tab, ".part.body") == "R1 | R2" and unit_mentioned(tab) == "mils"
+  expect text_of(tab, "#units-label") == "Mils, inferred"
+}
+
+test "if a later file's headings name more columns, it's the earlier file that's listed" {
+  tab = open_dropped("Ref,Package,X,Y,Theta,Side\n{top_rows}\n{headings}\nC1,0603,15,5,90,bottom")
+  expect text_of(tab, ".part") == "C1"
+  expect text_of(tab, "#undrawn .verdict").starts_with("Outlines are drawn for 1 of 4 rows.")
+  expect listing_of(tab, 1) == "Ref Its X position, “X”, can't be read as a number."
+  for line in [2, 3] {
+    expect listing_of(tab, line)
+      == "It's under the headings on line 1, which don't match those that the columns are read by. "
+        + "Open that file by itself."
+  }
+}
+
+test "several cautions make one warning, and each doubt is in the file's name" {
+  tab = open_dropped("{headings}\n{top_rows}\nR3,0603,?,5,0,top\nC1,0603,1e8,5,0,bottom")
+  tab.click("Inches")
+  tab.click("Flipped in X")
+  expect save(tab).ends_with("\r\nC1,0603,-2539998476.0000,127.0000,0.0000,bottom\r\n")
+  expect saved_name(tab)
+    == "f.csv positions in mm (from inches on trial, millimeters inferred) (underside is approximate).csv"
+  expect warnings(tab)
+    == "The positions in f.csv were saved. 1 row was left out, as Findings explains. "
+      + "The units aren't confirmed: inches on trial, millimeters inferred. "
+      + "The underside is approximate, being flipped about the middle of the top side's parts. "
+      + "1 part is too far out to be read here again."
+}

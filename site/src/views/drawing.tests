@@ -1,5 +1,5 @@
-import test_tabs { BoundingBox, BrowserTab, css, wait }
-import ../page_helpers { open_with, outline_of, text_of }
+import test_tabs { BoundingBox, BrowserTab, css, open_tab, wait }
+import ../page_helpers { drop, open_with, outline_of, text_of }
 
 with test_tabs
 
@@ -217,4 +217,36 @@ test "a large board's crosses follow a button at once, and small turns of the wh
 
   wait(1s)
   expect tab.attribute(cross, "transform") != doubled
+}
+
+// Opens the cross TP1, on line 2, beside a grid of this many outlines.
+fn open_grid(outlines: Int) -> BrowserTab {
+  grid = List.filled_by(outlines, i => "R{i},0603,{i % 50 * 3}mm,{i / 50 * 3}mm,0,top\n")
+  tab = open_tab("/")
+  drop(
+    tab,
+    "f.csv",
+    "Ref,Package,X,Y,Rot,Side\nTP1,TestPoint,-5mm,0mm,0,top\n{grid.join("")}".bytes,
+  )
+  tab
+}
+
+test "a cross waits for a pause in the zoom only on a board of over 500 parts, crosses included" {
+  set_time_limit(120s)
+  (outlines, is_at_once) = each((499, true), (500, false))
+  tab = open_grid(outlines)
+  cross = css("[data-line='2']")
+  whole = tab.attribute(cross, "transform")
+  tab.scroll_by(css("#side-top"), 0.0, -10.0)
+  expect (tab.attribute(cross, "transform") != whole) == is_at_once
+  wait(1s)
+  expect tab.attribute(cross, "transform") != whole
+}
+
+test "outlines lose their names only if there are over 2,000, and a cross keeps its own" {
+  set_time_limit(120s)
+  (outlines, named) = each((2000, 2000), (2001, 0))
+  tab = open_grid(outlines)
+  expect tab.count(css(".body")) == outlines and tab.count(css(".body text")) == named
+  expect text_of(tab, ".cross text") == "TP1"
 }
