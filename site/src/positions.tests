@@ -1,9 +1,8 @@
 import test_tabs { BrowserTab, css, open_tab, wait }
 import ./page_helpers { drop, open_with, outline_of, paste, text_of }
+import ./rules/helpers { headings }
 
 with test_tabs
-
-const headings = "Ref,Package,X,Y,Rot,Side"
 
 fn open_rows(rows: [Str]) -> BrowserTab { open_with("{headings}\n{rows.join("\n")}") }
 

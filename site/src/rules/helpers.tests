@@ -3,12 +3,30 @@ import ./packages { SizeTable }
 import ./rows { Row, read_rows }
 import ./sheet { Sheet }
 import ./standard_packages { standard_entries }
+import ./unit_hints { hinted_unit }
+import ./units { Unit }
 
 pub const standard_sizes = SizeTable(standard_entries)
+
+pub const headings = "Ref,Package,X,Y,Rot,Side"
 
 pub fn rows_of(text: Str) -> List<Row> {
   sheet = Sheet.from_text(text)
   read_rows(sheet, sheet.format.likely_columns())
+}
+
+// Each row's X, or the reason that it has none.
+pub fn outcomes(text: Str) -> List<Text> {
+  rows_of(text).map(row => match row.content {
+    :part(part) => part.x.to_fixed(3)
+    :flawed(flaw) => flaw.reason()
+  })
+}
+
+// The one unit that a file's drawn rows may state.
+pub fn kept_unit_of(text: Str) -> Unit? {
+  sheet = Sheet.from_text(text)
+  hinted_unit(sheet, sheet.format.likely_columns())
 }
 
 // Lays out a file that's in millimeters.

@@ -1,8 +1,5 @@
 // Writes joined files whose rows' units are known, and checks which rows are drawn.
-import ./helpers { rows_of }
-import ./unit_hints { hinted_unit }
-
-const headings = "Ref,Package,X,Y,Rot,Side"
+import ./helpers { headings, kept_unit_of, rows_of }
 
 table Place | text: Str {
   comment   | "# Unit = _"
@@ -48,17 +45,12 @@ fn drawn_lines(file: Str) -> List<Int> {
   rows_of(file).filter(row => row.content is :part(_)).map(row => row.line.number)
 }
 
-fn hint_of(file: Str) -> Unit? {
-  sheet = Sheet.from_text(file)
-  hinted_unit(sheet, sheet.format.likely_columns())
-}
-
 test "all the drawn rows that state a unit state the same one, which is the evidence" (
   entries: Entries,
 ) {
   file = file_of(entries)
   for line in drawn_lines(file) {
-    if stated_on(entries, line) is some(unit) { expect hint_of(file) == unit }
+    if stated_on(entries, line) is some(unit) { expect kept_unit_of(file) == unit }
   }
 }
 

@@ -1,24 +1,4 @@
-import ./unit_hints { hinted_unit }
-
-const headings = "Ref,Package,X,Y,Rot,Side"
-
-fn contents(text: Str) -> List<Content> {
-  sheet = Sheet.from_text(text)
-  read_rows(sheet, sheet.format.likely_columns()).map(row => row.content)
-}
-
-// Each row's X, or the reason that it has none.
-fn outcomes(text: Str) -> List<Text> {
-  contents(text).map(content => match content {
-    :part(part) => part.x.to_fixed(3)
-    :flawed(flaw) => flaw.reason()
-  })
-}
-
-fn hint(text: Str) -> Unit? {
-  sheet = Sheet.from_text(text)
-  hinted_unit(sheet, sheet.format.likely_columns())
-}
+import ./helpers { headings, kept_unit_of, outcomes, rows_of }
 
 test "a part reads back from a file of any separator" (x: i32, y: i32, degrees: i16, side: Side) {
   part = Part {
@@ -33,7 +13,7 @@ test "a part reads back from a file of any separator" (x: i32, y: i32, degrees: 
 
   mark = each(",", ";", "\t", " ")
   text = "Side,Rot,Y,X,Package,Ref\n{side.name},{degrees},{part.y},{part.x},\"R 0603\",R1"
-  expect contents(text.replace(",", mark)) == [:part(part)]
+  expect rows_of(text.replace(",", mark)).map(row => row.content) == [:part(part)]
 }
 
 test "each kind of flaw has its reason" {
@@ -69,11 +49,11 @@ test "a row in another unit than the rest isn't drawn at the wrong scale" {
 }
 
 test "a file's own mention of its units is found" {
-  expect hint("## Unit = inches, Angle = deg.\n{headings}") == Unit.inch
-  expect hint("Units used: mil\n{headings}") == Unit.mil
-  expect hint("Ref,Center-X(mm),Center-Y(mm)") == Unit.millimeter
-  expect hint("R1,0603,1mil,2mil,0,top") == Unit.mil
-  expect hint("500 units in this order\n{headings}\nR1,0603,1,2,0,top") is none
+  expect kept_unit_of("## Unit = inches, Angle = deg.\n{headings}") == Unit.inch
+  expect kept_unit_of("Units used: mil\n{headings}") == Unit.mil
+  expect kept_unit_of("Ref,Center-X(mm),Center-Y(mm)") == Unit.millimeter
+  expect kept_unit_of("R1,0603,1mil,2mil,0,top") == Unit.mil
+  expect kept_unit_of("500 units in this order\n{headings}\nR1,0603,1,2,0,top") is none
 }
 
 test "a spare separator after the headings doesn't make every row short" {
@@ -155,11 +135,12 @@ test "with no headings, decimal commas between spaces aren't separators" {
 }
 
 test "“in mm” doesn't mean inches" {
-  expect hint(each("Ref,X (in mm),Y (in mm)", "Units: in mm\n{headings}")) == Unit.millimeter
+  expect kept_unit_of(each("Ref,X (in mm),Y (in mm)", "Units: in mm\n{headings}"))
+    == Unit.millimeter
 }
 
 test "a thousandth of an inch isn't an inch" {
-  expect hint("Ref,X (0.001 inch),Y (0.001 inch)") != Unit.inch
+  expect kept_unit_of("Ref,X (0.001 inch),Y (0.001 inch)") != Unit.inch
 }
 
 test "a second file in inches isn't drawn in the first's millimeters" {
@@ -206,9 +187,8 @@ test "a comma that can't mark thousands is decimal, even in a file that writes 5
 }
 
 test "1,250 is 1.25 between semicolons, if no position has a point" {
-  read =
-    contents("Ref;Package;X;Y;Rot;Side\nR1;0603;1,250;5,500;0;top\nR2;0603;20,500;15,000;0;top")
-  expect read is [:part(first), :part(second)]
+  read = rows_of("Ref;Package;X;Y;Rot;Side\nR1;0603;1,250;5,500;0;top\nR2;0603;20,500;15,000;0;top")
+  expect read.map(row => row.content) is [:part(first), :part(second)]
     and [first.x, first.y, second.x, second.y] == [1.25, 5.5, 20.5, 15.0]
 }
 

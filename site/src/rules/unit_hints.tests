@@ -1,5 +1,5 @@
 import sim
-import ./helpers { rows_of }
+import ./helpers { kept_unit_of, rows_of }
 
 // Puts a phrase in each place where a file may mention its units.
 fn hints_from(phrase: Str) -> List<Unit?> {
@@ -17,10 +17,7 @@ fn hints_from(phrase: Str) -> List<Unit?> {
     "Units used:;\"{phrase}\";;\nRef;X;Y",
     "设计单位：华强，单位：{phrase}，角度：度\nRef,X,Y",
   ]
-  files.map(text => {
-    sheet = Sheet.from_text(text)
-    hinted_unit(sheet, sheet.format.likely_columns())
-  })
+  files.map(text => kept_unit_of(text))
 }
 
 fn each_word() -> (Unit, Text) {
@@ -85,8 +82,7 @@ test "however it's punctuated, a mention is evidence, and keeps another unit's r
       mention = any_mention(mark)
       part = "Ref,Package,X,Y,Rot,Side\nR1,0603,1,2,0,top\n".replace(",", mark)
       files = [first, second].map(unit => "{mention.replace("_", unit.symbol)}\n{part}")
-      sheet = Sheet.from_text(files[0])
-      expect (mention, hinted_unit(sheet, sheet.format.likely_columns())) == (mention, some(first))
+      expect (mention, kept_unit_of(files[0])) == (mention, some(first))
 
       drawn = rows_of(files.join("")).filter(row => row.content is :part(_))
       expect (mention, drawn.map(row => row.line.number))
