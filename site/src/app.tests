@@ -1,5 +1,7 @@
 import test_tabs { css, open_tab }
-import ./page_helpers { add_customer, make_same_as, open_with, show_sizes, text_of }
+import ./page_helpers {
+  add_customer, make_same_as, open_with, panels, show_panel, show_sizes, text_of,
+}
 
 with test_tabs
 
@@ -27,8 +29,8 @@ test "no panel is wider than a phone" {
   set_time_limit(120s)
   tab = open_tab("/")
   tab.resize(390, 800)
-  for position in 1..=4 {
-    tab.click(css("[role=tab]:nth-of-type({position})"))
+  for panel in panels {
+    show_panel(tab, panel)
     expect not tab.overflows_horizontally(css("html"))
   }
 }
@@ -53,7 +55,7 @@ test "odd files have every row drawn or counted, and break no panel" {
   tab = open_with(text)
   tab.click("Inches")
   expect tab.count(css(".part.body")) == drawn and text_of(tab, "#summary :last-child b") == undrawn
-  for position in 2..=4 { tab.click(css("[role=tab]:nth-of-type({position})")) }
+  for panel in panels[1..] { show_panel(tab, panel) }
 }
 
 test "random use doesn't break the page" {
@@ -67,8 +69,8 @@ test "no panel grows with the width of a file" {
   line = each("R1,0603,1,2,0,top", "Ref,Package,X,Y,Rot,Side")
   [wide, wider] =
     [300, 600].map(count => open_with("{line}{",x".repeat(count)}")) else panic("there are two")
-  for position in 1..=4 {
-    for tab in [wide, wider] { tab.click(css("[role=tab]:nth-of-type({position})")) }
+  for panel in panels {
+    for tab in [wide, wider] { show_panel(tab, panel) }
     expect wider.count(css(".side-panel *")) == wide.count(css(".side-panel *"))
   }
 }

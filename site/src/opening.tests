@@ -1,13 +1,13 @@
 import test_tabs { BrowserTab, TabStorageArea, css, open_tab, wait }
 import ./page_helpers {
-  add_customer, drop, make_same_as, open_with, outline_of, show_sizes, text_of,
+  add_customer, drop, enter, make_same_as, open_dropped, open_sizes, open_with, outline_of,
+  show_sizes, text_of,
 }
 
 with test_tabs
 
 test "a dropped file is drawn, each part on its own side, at its position and rotation" {
-  tab = open_tab("/")
-  drop(tab, "board.csv", "R1,1206,10,20,0,top\nC1,1206,40,5,90,bottom")
+  tab = open_dropped("R1,1206,10,20,0,top\nC1,1206,40,5,90,bottom", name: "board.csv")
   expect text_of(tab, "#file-name") == "board.csv"
   expect text_of(tab, "#side-top .part") == "R1" and text_of(tab, "#side-bottom .part") == "C1"
   expect outline_of(tab, 1) == "M8.4,-19.2 11.6,-19.2 11.6,-20.8 8.4,-20.8Z"
@@ -42,8 +42,7 @@ test "a file that can't be used is refused, and the open one stays" {
     ("PK\u{3}\u{4}\0\0", "It isn't text. If it's a spreadsheet, save it as CSV."),
     (" \n", "It's empty."),
   )
-  tab = open_tab("/")
-  drop(tab, "board.csv", "R1,0603,1,2,0,top")
+  tab = open_dropped("R1,0603,1,2,0,top", name: "board.csv")
   drop(tab, "bad", contents.bytes)
   expect tab.is_visible("bad wasn't opened. {reason}")
   expect text_of(tab, "#file-name") == "board.csv"
@@ -51,8 +50,7 @@ test "a file that can't be used is refused, and the open one stays" {
 
 test "a huge file is refused" {
   set_time_limit(120s)
-  tab = open_tab("/")
-  drop(tab, "board.csv", "R1,0603,1,2,0,top")
+  tab = open_dropped("R1,0603,1,2,0,top", name: "board.csv")
   drop(tab, "huge", "x".repeat(2_000_001).bytes)
   expect tab.is_visible("huge wasn't opened. It's over 2 MB.")
   expect text_of(tab, "#file-name") == "board.csv"
@@ -108,17 +106,15 @@ test "nothing is stored of a file but the packages that are given a size" {
   expect not all_stored(tab).contains("SECRET")
 
   tab.click("Inspect")
-  tab.click(css("[role=tab]:nth-of-type(2)"))
-  tab.type("USB along X", "8")
-  tab.press("enter")
+  show_sizes(tab)
+  enter(tab, "USB along X", "8")
   tab.click("Save positions")
   tab.reload()
   expect all_stored(tab).contains("USB") and not all_stored(tab).contains("SECRET")
 }
 
 test "a customer's record has only their name and their lines" {
-  tab = open_with("SECRET1,603,1,2,0,top\nJ2,SECRET2,9,2,0,top")
-  show_sizes(tab)
+  tab = open_sizes("SECRET1,603,1,2,0,top\nJ2,SECRET2,9,2,0,top")
   add_customer(tab, " Acme ")
   make_same_as(tab, "603", "0603")
   tab.reload()

@@ -1,40 +1,22 @@
 import test_tabs { BrowserTab, css, open_tab, wait }
-import ./page_helpers { drop, open_with, outline_of, paste, text_of }
+import ./page_helpers {
+  confirm, drop, listing_of, open_dropped, open_rows, open_with, outline_of, paste, positions_file,
+  saved_name, saved_positions, text_of, unit_mentioned, warnings,
+}
 import ./rules/helpers { headings }
 
 with test_tabs
 
-fn open_rows(rows: [Str]) -> BrowserTab { open_with("{headings}\n{rows.join("\n")}") }
-
-fn confirm(tab: BrowserTab, unit: Str) {
-  tab.click(unit)
-  tab.click("Confirm {unit.lower_ascii()}")
-}
-
-fn save(tab: BrowserTab) -> Text {
-  earlier = tab.downloads().size
-  tab.click("Save positions")
-  tab.downloads()[earlier].body.utf8() else panic("it's UTF-8")
-}
-
-fn file_of(lines: [Str]) -> Text {
-  "\u{feff}Ref,Package,X (mm),Y (mm),Rot,Side\r\n{lines.join("\r\n")}\r\n"
-}
-
-// This leaves out the button that dismisses one.
-fn warnings(tab: BrowserTab) -> Text { text_of(tab, "[data-kind=warning]").replace(" ×", "") }
-
 test "inches are saved as millimeters, with a cross, under the open file's name" {
-  tab = open_tab("/")
   rows = "R1,0603,0.5,0.25,90,top\nJ1,USB-C,1,-0.1,-90,top\nC1,0402,2,1,0,B"
-  drop(tab, "Board.txt", "{headings}\n{rows}".bytes)
+  tab = open_dropped("{headings}\n{rows}", name: "Board.txt")
   confirm(tab, "Inches")
-  expect save(tab) == file_of([
+  expect saved_positions(tab) == positions_file([
     "R1,0603,12.7000,6.3500,90.0000,top",
     "J1,USB-C,25.4000,-2.5400,-90.0000,top",
     "C1,0402,50.8000,25.4000,0.0000,bottom",
   ])
-  expect tab.downloads()[0].name == "Board.txt positions in mm (underside doesn't line up).csv"
+  expect saved_name(tab) == "Board.txt positions in mm (underside doesn't line up).csv"
   expect text_of(tab, ".part.cross") == "J1"
   expect warnings(tab)
     == "The positions in Board.txt were saved. "
@@ -52,7 +34,7 @@ fn open_negated_mils() -> BrowserTab {
   tab
 }
 
-const negated_mils = file_of([
+const negated_mils = positions_file([
   "U1,SOT-23,25.4000,12.7000,0.0000,top",
   "C1,0603,25.4025,12.7000,270.0000,bottom",
   "C2,0603,0.0000,2.5400,45.0000,bottom",
@@ -60,13 +42,13 @@ const negated_mils = file_of([
 
 test "the flip is saved, and the rotations checkbox, turning over and zooming aren't" {
   tab = open_negated_mils()
-  expect save(tab) == negated_mils
+  expect saved_positions(tab) == negated_mils
   tab.click("Underside rotations are as seen from below")
-  expect save(tab) == negated_mils
+  expect saved_positions(tab) == negated_mils
   tab.click("Turn over")
-  expect save(tab) == negated_mils
+  expect saved_positions(tab) == negated_mils
   tab.click(css("#figure-bottom [aria-label='Zoom in']"))
-  expect save(tab) == negated_mils
+  expect saved_positions(tab) == negated_mils
 }
 
 test "the saved file opens as the same board, and saves the same again" {
@@ -75,14 +57,14 @@ test "the saved file opens as the same board, and saves the same again" {
   tab = open_negated_mils()
   if are_from_below { tab.click("Underside rotations are as seen from below") }
   outlines = [2, 3, 4].filter_map(line => outline_of(tab, line))
-  drop(tab, "saved.csv", save(tab).bytes)
+  drop(tab, "saved.csv", saved_positions(tab).bytes)
   confirm(tab, "Millimeters")
   if are_from_below { tab.click("Underside rotations are as seen from below") }
   expect text_of(tab, "#side-top .body") == "U1" and text_of(tab, "#side-bottom .body") == "C1 | C2"
   expect text_of(tab, "[data-flip=as_written] b").ends_with("| 1 of 2")
   expect tab.count(css(".part.colliding")) == 0
   expect [2, 3, 4].filter_map(line => outline_of(tab, line)) == outlines and outlines.size == 3
-  expect save(tab) == negated_mils
+  expect saved_positions(tab) == negated_mils
 }
 
 test "a flip about the middle moves only the underside" {
@@ -93,21 +75,24 @@ test "a flip about the middle moves only the underside" {
   tab = open_rows(["R1,0603,10,5,0,top", "R2,0603,50,25,0,top", "C1,0603,15,5,0,bottom"])
   confirm(tab, "Millimeters")
   tab.click(flip)
-  expect save(tab)
-    == file_of(["R1,0603,10.0000,5.0000,0.0000,top", "R2,0603,50.0000,25.0000,0.0000,top", last])
+  expect saved_positions(tab) == positions_file([
+    "R1,0603,10.0000,5.0000,0.0000,top",
+    "R2,0603,50.0000,25.0000,0.0000,top",
+    last,
+  ])
 }
 
 test "decimal commas are saved as points, and a package with a comma is quoted" {
   tab = open_with("Ref;Package;X;Y;Rot;Side\nJ1;插座, 2P;1,5;2,25;90,5;顶层")
   confirm(tab, "Millimeters")
-  expect save(tab) == file_of([`J1,"插座, 2P",1.5000,2.2500,90.5000,top`])
+  expect saved_positions(tab) == positions_file([`J1,"插座, 2P",1.5000,2.2500,90.5000,top`])
 }
 
 test "parts that collide and repeat a name are saved, and a row that's left out is counted" {
   tab = open_rows(["R1,0603,10,5,0,top", "R1,0603,11,5,0,top", "R2,0603,?,5,0,top", "# revision B"])
   confirm(tab, "Millimeters")
-  expect save(tab)
-    == file_of(["R1,0603,10.0000,5.0000,0.0000,top", "R1,0603,11.0000,5.0000,0.0000,top"])
+  expect saved_positions(tab)
+    == positions_file(["R1,0603,10.0000,5.0000,0.0000,top", "R1,0603,11.0000,5.0000,0.0000,top"])
   expect warnings(tab)
     == "The positions in Pasted text were saved. 1 row was left out, as Findings explains."
 }
@@ -126,8 +111,8 @@ test "units that aren't confirmed are called inferred in the file's name and on 
   )
   tab = open_rows(["R1,0603,1mil,0mil,0,top", "#R2,0603,9mil,0mil,0,top", "R3,0603"])
   tab.click(unit)
-  expect save(tab) == file_of(["R1,0603,{x},0.0000,0.0000,top"])
-  expect tab.downloads()[0].name == "Pasted text positions in mm (from {label}).csv"
+  expect saved_positions(tab) == positions_file(["R1,0603,{x},0.0000,0.0000,top"])
+  expect saved_name(tab) == "Pasted text positions in mm (from {label}).csv"
   expect warnings(tab)
     == "The positions in Pasted text were saved. "
       + "2 rows were left out, as Findings explains. The units aren't confirmed: {label}."
@@ -137,10 +122,9 @@ test "units that aren't confirmed are called inferred in the file's name and on 
 test "positions that outgrow a file's limit are saved in full, with a warning" {
   set_time_limit(120s)
   name = "R".repeat(1_999_980)
-  tab = open_tab("/")
-  drop(tab, "big.csv", "{name},0603,1,2,0,top".bytes)
+  tab = open_dropped("{name},0603,1,2,0,top", name: "big.csv")
   confirm(tab, "Millimeters")
-  expect save(tab) == file_of(["{name},0603,1.0000,2.0000,0.0000,top"])
+  expect saved_positions(tab) == positions_file(["{name},0603,1.0000,2.0000,0.0000,top"])
   expect warnings(tab)
     == "The positions in big.csv were saved. "
       + "The saved file has to be split before it's opened here. It's over 2 MB."
@@ -149,7 +133,7 @@ test "positions that outgrow a file's limit are saved in full, with a warning" {
 test "a position that's too large to read again is saved, with a warning" {
   tab = open_rows(["R1,0603,1e8,0,0,top"])
   confirm(tab, "Inches")
-  expect save(tab) == file_of(["R1,0603,2540000000.0000,0.0000,0.0000,top"])
+  expect saved_positions(tab) == positions_file(["R1,0603,2540000000.0000,0.0000,0.0000,top"])
   expect warnings(tab)
     == "The positions in Pasted text were saved. 1 part is too far out to be read here again."
 }
@@ -178,12 +162,6 @@ const saved_top: List<Text> = [
 
 const inch_row = "C1,0603,1,0.5,0,bottom"
 
-// What's listed for a line that isn't drawn: its name, if it has one, and the reason.
-fn listing_of(tab: BrowserTab, line: Int) -> Text? {
-  rows = tab.texts(css("#undrawn tbody tr"))
-  rows.filter_map(row => row.strip_prefix("{line} ").map(rest => Text(rest))).first()
-}
-
 test "a joined file in inches isn't saved in millimeters, however the two say so" {
   set_time_limit(120s)
   (first, second, mark) = each(
@@ -197,7 +175,7 @@ test "a joined file in inches isn't saved in millimeters, however the two say so
   file = "{first}\n{headings}\n{top_rows}\n{second}\n{headings}\n{inch_row}".replace(",", mark)
   tab = open_with(file)
   confirm(tab, "Millimeters")
-  expect save(tab) == file_of(saved_top)
+  expect saved_positions(tab) == positions_file(saved_top)
   expect listing_of(tab, 7)
     == "Line 5 gives it “in”, unlike the rows above that. Open that file by itself."
 
@@ -215,7 +193,7 @@ test "a file that mentions inches isn't saved with one that has mm after its num
   )
   tab = open_rows([marked_rows, start, inch_row])
   confirm(tab, "Millimeters")
-  expect save(tab) == file_of(saved_top)
+  expect saved_positions(tab) == positions_file(saved_top)
   expect listing_of(tab, line)
     == "Line 4 gives it “in”, unlike the rows above that. Open that file by itself."
   expect warnings(tab)
@@ -225,10 +203,10 @@ test "a file that mentions inches isn't saved with one that has mm after its num
 test "if the file in inches comes first, it's the one that's saved" {
   start = each("# Unit = inches\n{headings}", "Ref,Package,X (in),Y (in),Rot,Side")
   tab = open_with("{start}\n{inch_row}\n{headings}\n{marked_rows}")
-  expect tab.texts(css("[data-unit=inch] .fact")).last() == "The file mentions inches"
+  expect unit_mentioned(tab) == "inches"
   expect tab.count(css("#undrawn tbody tr"), showing: "marked “mm”") == 2
   confirm(tab, "Inches")
-  expect save(tab) == file_of(["C1,0603,25.4000,12.7000,0.0000,bottom"])
+  expect saved_positions(tab) == positions_file(["C1,0603,25.4000,12.7000,0.0000,bottom"])
 }
 
 test "units after the numbers outrank a mention, and the usual one wins among them" {
@@ -245,7 +223,7 @@ test "rows under headings that the page doesn't know aren't saved by the first f
   )
   tab = open_rows([top_rows, second, row])
   confirm(tab, "Millimeters")
-  expect save(tab) == file_of(saved_top)
+  expect saved_positions(tab) == positions_file(saved_top)
   expect listing_of(tab, 5)
     == "It's under the headings on line 4, which don't match those that the columns are read by. "
       + "Open that file by itself."
@@ -258,7 +236,8 @@ test "rows under headings that mean the same are saved, and so are those under a
     "C1,0603,15,5,90,bottom",
   ])
   confirm(tab, "Millimeters")
-  expect save(tab) == file_of(saved_top + [Text("C1,0603,15.0000,5.0000,90.0000,bottom")])
+  expect saved_positions(tab)
+    == positions_file(saved_top + [Text("C1,0603,15.0000,5.0000,90.0000,bottom")])
   expect listing_of(tab, 3) == "U1 Its X position, “?”, can't be read as a number."
 }
 
@@ -273,11 +252,9 @@ test "a plus sign doesn't decide whether a comma is decimal" {
   tab = open_with("{headings.replace(",", ";")}\n{rows}".replace(";", "\t"))
   confirm(tab, "Millimeters")
   lines = saved.split_text(", ").map(it => "{it.replace(" ", ",0603,")},5.0000,0.0000,top")
-  expect save(tab) == file_of(lines)
+  expect saved_positions(tab) == positions_file(lines)
   expect tab.count(css("#undrawn tbody tr")) == 3 - lines.size
 }
-
-fn saved_name(tab: BrowserTab) -> Text { (tab.downloads().last() else panic("it was saved")).name }
 
 const mirrored_rows = "C1,0603,-15,5,0,bottom\nC2,0603,-30,20,0,bottom"
 const displaced_rows = "C1,0603,215,205,0,bottom\nC2,0603,230,220,0,bottom"
@@ -289,7 +266,7 @@ test "an underside that's in doubt is saved unchanged, and the page and the name
   )
   tab = open_rows([top_rows, rows])
   confirm(tab, "Millimeters")
-  expect save(tab).lines()[3] == saved
+  expect saved_positions(tab).lines()[3] == saved
   expect saved_name(tab) == "Pasted text positions in mm (underside {doubt}).csv"
   expect warnings(tab)
     == "The positions in Pasted text were saved. "
@@ -300,7 +277,7 @@ test "once it's negated, there's no warning" {
   tab = open_rows([top_rows, mirrored_rows])
   confirm(tab, "Millimeters")
   tab.click("X negated")
-  expect save(tab).lines()[3] == "C1,0603,15.0000,5.0000,0.0000,bottom"
+  expect saved_positions(tab).lines()[3] == "C1,0603,15.0000,5.0000,0.0000,bottom"
   expect saved_name(tab) == "Pasted text positions in mm.csv" and warnings(tab) == ""
 }
 
@@ -309,7 +286,7 @@ test "a flip about the middle is called approximate, beside any doubt of the uni
   tab = open_rows([top_rows, "C1,0603,15,5,0,bottom"])
   if is_confirmed { confirm(tab, "Millimeters") }
   tab.click(flip)
-  _ = save(tab)
+  _ = saved_positions(tab)
   (from, unconfirmed) = if is_confirmed {
     ("", "")
   } else {
@@ -340,7 +317,7 @@ test "whatever the verdict and the flip, the page and the name doubt the undersi
   expect text_of(tab, "#mirroring .badge") == verdict
   for flip in flips.first_items(if verdict == "Not compared" { 1 } else { 5 }) {
     if flip != "As written" { tab.click(flip) }
-    _ = save(tab)
+    _ = saved_positions(tab)
     for doubt in ["looks mirrored", "doesn't line up", "is approximate"] {
       is_due = if doubt == "is approximate" {
         flip.starts_with("Flipped")
@@ -367,12 +344,6 @@ const example = """
   C1,0603,-1100,700,0,bottom
   """
 
-fn open_dropped(text: Str) -> BrowserTab {
-  tab = open_tab("/")
-  drop(tab, "f.csv", text.bytes)
-  tab
-}
-
 test "a mirrored board in mils has its mistakes found, and is saved in millimeters" {
   name = each("f.csv", "Pasted text")
   tab = if name == "f.csv" { open_dropped(example) } else { open_with(example) }
@@ -385,7 +356,7 @@ test "a mirrored board in mils has its mistakes found, and is saved in millimete
 
   tab.click("X negated")
   tab.click("Confirm mils")
-  expect save(tab) == file_of([
+  expect saved_positions(tab) == positions_file([
     "R1,0603,10.1600,5.0800,0.0000,top",
     "R2,0603,11.1760,5.0800,0.0000,top",
     "U1,SOT-23,30.4800,20.3200,90.0000,top",
@@ -439,12 +410,6 @@ test "a row that the first row overrules keeps its name, and a damaged one keeps
   expect text_of(tab, "#repeats b") == "R1"
 }
 
-// The unit that the evidence says the file mentions, if any.
-fn unit_mentioned(tab: BrowserTab) -> Text? {
-  facts = tab.texts(css("[data-unit=millimeter] .fact"))
-  facts.filter_map(fact => fact.strip_prefix("The file mentions ").map(unit => Text(unit))).first()
-}
-
 test "a stray mark is listed and isn't evidence, unless a note gives its unit too" {
   file = "{headings}\n{top_rows}\nR3,0603,30mm,10mm,0,top"
   tab = open_dropped(file)
@@ -487,7 +452,7 @@ test "several cautions make one warning, and each doubt is in the file's name" {
   tab = open_dropped("{headings}\n{top_rows}\nR3,0603,?,5,0,top\nC1,0603,1e8,5,0,bottom")
   tab.click("Inches")
   tab.click("Flipped in X")
-  expect save(tab).ends_with("\r\nC1,0603,-2539998476.0000,127.0000,0.0000,bottom\r\n")
+  expect saved_positions(tab).ends_with("\r\nC1,0603,-2539998476.0000,127.0000,0.0000,bottom\r\n")
   expect saved_name(tab)
     == "f.csv positions in mm (from inches on trial, millimeters inferred) (underside is approximate).csv"
   expect warnings(tab)

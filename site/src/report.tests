@@ -1,5 +1,5 @@
 import test_tabs { BrowserTab, css }
-import ./page_helpers { open_with, section_of, text_of }
+import ./page_helpers { enter, give_size, open_with, saved_report, section_of, show_sizes, text_of }
 
 with test_tabs
 
@@ -12,8 +12,7 @@ test "the report has every finding, and calls the units inferred until they're c
     R3,1206,20,10,0,top
     R4,1206,5,5,,top
     """)
-  tab.click("Save report")
-  expect tab.downloads()[0].text() == """
+  expect saved_report(tab) == """
     Placement file report: Pasted text
 
     Units: Millimeters, inferred
@@ -52,8 +51,7 @@ test "the report has every finding, and calls the units inferred until they're c
     """
 
   tab.click("Confirm millimeters")
-  tab.click("Save report")
-  expect tab.downloads()[1].text().lines()[2] == "Units: Millimeters, confirmed"
+  expect saved_report(tab).lines()[2] == "Units: Millimeters, confirmed"
 }
 
 test "the report counts the rows above the headings, and those that start with #" {
@@ -67,8 +65,7 @@ test "the report counts the rows above the headings, and those that start with #
     # End
     """)
   expect text_of(tab, ".part.body") == "R1 | #REF! | R4"
-  tab.click("Save report")
-  expect tab.downloads()[0].text().cut_text("Rows: ").1 == """
+  expect saved_report(tab).cut_text("Rows: ").1 == """
     Outlines are drawn for 3 of 5 rows. The file also has 2 lines of headings or comments.
       Line 2, R2: Its Y position, “?”, can't be read as a number.
       Line 5: It starts with “#”, so it seems to be commented out.
@@ -95,8 +92,7 @@ test "the report says what was assumed and chosen, and which parts had no size" 
   tab = open_with("R1,2512,10,10,0,top\nR2,2512,40,30,0,top\nJ1,USB,-20,20,0,bottom")
   tab.click("X negated")
   tab.click("Underside rotations are as seen from below")
-  tab.click("Save report")
-  expect tab.downloads()[0].text().cut_text("Underside: ").1 == """
+  expect saved_report(tab).cut_text("Underside: ").1 == """
     Looks mirrored
       “X negated” puts 1 of 1 underside parts within the top side's area, against 0 as written.
       Checked with positions “X negated”, and rotations as seen from below.
@@ -130,9 +126,7 @@ test "the report says that the columns were assumed, even once a side has been g
   tab = open_with("R1 10 20 90 0603\nR2 30 25 0 0603")
   tab.click("Check the columns")
   tab.type("Every part is on", "Bottom")
-  tab.click("Save report")
-  expect tab.downloads()[0]
-    .text()
+  expect saved_report(tab)
     .contains("With no headings, the columns were taken as name, package, X, Y and rotation.")
 }
 
@@ -140,8 +134,7 @@ test "2,000 sound rows and one that's commented out are counted in one style" {
   set_time_limit(120s)
   grid = List.filled_by(2000, i => "R{i + 1},0603,{i % 50 * 3},{i / 50 * 3},0,top\n")
   tab = open_with("Ref,Package,X,Y,Rot,Side\n{grid.join("")}#R0,0603,20,15,0,top")
-  tab.click("Save report")
-  expect tab.downloads()[0].text().contains("Outlines are drawn for 2,000 of 2,001 rows.")
+  expect saved_report(tab).contains("Outlines are drawn for 2,000 of 2,001 rows.")
 
   // Sorting twice brings the last line to the top.
   tab.click("Rows")
@@ -170,21 +163,12 @@ test "no sentence has a count without its commas, on the page or in the report" 
   ]
   tab = open_with(rows.join(""))
   tab.click("Show C1")
-  tab.click("Save report")
 
   // The number of a line isn't a count.
-  report = tab.downloads()[0].text()
+  report = saved_report(tab)
   sentences = tab.texts(css(".verdict, .fact, figcaption, .stage footer > span, .badge"))
     + report.lines().filter(line => not line.contains("Line")).map(line => Text(line))
   expect sentences.filter(sentence => has_four_digits_in_a_row(sentence)) == []
-}
-
-fn enter_sizes(tab: BrowserTab, sizes: [(Str, Str)]) {
-  tab.click(css("[role=tab]:nth-of-type(2)"))
-  for (field, length) in sizes {
-    tab.type(field, length)
-    tab.press("enter")
-  }
 }
 
 test "the report gives the sizes and columns that it used, and quotes each note" {
@@ -196,7 +180,8 @@ test "the report gives the sizes and columns that it used, and quotes each note"
     J1 USB-C 20 15 0 top
     J2 HDR 30 15 0 top
     """)
-  enter_sizes(tab, [("USB-C along X", "8.94"), ("USB-C along Y", "7.3")])
+  show_sizes(tab)
+  give_size(tab, "USB-C", "8.94", "7.3")
   expect section_of(tab, "Packages")
     == ["HDR: no size", "USB-C: 8.94 × 7.3 mm, the engineer's own", "0603: 1.6 × 0.8 mm, standard"]
   expect section_of(tab, "Columns") == [
@@ -220,7 +205,9 @@ test "a package is given once however it's spelled, as it's been edited, and onl
     R3,1206,?,9,0,top
     R4,,5,5,0,top
     """)
-  enter_sizes(tab, [("0603 along X", "2"), ("0805 along Y", "")])
+  show_sizes(tab)
+  enter(tab, "0603 along X", "2")
+  enter(tab, "0805 along Y", "")
   expect section_of(tab, "Packages")
     == ["0603: 2 × 0.8 mm, the engineer's own", "0805: no size", "SOT-23: 2.4 × 2.9 mm, standard"]
 }
@@ -274,7 +261,9 @@ test "each line that isn't blank has an outline, or else is in the report once" 
 
 test "with no customer, the engineer's copy of a standard size is reported as standard" {
   tab = open_with("R1,0603,0,0,0,top")
-  enter_sizes(tab, [("0603 along X", "2"), ("0603 along X", "1.6")])
+  show_sizes(tab)
+  enter(tab, "0603 along X", "2")
+  enter(tab, "0603 along X", "1.6")
   expect section_of(tab, "Packages") == ["0603: 1.6 × 0.8 mm, standard"]
   expect text_of(tab, "#packages td .badge") == "Yours" and tab.is_enabled("Reset 0603")
 }

@@ -1,7 +1,7 @@
 import test_tabs { BrowserTab, css }
 import ./page_helpers {
-  add_customer, choose, give_size, open_with, paste, saved_report, section_of, show_sizes,
-  size_shown, text_of,
+  add_customer, choose, give_size, open_sizes, paste, saved_by, saved_name, saved_report,
+  section_of, show_sizes, size_shown, text_of,
 }
 
 with test_tabs
@@ -17,21 +17,12 @@ const board = """
   J5,A,40,20,0,top
   """
 
-fn open_sizes() -> BrowserTab {
-  tab = open_with(board)
-  show_sizes(tab)
-  tab
-}
-
 fn import_sizes(tab: BrowserTab, contents: [u8]) {
   tab.add_file("sizes.csv", "text/csv", contents)
   tab.type(css("#packages input[type=file]"), "sizes.csv")
 }
 
-fn export_sizes(tab: BrowserTab) -> List<u8> {
-  tab.click("Export")
-  (tab.downloads().last() else panic("it was saved")).body
-}
+fn export_sizes(tab: BrowserTab) -> List<u8> { saved_by(tab, "Export").body }
 
 fn exported(lines: [Str]) -> List<u8> {
   concat(["\u{feff}{top}\r\n", lines.map(line => "{line}\r\n").join("")])
@@ -40,7 +31,7 @@ fn exported(lines: [Str]) -> List<u8> {
 test "an import replaces and adds lines, and its export comes back the same" {
   gbk: List<u8> = [0xb2, 0xe5, 0xd7, 0xf9]
   socket = each(concat(["插座"]), gbk)
-  tab = open_sizes()
+  tab = open_sizes(board)
   give_size(tab, "A", "1", "2")
   add_customer(tab, "Acme")
   give_size(tab, "USB-C", "9", "7")
@@ -56,7 +47,7 @@ test "an import replaces and adds lines, and its export comes back the same" {
   expect text_of(tab, ".part.cross") == "J3"
 
   file = export_sizes(tab)
-  expect tab.downloads()[0].name == "Acme package sizes.csv"
+  expect saved_name(tab) == "Acme package sizes.csv"
   expect file == exported([
     "HDR,5,2.5,,",
     "usb-c,8.94,7.3,,",
@@ -76,7 +67,7 @@ test "an import replaces and adds lines, and its export comes back the same" {
 }
 
 test "with no customer, an import goes in the engineer's table, where a standard name is new" {
-  tab = open_sizes()
+  tab = open_sizes(board)
   import_sizes(tab, "{top}\n0603,1.6,0.8,,".bytes)
   expect tab.is_visible("sizes.csv was imported into your own table: 1 line added, 0 replaced.")
   tab.reload()
@@ -85,7 +76,7 @@ test "with no customer, an import goes in the engineer's table, where a standard
 }
 
 test "a file with bad lines changes nothing, and each of them is listed" {
-  tab = open_sizes()
+  tab = open_sizes(board)
   if each(false, true) { add_customer(tab, "Acme") }
   before = saved_report(tab)
   import_sizes(
@@ -107,7 +98,7 @@ test "a placement file, or one that's over a placement file's limits, isn't impo
     ("{top}\nA,1,1,,{"\n".repeat(20_000)}", "It has over 20,000 lines."),
     ("{top}\nA,1,1,,{" ".repeat(2_000_000)}", "It's over 2 MB."),
   )
-  tab = open_sizes()
+  tab = open_sizes(board)
   add_customer(tab, "Acme")
   before = saved_report(tab)
   import_sizes(tab, contents.bytes)
@@ -116,7 +107,7 @@ test "a placement file, or one that's over a placement file's limits, isn't impo
 }
 
 test "an import that can't be stored says so, and none of it outlasts a reload" {
-  tab = open_sizes()
+  tab = open_sizes(board)
   has_customer = each(false, true)
   if has_customer { add_customer(tab, "Acme") }
   give_size(tab, "A", "1", "2")
@@ -131,7 +122,7 @@ test "an import that can't be stored says so, and none of it outlasts a reload" 
 
 test "a table that has outgrown one file is exported in full, with a warning" {
   set_time_limit(120s)
-  tab = open_sizes()
+  tab = open_sizes(board)
   add_customer(tab, "Acme")
   for letter in ["M", "N"] {
     import_sizes(tab, "{top}\n{letter.repeat(1_000_000)},1,1,,".bytes)
@@ -145,7 +136,7 @@ test "a table that has outgrown one file is exported in full, with a warning" {
 
 test "each of 5,000 packages in one chain of links has its outline" {
   set_time_limit(180s)
-  tab = open_sizes()
+  tab = open_sizes(board)
   links = List.filled_by(4999, i => "N{i + 1},,,N{i + 2},\n")
   import_sizes(tab, "{top}\n{links.join("")}N5000,2,1,,".bytes)
   expect tab.is_visible(

@@ -1,5 +1,5 @@
 import test_tabs { BrowserTab, css, wait }
-import ../page_helpers { open_with, outline_of, paste, text_of }
+import ../page_helpers { open_with, outline_of, paste, saved_report, text_of }
 
 with test_tabs
 
@@ -88,9 +88,7 @@ fn findings_of(tab: BrowserTab) -> List<Text> {
   details = tab.texts(css("#collisions small"))
   shown =
     tab.texts(css("#collisions p")) + List.filled_by(titles.size, i => "{titles[i]}: {details[i]}")
-  tab.click("Save report")
-  report = (tab.downloads().last() else panic("it was saved")).text()
-  expect report.contains("\nCollisions: {shown.join("\n  ")}\n\n")
+  expect saved_report(tab).contains("\nCollisions: {shown.join("\n  ")}\n\n")
   shown
 }
 

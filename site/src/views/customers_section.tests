@@ -1,7 +1,7 @@
 import test_tabs { BrowserTab, css, open_tab, role }
 import ../page_helpers {
-  add_customer, choose, drop, enter, give_size, make_same_as, open_with, outline_of, paste,
-  saved_report, section_of, show_sizes, size_shown, text_of,
+  add_customer, choose, confirm, drop, enter, give_size, make_same_as, open_sizes, open_with,
+  outline_of, paste, saved_report, section_of, show_sizes, size_shown, text_of,
 }
 
 with test_tabs
@@ -62,8 +62,7 @@ test "a customer's names give outlines, but only until a file is opened" {
 // Leaves Kyoto chosen, whose 0603 is metric.
 fn open_with_kyoto(was_saved_before: Bool) -> BrowserTab {
   tab = open_with(two_chips)
-  tab.click("Millimeters")
-  tab.click("Confirm millimeters")
+  confirm(tab, "Millimeters")
   show_sizes(tab)
   if was_saved_before {
     tab.store(
@@ -139,8 +138,7 @@ test "deleting a customer asks first, and takes their table with them" {
 }
 
 test "links can loop for one customer alone, and a reason says where they end" {
-  tab = open_with("Ref,Package,X,Y,Rot,Side\nU1,P1,0,0,0,top\nU2,P2,20,15,0,top")
-  show_sizes(tab)
+  tab = open_sizes("Ref,Package,X,Y,Rot,Side\nU1,P1,0,0,0,top\nU2,P2,20,15,0,top")
   give_size(tab, "P2", "4", "2")
   make_same_as(tab, "P1", "P2")
   add_customer(tab, "Acme")

@@ -1,5 +1,6 @@
-import test_tabs { BoundingBox, BrowserTab, css, open_tab, wait }
-import ../page_helpers { drop, open_with, outline_of, text_of }
+import test_tabs { BoundingBox, BrowserTab, css, wait }
+import ../page_helpers { confirm, open_dropped, open_with, outline_of, text_of }
+import ../rules/helpers { headings }
 
 with test_tabs
 
@@ -123,8 +124,7 @@ const close_pair = """
 
 fn zoom_in_on_pair(crosses: Str) -> BrowserTab {
   tab = open_with("{close_pair}\n{crosses}")
-  tab.click("Millimeters")
-  tab.click("Confirm millimeters")
+  confirm(tab, "Millimeters")
   tab.click("Show C1 and C2")
   wait(1s)
   tab
@@ -222,13 +222,7 @@ test "a large board's crosses follow a button at once, and small turns of the wh
 // Opens the cross TP1, on line 2, beside a grid of this many outlines.
 fn open_grid(outlines: Int) -> BrowserTab {
   grid = List.filled_by(outlines, i => "R{i},0603,{i % 50 * 3}mm,{i / 50 * 3}mm,0,top\n")
-  tab = open_tab("/")
-  drop(
-    tab,
-    "f.csv",
-    "Ref,Package,X,Y,Rot,Side\nTP1,TestPoint,-5mm,0mm,0,top\n{grid.join("")}".bytes,
-  )
-  tab
+  open_dropped("{headings}\nTP1,TestPoint,-5mm,0mm,0,top\n{grid.join("")}")
 }
 
 test "a cross waits for a pause in the zoom only on a board of over 500 parts, crosses included" {

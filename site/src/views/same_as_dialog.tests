@@ -1,20 +1,16 @@
 import test_tabs { BrowserTab, css, wait }
 import ../page_helpers {
-  enter, make_same_as, open_with, outline_of, section_of, show_sizes, size_shown, text_of,
+  enter, make_same_as, open_sizes, outline_of, section_of, size_shown, text_of,
 }
 
 with test_tabs
 
-fn open_sizes() -> BrowserTab {
-  tab = open_with("Ref,Package,X,Y,Rot,Side\nU1,P1,0,0,0,top\nU2,P2,20,15,0,top")
-  show_sizes(tab)
-  tab
-}
+const two_unknown = "Ref,Package,X,Y,Rot,Side\nU1,P1,0,0,0,top\nU2,P2,20,15,0,top"
 
 fn sizes_of(tab: BrowserTab) -> List<Text> { ["P1", "P2"].map(name => size_shown(tab, name)) }
 
 test "a change carries through links, and a length that's typed over one ends it" {
-  tab = open_sizes()
+  tab = open_sizes(two_unknown)
   make_same_as(tab, "P2", "1206", is_swapped: true)
   make_same_as(tab, "P1", "P2", is_swapped: true)
   expect sizes_of(tab) == ["3.2 by 1.6", "1.6 by 3.2"]
@@ -34,7 +30,7 @@ test "a change carries through links, and a length that's typed over one ends it
 }
 
 test "the report says what a package is the same as" {
-  tab = open_sizes()
+  tab = open_sizes(two_unknown)
   make_same_as(tab, "P2", "sot-23", is_swapped: true)
   make_same_as(tab, "P1", "P2")
   expect section_of(tab, "Packages") == [
@@ -44,14 +40,14 @@ test "the report says what a package is the same as" {
 }
 
 test "a link to a square can still be swapped" {
-  tab = open_sizes()
+  tab = open_sizes(two_unknown)
   make_same_as(tab, "P1", "LQFP-48")
   tab.click("Swap X and Y of P1")
   expect text_of(tab, ".same-as") == "Same as LQFP-48, swapped"
 }
 
 test "the search offers an exact match first, and only other packages that are in a table" {
-  tab = open_sizes()
+  tab = open_sizes(two_unknown)
   enter(tab, "P1 along X", "1")
   tab.click("Make P2 the same as another")
   expect tab.count(css(".offer")) == 50 and tab.is_visible("These are the first 50 of 135.")

@@ -1,5 +1,5 @@
 import test_tabs { css }
-import ../page_helpers { open_with, outline_of, paste, text_of }
+import ../page_helpers { open_with, outline_of, paste, text_of, unit_mentioned }
 
 with test_tabs
 
@@ -47,7 +47,7 @@ test "units that the file mentions are evidence, and not a confirmation" {
 
 test "so are units that it mentions in Chinese" {
   tab = open_with("# 单位：毫米\nRef,Package,X,Y,Rot,Side\nR1,0603,10,5,0,top\nR2,0603,50,25,0,top")
-  expect tab.texts(css("[data-unit=millimeter] .fact")).last() == "The file mentions millimeters"
+  expect unit_mentioned(tab) == "millimeters"
   expect text_of(tab, "#units-label") == "Millimeters, inferred"
 }
 
