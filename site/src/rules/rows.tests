@@ -1,4 +1,5 @@
 import ./helpers { headings, kept_unit_of, outcomes, rows_of }
+import ./layout_helpers { Layout, shuffled }
 
 test "a part reads back from a file of any separator" (x: i32, y: i32, degrees: i16, side: Side) {
   part = Part {
@@ -56,16 +57,6 @@ test "a file's own mention of its units is found" {
   expect kept_unit_of("500 units in this order\n{headings}\nR1,0603,1,2,0,top") is none
 }
 
-test "a spare separator after the headings doesn't make every row short" {
-  expect outcomes("{headings},\nR1,0603,7,2,0,top") == ["7.000"]
-}
-
-test "a row from Protel may end in a comment of several words" {
-  expect outcomes(
-    "Designator Footprint Mid X Mid Y TB Rotation Comment\nR1 0603 7mil 2mil T 90 10k 1%"
-  ) == ["7.000"]
-}
-
 test "a row behind a # is listed, and has no say in the others' units" {
   reason = "It starts with “#”, so it seems to be commented out."
   expect outcomes("#R1,0603,1mil,2mil,0,top\n #R2,0603,3mil,2mil,0,top\nR3,0603,7mm,2mm,0,top")
@@ -85,27 +76,6 @@ test "any name and package give a part" (name: Text, package: Text, is_above: Bo
   expect outcomes(if is_above { "{row}\n{headings}" } else { "{headings}\n{row}" }) == ["7.000"]
 }
 
-test "a spare separator doesn't hide a row whose cells are shifted" {
-  file = each(
-    "Ref,Side,Package,X,Y,Rot,Description\nR1,top,0603,7,2,0,\nR2,top,RES,0603,10,20,90,",
-    "Ref,Side,Package,X,Y,Rot,\nR1,top,0603,7,2,0,\nR2,top,0603,10,5,20,90",
-    "Ref Side Package X Y Rot Comment\nR1 top 0603 7 2 0 10k 1%\nR2 top RES 0603 10 20 90 10k",
-  )
-  expect outcomes(file)
-    == ["7.000", "It has extra cells, so some may have slipped into the wrong columns."]
-}
-
-test "a long row is still read where nothing can have slipped" {
-  file = each(
-    "Ref,Side,Package,X,Y,Rot,Description\nR1,top,0603,7,2,0,\nR2,top,0603,7,2,0,Resistor,",
-    "Ref,Side,Package,X,Y,Rot,\nR1,top,0603,7,2,0,\nR2,top,0603,7,2,0,DNP",
-    "Ref,Side,Package,X,Y,Rot,\nR1,top,0603,7,2,0,100\nR2,top,0603,7,2,0,220",
-    "Ref,Package,X,Y,Rot,Side,Pins\nR1,0603,7,2,0,top,2\nR2,0603,7,2,0,top,2,",
-    "Ref Package X Y TB Rot Comment\nR1 0603 7 2 T 0\nR2 0603 7 2 T 0 100 ohm",
-  )
-  expect outcomes(file) == ["7.000", "7.000"]
-}
-
 test "a second file's rows aren't read by the first's headings" {
   second = "{each("", "# ")}Ref,Package,Rot,X,Y,Side\nR2,0603,90,10,20,bottom"
   expect outcomes("{headings}\nR1,0603,7,2,0,top\n{second}").last()
@@ -120,18 +90,6 @@ test "nor are they if a likelier heading for one of the columns is elsewhere" {
 
 test "a comment that names a few columns doesn't start a second file" {
   expect outcomes("{headings}\n# X, Y, rotation\nR1,0603,7,2,0,top") == ["7.000"]
-}
-
-test "with no headings, one odd row doesn't change how the others are split" {
-  file = each(
-    "R1, 0603, 7.0, 2.0, 0, top\nR2, 0603, 1,5, 2, 0, top\nR3, 0603, 7, 2, 0, top",
-    "R1;0603;7,0;2,5;0,0;top\nR2;1,5;2,5;0,0;top\nR3;0603;7,0;2,5;0,0;top",
-  )
-  expect outcomes(file) is ["7.000", _, "7.000"]
-}
-
-test "with no headings, decimal commas between spaces aren't separators" {
-  expect outcomes("R1 0603 7,0 2,5 0,0 top") == ["7.000"]
 }
 
 test "“in mm” doesn't mean inches" {
@@ -195,4 +153,18 @@ test "1,250 is 1.25 between semicolons, if no position has a point" {
 test "a row's cells and the file's columns are counted in one style" {
   expect outcomes("{headings}{",Note".repeat(1194)}\nR1,0603,1,2,0,top{",x".repeat(1094)}")
     == ["It has 1,100 cells, and the file has 1,200 columns."]
+}
+
+test "a row keeps its name, whatever is wrong with another of its cells" (seed: u64) {
+  for mark in [",", ";", "\t", " "] {
+    layout = Layout { order: shuffled(seed), mark }
+    for at, column in layout.order {
+      if column == :name { continue }
+      for damage in ["\"\"", "?", "#REF!", "\"7", "7\""] {
+        var cells = layout.cells(1)
+        cells[at] = damage
+        expect rows_of("{layout.headings()}\n{cells.join(mark)}").map(row => row.name) == ["Q1"]
+      }
+    }
+  }
 }

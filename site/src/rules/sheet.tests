@@ -1,4 +1,6 @@
 import ./columns { Field }
+import ./helpers { outcomes, rows_of }
+import ./layout_helpers { Layout, is_part, is_part_or_listed, shuffled }
 
 // The columns of the name, package, X, Y, rotation and side, with -1 for one that wasn't found.
 fn positions(sheet: Sheet) -> List<Int> {
@@ -122,4 +124,57 @@ test "the # before indented headings isn't a column" {
 
 test "headings between tabs aren't split at spaces to find one more" {
   expect positions(Sheet.from_text("Ref\tPCB Footprint\tX\tY\tRot\tSide")) == [0, -1, 2, 3, 4, 5]
+}
+
+test "the headings are found below a title that has a few of their words" (seed: u64) {
+  title = shuffled(seed +% 1).first_items(4).map(column => Text(column.heading))
+  for mark in [",", ";", "\t", " "] {
+    layout = Layout { order: shuffled(seed), mark }
+    for title_mark in [", ", "; ", "\t", " "] {
+      rows = rows_of([title.join(title_mark), layout.headings(), layout.row(1)].join("\n"))
+      expect rows.last() is some(row) and is_part(row, 1)
+    }
+  }
+}
+
+test "headings may be written as a comment, however it starts" (seed: u64) {
+  for mark in [",", ";", "\t", " "] {
+    layout = Layout { order: shuffled(seed), mark }
+    for start in ["#", "# ", "## ", "  # "] {
+      expect rows_of("{start}{layout.headings()}\n{layout.row(1)}") is [row] and is_part(row, 1)
+    }
+  }
+}
+
+test "with no headings, one odd row doesn't change how the others are split" {
+  file = each(
+    "R1, 0603, 7.0, 2.0, 0, top\nR2, 0603, 1,5, 2, 0, top\nR3, 0603, 7, 2, 0, top",
+    "R1;0603;7,0;2,5;0,0;top\nR2;1,5;2,5;0,0;top\nR3;0603;7,0;2,5;0,0;top",
+  )
+  expect outcomes(file) is ["7.000", _, "7.000"]
+}
+
+test "with no headings, decimal commas between spaces aren't separators" {
+  expect outcomes("R1 0603 7,0 2,5 0,0 top") == ["7.000"]
+}
+
+type Oddity = extra_cell | missing_cell | spare_separator | title | date
+
+test "with no headings, the sound rows are read whatever odd line is among them" {
+  mark = each(",", ", ", ",\t", ";", "; ", "\t", " ")
+  fraction = each("", ".0", if mark.has(',') { ".00" } else { ",0" })
+  [first, second, third] = [1, 2, 3].map(
+    n => "Q{n}|0603|{10 + n}{fraction}|{20 + n}{fraction}|90{fraction}|bottom"
+  ) else panic("there are three")
+  odd = match each(Oddity.all) {
+    :extra_cell => second.replace("0603", "0603|7")
+    :missing_cell => second.replace("0603|", "")
+    :spare_separator => "{second}|"
+    :title => "These are on the other side"
+    :date => "Checked by us 08 01 2027"
+  }
+
+  rows = rows_of([first, odd, third].join("\n").replace("|", mark))
+  expect is_part(rows[0], 1) and is_part(rows[2], 3)
+  expect is_part_or_listed(rows[1], 2)
 }

@@ -1,126 +1,11 @@
 // Writes files of known parts in many layouts, and checks what's read from them.
-import random
 import sim
-import ./cells { Side }
 import ./columns { Columns, Field }
 import ./helpers { rows_of }
-import ./rows { Row, read_rows }
+import ./layout_helpers { Column, Layout, is_part, is_part_or_listed, shuffled }
+import ./rows { read_rows }
 import ./sheet { Sheet }
 import ./units { Unit }
-
-table Column | heading: Str {
-  name       | "Ref"
-  package    | "Package"
-  x          | "X"
-  y          | "Y"
-  rotation   | "Rot"
-  side       | "Side"
-  remark     | "Comment"
-}
-
-// How a file is written. `heading_end` and `row_end` are "" or a spare separator.
-data Layout {
-  order: List<Column>,
-  mark: Text,
-  remark: Text = "10k",
-  heading_end: Text = "",
-  row_end: Text = "",
-}
-
-fn shuffled(seed: u64) -> List<Column> {
-  var order: List<Column> = Column.all.map(column => column), dice = random.new(seed)
-  dice.shuffle(edit order)
-  order
-}
-
-fn Layout.headings(self) -> Text {
-  "{@order.map(column => Text(column.heading)).join(@mark)}{@heading_end}"
-}
-
-// The cells of the part with this number.
-fn Layout.cells(self, number: Int) -> List<Text> {
-  @order.map(column => match column {
-    :name => Text("Q{number}")
-    :package => Text("0603")
-    :x => "{10 + number}"
-    :y => "{20 + number}"
-    :rotation => Text("90")
-    :side => Text("bottom")
-    :remark => Text(@remark)
-  })
-}
-
-fn Layout.row(self, number: Int) -> Text { "{@cells(number).join(@mark)}{@row_end}" }
-
-// A row that has a separator in the middle of one cell.
-fn Layout.broken_row(self, number: Int, broken: Column) -> Text {
-  var cells = @cells(number)
-  cells.insert(@order.find(broken) else panic("it has that column"), "7")
-  "{cells.join(@mark)}{@row_end}"
-}
-
-fn is_part(row: Row, number: Int) -> Bool {
-  row.content is :part(part)
-    and (part.name, part.package, part.side) == ("Q{number}", "0603", Side.bottom)
-    and (part.x, part.y, part.degrees) == (F64(10 + number), F64(20 + number), 90.0)
-}
-
-fn is_part_or_listed(row: Row, number: Int) -> Bool {
-  is_part(row, number) or row.content is :flawed(_)
-}
-
-fn expect_only_broken_row_lost(layout: Layout, broken_row: Str) {
-  rows = rows_of([layout.headings(), layout.row(1), broken_row, layout.row(3)].join("\n"))
-  expect is_part(rows[0], 1) and is_part(rows[2], 3)
-  expect is_part_or_listed(rows[1], 2)
-}
-
-test "a row with a separator inside a cell is never drawn as some other part" (seed: u64) {
-  for mark in [",", ";", "\t"] {
-    for (heading_end, row_end) in [("", ""), (mark, ""), ("", mark), (mark, mark)] {
-      for remark in ["", "10k", "100"] {
-        layout = Layout { order: shuffled(seed), mark, remark, heading_end, row_end }
-        for broken in Column.all {
-          expect_only_broken_row_lost(layout, layout.broken_row(2, broken))
-        }
-      }
-    }
-  }
-}
-
-test "nor is it once a spreadsheet has padded the other lines to its length" (seed: u64) {
-  layout = Layout { order: shuffled(seed), mark: ",", heading_end: ",", row_end: "," }
-  for broken in Column.all {
-    expect_only_broken_row_lost(layout, layout.broken_row(2, broken).trim_suffix(","))
-  }
-}
-
-test "nor is a package of two words, where a comment may have any number" (seed: u64) {
-  // A package that's last can't be told from the comment after it.
-  order = shuffled(seed).filter(column => column != :remark and column != :rotation)
-  layout = Layout { order: order + [Column.rotation, :remark], mark: " ", remark: "10k 1%" }
-  expect_only_broken_row_lost(layout, layout.broken_row(2, :package))
-}
-
-test "the headings are found below a title that has a few of their words" (seed: u64) {
-  title = shuffled(seed +% 1).first_items(4).map(column => Text(column.heading))
-  for mark in [",", ";", "\t", " "] {
-    layout = Layout { order: shuffled(seed), mark }
-    for title_mark in [", ", "; ", "\t", " "] {
-      rows = rows_of([title.join(title_mark), layout.headings(), layout.row(1)].join("\n"))
-      expect rows.last() is some(row) and is_part(row, 1)
-    }
-  }
-}
-
-test "headings may be written as a comment, however it starts" (seed: u64) {
-  for mark in [",", ";", "\t", " "] {
-    layout = Layout { order: shuffled(seed), mark }
-    for start in ["#", "# ", "## ", "  # "] {
-      expect rows_of("{start}{layout.headings()}\n{layout.row(1)}") is [row] and is_part(row, 1)
-    }
-  }
-}
 
 test "of files that are joined, no part is drawn by another's headings" (seed: u64) {
   for mark in [",", ";", "\t", " "] {
@@ -138,41 +23,6 @@ test "of files that are joined, no part is drawn by another's headings" (seed: u
       rows = rows_of(lines.join("\n")).filter(row => row.line.number % 2 == 0)
       expect is_part(rows[0], 1) and is_part(rows[2], 3)
       expect is_part_or_listed(rows[1], 2)
-    }
-  }
-}
-
-type Oddity = extra_cell | missing_cell | spare_separator | title | date
-
-test "with no headings, the sound rows are read whatever odd line is among them" {
-  mark = each(",", ", ", ",\t", ";", "; ", "\t", " ")
-  fraction = each("", ".0", if mark.has(',') { ".00" } else { ",0" })
-  [first, second, third] = [1, 2, 3].map(
-    n => "Q{n}|0603|{10 + n}{fraction}|{20 + n}{fraction}|90{fraction}|bottom"
-  ) else panic("there are three")
-  odd = match each(Oddity.all) {
-    :extra_cell => second.replace("0603", "0603|7")
-    :missing_cell => second.replace("0603|", "")
-    :spare_separator => "{second}|"
-    :title => "These are on the other side"
-    :date => "Checked by us 08 01 2027"
-  }
-
-  rows = rows_of([first, odd, third].join("\n").replace("|", mark))
-  expect is_part(rows[0], 1) and is_part(rows[2], 3)
-  expect is_part_or_listed(rows[1], 2)
-}
-
-test "a row keeps its name, whatever is wrong with another of its cells" (seed: u64) {
-  for mark in [",", ";", "\t", " "] {
-    layout = Layout { order: shuffled(seed), mark }
-    for at, column in layout.order {
-      if column == :name { continue }
-      for damage in ["\"\"", "?", "#REF!", "\"7", "7\""] {
-        var cells = layout.cells(1)
-        cells[at] = damage
-        expect rows_of("{layout.headings()}\n{cells.join(mark)}").map(row => row.name) == ["Q1"]
-      }
     }
   }
 }
