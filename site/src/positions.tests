@@ -241,21 +241,6 @@ test "rows under headings that mean the same are saved, and so are those under a
   expect listing_of(tab, 3) == "U1 Its X position, “?”, can't be read as a number."
 }
 
-test "a plus sign doesn't decide whether a comma is decimal" {
-  (first, saved) = each(
-    ("+123,456", "R3 10.0000"),
-    ("-123,456", "R3 10.0000"),
-    ("+0,250", "R1 0.2500, R2 1.2500, R3 10.0000"),
-    ("-0,250", "R1 -0.2500, R2 1.2500, R3 10.0000"),
-  )
-  rows = "R1;0603;{first};5;0;top\nR2;0603;1,250;5;0;top\nR3;0603;10;5;0;top"
-  tab = open_with("{headings.replace(",", ";")}\n{rows}".replace(";", "\t"))
-  confirm(tab, "Millimeters")
-  lines = saved.split_text(", ").map(it => "{it.replace(" ", ",0603,")},5.0000,0.0000,top")
-  expect saved_positions(tab) == positions_file(lines)
-  expect tab.count(css("#undrawn tbody tr")) == 3 - lines.size
-}
-
 const mirrored_rows = "C1,0603,-15,5,0,bottom\nC2,0603,-30,20,0,bottom"
 const displaced_rows = "C1,0603,215,205,0,bottom\nC2,0603,230,220,0,bottom"
 

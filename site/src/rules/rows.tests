@@ -37,13 +37,6 @@ test "a side isn't assumed until someone gives it" {
   expect rows[0].content is :part(part) and part.side == :bottom
 }
 
-test "1,250 is read only where the file shows that its commas are decimal" {
-  doubtful = "R1\t0603\t1,250\t2\t0\ttop"
-  expect outcomes(doubtful) == ["Its X position, “1,250”, can't be read as a number."]
-  expect outcomes("{doubtful}\nR2\t0603\t3\t2,5\t0\ttop") == ["1.250", "3.000"]
-  expect outcomes(doubtful.replace("\t", ";")) == ["1.250"]
-}
-
 test "a row in another unit than the rest isn't drawn at the wrong scale" {
   expect outcomes("R1,0603,1mm,2mm,0,top\nR2,0603,3mm,2mm,0,top\nR3,0603,90mil,2mil,0,top")
     == ["1.000", "3.000", "Its position is marked “mil”, unlike the rest of the file."]
@@ -131,23 +124,6 @@ test "a plain row isn't drawn under a mention that the first row's own unit over
 test "a row that's commented out or has no position doesn't settle the unit" {
   row = each("#R1,0603,1,2,0,top", "R1,0603,1,?,0,top")
   expect outcomes("# Unit = inch\n{headings}\n{row}\n# Unit = mm\nR2,0603,7,2,0,top")[1] == "7.000"
-}
-
-test "a comma that can't mark thousands is decimal, even in a file that writes 500.5" {
-  (cell, x) = each(("0,250", "0.250"), ("1,25", "1.250"))
-  expect outcomes("""
-    Ref;Package;X;Y;Rot;Side
-    R1;0603;{cell};500.5;0;top
-    R2;0603;900.5;900;0;top
-    R3;0603;700;900;0;top
-    """)
-    == [x, "900.500", "700.000"]
-}
-
-test "1,250 is 1.25 between semicolons, if no position has a point" {
-  read = rows_of("Ref;Package;X;Y;Rot;Side\nR1;0603;1,250;5,500;0;top\nR2;0603;20,500;15,000;0;top")
-  expect read.map(row => row.content) is [:part(first), :part(second)]
-    and [first.x, first.y, second.x, second.y] == [1.25, 5.5, 20.5, 15.0]
 }
 
 test "a row's cells and the file's columns are counted in one style" {

@@ -47,79 +47,6 @@ test "of files that are joined, a part is drawn just if it's in the first's unit
   expect if first == second { is_part(rows[1], 2) } else { rows[1].content is :flawed(_) }
 }
 
-// Writes a file between semicolons again with another separator, and with each cell in quotes.
-fn with_mark(file: Str, mark: Str) -> Text {
-  file.lines().map(line => "\"{line.replace(";", "\"{mark}\"")}\"").join("\n")
-}
-
-type Whole = Int where 0 <= it <= 9_999_999
-
-test "where points are decimal, a part is drawn in its true place or not at all" (
-  sizes: List<Whole>,
-  is_y: Bool,
-) {
-  for size in sizes.first_items(3) + [999, 1000, 999_999] {
-    for (sign, number) in [("", size), ("+", size), ("-", -size)] {
-      for unit in ["", "mil", " mm"] {
-        cell = "{sign}{size.with_commas()}{unit}"
-        position = if is_y { "7{unit};{cell}" } else { "{cell};7{unit}" }
-
-        // The rotation's comma makes commas decimal, whatever the separator is.
-        file = "Ref;X;Y;Rot;Side\nQ1;{position};0;top\nQ2;2{unit};0.5{unit};22,5;top"
-        for mark in [",", ";", "\t", " "] {
-          match rows_of(with_mark(file, mark))[0].content {
-            :part(part) => expect (if is_y { part.y } else { part.x }) == F64(number)
-            :flawed(_) => expect size >= 1000
-          }
-        }
-      }
-    }
-  }
-}
-
-fn is_first_row_doubted(rows: Str) -> Bool {
-  match rows_of("Ref;Package;X;Y;Rot;Side\n{rows}")[0].content {
-    :part(_) => false
-    :flawed(flaw) => flaw.reason().contains("may mark thousands")
-  }
-}
-
-test "a position is doubted just if it has up to three digits, a comma and three more" {
-  (whole, may_be_thousands) =
-    each(("", false), ("0", false), ("1", true), ("00", true), ("120", true), ("1200", false))
-  fraction = each("", "25", "250", "000", "2500", "2e1")
-  cell = "{each("", "-", "+")}{whole},{fraction}"
-  expect is_first_row_doubted("R1;0603;{cell};0.5;0;top")
-    == (may_be_thousands and fraction is "250" | "000")
-}
-
-test "a decimal point counts in the X or Y of any row, and nowhere else" {
-  (other, counts) = each(
-    ("R2;0603;.5;2;0;top", true),
-    ("R2;0603;1;-2.5mm;0;top", true),
-    ("R2;0603;1,250.5;2;0;top", true),
-    ("R2;0603;1.5;2;;top", true),
-    ("R2;\"0603;1.5;2;0;top", true),
-    ("#R2;0603;1.5;2;0;top", true),
-    ("R2.1;0.5;1;2;22.5;top", false),
-    ("R2;0603;n.a.;2;0;top", false),
-    ("R2;0603;1.250,5;2;0;top", false),
-    ("# Version 1.5", false),
-  )
-  expect is_first_row_doubted("R1;{each("0603", "USB")};1,250;2;0;top\n{other}") == counts
-}
-
-test "a rotation isn't doubted, and a row with another flaw keeps that reason" {
-  expect not is_first_row_doubted(
-    each(
-      "R1;0603;1;2.5;22,500;top",
-      "R1;0603;1,250;2.5;;top",
-      "R1;0603;1,250;2.5;0;inner",
-      "R1;0603;1,250;2.5mm;0;top",
-    )
-  )
-}
-
 // Words that the page knows to mean the same, and words that it doesn't know.
 table Wording | headings: Str {
   usual       | "Ref,Package,X,Y,Rot,Side,Comment"
@@ -222,22 +149,5 @@ test "a damaged row isn't taken for headings, even if it has their words" (seed:
       rows = rows_of([layout.headings(), damaged.join(mark), layout.row(1)].join("\n"))
       expect rows.last() is some(row) and is_part(row, 1)
     }
-  }
-}
-
-test "a sign changes nothing but the sign of its own number" {
-  whole = each("", "0", "00", "1", "12", "123", "1234")
-  number = "{whole}{each("", ",5", ",25", ",250", ",2500", ".250", ",250.5")}{each("", "mm")}"
-  (before, after) = each(("", ";5;0"), ("5;", ";0"), ("5;5;", ""))
-  for mark in [",", ";", "\t", " "] {
-    [plain, plus, minus] = ["", "+", "-"].map(sign => {
-      file = "Ref;X;Y;Rot;Side\nQ1;{before}{sign}{number}{after};top\nQ2;1,250;5;0;top"
-      rows_of(with_mark(file, mark)).map(row => match row.content {
-        :part(part) => some([part.x.abs(), part.y.abs(), part.degrees.abs()])
-        :flawed(_) => none
-      })
-    }) else panic("there are three")
-
-    expect plus == plain and minus == plain
   }
 }

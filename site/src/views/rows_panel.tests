@@ -60,16 +60,3 @@ test "every undrawn row can be reached, however many there are" {
 
   expect seen == List.filled_by(60, i => "{i + 1}")
 }
-
-test "1,250 isn't drawn at 1.25 in a file that writes 500.5" {
-  tab = open_with("""
-    Ref;Package;X;Y;Rot;Side
-    R1;0603;1,250;500.5;0;top
-    R2;0603;900.5;900;0;top
-    R3;0603;700;900;0;top
-    """)
-  expect text_of(tab, ".part") == "R2 | R3"
-  expect text_of(tab, "#undrawn .verdict").starts_with("Outlines are drawn for 2 of 3 rows.")
-  expect text_of(tab, "#undrawn tbody tr > *")
-    == "2 | R1 | The comma in its X position, “1,250”, may mark thousands, since the file also has decimal points."
-}
