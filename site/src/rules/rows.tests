@@ -1,4 +1,4 @@
-import ./helpers { headings, kept_unit_of, outcomes, rows_of }
+import ./helpers { headings, outcomes, rows_of }
 import ./layout_helpers { Layout, shuffled }
 
 test "a part reads back from a file of any separator" (x: i32, y: i32, degrees: i16, side: Side) {
@@ -42,14 +42,6 @@ test "a row in another unit than the rest isn't drawn at the wrong scale" {
     == ["1.000", "3.000", "Its position is marked “mil”, unlike the rest of the file."]
 }
 
-test "a file's own mention of its units is found" {
-  expect kept_unit_of("## Unit = inches, Angle = deg.\n{headings}") == Unit.inch
-  expect kept_unit_of("Units used: mil\n{headings}") == Unit.mil
-  expect kept_unit_of("Ref,Center-X(mm),Center-Y(mm)") == Unit.millimeter
-  expect kept_unit_of("R1,0603,1mil,2mil,0,top") == Unit.mil
-  expect kept_unit_of("500 units in this order\n{headings}\nR1,0603,1,2,0,top") is none
-}
-
 test "a row behind a # is listed, and has no say in the others' units" {
   reason = "It starts with “#”, so it seems to be commented out."
   expect outcomes("#R1,0603,1mil,2mil,0,top\n #R2,0603,3mil,2mil,0,top\nR3,0603,7mm,2mm,0,top")
@@ -83,15 +75,6 @@ test "nor are they if a likelier heading for one of the columns is elsewhere" {
 
 test "a comment that names a few columns doesn't start a second file" {
   expect outcomes("{headings}\n# X, Y, rotation\nR1,0603,7,2,0,top") == ["7.000"]
-}
-
-test "“in mm” doesn't mean inches" {
-  expect kept_unit_of(each("Ref,X (in mm),Y (in mm)", "Units: in mm\n{headings}"))
-    == Unit.millimeter
-}
-
-test "a thousandth of an inch isn't an inch" {
-  expect kept_unit_of("Ref,X (0.001 inch),Y (0.001 inch)") != Unit.inch
 }
 
 test "a second file in inches isn't drawn in the first's millimeters" {

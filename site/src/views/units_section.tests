@@ -1,5 +1,5 @@
 import test_tabs { css }
-import ../page_helpers { open_with, outline_of, paste, text_of, unit_mentioned }
+import ../page_helpers { open_with, outline_of, paste, text_of }
 
 with test_tabs
 
@@ -43,12 +43,6 @@ test "units that the file mentions are evidence, and not a confirmation" {
   tab = open_with("# Unit = inches\n{three_parts}")
   expect tab.texts(css("[data-unit=inch] b")).last() == "inches"
   expect text_of(tab, "#units-label") == "Inches, inferred"
-}
-
-test "so are units that it mentions in Chinese" {
-  tab = open_with("# 单位：毫米\nRef,Package,X,Y,Rot,Side\nR1,0603,10,5,0,top\nR2,0603,50,25,0,top")
-  expect unit_mentioned(tab) == "millimeters"
-  expect text_of(tab, "#units-label") == "Millimeters, inferred"
 }
 
 test "the evidence counts the same overlaps as the drawing, whichever way the underside turns" {

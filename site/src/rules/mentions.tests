@@ -1,8 +1,28 @@
+// Which words in a file count as a mention of its unit.
 import sim
-import ./helpers { kept_unit_of, rows_of }
+import test_tabs
+import ../page_helpers { open_with, text_of, unit_mentioned }
+import ./helpers { headings, kept_unit_of, rows_of }
+
+test "a file's own mention of its units is found" {
+  expect kept_unit_of("## Unit = inches, Angle = deg.\n{headings}") == Unit.inch
+  expect kept_unit_of("Units used: mil\n{headings}") == Unit.mil
+  expect kept_unit_of("Ref,Center-X(mm),Center-Y(mm)") == Unit.millimeter
+  expect kept_unit_of("R1,0603,1mil,2mil,0,top") == Unit.mil
+  expect kept_unit_of("500 units in this order\n{headings}\nR1,0603,1,2,0,top") is none
+}
+
+test "“in mm” doesn't mean inches" {
+  expect kept_unit_of(each("Ref,X (in mm),Y (in mm)", "Units: in mm\n{headings}"))
+    == Unit.millimeter
+}
+
+test "a thousandth of an inch isn't an inch" {
+  expect kept_unit_of("Ref,X (0.001 inch),Y (0.001 inch)") != Unit.inch
+}
 
 // Puts a phrase in each place where a file may mention its units.
-fn hints_from(phrase: Str) -> List<Unit?> {
+fn units_from(phrase: Str) -> List<Unit?> {
   files: List<Text> = [
     "Ref,X ({phrase}),Y ({phrase})",
     "Ref,X [{phrase}],Y [{phrase}]",
@@ -31,17 +51,17 @@ fn each_word() -> (Unit, Text) {
 
 test "a unit is found wherever it's mentioned, with or without “in”" {
   (unit, word) = each_word()
-  expect hints_from("{each("", "in ", "In ")}{word}").all(hint => hint == unit)
+  expect units_from("{each("", "in ", "In ")}{word}").all(found => found == unit)
 }
 
 test "a fraction of a unit is never taken for that unit" {
   (_, word) = each_word()
   phrase = each("0.001 _", "1/1000 _", "_/100", "_ x 1000", "tenths of a _", "in 0.1 _", "_ x .001")
-  expect hints_from(phrase.replace("_", word)).all(hint => hint is none)
+  expect units_from(phrase.replace("_", word)).all(found => found is none)
 }
 
 test "“in” before any other word isn't a unit" {
-  expect hints_from(each("in stock", "in production", "in microns")).all(hint => hint is none)
+  expect units_from(each("in stock", "in production", "in microns")).all(found => found is none)
 }
 
 const wrappers: List<Text> = [
@@ -89,4 +109,10 @@ test "however it's punctuated, a mention is evidence, and keeps another unit's r
         == (mention, if first == second { [3, 6] } else { [3] })
     }
   }
+}
+
+test "a unit that's mentioned in Chinese is evidence on the page" with test_tabs {
+  tab = open_with("# 单位：毫米\nRef,Package,X,Y,Rot,Side\nR1,0603,10,5,0,top\nR2,0603,50,25,0,top")
+  expect unit_mentioned(tab) == "millimeters"
+  expect text_of(tab, "#units-label") == "Millimeters, inferred"
 }
