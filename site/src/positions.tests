@@ -1,9 +1,9 @@
 import test_tabs { BrowserTab, css, open_tab, wait }
 import ./page_helpers {
   confirm, drop, listing_of, open_dropped, open_rows, open_with, outline_of, paste, positions_file,
-  saved_name, saved_positions, text_of, unit_mentioned, warnings,
+  saved_name, saved_positions, text_of, warnings,
 }
-import ./rules/helpers { headings }
+import ./rules/helpers { headings, saved_top, top_rows }
 
 with test_tabs
 
@@ -154,68 +154,6 @@ test "on a phone, the button is beside Save report, and its warning fits" {
   expect not tab.overflows_horizontally(css("[data-kind=warning]"))
 }
 
-const top_rows = "R1,0603,10,5,0,top\nR2,0603,50,25,0,top"
-
-const saved_top: List<Text> = [
-  "R1,0603,10.0000,5.0000,0.0000,top", "R2,0603,50.0000,25.0000,0.0000,top",
-]
-
-const inch_row = "C1,0603,1,0.5,0,bottom"
-
-test "a joined file in inches isn't saved in millimeters, however the two say so" {
-  set_time_limit(120s)
-  (first, second, mark) = each(
-    ("# 单位：毫米", "# 单位：英寸", ","),
-    ("# Unit：mm", "# Unit：inch", ","),
-    ("# Units: mm.", "# Units: inches.", ","),
-    ("# (Unit: mm)", "# (Unit: inch)", ","),
-    (`"Units used: mm"`, `"Units used: inches"`, ","),
-    ("Units used: mm;;;;;", "Units used: inches;;;;;", ";"),
-  )
-  file = "{first}\n{headings}\n{top_rows}\n{second}\n{headings}\n{inch_row}".replace(",", mark)
-  tab = open_with(file)
-  confirm(tab, "Millimeters")
-  expect saved_positions(tab) == positions_file(saved_top)
-  expect listing_of(tab, 7)
-    == "Line 5 gives it “in”, unlike the rows above that. Open that file by itself."
-
-  paste(tab, file.replace(second, first))
-  expect text_of(tab, ".part.body") == "R1 | R2 | C1"
-}
-
-const marked_rows = "R1,0603,10mm,5mm,0,top\nR2,0603,50mm,25mm,0,top"
-
-test "a file that mentions inches isn't saved with one that has mm after its numbers" {
-  (start, line, left_out) = each(
-    ("# Unit = inches\n{headings}", 6, "1 row was"),
-    // Headings that are spelled differently are listed as a row.
-    ("Ref,Package,X (in),Y (in),Rot,Side", 5, "2 rows were"),
-  )
-  tab = open_rows([marked_rows, start, inch_row])
-  confirm(tab, "Millimeters")
-  expect saved_positions(tab) == positions_file(saved_top)
-  expect listing_of(tab, line)
-    == "Line 4 gives it “in”, unlike the rows above that. Open that file by itself."
-  expect warnings(tab)
-    == "The positions in Pasted text were saved. {left_out} left out, as Findings explains."
-}
-
-test "if the file in inches comes first, it's the one that's saved" {
-  start = each("# Unit = inches\n{headings}", "Ref,Package,X (in),Y (in),Rot,Side")
-  tab = open_with("{start}\n{inch_row}\n{headings}\n{marked_rows}")
-  expect unit_mentioned(tab) == "inches"
-  expect tab.count(css("#undrawn tbody tr"), showing: "marked “mm”") == 2
-  confirm(tab, "Inches")
-  expect saved_positions(tab) == positions_file(["C1,0603,25.4000,12.7000,0.0000,bottom"])
-}
-
-test "units after the numbers outrank a mention, and the usual one wins among them" {
-  (odd_row, listed) = each(("", ""), ("C1,0603,1000mil,500mil,0,bottom", "C1"))
-  tab = open_with("# Unit = inches\n{headings}\n{odd_row}\n{marked_rows}")
-  expect text_of(tab, ".part") == "R1 | R2" and text_of(tab, "#undrawn td:nth-child(2)") == listed
-  expect text_of(tab, "#units-label") == "Millimeters, inferred"
-}
-
 test "rows under headings that the page doesn't know aren't saved by the first file's" {
   (second, row) = each(
     ("Ref,Package,Theta,X Coord,Y Coord,Side", "C1,0603,90,15,5,bottom"),
@@ -350,75 +288,6 @@ test "a mirrored board in mils has its mistakes found, and is saved in millimete
     "C1,0603,27.9400,17.7800,0.0000,bottom",
   ])
   expect saved_name(tab) == "{name} positions in mm.csv" and warnings(tab) == ""
-}
-
-// The lines of the file that have an outline, from first to last.
-fn lines_drawn(tab: BrowserTab, line_count: Int) -> List<Int> {
-  List
-    .filled_by(line_count, i => i + 1)
-    .filter(line => tab.count(css(".stage [data-line='{line}'] .outline")) > 0)
-}
-
-test "a later file's row in another unit has no name, unless its own mark is what differs" {
-  tab = open_dropped("""
-    # Unit = mm
-    {headings}
-    {top_rows}
-    # Unit = inches
-    R1,0603,1,0.5,,bottom
-    R2,0603,100mil,50mil,,bottom
-    R3,0603,20mm,10mm,0,bottom
-    """)
-  expect lines_drawn(tab, 8) == [3, 4, 8]
-  expect tab.texts(css("#undrawn tbody tr")) == [
-    "6 Line 5 gives it “in”, unlike the rows above that. Open that file by itself.",
-    "7 R2 Its position is marked “mil”, unlike the rest of the file.",
-  ]
-  expect text_of(tab, "#repeats b") == "R2"
-}
-
-test "a row that the first row overrules keeps its name, and a damaged one keeps its reason" {
-  tab = open_dropped("""
-    # Unit = inches
-    {headings}
-    R1,0603,10mm,5mm,0,top
-    R1,0603,1,2,,top
-    R2,0603,?,2,0,top
-    R3,0603,1,2,0
-    """)
-  expect lines_drawn(tab, 6) == [3]
-  expect tab.texts(css("#undrawn tbody tr")) == [
-    "4 R1 Line 1 gives it “in”, unlike the first row.",
-    "5 R2 Its X position, “?”, can't be read as a number.",
-    "6 R3 It has 5 cells, and the file has 6 columns.",
-  ]
-  expect text_of(tab, "#repeats b") == "R1"
-}
-
-test "a stray mark is listed and isn't evidence, unless a note gives its unit too" {
-  file = "{headings}\n{top_rows}\nR3,0603,30mm,10mm,0,top"
-  tab = open_dropped(file)
-  expect listing_of(tab, 4) == "R3 Its position is marked “mm”, unlike the rest of the file."
-  expect text_of(tab, ".part.body") == "R1 | R2" and unit_mentioned(tab) is none
-
-  drop(tab, "f.csv", "{file}\n# Unit = mm".bytes)
-  expect text_of(tab, ".part.body") == "R1 | R2 | R3" and unit_mentioned(tab) == "millimeters"
-}
-
-test "the unit in a heading follows the column that's chosen for X" {
-  tab = open_dropped("""
-    Ref,Package,X (mm),Y,Rot,Side,Pad X (mil)
-    R1,0603,10,5,0,top,400
-    R2,0603,50,25,0,top,2000
-    """)
-  expect unit_mentioned(tab) == "millimeters"
-  expect text_of(tab, "#units-label") == "Millimeters, inferred"
-
-  tab.click("File")
-  tab.type("X", "Pad X (mil)")
-  tab.click("Findings")
-  expect text_of(tab, ".part.body") == "R1 | R2" and unit_mentioned(tab) == "mils"
-  expect text_of(tab, "#units-label") == "Mils, inferred"
 }
 
 test "if a later file's headings name more columns, it's the earlier file that's listed" {

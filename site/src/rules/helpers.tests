@@ -33,3 +33,11 @@ pub fn kept_unit_of(text: Str) -> Unit? {
 pub fn board_of(text: Str) -> Board {
   lay_out(rows_of(text), standard_sizes, Reading { unit: :millimeter })
 }
+
+// Two sound rows, in no stated unit.
+pub const top_rows = "R1,0603,10,5,0,top\nR2,0603,50,25,0,top"
+
+// The same rows, as they're saved in millimeters.
+pub const saved_top: List<Text> = [
+  "R1,0603,10.0000,5.0000,0.0000,top", "R2,0603,50.0000,25.0000,0.0000,top",
+]

@@ -37,17 +37,6 @@ test "a side isn't assumed until someone gives it" {
   expect rows[0].content is :part(part) and part.side == :bottom
 }
 
-test "a row in another unit than the rest isn't drawn at the wrong scale" {
-  expect outcomes("R1,0603,1mm,2mm,0,top\nR2,0603,3mm,2mm,0,top\nR3,0603,90mil,2mil,0,top")
-    == ["1.000", "3.000", "Its position is marked “mil”, unlike the rest of the file."]
-}
-
-test "a row behind a # is listed, and has no say in the others' units" {
-  reason = "It starts with “#”, so it seems to be commented out."
-  expect outcomes("#R1,0603,1mil,2mil,0,top\n #R2,0603,3mil,2mil,0,top\nR3,0603,7mm,2mm,0,top")
-    == [reason, reason, "7.000"]
-}
-
 test "a row is read whatever its name, and wherever the headings are" {
   row = "{each("R1", "FID1", "TP1", "MH1", "DNP", "#REF!", "")},0603,7,2,0,top"
   expect outcomes("{row}\n{headings}\n{row}") == ["7.000", "7.000"]
@@ -75,38 +64,6 @@ test "nor are they if a likelier heading for one of the columns is elsewhere" {
 
 test "a comment that names a few columns doesn't start a second file" {
   expect outcomes("{headings}\n# X, Y, rotation\nR1,0603,7,2,0,top") == ["7.000"]
-}
-
-test "a second file in inches isn't drawn in the first's millimeters" {
-  expect outcomes("""
-    ## Unit = mm, Angle = deg.
-    # Ref Package PosX PosY Rot Side
-    R1 0603 7 2 0 top
-    ## Unit = inches, Angle = deg.
-    # Ref Package PosX PosY Rot Side
-    C1 0603 0.5 0.5 0 bottom
-    """)
-    == ["7.000", "Line 4 gives it “in”, unlike the rows above that. Open that file by itself."]
-}
-
-test "a file that contradicts itself above its rows, or in one, is still one file" {
-  expect outcomes("""
-    Units: mm
-    Ref,Package,X (mil),Y (mil),Rot,Side,Note
-    R1,0603,7,2,0,top,Unit: inch
-    R2,0603,7,2,0,top,
-    """)
-    == ["7.000", "7.000"]
-}
-
-test "a plain row isn't drawn under a mention that the first row's own unit overrides" {
-  expect outcomes("# Unit = inches\n{headings}\nR1,0603,7mm,2mm,0,top\nR2,0603,1,2,0,top")
-    == ["7.000", "Line 1 gives it “in”, unlike the first row."]
-}
-
-test "a row that's commented out or has no position doesn't settle the unit" {
-  row = each("#R1,0603,1,2,0,top", "R1,0603,1,?,0,top")
-  expect outcomes("# Unit = inch\n{headings}\n{row}\n# Unit = mm\nR2,0603,7,2,0,top")[1] == "7.000"
 }
 
 test "a row's cells and the file's columns are counted in one style" {

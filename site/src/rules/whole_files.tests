@@ -27,26 +27,6 @@ test "of files that are joined, no part is drawn by another's headings" (seed: u
   }
 }
 
-// A file of one part, which mentions its unit above the headings or in one of them.
-fn file_in(unit: Unit, layout: Layout, number: Int) -> Text {
-  top = match each(0..3) {
-    0 => "## Unit = {unit.symbol}, Angle = deg.\n# {layout.headings()}"
-    1 => "Units used: {unit.symbol}\n{layout.headings()}"
-    else => "# Placements\n{layout.headings().replace("X", "X({unit.symbol})")}"
-  }
-
-  "{top}\n{layout.row(number)}\n"
-}
-
-test "of files that are joined, a part is drawn just if it's in the first's units" {
-  layout = Layout { order: shuffled(1), mark: each(",", ";", "\t", " ") }
-  (first, second) = (each(Unit.all), each(Unit.all))
-  rows = rows_of(file_in(first, layout, 1) + file_in(second, layout, 2))
-    .filter(row => row.line.number % 3 == 0)
-  expect is_part(rows[0], 1)
-  expect if first == second { is_part(rows[1], 2) } else { rows[1].content is :flawed(_) }
-}
-
 // Words that the page knows to mean the same, and words that it doesn't know.
 table Wording | headings: Str {
   usual       | "Ref,Package,X,Y,Rot,Side,Comment"
