@@ -3,7 +3,7 @@ import ./page_helpers {
   confirm, drop, listing_of, open_dropped, open_rows, open_with, outline_of, paste, positions_file,
   saved_name, saved_positions, text_of, warnings,
 }
-import ./rules/helpers { headings, saved_top, top_rows }
+import ./rules/helpers { headings, top_rows }
 
 with test_tabs
 
@@ -154,31 +154,6 @@ test "on a phone, the button is beside Save report, and its warning fits" {
   expect not tab.overflows_horizontally(css("[data-kind=warning]"))
 }
 
-test "rows under headings that the page doesn't know aren't saved by the first file's" {
-  (second, row) = each(
-    ("Ref,Package,Theta,X Coord,Y Coord,Side", "C1,0603,90,15,5,bottom"),
-    ("Ref,Package,X Coord,Y Coord,Theta,Side", "C1,0603,15,5,90,bottom"),
-  )
-  tab = open_rows([top_rows, second, row])
-  confirm(tab, "Millimeters")
-  expect saved_positions(tab) == positions_file(saved_top)
-  expect listing_of(tab, 5)
-    == "It's under the headings on line 4, which don't match those that the columns are read by. "
-      + "Open that file by itself."
-}
-
-test "rows under headings that mean the same are saved, and so are those under a damaged row" {
-  tab = open_rows([
-    top_rows.replace("\n", "\nU1,SOT-23,?,?,?,?\n"),
-    "Designator,Footprint,Mid X,Mid Y,Rotation,Layer",
-    "C1,0603,15,5,90,bottom",
-  ])
-  confirm(tab, "Millimeters")
-  expect saved_positions(tab)
-    == positions_file(saved_top + [Text("C1,0603,15.0000,5.0000,90.0000,bottom")])
-  expect listing_of(tab, 3) == "U1 Its X position, “?”, can't be read as a number."
-}
-
 const mirrored_rows = "C1,0603,-15,5,0,bottom\nC2,0603,-30,20,0,bottom"
 const displaced_rows = "C1,0603,215,205,0,bottom\nC2,0603,230,220,0,bottom"
 
@@ -288,18 +263,6 @@ test "a mirrored board in mils has its mistakes found, and is saved in millimete
     "C1,0603,27.9400,17.7800,0.0000,bottom",
   ])
   expect saved_name(tab) == "{name} positions in mm.csv" and warnings(tab) == ""
-}
-
-test "if a later file's headings name more columns, it's the earlier file that's listed" {
-  tab = open_dropped("Ref,Package,X,Y,Theta,Side\n{top_rows}\n{headings}\nC1,0603,15,5,90,bottom")
-  expect text_of(tab, ".part") == "C1"
-  expect text_of(tab, "#undrawn .verdict").starts_with("Outlines are drawn for 1 of 4 rows.")
-  expect listing_of(tab, 1) == "Ref Its X position, “X”, can't be read as a number."
-  for line in [2, 3] {
-    expect listing_of(tab, line)
-      == "It's under the headings on line 1, which don't match those that the columns are read by. "
-        + "Open that file by itself."
-  }
 }
 
 test "several cautions make one warning, and each doubt is in the file's name" {

@@ -50,22 +50,6 @@ test "any name and package give a part" (name: Text, package: Text, is_above: Bo
   expect outcomes(if is_above { "{row}\n{headings}" } else { "{headings}\n{row}" }) == ["7.000"]
 }
 
-test "a second file's rows aren't read by the first's headings" {
-  second = "{each("", "# ")}Ref,Package,Rot,X,Y,Side\nR2,0603,90,10,20,bottom"
-  expect outcomes("{headings}\nR1,0603,7,2,0,top\n{second}").last()
-    == "It's under the headings on line 3, which are in another order. Open that file by itself."
-}
-
-test "nor are they if a likelier heading for one of the columns is elsewhere" {
-  first = "Name,Package,X,Y,Rot,Side,Note"
-  expect outcomes("{first}\n{first.replace("Note", "Designator")}\n10k,0603,7,2,0,top,R1").last()
-    == "It's under the headings on line 2, which are in another order. Open that file by itself."
-}
-
-test "a comment that names a few columns doesn't start a second file" {
-  expect outcomes("{headings}\n# X, Y, rotation\nR1,0603,7,2,0,top") == ["7.000"]
-}
-
 test "a row's cells and the file's columns are counted in one style" {
   expect outcomes("{headings}{",Note".repeat(1194)}\nR1,0603,1,2,0,top{",x".repeat(1094)}")
     == ["It has 1,100 cells, and the file has 1,200 columns."]

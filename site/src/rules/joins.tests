@@ -1,11 +1,28 @@
-// Writes files of known parts in many layouts, and checks what's read from them.
+// Whether a joined file's headings match those that the columns are read by.
 import sim
-import ./columns { Columns, Field }
-import ./helpers { rows_of }
+import test_tabs
+import ../page_helpers {
+  confirm, listing_of, open_dropped, open_rows, positions_file, saved_positions, text_of,
+}
+import ./helpers { headings, outcomes, rows_of, saved_top, top_rows }
 import ./layout_helpers { Column, Layout, is_part, is_part_or_listed, shuffled }
 import ./rows { read_rows }
-import ./sheet { Sheet }
-import ./units { Unit }
+
+test "a second file's rows aren't read by the first's headings" {
+  second = "{each("", "# ")}Ref,Package,Rot,X,Y,Side\nR2,0603,90,10,20,bottom"
+  expect outcomes("{headings}\nR1,0603,7,2,0,top\n{second}").last()
+    == "It's under the headings on line 3, which are in another order. Open that file by itself."
+}
+
+test "a second file's rows are listed if a likelier heading for a column is elsewhere" {
+  first = "Name,Package,X,Y,Rot,Side,Note"
+  expect outcomes("{first}\n{first.replace("Note", "Designator")}\n10k,0603,7,2,0,top,R1").last()
+    == "It's under the headings on line 2, which are in another order. Open that file by itself."
+}
+
+test "a comment that names a few columns doesn't start a second file" {
+  expect outcomes("{headings}\n# X, Y, rotation\nR1,0603,7,2,0,top") == ["7.000"]
+}
 
 test "of files that are joined, no part is drawn by another's headings" (seed: u64) {
   for mark in [",", ";", "\t", " "] {
@@ -87,7 +104,7 @@ test "a joined file is drawn just if each column that's read is known to be the 
   }
 }
 
-test "so it is where the columns were chosen by hand, under headings that aren't known" (
+test "with columns chosen by hand, a joined file is drawn just if its strange headings match" (
   seed: u64,
   one: Column,
   other: Column,
@@ -95,8 +112,8 @@ test "so it is where the columns were chosen by hand, under headings that aren't
   first = Layout { order: shuffled(seed), mark: "," }
   second = first.with_swap(one, other)
   wordings = any_wordings()
-  headings = second.worded(wordings)
-  lines = [first.worded(wordings), first.row(1), headings.upper_ascii(), second.row(2)]
+  reworded = second.worded(wordings)
+  lines = [first.worded(wordings), first.row(1), reworded.upper_ascii(), second.row(2)]
   positions = Map.of(Field.all, field => {
     (field, first.order.find(Column.all[Int(field)]) else panic("it has that column"))
   })
@@ -129,5 +146,47 @@ test "a damaged row isn't taken for headings, even if it has their words" (seed:
       rows = rows_of([layout.headings(), damaged.join(mark), layout.row(1)].join("\n"))
       expect rows.last() is some(row) and is_part(row, 1)
     }
+  }
+}
+
+// On the page.
+
+test "rows under headings that the page doesn't know aren't saved by the first file's"
+    with test_tabs {
+  (second, row) = each(
+    ("Ref,Package,Theta,X Coord,Y Coord,Side", "C1,0603,90,15,5,bottom"),
+    ("Ref,Package,X Coord,Y Coord,Theta,Side", "C1,0603,15,5,90,bottom"),
+  )
+  tab = open_rows([top_rows, second, row])
+  confirm(tab, "Millimeters")
+  expect saved_positions(tab) == positions_file(saved_top)
+  expect listing_of(tab, 5)
+    == "It's under the headings on line 4, which don't match those that the columns are read by. "
+      + "Open that file by itself."
+}
+
+test "rows under headings that mean the same are saved, and so are those under a damaged row"
+    with test_tabs {
+  tab = open_rows([
+    top_rows.replace("\n", "\nU1,SOT-23,?,?,?,?\n"),
+    "Designator,Footprint,Mid X,Mid Y,Rotation,Layer",
+    "C1,0603,15,5,90,bottom",
+  ])
+  confirm(tab, "Millimeters")
+  expect saved_positions(tab)
+    == positions_file(saved_top + [Text("C1,0603,15.0000,5.0000,90.0000,bottom")])
+  expect listing_of(tab, 3) == "U1 Its X position, “?”, can't be read as a number."
+}
+
+test "if a later file's headings name more columns, it's the earlier file that's listed"
+    with test_tabs {
+  tab = open_dropped("Ref,Package,X,Y,Theta,Side\n{top_rows}\n{headings}\nC1,0603,15,5,90,bottom")
+  expect text_of(tab, ".part") == "C1"
+  expect text_of(tab, "#undrawn .verdict").starts_with("Outlines are drawn for 1 of 4 rows.")
+  expect listing_of(tab, 1) == "Ref Its X position, “X”, can't be read as a number."
+  for line in [2, 3] {
+    expect listing_of(tab, line)
+      == "It's under the headings on line 1, which don't match those that the columns are read by. "
+        + "Open that file by itself."
   }
 }
