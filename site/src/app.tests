@@ -1,6 +1,7 @@
 import test_tabs { css, open_tab }
 import ./page_helpers {
-  add_customer, make_same_as, open_with, panels, show_panel, show_sizes, text_of,
+  add_customer, listing_of, make_same_as, open_dropped, open_with, panels, positions_file,
+  saved_name, saved_positions, show_panel, show_sizes, text_of, warnings,
 }
 
 with test_tabs
@@ -23,6 +24,40 @@ test "each sample's summary has the mistakes that were put in it" {
   tab.click(css("[role=menuitem]", text: "Sample: {sample}"))
   expect text_of(tab, "#units-label") == "{units}, inferred"
     and text_of(tab, "#summary b") == summary
+}
+
+// This is the example in README.md.
+const example = """
+  Ref,Package,X,Y,Rot,Side
+  R1,0603,400,200,0,top
+  R2,0603,440,200,0,top
+  U1,SOT-23,1200,800,90,top
+  J1,USB-C,800,100,0,top
+  C1,0603,-400,200,0,bottom
+  C1,0603,-1100,700,0,bottom
+  """
+
+test "a mirrored board in mils has its mistakes found, and is saved in millimeters" {
+  name = each("f.csv", "Pasted text")
+  tab = if name == "f.csv" { open_dropped(example) } else { open_with(example) }
+  expect text_of(tab, "#units-label") == "Mils, inferred"
+  expect text_of(tab, "#mirroring .badge") == "Looks mirrored"
+  expect text_of(tab, "#collisions b, #collisions small") == "R1 and R2 | Top side, 0.584 mm deep"
+  expect text_of(tab, "#repeats b, #repeats small") == "C1 | Lines 6 (bottom), 7 (bottom)"
+  expect text_of(tab, ".part.cross") == "J1"
+  expect listing_of(tab, 5) == "J1 “USB-C” has no size in the table, so a cross marks its position."
+
+  tab.click("X negated")
+  tab.click("Confirm mils")
+  expect saved_positions(tab) == positions_file([
+    "R1,0603,10.1600,5.0800,0.0000,top",
+    "R2,0603,11.1760,5.0800,0.0000,top",
+    "U1,SOT-23,30.4800,20.3200,90.0000,top",
+    "J1,USB-C,20.3200,2.5400,0.0000,top",
+    "C1,0603,10.1600,5.0800,0.0000,bottom",
+    "C1,0603,27.9400,17.7800,0.0000,bottom",
+  ])
+  expect saved_name(tab) == "{name} positions in mm.csv" and warnings(tab) == ""
 }
 
 test "no panel is wider than a phone" {

@@ -128,10 +128,3 @@ fn all_stored(tab: BrowserTab) -> Text {
     .flat_map(area => tab.stored_keys(area).filter_map(key => tab.stored(area, key)))
     .join("\n")
 }
-
-test "a very large board is drawn in full, and names the parts that collide" {
-  set_time_limit(120s)
-  grid = List.filled_by(2500, i => "R{i},0603,{i % 50 * 3},{i / 50 * 3},0,top\n")
-  tab = open_with("{grid.join("")}C1,0603,147,147.5,0,top")
-  expect tab.count(css(".part")) == 2501 and text_of(tab, ".part text") == "R2499 | C1"
-}

@@ -1,7 +1,7 @@
 import test_tabs { BrowserTab, css, open_tab, wait }
 import ./page_helpers {
-  confirm, drop, listing_of, open_dropped, open_rows, open_with, outline_of, paste, positions_file,
-  saved_name, saved_positions, text_of, warnings,
+  confirm, drop, open_dropped, open_rows, open_with, outline_of, paste, positions_file, saved_name,
+  saved_positions, text_of, warnings,
 }
 import ./rules/helpers { headings, top_rows }
 
@@ -171,7 +171,7 @@ test "an underside that's in doubt is saved unchanged, and the page and the name
       + "The underside {doubt}, and is unchanged, since no flip is chosen."
 }
 
-test "once it's negated, there's no warning" {
+test "a mirrored underside is saved with no warning once its X is negated" {
   tab = open_rows([top_rows, mirrored_rows])
   confirm(tab, "Millimeters")
   tab.click("X negated")
@@ -230,39 +230,6 @@ test "whatever the verdict and the flip, the page and the name doubt the undersi
     // This lets the warning go.
     wait(20s)
   }
-}
-
-const example = """
-  Ref,Package,X,Y,Rot,Side
-  R1,0603,400,200,0,top
-  R2,0603,440,200,0,top
-  U1,SOT-23,1200,800,90,top
-  J1,USB-C,800,100,0,top
-  C1,0603,-400,200,0,bottom
-  C1,0603,-1100,700,0,bottom
-  """
-
-test "a mirrored board in mils has its mistakes found, and is saved in millimeters" {
-  name = each("f.csv", "Pasted text")
-  tab = if name == "f.csv" { open_dropped(example) } else { open_with(example) }
-  expect text_of(tab, "#units-label") == "Mils, inferred"
-  expect text_of(tab, "#mirroring .badge") == "Looks mirrored"
-  expect text_of(tab, "#collisions b, #collisions small") == "R1 and R2 | Top side, 0.584 mm deep"
-  expect text_of(tab, "#repeats b, #repeats small") == "C1 | Lines 6 (bottom), 7 (bottom)"
-  expect text_of(tab, ".part.cross") == "J1"
-  expect listing_of(tab, 5) == "J1 “USB-C” has no size in the table, so a cross marks its position."
-
-  tab.click("X negated")
-  tab.click("Confirm mils")
-  expect saved_positions(tab) == positions_file([
-    "R1,0603,10.1600,5.0800,0.0000,top",
-    "R2,0603,11.1760,5.0800,0.0000,top",
-    "U1,SOT-23,30.4800,20.3200,90.0000,top",
-    "J1,USB-C,20.3200,2.5400,0.0000,top",
-    "C1,0603,10.1600,5.0800,0.0000,bottom",
-    "C1,0603,27.9400,17.7800,0.0000,bottom",
-  ])
-  expect saved_name(tab) == "{name} positions in mm.csv" and warnings(tab) == ""
 }
 
 test "several cautions make one warning, and each doubt is in the file's name" {

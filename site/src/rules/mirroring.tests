@@ -63,7 +63,7 @@ test "a flip has to bring nine tenths of the parts inside, and a quarter more th
   expect not beats((89, 50), (0, 0))
 }
 
-test "a flip also wins if it puts twice as many capacitors under chips, and three more" {
+test "a flip wins if it puts twice as many capacitors under chips, and three more" {
   expect beats((100, 3), (100, 0)) and not beats((100, 2), (100, 0))
   expect beats((100, 10), (100, 5)) and not beats((100, 9), (100, 5))
 }

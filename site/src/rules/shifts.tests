@@ -22,7 +22,7 @@ test "a spare separator doesn't hide a row whose cells are shifted" {
     == ["7.000", "It has extra cells, so some may have slipped into the wrong columns."]
 }
 
-test "a long row is still read where nothing can have slipped" {
+test "a row with extra cells is read where nothing can have slipped" {
   file = each(
     "Ref,Side,Package,X,Y,Rot,Description\nR1,top,0603,7,2,0,\nR2,top,0603,7,2,0,Resistor,",
     "Ref,Side,Package,X,Y,Rot,\nR1,top,0603,7,2,0,\nR2,top,0603,7,2,0,DNP",

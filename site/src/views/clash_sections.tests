@@ -92,7 +92,7 @@ fn findings_of(tab: BrowserTab) -> List<Text> {
   shown
 }
 
-test "it says how many parts would start or stop colliding if the rotations were switched" {
+test "the page says how many parts would start or stop colliding with the other rotations" {
   tab = open_with(slanted)
   expect findings_of(tab) == [
     "No outlines collide.",
@@ -108,7 +108,7 @@ test "it says how many parts would start or stop colliding if the rotations were
   ]
 }
 
-test "it says so even if as many parts would collide either way" {
+test "the other rotations are pointed out even if as many parts would collide either way" {
   tab = open_with("{slanted}\nC3,1206,20,10,45,bottom\nC4,1206,21.5,11.5,45,bottom")
   expect findings_of(tab) == [
     "2 parts collide, in 1 pair.",
@@ -118,7 +118,7 @@ test "it says so even if as many parts would collide either way" {
   expect text_of(tab, ".part.colliding") == "C3 | C4"
 }
 
-test "it says nothing of the rotations if the same parts collide either way" {
+test "the other rotations aren't pointed out if the same parts collide either way" {
   tab = open_with(slanted.replace(",45,", ",90,"))
   for _ in 0..2 {
     expect findings_of(tab)
@@ -127,7 +127,7 @@ test "it says nothing of the rotations if the same parts collide either way" {
   }
 }
 
-test "what it says of the rotations is about the unit and the flip in use" {
+test "the other rotations are tried in the unit and the flip in use" {
   tab = open_with(slanted)
   tab.click("X negated")
   expect text_of(tab, "#collisions .alert")
@@ -136,7 +136,7 @@ test "what it says of the rotations is about the unit and the flip in use" {
   expect findings_of(tab) == ["No outlines collide."]
 }
 
-test "a part is counted even if the list of pairs is cut short" {
+test "a part that would start to collide is counted even if the list of pairs is cut short" {
   tab = open_with("{slanted}{"\nR,0603,0,0,0,top".repeat(30)}")
   tab.click("Millimeters")
   expect findings_of(tab)[..2] == [

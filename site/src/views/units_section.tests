@@ -56,7 +56,7 @@ test "the evidence counts the same overlaps as the drawing, whichever way the un
   }
 }
 
-test "no other control confirms the units, or withdraws a confirmation" {
+test "no control but the Confirm button confirms the units, or withdraws a confirmation" {
   set_time_limit(120s)
   label = each("Inches, inferred", "Inches, confirmed")
   tab = open_with("{three_parts}\nR3,1206,1,1,0,bottom")
