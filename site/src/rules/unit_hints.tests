@@ -50,6 +50,26 @@ test "a row that's commented out or has no position doesn't settle the unit" {
   expect outcomes("# Unit = inch\n{headings}\n{row}\n# Unit = mm\nR2,0603,7,2,0,top")[1] == "7.000"
 }
 
+test "a row with another unit and a second flaw is listed for whichever comes first" {
+  marked_mil = "Its position is marked “mil”, unlike the rest of the file."
+  later_file = "Line 3 gives it “in”, unlike the rows above that. Open that file by itself."
+  (rows, reason) = each(
+    ("R2,0603,1mil,?,0,top", marked_mil),
+    ("R2,0603,1mil,2in,0,top", marked_mil),
+    ("R2,0603,1mm,2mil,?,top", marked_mil),
+    ("R2,0603,?,2mil,0,top", "Its X position, “?”, can't be read as a number."),
+    ("R2,0603,1mil,2mil,0", "It has 5 cells, and the file has 6 columns."),
+    ("# Unit = in\nR2,0603,?,2,0", later_file),
+    ("# Unit = in\nR2,\"0603,1in,2mil,0,top", later_file),
+    ("# Unit = in\nR2,\"0603,1mm,2,0,top", "A quotation mark isn't closed."),
+    (
+      "# Unit = in\nR2,0603,\"1,250mm\",2,0,top",
+      "Its X position, “1,250mm”, can't be read as a number.",
+    ),
+  )
+  expect outcomes("{headings}\nR1,0603,7mm,2mm,0,top\n{rows}") == ["7.000", reason]
+}
+
 // Generated files, whose rows' units are known.
 
 table Place | text: Str {
