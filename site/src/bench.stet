@@ -4,12 +4,13 @@ import ./rules/cells { Side }
 import ./rules/collisions { find_collisions, if_angles_switched }
 import ./rules/columns { Columns, Field }
 import ./rules/job { Job }
+import ./rules/joins { find_contexts }
 import ./rules/ledger { list_undrawn }
 import ./rules/mirroring { check_mirroring }
 import ./rules/names { find_repeats }
 import ./rules/rows { read_rows }
+import ./rules/stated_units { find_kept_unit }
 import ./rules/unit_evidence { weigh_units }
-import ./rules/unit_hints { hinted_unit }
 import ./rules/units { Unit }
 import ./library
 import ./samples { Sample }
@@ -22,7 +23,7 @@ pub var job = Job(Sample.sensor_hub.label, Sample.sensor_hub.contents)
 pub var files_opened = 0
 
 pub live rows = read_rows(@job.sheet, @job.columns)
-live hint = hinted_unit(@job.sheet, @job.columns)
+live hint = find_kept_unit(@job.sheet, @job.columns, find_contexts(@job.sheet, @job.columns))
 
 pub live weighing = weigh_units(
   @rows,

@@ -1,9 +1,10 @@
 import ./board { Board, Reading, lay_out }
+import ./joins { find_contexts }
 import ./packages { SizeTable }
 import ./rows { Row, read_rows }
 import ./sheet { Sheet }
 import ./standard_packages { standard_entries }
-import ./unit_hints { hinted_unit }
+import ./stated_units { find_kept_unit }
 import ./units { Unit }
 
 pub const standard_sizes = SizeTable(standard_entries)
@@ -26,7 +27,8 @@ pub fn outcomes(text: Str) -> List<Text> {
 // The one unit that a file's drawn rows may state.
 pub fn kept_unit_of(text: Str) -> Unit? {
   sheet = Sheet.from_text(text)
-  hinted_unit(sheet, sheet.format.likely_columns())
+  columns = sheet.format.likely_columns()
+  find_kept_unit(sheet, columns, find_contexts(sheet, columns))
 }
 
 // Lays out a file that's in millimeters.

@@ -8,11 +8,8 @@ import ./units { Unit }
 
 const digits = ascii_set("0123456789")
 
-// `line` is where the other file says so.
-pub type Mismatch =
-  | other_order(line: Int)
-  | other_headings(line: Int)
-  | other_unit(line: Int, unit: Unit)
+// How a joined file's headings differ from those that the columns are read by. `line` is theirs.
+pub type Mismatch = other_order(line: Int) | other_headings(line: Int)
 
 // A mention that `follows_rows` may start another file.
 pub data Mention { line: Int, unit: Unit, follows_rows: Bool }
@@ -98,7 +95,6 @@ pub fn Mismatch.reason(self) -> Text {
   cause = match self {
     :other_order(line) => "It's under the headings on line {line}, which are in another order."
     :other_headings(line) => "It's under the headings on line {line}, which don't match those that the columns are read by."
-    :other_unit(line, unit) => "Line {line} gives it “{unit.symbol}”, unlike the rows above that."
   }
 
   "{cause} Open that file by itself."

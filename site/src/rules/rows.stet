@@ -4,10 +4,10 @@ import ./cells {
   shows_decimal_comma, shows_decimal_point, split,
 }
 import ./columns { Columns, Field }
-import ./joins { Context, Mention, Mismatch, find_contexts }
+import ./joins { Context, Mismatch, find_contexts }
 import ./sheet { Format, Line, Sheet, cells_despite_quotes, has_few_values, is_comment }
 import ./shifts { Length, lines_up, may_be_shifted, usual_length }
-import ./unit_hints { hinted_unit_in, marked_unit }
+import ./stated_units { Conflict, Statement, find_kept_unit }
 import ./units { Unit }
 
 part proofs/rows
@@ -27,15 +27,14 @@ pub data Part {
 
 pub type Flaw =
   | commented_out
-  | other_file(Mismatch)
+  | other_headings(Mismatch)
+  | other_unit(Conflict)
   | open_quote
   | cell_count(found: Int, expected: Int)
   | shifted
   | no_column(Field)
   | blank(Field)
   | unreadable(field: Field, cell: Text)
-  | odd_unit(Unit)
-  | odd_mention(Mention)
   | doubtful_comma(field: Field, cell: Text)
 
 pub type Content = part(Part) | flawed(Flaw)
@@ -49,7 +48,7 @@ data Reader {
   columns: Columns,
   has_decimal_comma: Bool,
   has_decimal_point: Bool,
-  unit: Unit?,
+  kept_unit: Unit?,
   usual_length: Length,
   contexts: Map<Int, Context>,
 }
@@ -76,7 +75,7 @@ pub fn read_rows(sheet: Sheet, columns: Columns) -> List<Row> {
   claim every row in result {
     if row.content is :part(_) and split(row.line.text, sheet.format.separator) is some(cells) {
       states_no_other(
-        hinted_unit_in(sheet, columns, above),
+        find_kept_unit(sheet, columns, above),
         cells,
         columns,
         has_decimal_comma(sheet, columns),
@@ -91,7 +90,7 @@ pub fn read_rows(sheet: Sheet, columns: Columns) -> List<Row> {
     columns,
     has_decimal_comma: has_decimal_comma(sheet, columns),
     has_decimal_point: has_decimal_point(sheet, columns),
-    unit: hinted_unit_in(sheet, columns, contexts),
+    kept_unit: find_kept_unit(sheet, columns, contexts),
     usual_length: usual_length(sheet),
     contexts,
   }
@@ -190,57 +189,50 @@ fn Reader.row(self, line: Line) -> Row {
   claim if result.content is :part(part) { is_written_in(part, line, @format, @columns) }
   claim if result.content is :part(_) { @contexts.get(line.number)?.mismatch is none }
   claim if result.content is :part(_) and split(line.text, @format.separator) is some(cells) {
-    states_no_other(@unit, cells, @columns, @has_decimal_comma, @contexts.get(line.number))
+    states_no_other(@kept_unit, cells, @columns, @has_decimal_comma, @contexts.get(line.number))
   }
 
   if is_comment(line.text) {
     return Row { line, name: "", content: :flawed(:commented_out) }
   }
 
-  if @mismatch_of(line) is some(mismatch) {
-    return Row { line, name: "", content: :flawed(:other_file(mismatch)) }
+  // Another file's row has no name here, so that it doesn't count as repeating one of this file's.
+  context = @contexts.get(line.number) else Context {}
+  if context.mismatch is some(mismatch) {
+    return Row { line, name: "", content: :flawed(:other_headings(mismatch)) }
   }
 
-  cells = split(line.text, @format.separator) else {
-    name = @cell(cells_despite_quotes(line.text, @format.separator), :reference)
-    return Row { line, name, content: :flawed(:open_quote) }
+  closed_cells = split(line.text, @format.separator)
+  cells = closed_cells else cells_despite_quotes(line.text, @format.separator)
+  conflict = Statement(cells, @columns, context.mention).conflict_with(@kept_unit)
+  if conflict is some(found) and found is :later_file(_) {
+    return Row { line, name: "", content: :flawed(:other_unit(found)) }
   }
 
   name = @cell(cells, :reference)
-  part = @part(cells, line.number) catch flaw { return Row { line, name, content: :flawed(flaw) } }
+  if closed_cells is none { return Row { line, name, content: :flawed(:open_quote) } }
+  part = @part(cells, line.number, conflict) catch flaw {
+    return Row { line, name, content: :flawed(flaw) }
+  }
+
   Row { line, name, content: :part(part) }
 }
 
-// Returns none unless the row is from a joined file that differs.
-fn Reader.mismatch_of(self, line: Line) -> Mismatch? {
-  context = try @contexts.get(line.number)
-  if context.mismatch is not none { return context.mismatch }
-  mention = try context.mention
-  if not mention.follows_rows or (try @unit) == mention.unit { return none }
-
-  // A unit after the row's own numbers outranks the mention.
-  marked = marked_unit(cells_despite_quotes(line.text, @format.separator), @columns)
-  if (marked else mention.unit) != mention.unit { return none }
-  :other_unit(mention.line, mention.unit)
-}
-
-fn Reader.part(self, cells: [Text], line: Int) -> Part {
+fn Reader.part(self, cells: [Text], line: Int, conflict: Conflict?) -> Part {
   claim if succeeds and has_three_number_columns(@columns) { count_values(cells) >= 3 }
   claim if succeeds { result.line == line }
   claim if succeeds { has_numbers_of(result, cells, @columns, @has_decimal_comma) }
-  claim if succeeds {
-    states_no_other(@unit, cells, @columns, @has_decimal_comma, @contexts.get(line))
-  }
+  claim if succeeds { conflict is none }
 
   proof counts_three_values(self, cells, cells.size)
   if not lines_up(cells, @format) { fail Flaw.cell_count(cells.size, @format.column_count) }
   if may_be_shifted(cells, @format, @columns, @usual_length) { fail Flaw.shifted }
-  (x, y) = (@position(cells, :x), @position(cells, :y))
-  if (x.unit, y.unit) is (none, none)
-      and @contexts.get(line)?.mention is some(mention)
-      and @unit != mention.unit {
-    fail Flaw.odd_mention(mention)
-  }
+
+  // A row is listed for the first flaw that's met, so a conflict waits for the cells that show it.
+  x = @position(cells, :x)
+  if conflict is some(found) and found is :mark(:x, _) { fail Flaw.other_unit(found) }
+  y = @position(cells, :y)
+  if conflict is some(found) { fail Flaw.other_unit(found) }
 
   part = Part {
     line,
@@ -276,10 +268,7 @@ fn Reader.position(self, cells: [Text], field: Field) -> Measure {
   claim if succeeds { @has_value(cells, field) }
 
   cell = @needed_cell(cells, field)
-  measure =
-    read_measure(cell, has_decimal_comma: @has_decimal_comma) else fail Flaw.unreadable(field, cell)
-  if measure.unit is some(unit) and @unit != unit { fail Flaw.odd_unit(unit) }
-  measure
+  read_measure(cell, has_decimal_comma: @has_decimal_comma) else fail Flaw.unreadable(field, cell)
 }
 
 fn Reader.degrees(self, cells: [Text]) -> F64 {
@@ -303,7 +292,8 @@ pub fn Part.label(self) -> Text {
 pub fn Flaw.reason(self) -> Text {
   match self {
     :commented_out => "It starts with “#”, so it seems to be commented out."
-    :other_file(mismatch) => mismatch.reason()
+    :other_headings(mismatch) => mismatch.reason()
+    :other_unit(conflict) => conflict.reason()
     :open_quote => "A quotation mark isn't closed."
     :cell_count(found, expected) => "It has {found.with_noun("cell", "cells")}, and the file has {expected.with_commas()} columns."
     :shifted => "It has extra cells, so some may have slipped into the wrong columns."
@@ -311,9 +301,6 @@ pub fn Flaw.reason(self) -> Text {
     :blank(field) => "Its {field.noun} is blank."
     :unreadable(:side, cell) => "Its side, “{cell}”, is neither top nor bottom."
     :unreadable(field, cell) => "Its {field.noun}, “{cell}”, can't be read as a number."
-    :odd_unit(unit) => "Its position is marked “{unit.symbol}”, unlike the rest of the file."
-    :odd_mention(mention) =>
-      "Line {mention.line} gives it “{mention.unit.symbol}”, unlike the first row."
     :doubtful_comma(field, cell) => "The comma in its {field.noun}, “{cell}”, may mark thousands, since the file also has decimal points."
   }
 }
