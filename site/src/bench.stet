@@ -4,12 +4,10 @@ import ./rules/cells { Side }
 import ./rules/collisions { find_collisions, if_angles_switched }
 import ./rules/columns { Columns, Field }
 import ./rules/job { Job }
-import ./rules/joins { find_contexts }
 import ./rules/ledger { list_undrawn }
 import ./rules/mirroring { check_mirroring }
 import ./rules/names { find_repeats }
 import ./rules/rows { read_rows }
-import ./rules/stated_units { find_kept_unit }
 import ./rules/unit_evidence { weigh_units }
 import ./rules/units { Unit }
 import ./library
@@ -22,13 +20,13 @@ pub var job = Job(Sample.sensor_hub.label, Sample.sensor_hub.contents)
 // Views use this as a key, to start over with each file.
 pub var files_opened = 0
 
-pub live rows = read_rows(@job.sheet, @job.columns)
-live hint = find_kept_unit(@job.sheet, @job.columns, find_contexts(@job.sheet, @job.columns))
+live rows_read = read_rows(@job.sheet, @job.columns)
+pub live rows = @rows_read.all
 
 pub live weighing = weigh_units(
   @rows,
   library.sizes,
-  @hint,
+  @rows_read.kept_unit,
   flip: @job.flip,
   are_angles_from_below: @job.are_angles_from_below,
 )

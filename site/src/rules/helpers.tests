@@ -1,20 +1,20 @@
 import ./board { Board, Reading, lay_out }
-import ./joins { find_contexts }
 import ./packages { SizeTable }
-import ./rows { Row, read_rows }
+import ./rows { Row, Rows, read_rows }
 import ./sheet { Sheet }
 import ./standard_packages { standard_entries }
-import ./stated_units { find_kept_unit }
 import ./units { Unit }
 
 pub const standard_sizes = SizeTable(standard_entries)
 
 pub const headings = "Ref,Package,X,Y,Rot,Side"
 
-pub fn rows_of(text: Str) -> List<Row> {
+fn read_text(text: Str) -> Rows {
   sheet = Sheet.from_text(text)
   read_rows(sheet, sheet.format.likely_columns())
 }
+
+pub fn rows_of(text: Str) -> List<Row> { read_text(text).all }
 
 // Each row's X, or the reason that it has none.
 pub fn outcomes(text: Str) -> List<Text> {
@@ -25,11 +25,7 @@ pub fn outcomes(text: Str) -> List<Text> {
 }
 
 // The one unit that a file's drawn rows may state.
-pub fn kept_unit_of(text: Str) -> Unit? {
-  sheet = Sheet.from_text(text)
-  columns = sheet.format.likely_columns()
-  find_kept_unit(sheet, columns, find_contexts(sheet, columns))
-}
+pub fn kept_unit_of(text: Str) -> Unit? { read_text(text).kept_unit }
 
 // Lays out a file that's in millimeters.
 pub fn board_of(text: Str) -> Board {

@@ -118,7 +118,7 @@ test "with columns chosen by hand, a joined file is drawn just if its strange he
     (field, first.order.find(Column.all[Int(field)]) else panic("it has that column"))
   })
 
-  rows = read_rows(Sheet.from_text(lines.join("\n")), Columns { positions })
+  rows = read_rows(Sheet.from_text(lines.join("\n")), Columns { positions }).all
   expect rows is [above, .., below]
     and is_part(above, 1)
     and (if one == other { is_part(below, 2) } else { below.content is :flawed(_) })

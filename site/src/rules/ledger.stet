@@ -95,7 +95,7 @@ pub proof fn each_line_is_listed_once(
 ) {
   claim if Sheet.from_text(text) returns sheet
       and read_rows(sheet, columns) returns rows
-      and lay_out(rows, sizes, reading) returns board
+      and lay_out(rows.all, sizes, reading) returns board
       and list_lines(board, sizes, sheet.notes, colliding) returns listings {
     times_listed(listings, number) == Int(is_written_on(with_plain_line_ends(text).lines(), number))
   }

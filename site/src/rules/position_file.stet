@@ -62,24 +62,24 @@ pub proof fn each_part_is_saved_once(
 ) {
   claim if Sheet.from_text(text) returns sheet
       and read_rows(sheet, columns) returns rows
-      and lay_out(rows, sizes, reading) returns board
+      and lay_out(rows.all, sizes, reading) returns board
       and in_file_order(board) returns spots
-      and 0 <= at < rows.size {
-    times_saved(spots, rows[at].line.number) == Int(rows[at].content is :part(_))
+      and 0 <= at < rows.all.size {
+    times_saved(spots, rows.all[at].line.number) == Int(rows.all[at].content is :part(_))
   }
 
   if Sheet.from_text(text) returns sheet
       and read_rows(sheet, columns) returns rows
-      and lay_out(rows, sizes, reading) returns board
+      and lay_out(rows.all, sizes, reading) returns board
       and in_file_order(board) returns spots
-      and 0 <= at < rows.size {
-    number = rows[at].line.number
-    prove rows.count(row => line_of(row) == number)
+      and 0 <= at < rows.all.size {
+    number = rows.all[at].line.number
+    prove rows.all.count(row => line_of(row) == number)
       == sheet.rows.count(line => line.number == number)
 
     // A line is laid out at most once, so it can't be both saved and unread.
     prove board.times_laid_out(number) <= 1
-    if rows[at].content is :part(_) {
+    if rows.all[at].content is :part(_) {
       prove times_saved(spots, number) >= 1
     } else {
       prove board.unread.count(unread => unread.line.number == number) >= 1

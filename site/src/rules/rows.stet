@@ -42,6 +42,9 @@ pub type Content = part(Part) | flawed(Flaw)
 // Even a flawed row may have a name, which can repeat another's.
 pub data Row { line: Line, name: Text, content: Content }
 
+// `kept_unit` is the only one that a part among them may state.
+pub data Rows { all: List<Row>, kept_unit: Unit? }
+
 // What's true of the whole file, and is needed to read one row.
 data Reader {
   format: Format,
@@ -53,29 +56,30 @@ data Reader {
   contexts: Map<Int, Context>,
 }
 
-pub fn read_rows(sheet: Sheet, columns: Columns) -> List<Row> {
-  claim result.size == sheet.rows.size
-  claim every i, row in result { row.line == sheet.rows[i] }
-  claim every row in result {
+pub fn read_rows(sheet: Sheet, columns: Columns) -> Rows {
+  claim result.all.size == sheet.rows.size
+  claim every i, row in result.all { row.line == sheet.rows[i] }
+  claim every row in result.all {
     if row.content is :part(part) { part.line == row.line.number }
   }
 
   // A part has what's written in its own row, and nothing else.
-  claim every row in result {
+  claim every row in result.all {
     if row.content is :part(part) { is_written_in(part, row.line, sheet.format, columns) }
   }
 
   // No part is under headings that don't match.
   spec above = find_contexts(sheet, columns)
-  claim every row in result {
+  claim every row in result.all {
     if row.content is :part(_) { above.get(row.line.number)?.mismatch is none }
   }
 
   // Every part that's stated in a unit is stated in the same one.
-  claim every row in result {
+  claim result.kept_unit == find_kept_unit(sheet, columns, above)
+  claim every row in result.all {
     if row.content is :part(_) and split(row.line.text, sheet.format.separator) is some(cells) {
       states_no_other(
-        find_kept_unit(sheet, columns, above),
+        result.kept_unit,
         cells,
         columns,
         has_decimal_comma(sheet, columns),
@@ -95,7 +99,7 @@ pub fn read_rows(sheet: Sheet, columns: Columns) -> List<Row> {
     contexts,
   }
 
-  sheet.rows.map(line => reader.row(line))
+  Rows { all: sheet.rows.map(line => reader.row(line)), kept_unit: reader.kept_unit }
 }
 
 // A row's stated unit is the one after its numbers, or else the latest mention above it.

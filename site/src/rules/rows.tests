@@ -32,8 +32,8 @@ test "each kind of flaw has its reason" {
 test "a side isn't assumed until someone gives it" {
   sheet = Sheet.from_text("R1,0603,1,2,0")
   columns = sheet.format.likely_columns()
-  expect read_rows(sheet, columns)[0].content == :flawed(:no_column(:side))
-  rows = read_rows(sheet, Columns { ..columns, only_side: :bottom })
+  expect read_rows(sheet, columns).all[0].content == :flawed(:no_column(:side))
+  rows = read_rows(sheet, Columns { ..columns, only_side: :bottom }).all
   expect rows[0].content is :part(part) and part.side == :bottom
 }
 

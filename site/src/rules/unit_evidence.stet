@@ -19,6 +19,7 @@ pub table Rating | label: Str    | points: Int {
 
 // The board that one unit implies. `width` and `height` are the most that either side spans, so
 // that a mirrored underside doesn't double them. `coverage` is a percentage of that area.
+// `stated` is the unit that the file gives, if any.
 pub data Trial {
   key unit: Unit,
   board: Board,
@@ -26,7 +27,7 @@ pub data Trial {
   height: F64,
   colliding: Int,
   coverage: F64,
-  hint: Unit?,
+  stated: Unit?,
 }
 
 // A unit is `written` if every placed row has it after both its X and its Y.
@@ -37,7 +38,7 @@ pub data Weighing { trials: List<Trial>, likeliest: Unit, confidence: Confidence
 pub fn weigh_units(
   rows: [Row],
   sizes: SizeTable,
-  hint: Unit?,
+  stated: Unit?,
   flip: Flip = :as_written,
   are_angles_from_below: Bool = false,
 ) -> Weighing {
@@ -48,7 +49,7 @@ pub fn weigh_units(
   }
 
   trials = Unit.all.map(
-    unit => Trial(lay_out(rows, sizes, Reading { unit, flip, are_angles_from_below }), unit, hint)
+    unit => Trial(lay_out(rows, sizes, Reading { unit, flip, are_angles_from_below }), unit, stated)
   )
   if written_unit(rows) is some(unit) {
     return Weighing { trials, likeliest: unit, confidence: :written }
@@ -109,7 +110,7 @@ table confidence(best_points: Int, lead: Int) -> Confidence {
   _     | _     => :poor
 }
 
-fn Trial.new(take board: Board, unit: Unit, hint: Unit?) -> Trial {
+fn Trial.new(take board: Board, unit: Unit, stated: Unit?) -> Trial {
   var width = 0.0, height = 0.0, covered = 0.0
   for side in Side.all {
     bounds = board.bounds_of(side) else continue
@@ -120,7 +121,7 @@ fn Trial.new(take board: Board, unit: Unit, hint: Unit?) -> Trial {
 
   coverage = if covered > 0.0 { 100.0 * covered / (width * height) } else { 0.0 }
   colliding = find_collisions(board.placed, 0).lines.size
-  Trial { unit, board, width, height, colliding, coverage, hint }
+  Trial { unit, board, width, height, colliding, coverage, stated }
 }
 
 fn area_of_parts(board: Board, side: Side) -> F64 {
@@ -133,7 +134,7 @@ fn area_of_parts(board: Board, side: Side) -> F64 {
 
 // The points against this unit.
 pub fn Trial.points(self) -> Int {
-  [@overlap_rating(), @size_rating(), @coverage_rating(), @hint_rating()].sum(
+  [@overlap_rating(), @size_rating(), @coverage_rating(), @stated_rating()].sum(
     rating => rating.points
   )
 }
@@ -164,7 +165,7 @@ pub fn Trial.coverage_rating(self) -> Rating {
   if 0.2 <= @coverage <= 100.0 { :doubtful } else { :implausible }
 }
 
-pub fn Trial.hint_rating(self) -> Rating {
-  hint = @hint else return :unknown
-  if hint == @unit { :fine } else { :implausible }
+pub fn Trial.stated_rating(self) -> Rating {
+  stated = @stated else return :unknown
+  if stated == @unit { :fine } else { :implausible }
 }

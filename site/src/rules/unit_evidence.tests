@@ -6,12 +6,12 @@ fn grid(pitch: F64, unit: Unit, package: Str = "0603") -> Text {
   List.filled_by(24, i => "R{i} {package} {F64(i % 6) * step} {F64(i / 6) * step} 0 top\n").join("")
 }
 
-fn weigh(text: Str, hint: Unit? = none) -> Weighing {
-  weigh_units(rows_of(text), standard_sizes, hint)
+fn weigh(text: Str, stated: Unit? = none) -> Weighing {
+  weigh_units(rows_of(text), standard_sizes, stated)
 }
 
-fn verdict(text: Str, hint: Unit? = none) -> (Unit, Confidence) {
-  weighing = weigh(text, hint: hint)
+fn verdict(text: Str, stated: Unit? = none) -> (Unit, Confidence) {
+  weighing = weigh(text, stated: stated)
   (weighing.likeliest, weighing.confidence)
 }
 
@@ -32,12 +32,12 @@ test "a trial has the size, overlaps and coverage that its unit implies" {
 test "with no sizes known it can be a tie, which the file's own word settles" {
   text = grid(2.5, :millimeter, package: "Mystery")
   expect verdict(text) == (:millimeter, :tied)
-  expect verdict(text, hint: :inch) == (:inch, :clear)
+  expect verdict(text, stated: :inch) == (:inch, :clear)
   expect verdict(grid(4.0, :millimeter, package: "Mystery")) == (:millimeter, :narrow)
 }
 
 test "the file's word doesn't outweigh a heap of parts" {
-  expect verdict(grid(5.0, :inch), hint: :millimeter) == (:inch, :poor)
+  expect verdict(grid(5.0, :inch), stated: :millimeter) == (:inch, :poor)
 }
 
 test "one part that's parked far away lowers the confidence, but keeps the answer" {
@@ -117,7 +117,7 @@ test "a unit after every placed position is inferred, whatever else fits" (
   headings = "Ref,Package,X({heading.symbol}),Y({heading.symbol}),Rot,Side\n"
   for unplaced in ["", "#R,1206,1,2,0,top", "R,1206,1{unit.symbol},2,,top"] {
     text = headings + rows_at(positions, unit.symbol) + unplaced
-    expect weigh(text, hint: unit).likeliest == unit
+    expect weigh(text, stated: unit).likeliest == unit
   }
 }
 
@@ -128,8 +128,8 @@ test "if one placed number lacks its unit, the others' is just a mention" (
   for odd in ["R,1206,1_,2,0,top", "R,USB,1_,2,0,bottom", "R,1206,1,2_,0,top"] {
     // Two copies outnumber the odd row, so that every row is placed.
     file = rows_at(positions + positions, "_") + odd
-    expect verdict(file.replace("_", unit.symbol), hint: unit)
-      == verdict(file.replace("_", ""), hint: unit)
+    expect verdict(file.replace("_", unit.symbol), stated: unit)
+      == verdict(file.replace("_", ""), stated: unit)
   }
 }
 

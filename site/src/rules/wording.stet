@@ -30,11 +30,11 @@ pub fn checks_of(trial: Trial) -> List<Check> {
       rating: trial.coverage_rating(),
     },
   ]
-  if trial.hint is some(hint) {
+  if trial.stated is some(stated) {
     checks.push(Check {
       label: "The file mentions",
-      figure: hint.label.lower_ascii(),
-      rating: trial.hint_rating(),
+      figure: stated.label.lower_ascii(),
+      rating: trial.stated_rating(),
     })
   }
 
