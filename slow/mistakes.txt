@@ -47,8 +47,8 @@ stet prove site/src/rules/rows.stet
 
 A placed part has another rotation than its row
 site/src/rules/board.stet
-- Placed { part, size, outline,
-+ Placed { part: Part { ..part, degrees: 0.0 }, size, outline,
+- Outlined { part, size, outline,
++ Outlined { part: Part { ..part, degrees: 0.0 }, size, outline,
 stet prove site/src/rules/board.stet
 
 A part with no size has another package than its row
@@ -195,8 +195,8 @@ stet test site/src/views/units_section.tests
 
 Collisions are found in the likeliest unit, and not the one on trial
 site/src/bench.stet
-- find_collisions(@board.placed
-+ find_collisions(@weighing.trials[Int(@weighing.likeliest)].board.placed
+- find_collisions(@board.outlined
++ find_collisions(@weighing.trials[Int(@weighing.likeliest)].board.outlined
 stet test site/src/views/units_section.tests
 
 The report doesn't name the flip that was used
@@ -214,7 +214,7 @@ stet test site/src/report.tests
 The report leaves out the parts with no size
 site/src/report.stet
 - in bench.undrawn {
-+ in bench.undrawn.filter(listing => listing.status == :unread) {
++ in bench.undrawn.filter(listing => listing.status == :unplaced) {
 stet test site/src/report.tests
 
 The report doesn't say that the columns were assumed
@@ -360,7 +360,7 @@ stet test site/src/sharing.tests
 Saved positions leave out the crosses
 site/src/rules/position_file.stet
 - board.spots().sorted_by(
-+ board.spots().first_items(board.placed.size).sorted_by(
++ board.spots().first_items(board.outlined.size).sorted_by(
 stet prove site/src/rules/position_file.stet
 
 Saved positions put the crosses last
@@ -389,14 +389,14 @@ stet test site/src/rules/position_file.tests
 
 Saved positions count crosses as left out
 site/src/positions.stet
-- bench.board.unread.size
+- bench.board.unplaced.size
 + bench.undrawn.size
 stet test site/src/positions.tests
 
 Saved positions need an outline
 site/src/positions.stet
-- bench.board.placed.size + bench.board.unsized.size
-+ bench.board.placed.size
+- bench.board.placed_count()
++ bench.board.outlined.size
 stet test site/src/positions.tests
 
 Saved positions lose the word that their units are inferred

@@ -36,7 +36,7 @@ pub live units_label = @job.units_label(@weighing.likeliest)
 pub live board = lay_out(@rows, library.sizes, @reading)
 pub live undrawn = list_undrawn(@board, library.sizes)
 pub live mirroring = check_mirroring(@rows, library.sizes, @reading)
-pub live collisions = find_collisions(@board.placed, most_pairs_listed)
+pub live collisions = find_collisions(@board.outlined, most_pairs_listed)
 pub live other_angles = if_angles_switched(@rows, library.sizes, @reading, @collisions.lines)
 pub live repeats = find_repeats(@rows)
 pub live repeated_lines = Set.of(@repeats.flat_map(repeat => repeat.lines()))

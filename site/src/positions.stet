@@ -6,11 +6,11 @@ import ./rules/wording { underside_doubt }
 import ./bench
 import ./text_files { check_limits }
 
-pub live can_be_saved = bench.board.placed.size + bench.board.unsized.size > 0
+pub live can_be_saved = bench.board.placed_count() > 0
 
 pub fn download() {
   var name = "{bench.job.file_name} positions in mm", cautions = List<Text>()
-  left_out = bench.board.unread.size
+  left_out = bench.board.unplaced.size
   if left_out > 0 {
     cautions.push("{left_out.with_noun("row was", "rows were")} left out, as Findings explains.")
   }

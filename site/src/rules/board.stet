@@ -21,49 +21,54 @@ pub data Reading { unit: Unit, flip: Flip = :as_written, are_angles_from_below: 
 
 // A part that's drawn with its outline. If its rotation is as seen from below, then from the top
 // it's a mirror image.
-pub data Placed { part: Part, size: Dimensions, outline: Outline, is_mirror_image: Bool }
+pub data Outlined { part: Part, size: Dimensions, outline: Outline, is_mirror_image: Bool }
 
 // A part whose position is known, whether or not its size is.
 pub data Spot { part: Part, center: Point }
 
-pub data Unread { line: Line, name: Text, flaw: Flaw }
+// A row that couldn't be read as a part.
+pub data Unplaced { line: Line, name: Text, flaw: Flaw }
 
+// A row is placed if it has an outline, or else a cross because it has no size.
 // Only this file can build one, so every board keeps the claims of `lay_out`.
 pub type Board {
-  pub readonly placed: List<Placed>,
+  pub readonly outlined: List<Outlined>,
   pub readonly unsized: List<Spot>,
-  pub readonly unread: List<Unread>,
+  pub readonly unplaced: List<Unplaced>,
 }
 
 pub fn lay_out(rows: [Row], sizes: SizeTable, reading: Reading) -> Board {
   // No row is lost, and none is counted twice.
-  claim result.placed.size + result.unsized.size + result.unread.size == rows.size
+  claim result.outlined.size + result.unsized.size + result.unplaced.size == rows.size
   claim every row in rows { result.accounts_for(row, sizes) }
   claim every number: Int {
     result.times_laid_out(number) == rows.count(row => line_of(row) == number)
   }
 
   // No size is guessed.
-  claim every placed in result.placed { has_listed_size(placed, sizes) }
+  claim every outlined in result.outlined { has_listed_size(outlined, sizes) }
 
   // Each part is where its row says, and is turned as its row says.
   spec axis = middle_of_top(rows)
-  claim every placed in result.placed { is_at(placed.part, placed.outline.center, reading, axis) }
+  claim every outlined in result.outlined {
+    is_at(outlined.part, outlined.outline.center, reading, axis)
+  }
+
   claim every spot in result.unsized { is_at(spot.part, spot.center, reading, axis) }
-  claim every placed in result.placed { is_turned_as_written(placed, reading) }
+  claim every outlined in result.outlined { is_turned_as_written(outlined, reading) }
 
   middle = middle_of_top(rows)
-  var board = Board { placed: [], unsized: [], unread: [] }
+  var board = Board { outlined: [], unsized: [], unplaced: [] }
   for row in rows {
     match row.content {
-      :flawed(flaw) => board.unread.push(Unread { line: row.line, name: row.name, flaw })
+      :flawed(flaw) => board.unplaced.push(Unplaced { line: row.line, name: row.name, flaw })
       :part(part) => {
         center = center_of(part, reading, middle)
         if sizes.size_of(part.package) is some(size) {
           is_mirror_image = part.side == :bottom and reading.are_angles_from_below
           degrees = if is_mirror_image { -part.degrees } else { part.degrees }
           outline = Outline(center, to_float(size.width), to_float(size.height), degrees)
-          board.placed.push(Placed { part, size, outline, is_mirror_image })
+          board.outlined.push(Outlined { part, size, outline, is_mirror_image })
         } else {
           board.unsized.push(Spot { part, center })
         }
@@ -76,10 +81,10 @@ pub fn lay_out(rows: [Row], sizes: SizeTable, reading: Reading) -> Board {
 
 spec fn Board.accounts_for(self, row: Row, sizes: SizeTable) -> Bool {
   match row.content {
-    :flawed(flaw) => @unread.has(Unread { line: row.line, name: row.name, flaw })
+    :flawed(flaw) => @unplaced.has(Unplaced { line: row.line, name: row.name, flaw })
     :part(part) if sizes.size_of(part.package) is none =>
       @unsized.any(spot => identical(spot.part, part))
-    :part(part) => @placed.any(placed => identical(placed.part, part))
+    :part(part) => @outlined.any(outlined => identical(outlined.part, part))
   }
 }
 
@@ -88,22 +93,22 @@ pub spec fn Board.times_laid_out(self, number: Int) -> Int {
 }
 
 pub spec fn Board.times_drawn(self, number: Int) -> Int {
-  @placed.count(placed => placed.part.line == number)
+  @outlined.count(outlined => outlined.part.line == number)
 }
 
 pub spec fn Board.times_undrawn(self, number: Int) -> Int {
   @unsized.count(spot => spot.part.line == number)
-    + @unread.count(unread => unread.line.number == number)
+    + @unplaced.count(unplaced => unplaced.line.number == number)
 }
 
 pub spec fn line_of(row: Row) -> Int {
   if row.content is :part(part) { part.line } else { row.line.number }
 }
 
-spec fn has_listed_size(placed: Placed, sizes: SizeTable) -> Bool {
-  sizes.lists(placed.part.package, placed.size)
-    and identical(placed.outline.width, F64(placed.size.width.units) / 1000.0)
-    and identical(placed.outline.height, F64(placed.size.height.units) / 1000.0)
+spec fn has_listed_size(outlined: Outlined, sizes: SizeTable) -> Bool {
+  sizes.lists(outlined.part.package, outlined.size)
+    and identical(outlined.outline.width, F64(outlined.size.width.units) / 1000.0)
+    and identical(outlined.outline.height, F64(outlined.size.height.units) / 1000.0)
 }
 
 spec fn is_at(part: Part, center: Point, reading: Reading, axis: Point) -> Bool {
@@ -128,10 +133,11 @@ spec fn is_at(part: Part, center: Point, reading: Reading, axis: Point) -> Bool 
   identical(center, Point { x: x * scale, y: y * scale })
 }
 
-spec fn is_turned_as_written(placed: Placed, reading: Reading) -> Bool {
-  is_reversed = placed.part.side == :bottom and reading.are_angles_from_below
-  placed.outline.is_turned_by(if is_reversed { -placed.part.degrees } else { placed.part.degrees })
-    and placed.is_mirror_image == is_reversed
+spec fn is_turned_as_written(outlined: Outlined, reading: Reading) -> Bool {
+  is_reversed = outlined.part.side == :bottom and reading.are_angles_from_below
+  outlined.outline.is_turned_by(
+    if is_reversed { -outlined.part.degrees } else { outlined.part.degrees }
+  ) and outlined.is_mirror_image == is_reversed
 }
 
 // This is in the file's own units.
@@ -159,9 +165,12 @@ fn center_of(part: Part, reading: Reading, middle: Point) -> Point {
   Point { x: x * reading.unit.millimeters, y: y * reading.unit.millimeters }
 }
 
-// Every part that has a position.
+pub fn Board.placed_count(self) -> Int { @outlined.size + @unsized.size }
+
+// Every part that's placed.
 pub fn Board.spots(self) -> List<Spot> {
-  @placed.map(placed => Spot { part: placed.part, center: placed.outline.center }) + @unsized
+  @outlined.map(outlined => Spot { part: outlined.part, center: outlined.outline.center })
+    + @unsized
 }
 
 // What one side's parts span, or none if it has no parts.
@@ -169,8 +178,8 @@ pub fn Board.bounds_of(self, side: Side) -> Bounds? { @bounds_where(part => part
 
 pub fn Board.bounds_where(self, is_wanted: fn(Part) -> Bool) -> Bounds? {
   var boxes = List<Bounds>()
-  for placed in @placed {
-    if is_wanted(placed.part) { boxes.push(placed.outline.bounds()) }
+  for outlined in @outlined {
+    if is_wanted(outlined.part) { boxes.push(outlined.outline.bounds()) }
   }
 
   for spot in @unsized {

@@ -2,16 +2,16 @@ import ./helpers { board_of, rows_of, standard_sizes }
 
 const two_sides = "R1 0603 10 20 0 top\nR2 0603 50 40 30 top\nC1 0603 15 22 30 bottom"
 
-test "each row is placed, left without a size, or unread" {
+test "each row is outlined, left without a size, or not placed" {
   board = board_of("R1 0603 1 2 0 top\nJ1 USB 5 2 0 top\nR2 0603 ? 2 0 top")
-  expect board.placed.map(placed => placed.part.name) == ["R1"]
+  expect board.outlined.map(outlined => outlined.part.name) == ["R1"]
   expect board.unsized.map(spot => spot.part.name) == ["J1"]
-  expect board.unread.map(unread => unread.name) == ["R2"]
+  expect board.unplaced.map(unplaced => unplaced.name) == ["R2"]
 }
 
 test "units scale the positions, and not the packages" {
   (unit, x) = each((Unit.millimeter, 10.0), (Unit.inch, 254.0), (Unit.mil, 0.254))
-  outline = lay_out(rows_of(two_sides), standard_sizes, Reading { unit }).placed[0].outline
+  outline = lay_out(rows_of(two_sides), standard_sizes, Reading { unit }).outlined[0].outline
   expect outline.center.x.is_near(x, 1e-9) and outline.center.y.is_near(2.0 * x, 1e-9)
   expect (outline.width, outline.height) == (1.6, 0.8)
 }
@@ -32,8 +32,8 @@ test "a flip moves only the underside" {
 test "angles from below turn only the underside the other way" {
   reading = Reading { unit: :millimeter, are_angles_from_below: true }
   board = lay_out(rows_of(two_sides), standard_sizes, reading)
-  expect board.placed[1].outline == Outline(Point { x: 50.0, y: 40.0 }, 1.6, 0.8, 30.0)
-  expect board.placed[2].outline == Outline(Point { x: 15.0, y: 22.0 }, 1.6, 0.8, 330.0)
+  expect board.outlined[1].outline == Outline(Point { x: 50.0, y: 40.0 }, 1.6, 0.8, 30.0)
+  expect board.outlined[2].outline == Outline(Point { x: 15.0, y: 22.0 }, 1.6, 0.8, 330.0)
 }
 
 test "a part with no size adds only its center to the bounds" {

@@ -1,11 +1,11 @@
 // Finds the parts whose rotated outlines collide.
-import ./board { Placed, Reading, lay_out }
+import ./board { Outlined, Reading, lay_out }
 import ./geometry { overlap, overlap_depth }
 import ./packages { SizeTable }
 import ./rows { Row }
 
 // No code can make a collision of parts that are on opposite sides.
-pub type Collision { pub readonly first: Placed, pub readonly second: Placed }
+pub type Collision { pub readonly first: Outlined, pub readonly second: Outlined }
   claim @first.part.side == @second.part.side
 
 // `lines` has the line of every part that collides. In the wrong units a board is one heap, with
@@ -18,7 +18,7 @@ pub data Difference { starting: Set<Int>, stopping: Set<Int> }
 // What a sweep finds. `is_hit` has an item for each part.
 data Sweep { is_hit: List<Bool>, pairs: List<Collision>, is_cut_short: Bool }
 
-fn collide(a: Placed, b: Placed) -> Bool {
+fn collide(a: Outlined, b: Outlined) -> Bool {
   // The claims below call this too, so they wouldn't notice if it let some kind of part off.
   claim if result { a.part.side == b.part.side and overlap(a.outline, b.outline) }
   claim if a.part.side == b.part.side and overlap(a.outline, b.outline) {
@@ -36,11 +36,11 @@ pub fn Collisions.deepest_first(self) -> List<Collision> {
   @pairs.sorted_by(pair => (-1000.0 * pair.depth()).round().to_int_clamped())
 }
 
-spec fn is_listed(pairs: [Collision], a: Placed, b: Placed) -> Bool {
+spec fn is_listed(pairs: [Collision], a: Outlined, b: Outlined) -> Bool {
   pairs.any(pair => pair.first.part.line == a.part.line and pair.second.part.line == b.part.line)
 }
 
-pub fn find_collisions(parts: [Placed], most_pairs: Size) -> Collisions {
+pub fn find_collisions(parts: [Outlined], most_pairs: Size) -> Collisions {
   // A part is only ever blamed because of another on its own side.
   claim every line in result.lines {
     any a in parts {
@@ -67,15 +67,15 @@ pub fn find_collisions(parts: [Placed], most_pairs: Size) -> Collisions {
 
   claim if result.is_cut_short { result.pairs.size == most_pairs }
 
-  sorted = parts.sorted_by(placed => placed.outline.start)
+  sorted = parts.sorted_by(outlined => outlined.outline.start)
   Sweep { is_hit, pairs, is_cut_short } = sweep(sorted, most_pairs)
   var lines = Set<Int>()
-  for i, placed in sorted {
+  for i, outlined in sorted {
     invariant every done in 0..i {
       if is_hit[done] { lines.has(sorted[done].part.line) }
     }
 
-    if is_hit[i] { lines.add(placed.part.line) }
+    if is_hit[i] { lines.add(outlined.part.line) }
   }
 
   prove every i in 0..sorted.size {
@@ -103,7 +103,7 @@ pub fn if_angles_switched(
 
   // Each part whose collision depends on the switch is counted, and no other is.
   claim if lay_out(rows, sizes, other) returns board
-      and find_collisions(board.placed, 0) returns found {
+      and find_collisions(board.outlined, 0) returns found {
     every line: Int {
       (is_colliding, would_collide) = (colliding.has(line), found.lines.has(line))
       if result is some(difference) {
@@ -118,14 +118,14 @@ pub fn if_angles_switched(
   claim if result is some(difference) { difference.starting.size + difference.stopping.size > 0 }
 
   switched = Reading { ..reading, are_angles_from_below: not reading.are_angles_from_below }
-  lines = find_collisions(lay_out(rows, sizes, switched).placed, 0).lines
+  lines = find_collisions(lay_out(rows, sizes, switched).outlined, 0).lines
   (starting, stopping) = (lines.difference(colliding), colliding.difference(lines))
   if starting.is_empty() and stopping.is_empty() { return none }
   Difference { starting, stopping }
 }
 
 // Goes from left to right, and compares each part with those that start before it ends.
-fn sweep(parts: [Placed], most_pairs: Size) -> Sweep {
+fn sweep(parts: [Outlined], most_pairs: Size) -> Sweep {
   proved require every j in 0..parts.size {
     every i in 0..j { parts[i].outline.start <= parts[j].outline.start }
   }
@@ -157,7 +157,7 @@ fn sweep(parts: [Placed], most_pairs: Size) -> Sweep {
 }
 
 // All that the sweep has found is true.
-spec fn Sweep.is_sound(self, parts: [Placed], most_pairs: Size) -> Bool {
+spec fn Sweep.is_sound(self, parts: [Outlined], most_pairs: Size) -> Bool {
   @is_hit.size == parts.size
     and (every i in 0..parts.size {
       if @is_hit[i] {
@@ -170,7 +170,7 @@ spec fn Sweep.is_sound(self, parts: [Placed], most_pairs: Size) -> Bool {
 }
 
 // If these two parts collide, the sweep has found that.
-spec fn Sweep.covers(self, parts: [Placed], i: Int, j: Int) -> Bool {
+spec fn Sweep.covers(self, parts: [Outlined], i: Int, j: Int) -> Bool {
   not collide(parts[i], parts[j])
     or (@is_hit[i] and @is_hit[j] and (@is_cut_short or is_listed(@pairs, parts[i], parts[j])))
 }

@@ -7,17 +7,17 @@ fn names(found: Collisions) -> List<Text> {
 
 test "parts in the same place collide only on the same side" {
   board = board_of("U1 LQFP-48 5 5 0 top\nC1 0603 5 5 0 bottom\nC2 0603 5 5 90 bottom")
-  found = find_collisions(board.placed, 10)
+  found = find_collisions(board.outlined, 10)
   expect names(found) == ["C1 C2"] and found.lines == Set.of([2, 3])
 }
 
 test "a long part reaches past the small ones beside it" {
   board = board_of("C1 0402 7.9 0 0 top\nC2 0402 -5 20 0 top\nU1 LQFP-100_14x14mm_P0.5mm 0 0 0 top")
-  expect names(find_collisions(board.placed, 10)) == ["U1 C1"]
+  expect names(find_collisions(board.outlined, 10)) == ["U1 C1"]
 }
 
 test "the list of pairs is cut short only when there are more" {
-  heap = board_of("R 0603 1 1 0 top\n".repeat(4)).placed
+  heap = board_of("R 0603 1 1 0 top\n".repeat(4)).outlined
   expect not find_collisions(heap, 6).is_cut_short
   expect find_collisions(heap, 5).is_cut_short
   expect find_collisions(heap, 0).lines.size == 4
@@ -33,5 +33,5 @@ test "squares collide when they're under a side apart each way" (squares: List<(
     }
   }
 
-  expect find_collisions(board_of(rows.join("\n")).placed, 1_000_000).pairs.size == expected
+  expect find_collisions(board_of(rows.join("\n")).outlined, 1_000_000).pairs.size == expected
 }

@@ -1,6 +1,6 @@
 // What became of each line of the file.
 import fields
-import ./board { Board, Reading, Unread, lay_out }
+import ./board { Board, Reading, Unplaced, lay_out }
 import ./columns { Columns }
 import ./packages { SizeTable }
 import ./rows { Part, read_rows }
@@ -10,7 +10,7 @@ pub table Status | label: Str {
   drawn          | "Drawn"
   colliding      | "Collides"
   unsized        | "No size"
-  unread         | "Not placed"
+  unplaced       | "Not placed"
   note           | "Not a row"
 }
 
@@ -34,16 +34,16 @@ pub fn list_lines(
   notes: [Note],
   colliding: Set<Int>,
 ) -> List<Listing> {
-  claim result.size == board.placed.size + board.unsized.size + board.unread.size + notes.size
+  claim result.size == board.outlined.size + board.unsized.size + board.unplaced.size + notes.size
   claim every number: Int {
     times_listed(result, number)
       == board.times_laid_out(number) + notes.count(note => note.line.number == number)
   }
 
   // Each line is listed as what it is.
-  claim every placed in board.placed {
-    status = if colliding.has(placed.part.line) { Status.colliding } else { Status.drawn }
-    result.any(listing => listing.status == status and listing.shows(placed.part))
+  claim every outlined in board.outlined {
+    status = if colliding.has(outlined.part.line) { Status.colliding } else { Status.drawn }
+    result.any(listing => listing.status == status and listing.shows(outlined.part))
   }
 
   claim explains_undrawn(result, board, sizes)
@@ -51,10 +51,10 @@ pub fn list_lines(
     result.any(listing => listing.explains(note.line.number, :note, note.kind.reason))
   }
 
-  drawn = board.placed.map(
-    placed => listing_of(
-      placed.part,
-      if colliding.has(placed.part.line) { :colliding } else { :drawn },
+  drawn = board.outlined.map(
+    outlined => listing_of(
+      outlined.part,
+      if colliding.has(outlined.part.line) { :colliding } else { :drawn },
       "",
     )
   )
@@ -68,17 +68,17 @@ pub fn list_lines(
 
 // Every row that has no outline, with the reason.
 pub fn list_undrawn(board: Board, sizes: SizeTable) -> List<Listing> {
-  claim result.size == board.unsized.size + board.unread.size
+  claim result.size == board.unsized.size + board.unplaced.size
   claim every number: Int { times_listed(result, number) == board.times_undrawn(number) }
   claim explains_undrawn(result, board, sizes)
   claim every listing in result { not listing.reason.is_empty() }
 
   unsized =
     board.unsized.map(spot => listing_of(spot.part, :unsized, why_unsized(spot.part, sizes)))
-  flawed = board.unread.map(unread_listing)
+  flawed = board.unplaced.map(unplaced_listing)
 
   prove every number: Int {
-    times_listed(flawed, number) == board.unread.count(unread => unread.line.number == number)
+    times_listed(flawed, number) == board.unplaced.count(unplaced => unplaced.line.number == number)
   }
 
   (unsized + flawed).sorted_by(listing => listing.line)
@@ -112,8 +112,10 @@ spec fn explains_undrawn(listings: [Listing], board: Board, sizes: SizeTable) ->
         and listing.explains(spot.part.line, :unsized, why_unsized(spot.part, sizes))
     )
   })
-    and (every unread in board.unread {
-      listings.any(listing => listing.explains(unread.line.number, :unread, unread.flaw.reason()))
+    and (every unplaced in board.unplaced {
+      listings.any(
+        listing => listing.explains(unplaced.line.number, :unplaced, unplaced.flaw.reason())
+      )
     })
 }
 
@@ -134,12 +136,12 @@ fn listing_of(part: Part, status: Status, reason: Str) -> Listing {
   Listing { line, status, reason, name, package, x, y, degrees, side: side.label }
 }
 
-fn unread_listing(unread: Unread) -> Listing {
+fn unplaced_listing(unplaced: Unplaced) -> Listing {
   Listing {
-    line: unread.line.number,
-    status: :unread,
-    reason: unread.flaw.reason(),
-    name: unread.name,
+    line: unplaced.line.number,
+    status: :unplaced,
+    reason: unplaced.flaw.reason(),
+    name: unplaced.name,
   }
 }
 

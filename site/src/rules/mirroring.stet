@@ -61,9 +61,9 @@ fn Fit.clearly_beats(self, other: Fit, parts: Int) -> Bool {
 fn Fit.new(take board: Board, flip: Flip) -> Fit {
   area = top_area(board) else return Fit { flip, board, inside: 0, under_chips: 0 }
 
-  chips = board.placed
-    .filter(placed => placed.part.side == :top and kind_of(placed.part.name) == :chip)
-    .map(placed => placed.outline.bounds().grown(chip_margin))
+  chips = board.outlined
+    .filter(outlined => outlined.part.side == :top and kind_of(outlined.part.name) == :chip)
+    .map(outlined => outlined.outline.bounds().grown(chip_margin))
 
   underside = board.spots().filter(spot => spot.part.side == :bottom)
   inside = underside.count(spot => area.has(spot.center))

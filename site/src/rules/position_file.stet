@@ -31,14 +31,18 @@ fn in_file_order(board: Board) -> List<Spot> {
   claim every i in 1..result.size { result[i - 1].part.line <= result[i].part.line }
 
   // Each outline and each cross is saved where it's drawn, and nothing else is saved.
-  claim result.size == board.placed.size + board.unsized.size
-  claim every placed in board.placed { has_part_at(result, placed.part, placed.outline.center) }
+  claim result.size == board.outlined.size + board.unsized.size
+  claim every outlined in board.outlined {
+    has_part_at(result, outlined.part, outlined.outline.center)
+  }
+
   claim every cross in board.unsized { has_part_at(result, cross.part, cross.center) }
 
   // No part is put on the board twice.
   claim every number: Int {
     times_saved(result, number)
-      == board.times_laid_out(number) - board.unread.count(unread => unread.line.number == number)
+      == board.times_laid_out(number)
+        - board.unplaced.count(unplaced => unplaced.line.number == number)
   }
 
   board.spots().sorted_by(spot => spot.part.line)
@@ -77,12 +81,12 @@ pub proof fn each_part_is_saved_once(
     prove rows.all.count(row => line_of(row) == number)
       == sheet.rows.count(line => line.number == number)
 
-    // A line is laid out at most once, so it can't be both saved and unread.
+    // A line is laid out at most once, so it can't be both saved and unplaced.
     prove board.times_laid_out(number) <= 1
     if rows.all[at].content is :part(_) {
       prove times_saved(spots, number) >= 1
     } else {
-      prove board.unread.count(unread => unread.line.number == number) >= 1
+      prove board.unplaced.count(unplaced => unplaced.line.number == number) >= 1
     }
   }
 }

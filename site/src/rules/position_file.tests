@@ -56,7 +56,7 @@ test "the parts that are too far out are those that aren't read back" {
   )
   rows = rows_of("R1,0603,5e8,-5e8,0,top\nJ1,USB,{position},0,bottom")
   board = lay_out(rows, standard_sizes, Reading { unit: :millimeter, flip })
-  expect count_too_far(board) == count and board_of(write_positions(board)).unread.size == count
+  expect count_too_far(board) == count and board_of(write_positions(board)).unplaced.size == count
 }
 
 table Piece | text: Str {
@@ -111,7 +111,7 @@ test "opened again, the file draws the same board, and saves the same lines" (
   file = write_positions(board)
   again =
     lay_out(rows_of(file), standard_sizes, Reading { unit: :millimeter, are_angles_from_below })
-  expect again.spots().size == parts.size and again.placed.size == board.placed.size
+  expect again.spots().size == parts.size and again.outlined.size == board.outlined.size
   expect write_positions(again) == file
 
   // Both files have a part on each line from the second, so the same lines mean the same order.
@@ -125,10 +125,10 @@ test "opened again, the file draws the same board, and saves the same lines" (
   }
 
   // A corner also moves a little as its outline turns.
-  for i, placed in again.placed {
-    expect placed.is_mirror_image == board.placed[i].is_mirror_image
-    for j, corner in placed.outline.corners() {
-      drawn = board.placed[i].outline.corners()[j]
+  for i, outlined in again.outlined {
+    expect outlined.is_mirror_image == board.outlined[i].is_mirror_image
+    for j, corner in outlined.outline.corners() {
+      drawn = board.outlined[i].outline.corners()[j]
       expect corner.x.is_near(drawn.x, 0.00006) and corner.y.is_near(drawn.y, 0.00006)
     }
   }

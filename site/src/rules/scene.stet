@@ -1,5 +1,5 @@
 // Turns a board's millimeters into a drawing's coordinates, in which Y points down.
-import ./board { Board, Placed }
+import ./board { Board, Outlined }
 import ./cells { Side }
 import ./geometry { Bounds, Outline, Point }
 
@@ -53,8 +53,8 @@ pub fn Scene.outline_path(self, outline: Outline) -> Text { "{@path(outline.corn
 
 pub fn Scene.side_path(self, board: Board, side: Side) -> Text {
   var path = ""
-  for placed in board.placed {
-    if placed.part.side == side { path.add(@outline_path(placed.outline)) }
+  for outlined in board.outlined {
+    if outlined.part.side == side { path.add(@outline_path(outlined.outline)) }
   }
 
   path
@@ -67,9 +67,9 @@ pub fn Scene.dots_path(self, board: Board, side: Side) -> Text {
 }
 
 // The edge that's on the left at 0°, as seen from where the part's rotation is measured.
-pub fn Scene.marked_edge(self, placed: Placed) -> Text {
-  corners = placed.outline.corners()
-  @path(if placed.is_mirror_image { [corners[2], corners[1]] } else { [corners[3], corners[0]] })
+pub fn Scene.marked_edge(self, outlined: Outlined) -> Text {
+  corners = outlined.outline.corners()
+  @path(if outlined.is_mirror_image { [corners[2], corners[1]] } else { [corners[3], corners[0]] })
 }
 
 // A power of ten that gives from 3 to 30 squares.

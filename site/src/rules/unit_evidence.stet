@@ -120,13 +120,13 @@ fn Trial.new(take board: Board, unit: Unit, stated: Unit?) -> Trial {
   }
 
   coverage = if covered > 0.0 { 100.0 * covered / (width * height) } else { 0.0 }
-  colliding = find_collisions(board.placed, 0).lines.size
+  colliding = find_collisions(board.outlined, 0).lines.size
   Trial { unit, board, width, height, colliding, coverage, stated }
 }
 
 fn area_of_parts(board: Board, side: Side) -> F64 {
-  board.placed.sum(placed => if placed.part.side == side {
-    placed.outline.width * placed.outline.height
+  board.outlined.sum(outlined => if outlined.part.side == side {
+    outlined.outline.width * outlined.outline.height
   } else {
     0.0
   })
@@ -142,8 +142,8 @@ pub fn Trial.points(self) -> Int {
 // Real mistakes can involve most of a small board, so only a heap of nearly every part is
 // impossible.
 pub fn Trial.overlap_rating(self) -> Rating {
-  if @board.placed.size < 2 { return :unknown }
-  match (100 * @colliding).ceil_div(@board.placed.size) {
+  if @board.outlined.size < 2 { return :unknown }
+  match (100 * @colliding).ceil_div(@board.outlined.size) {
     0..=20 => :fine
     21..=50 => :doubtful
     51..=85 => :implausible
@@ -152,7 +152,7 @@ pub fn Trial.overlap_rating(self) -> Rating {
 }
 
 pub fn Trial.size_rating(self) -> Rating {
-  if @board.placed.size + @board.unsized.size < 2 { return :unknown }
+  if @board.placed_count() < 2 { return :unknown }
   longest = max(@width, @height)
   if 10.0 <= longest <= 400.0 { return :fine }
   if 5.0 <= longest <= 650.0 { :doubtful } else { :implausible }
@@ -160,7 +160,7 @@ pub fn Trial.size_rating(self) -> Rating {
 
 pub fn Trial.coverage_rating(self) -> Rating {
   // If most parts have no size, any board looks empty.
-  if @board.placed.size < max(2, @board.unsized.size) { return :unknown }
+  if @board.outlined.size < max(2, @board.unsized.size) { return :unknown }
   if 1.0 <= @coverage <= 80.0 { return :fine }
   if 0.2 <= @coverage <= 100.0 { :doubtful } else { :implausible }
 }

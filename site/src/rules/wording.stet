@@ -21,7 +21,7 @@ pub fn checks_of(trial: Trial) -> List<Check> {
     },
     Check {
       label: "Parts overlapping",
-      figure: share(trial.colliding, trial.board.placed.size),
+      figure: share(trial.colliding, trial.board.outlined.size),
       rating: trial.overlap_rating(),
     },
     Check {
@@ -131,7 +131,7 @@ pub fn collisions_verdict(collisions: Collisions, board: Board) -> Text {
     "{parts} parts collide, in {collisions.pairs.size.with_noun("pair", "pairs")}."
   }
 
-  unchecked = board.unsized.size + board.unread.size
+  unchecked = board.unsized.size + board.unplaced.size
   if unchecked == 0 { return found }
   "{found} {unchecked.with_noun("row has", "rows have")} no outline, and couldn't be checked."
 }
@@ -164,7 +164,7 @@ pub fn repeat_detail(repeat: Repeat) -> Text {
 }
 
 pub fn rows_verdict(sheet: Sheet, board: Board) -> Text {
-  drawn = "Outlines are drawn for {board.placed.size.with_commas()} of {sheet.rows.size.with_noun("row", "rows")}."
+  drawn = "Outlines are drawn for {board.outlined.size.with_commas()} of {sheet.rows.size.with_noun("row", "rows")}."
   if sheet.notes.is_empty() { return drawn }
   "{drawn} The file also has {sheet.notes.size.with_noun("line", "lines")} of headings or comments."
 }

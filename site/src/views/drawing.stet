@@ -1,5 +1,5 @@
 // One side of the board, over a faint copy of the other.
-import ../rules/board { Placed, Spot }
+import ../rules/board { Outlined, Spot }
 import ../rules/cells { Side }
 import ../rules/names { kind_of }
 import ../rules/rows { Part }
@@ -8,7 +8,7 @@ import ../bench
 import ../picking
 
 // Text is the slowest thing to draw, so a very large board names only the parts that matter.
-live is_crowded = bench.board.placed.size > 2000
+live is_crowded = bench.board.outlined.size > 2000
 
 fn shows_name(line: Int) -> Bool {
   not @is_crowded
@@ -18,9 +18,9 @@ fn shows_name(line: Int) -> Bool {
 
 pub view Drawing(side: Side, scene: Scene, zoom: F64) {
   // The largest come first, so that none hides a smaller one that it collides with.
-  live near_side = bench.board.placed
-    .filter(placed => placed.part.side == side)
-    .sorted_by(placed => -placed.size.width.units * placed.size.height.units)
+  live near_side = bench.board.outlined
+    .filter(outlined => outlined.part.side == side)
+    .sorted_by(outlined => -outlined.size.width.units * outlined.size.height.units)
   live far_side = scene.side_path(bench.board, if side == :top { :bottom } else { :top })
 
   // Lines get thinner at each doubling, so that most steps of a zoom needn't restyle every part.
@@ -38,8 +38,8 @@ pub view Drawing(side: Side, scene: Scene, zoom: F64) {
     <g style.--dot="{@line_width}px">
       <path class="grid" d={scene.grid_path()}/>
       <path class="far-side" d={@far_side}/>
-      for placed in @near_side key placed.part.line {
-        <Body placed={placed} scene={scene}/>
+      for outlined in @near_side key outlined.part.line {
+        <Body outlined={outlined} scene={scene}/>
       }
     </g>
     for spot in bench.board.unsized if spot.part.side == side key spot.part.line {
@@ -48,13 +48,13 @@ pub view Drawing(side: Side, scene: Scene, zoom: F64) {
   </svg>
 }
 
-view Body(placed: Placed, scene: Scene) {
-  <Pickable part={placed.part} class="body {kind_of(placed.part.name).name}">
-    <path class="outline" d={scene.outline_path(placed.outline)}/>
-    <path class="edge" d={scene.marked_edge(placed)}/>
-    if shows_name(placed.part.line) {
-      <text transform={scene.name_transform(placed.outline, placed.part.label())}>
-        {placed.part.label()}
+view Body(outlined: Outlined, scene: Scene) {
+  <Pickable part={outlined.part} class="body {kind_of(outlined.part.name).name}">
+    <path class="outline" d={scene.outline_path(outlined.outline)}/>
+    <path class="edge" d={scene.marked_edge(outlined)}/>
+    if shows_name(outlined.part.line) {
+      <text transform={scene.name_transform(outlined.outline, outlined.part.label())}>
+        {outlined.part.label()}
       </text>
     }
   </Pickable>

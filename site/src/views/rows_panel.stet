@@ -19,10 +19,10 @@ const columns: List<data_table.Column> = [
 ]
 
 table tone_of(status: Status) -> Literal {
-  :drawn              => "success"
-  :colliding          => "danger"
-  :unsized or :unread => "warning"
-  :note               => "muted"
+  :drawn                => "success"
+  :colliding            => "danger"
+  :unsized or :unplaced => "warning"
+  :note                 => "muted"
 }
 
 pub view RowsPanel() {
@@ -55,7 +55,7 @@ pub view RowsPanel() {
 fn in_full(position: F64?) -> Text { position.map(number => "{number}") else "" }
 
 view PartCell(listing: Listing) {
-  if listing.status is :unread | :note {
+  if listing.status is :unplaced | :note {
     {listing.name}
     <small>{listing.reason}</small>
   } else {

@@ -23,7 +23,7 @@ live picture = Scene(bench.board.bounds(), is_turned_over: @is_turned_over)
 live most_zoom = max(4.0, max(@picture.width(), @picture.height()) / 5.0)
 
 // The zoom that lines and crosses are sized for.
-live is_large = bench.board.placed.size + bench.board.unsized.size > most_parts_redrawn
+live is_large = bench.board.placed_count() > most_parts_redrawn
 live drawn_scale = if @is_large { @settled_scale } else { @shown.scale }
 
 // A large board follows a jump at once. Small steps wait for a pause, or until they add up.
