@@ -10,9 +10,9 @@ site/src/rules/sheet.stet
 stet test site/src/rules/rows.tests
 
 A note may have three values
-site/src/rules/sheet.stet
-- separator)) >= 3
-+ separator)) >= 4
+site/src/rules/cells.stet
+- fewest_values_of_part = 3
++ fewest_values_of_part = 4
 stet prove site/src/rules/sheet.stet
 
 Swap X and Y confirms the units

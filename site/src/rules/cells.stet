@@ -6,6 +6,9 @@ import ./units { Unit, unit_called }
 // Past this, an F64 no longer holds a position to well within a micron.
 const largest_number = 1e9
 
+// A part has an X, a Y, a rotation and a side. Two values aren't enough, since a date has those.
+const fewest_values_of_part = 3
+
 pub type Separator = tabs | semicolons | commas | spaces
 
 pub table Side | label: Str {
@@ -101,6 +104,8 @@ pub fn read_measure(cell: Str, has_decimal_comma: Bool = false) -> Measure? {
 pub fn read_degrees(cell: Str, has_decimal_comma: Bool = false) -> F64? {
   read_number(cell.strip_suffix("°") else cell.strip_prefix("R") else cell, has_decimal_comma)
 }
+
+pub fn may_be_part(cells: [Text]) -> Bool { count_values(cells) >= fewest_values_of_part }
 
 pub fn count_values(cells: [Text]) -> Int { cells.count(cell => is_value(cell)) }
 

@@ -1,6 +1,6 @@
 // Two files may be pasted as one. Every row is read by one set of columns and drawn in one unit, so
 // this finds what the lines above each row say of those.
-import ./cells { Separator, count_values, is_value }
+import ./cells { Separator, is_value, may_be_part }
 import ./columns { Columns, Field, without_marks }
 import ./mentions { first_unit_in, unit_stated_in }
 import ./sheet { Sheet, cells_despite_quotes, columns_named, headings_in }
@@ -38,11 +38,11 @@ pub fn find_contexts(sheet: Sheet, columns: Columns) -> Map<Int, Context> {
       if (unit_in_headings(cells, in_force) else unit_stated_in(text)) is some(unit) {
         context.mention = Mention { line, unit, follows_rows }
       }
-    } else if unit_stated_in(text) is some(unit) and count_values(cells) < 3 {
+    } else if unit_stated_in(text) is some(unit) and not may_be_part(cells) {
       context.mention = Mention { line, unit, follows_rows }
     } else {
       found[line] = context
-      follows_rows = follows_rows or count_values(cells) >= 3
+      follows_rows = follows_rows or may_be_part(cells)
     }
   }
 

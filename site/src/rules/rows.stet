@@ -6,7 +6,7 @@ import ./cells {
 import ./columns { Columns, Field }
 import ./joins { Context, Mismatch, find_contexts }
 import ./sheet { Format, Line, Sheet, cells_despite_quotes, has_few_values, is_comment }
-import ./shifts { Length, lines_up, may_be_shifted, usual_length }
+import ./shifts { CellCount, lines_up, may_be_shifted, usual_cell_count }
 import ./stated_units { Conflict, Statement, find_kept_unit }
 import ./units { Unit }
 
@@ -52,7 +52,7 @@ data Reader {
   has_decimal_comma: Bool,
   has_decimal_point: Bool,
   kept_unit: Unit?,
-  usual_length: Length,
+  usual_cell_count: CellCount,
   contexts: Map<Int, Context>,
 }
 
@@ -95,7 +95,7 @@ pub fn read_rows(sheet: Sheet, columns: Columns) -> Rows {
     has_decimal_comma: has_decimal_comma(sheet, columns),
     has_decimal_point: has_decimal_point(sheet, columns),
     kept_unit: find_kept_unit(sheet, columns, contexts),
-    usual_length: usual_length(sheet),
+    usual_cell_count: usual_cell_count(sheet),
     contexts,
   }
 
@@ -230,7 +230,7 @@ fn Reader.part(self, cells: [Text], line: Int, conflict: Conflict?) -> Part {
 
   proof counts_three_values(self, cells, cells.size)
   if not lines_up(cells, @format) { fail Flaw.cell_count(cells.size, @format.column_count) }
-  if may_be_shifted(cells, @format, @columns, @usual_length) { fail Flaw.shifted }
+  if may_be_shifted(cells, @format, @columns, @usual_cell_count) { fail Flaw.shifted }
 
   // A row is listed for the first flaw that's met, so a conflict waits for the cells that show it.
   x = @position(cells, :x)

@@ -1,5 +1,5 @@
 // Finds how a file is laid out, and tells its rows from the lines around them.
-import ./cells { Separator, count_values, split }
+import ./cells { Separator, count_values, may_be_part, split }
 import ./columns { Columns }
 
 // Only this many lines are looked at to find the layout.
@@ -122,7 +122,7 @@ fn note_kind(line: Line, format: Format) -> NoteKind? {
   claim if result is not none { has_few_values(line.text) }
 
   kind = try apparent_kind(line, format)
-  if Separator.all.any(separator => has_three_values(line.text, separator)) { return none }
+  if Separator.all.any(separator => splits_as_part(line.text, separator)) { return none }
   if kind is :preamble | :comment and spans_columns(line.text, format) { return none }
   kind
 }
@@ -137,11 +137,10 @@ fn apparent_kind(line: Line, format: Format) -> NoteKind? {
   if (try cells).all(cell => cell.is_empty()) { :empty } else { none }
 }
 
-// A part has an X, a Y, a rotation and a side. Two values aren't enough, since a date has those.
-fn has_three_values(text: Str, separator: Separator) -> Bool {
+fn splits_as_part(text: Str, separator: Separator) -> Bool {
   claim if split(text, separator) is some(cells) { result == (count_values(cells) >= 3) }
 
-  count_values(cells_despite_quotes(text, separator)) >= 3
+  may_be_part(cells_despite_quotes(text, separator))
 }
 
 // Between spaces this would say nothing, since a sentence may have any number of words.
@@ -210,7 +209,7 @@ fn format_without_headings(lines: [Str]) -> Format {
 
 // A number that still ends in a comma was split at the wrong mark.
 fn is_cleanly_split(cells: [Text]) -> Bool {
-  count_values(cells.filter(cell => not cell.ends_with(","))) >= 3
+  may_be_part(cells.filter(cell => not cell.ends_with(",")))
 }
 
 fn first_format(text: Str, is_wanted: fn([Text]) -> Bool) -> Format? {

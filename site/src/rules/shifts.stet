@@ -4,11 +4,11 @@ import ./columns { Columns, Field }
 import ./sheet { Format, Sheet }
 
 // How many cells a line has, with and without the blank ones at its end.
-pub data Length { cells: Int, filled: Int }
+pub data CellCount { all: Int, filled: Int }
 
-fn Length.of(cells: [Text]) -> Length {
-  Length {
-    cells: cells.size,
+fn CellCount.of(cells: [Text]) -> CellCount {
+  CellCount {
+    all: cells.size,
     filled: (cells.find_last_where(cell => not cell.is_empty()) else -1) + 1,
   }
 }
@@ -27,24 +27,24 @@ pub fn lines_up(cells: [Text], format: Format) -> Bool {
   format.headings.size == count and format.headings[cells.size..].all(heading => heading.is_empty())
 }
 
-// The length of an ordinary row, which is never less than that of the headings.
-pub fn usual_length(sheet: Sheet) -> Length {
+// The cells of an ordinary row, which are never fewer than the headings.
+pub fn usual_cell_count(sheet: Sheet) -> CellCount {
   format = sheet.format
   named = if format.headings.is_empty() {
     format.column_count
   } else {
-    Length.of(format.headings).filled
+    CellCount.of(format.headings).filled
   }
 
-  // The length of a free comment says nothing.
-  if format.separator == :spaces { return Length { cells: named, filled: named } }
-  lengths = sheet.rows
+  // A free comment may have any number of words, so counting them says nothing.
+  if format.separator == :spaces { return CellCount { all: named, filled: named } }
+  counts = sheet.rows
     .filter_map(line => split(line.text, format.separator))
     .filter(cells => lines_up(cells, format))
-    .map(cells => Length.of(cells))
-  Length {
-    cells: max(named, median(lengths.map(length => length.cells)) else named),
-    filled: max(named, median(lengths.map(length => length.filled)) else named),
+    .map(cells => CellCount.of(cells))
+  CellCount {
+    all: max(named, median(counts.map(count => count.all)) else named),
+    filled: max(named, median(counts.map(count => count.filled)) else named),
   }
 }
 
@@ -52,9 +52,9 @@ fn median(numbers: [Int]) -> Int? { numbers.sorted().get((numbers.size - 1) / 2)
 
 // A spare separator or a free comment leaves room for a shift. So a row that's longer than usual is
 // in doubt, if what follows the last column in use may have been pushed out of it.
-pub fn may_be_shifted(cells: [Text], format: Format, columns: Columns, usual: Length) -> Bool {
-  length = Length.of(cells)
-  extra = max(length.cells - usual.cells, length.filled - usual.filled)
+pub fn may_be_shifted(cells: [Text], format: Format, columns: Columns, usual: CellCount) -> Bool {
+  count = CellCount.of(cells)
+  extra = max(count.all - usual.all, count.filled - usual.filled)
   if extra <= 0 or (format.separator == :spaces and side_shows_shifts(columns)) { return false }
 
   (field, last) = last_in_use(columns) else return false
