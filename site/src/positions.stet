@@ -1,9 +1,9 @@
 // Saving what's drawn, for a placement machine.
 import browser
-import widgets/toasts
 import ./rules/position_file { count_too_far, write_positions }
 import ./rules/wording { underside_doubt }
 import ./bench
+import ./messages { warn }
 import ./text_files { check_limits }
 
 pub live can_be_saved = bench.board.placed_count() > 0
@@ -41,10 +41,6 @@ pub fn download() {
   }
 
   if not cautions.is_empty() {
-    toasts.show(
-      "The positions in {bench.job.file_name} were saved. {cautions.join(" ")}",
-      kind: :warning,
-      duration: 15s,
-    )
+    warn("The positions in {bench.job.file_name} were saved. {cautions.join(" ")}")
   }
 }

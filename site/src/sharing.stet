@@ -1,9 +1,9 @@
 // Importing and exporting one table. `owner` is a customer's name, or none for the engineer.
 import browser
-import widgets/toasts
 import ./rules/size_file { BadLine, headings, read_sizes, write_sizes }
 import ./rules/wording { table_name }
 import ./library
+import ./messages { announce, refuse, warn }
 import ./text_files { check_limits, read_text }
 
 pub data Rejection { file_name: Text, bad_lines: List<BadLine> }
@@ -17,25 +17,19 @@ pub action import_file(owner: Text?, file: File) {
   queue if running
 
   name = Files.name(file)
-  text = await read_text(file) catch refusal { return refuse(name, refusal.reason) }
+  text = await read_text(file) catch refusal { return refuse(name, :imported, refusal.reason) }
   match read_sizes(text) {
-    :other_headings => refuse(name, "Its headings have to be {headings.join(",")}.")
+    :other_headings => refuse(name, :imported, "Its headings have to be {headings.join(",")}.")
     :bad_lines(bad_lines) => @rejection = Rejection { file_name: name, bad_lines }
     :entries(entries) => {
       replaced = library.import_entries(owner, entries)
-        else return refuse(name, "Its customer has been deleted.")
+        else return refuse(name, :imported, "Its customer has been deleted.")
       added = entries.size - replaced
-      toasts.show(
-        "{name} was imported into {table_name(owner)}: {added.with_noun("line", "lines")} added, {replaced.with_commas()} replaced.",
-        kind: :success,
-        duration: 15s,
+      announce(
+        "{name} was imported into {table_name(owner)}: {added.with_noun("line", "lines")} added, {replaced.with_commas()} replaced."
       )
     }
   }
-}
-
-fn refuse(name: Str, reason: Str) {
-  toasts.show("{name} wasn't imported. {reason}", kind: :error, duration: 15s)
 }
 
 pub fn export_file(owner: Text?) {
@@ -45,10 +39,6 @@ pub fn export_file(owner: Text?) {
 
   // Several imports can make a table that's larger than one file may be.
   check_limits(text) catch refusal {
-    toasts.show(
-      "{name} was saved, but has to be split before it's imported. {refusal.reason}",
-      kind: :warning,
-      duration: 15s,
-    )
+    warn("{name} was saved, but has to be split before it's imported. {refusal.reason}")
   }
 }
