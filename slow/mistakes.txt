@@ -388,9 +388,9 @@ site/src/rules/position_file.stet
 stet test site/src/rules/position_file.tests
 
 Saved positions count crosses as left out
-site/src/positions.stet
-- bench.board.unplaced.size
-+ bench.undrawn.size
+site/src/rules/cautions.stet
+- board.unplaced.size
++ board.unplaced.size + board.unsized.size
 stet test site/src/positions.tests
 
 Saved positions need an outline
@@ -400,8 +400,8 @@ site/src/positions.stet
 stet test site/src/positions.tests
 
 Saved positions lose the word that their units are inferred
-site/src/positions.stet
-- " (from {units})"
+site/src/rules/wording.stet
+- " (from {units.lower_ascii()})"
 + ""
 stet test site/src/positions.tests
 
@@ -444,8 +444,8 @@ site/src/rules/cells.stet
 stet test site/src/rules/whole_files.tests
 
 Doubt: the underside's isn't in the file's name
-site/src/positions.stet
-- " (underside {doubt.state})"
+site/src/rules/wording.stet
+- " (underside {doubt_state(doubt)})"
 + ""
 stet test site/src/positions.tests
 

@@ -4,7 +4,7 @@ import ./rules/size_file { BadLine, headings, read_sizes, write_sizes }
 import ./rules/wording { table_name }
 import ./library
 import ./messages { announce, refuse, warn }
-import ./text_files { check_limits, read_text }
+import ./text_files { read_text, save_text }
 
 pub data Rejection { file_name: Text, bad_lines: List<BadLine> }
 
@@ -35,10 +35,9 @@ pub action import_file(owner: Text?, file: File) {
 pub fn export_file(owner: Text?) {
   text = write_sizes(library.entries_of(owner) else return)
   name = "{owner else "My"} package sizes.csv"
-  Files.download(File([text], name))
 
   // Several imports can make a table that's larger than one file may be.
-  check_limits(text) catch refusal {
-    warn("{name} was saved, but has to be split before it's imported. {refusal.reason}")
+  if save_text(name, text) is some(limit) {
+    warn("{name} was saved, but has to be split before it's imported. {limit}")
   }
 }

@@ -1,4 +1,4 @@
-// Reading a file as text, with the same encodings and limits for placements and sizes.
+// Reading and saving text, with the same encodings and limits for placements and sizes.
 import browser
 import ./rules/sheet { with_plain_line_ends }
 
@@ -19,6 +19,14 @@ pub fn read_text(file: File) -> Text {
   if text.is_blank() { fail Refusal { reason: "It's empty." } }
   check_lines(text)
   text
+}
+
+// Saves all of the text. If it's too much to read again, returns the limit that it passes, in
+// words.
+pub fn save_text(name: Str, text: Str) -> Text? {
+  Files.download(File([text], name))
+  check_limits(text) catch refusal { return refusal.reason }
+  none
 }
 
 pub fn check_limits(text: Str) {

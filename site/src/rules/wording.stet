@@ -1,5 +1,6 @@
-// The findings in words, for both the page and its report.
-import ./board { Board, Flip, Reading }
+// The findings in words, for the page, its report and its saved positions.
+import ./board { Board, Reading }
+import ./cautions { Cautions, UndersideDoubt }
 import ./collisions { Collision, Collisions, Difference }
 import ./columns { Field }
 import ./job { Job }
@@ -71,24 +72,6 @@ pub table mirroring_label(verdict: Verdict) -> Str {
   :displaced   => "Doesn't line up"
   :aligned     => "Lines up"
   :undecided   => "Can't tell"
-}
-
-// `state` says what's doubtful of the underside, and `cause` goes on from that in a sentence.
-pub data Doubt { state: Text, cause: Text }
-
-// Returns none if the underside's positions can be saved with no warning.
-pub fn underside_doubt(verdict: Verdict, flip: Flip) -> Doubt? {
-  match (flip, verdict) {
-    (:left_right | :top_bottom, _) => Doubt {
-      state: "is approximate",
-      cause: "being flipped about the middle of the top side's parts",
-    }
-    (:as_written, :mirrored(_) | :displaced) => Doubt {
-      state: mirroring_label(verdict).lower_ascii(),
-      cause: "and is unchanged, since no flip is chosen",
-    }
-    (:as_written, :one_sided | :aligned | :undecided) | (:negate_x | :negate_y, _) => none
-  }
 }
 
 pub fn mirroring_verdict(mirroring: Mirroring) -> Text {
@@ -235,4 +218,53 @@ fn in_a_list(words: [Str]) -> Text {
   listed = words.join(", ")
   (before, some(last)) = listed.cut_last(',') else return listed
   "{before} and{last}"
+}
+
+// The file's headings say millimeters either way, so it's the name that carries any doubt.
+pub fn positions_name(file_name: Str, cautions: Cautions) -> Text {
+  var name = "{file_name} positions in mm"
+  if cautions.unconfirmed_units is some(units) { name.add(" (from {units.lower_ascii()})") }
+  if cautions.underside is some(doubt) { name.add(" (underside {doubt_state(doubt)})") }
+  "{name}.csv"
+}
+
+// Returns none if there's nothing to warn of.
+pub fn positions_warning(file_name: Str, cautions: Cautions, limit_passed: Text?) -> Text? {
+  var sentences = List<Text>()
+  if cautions.rows_left_out > 0 {
+    rows_were = cautions.rows_left_out.with_noun("row was", "rows were")
+    sentences.push("{rows_were} left out, as Findings explains.")
+  }
+
+  if cautions.unconfirmed_units is some(units) {
+    sentences.push("The units aren't confirmed: {units.lower_ascii()}.")
+  }
+
+  if cautions.underside is some(doubt) {
+    sentences.push("The underside {doubt_state(doubt)}, {doubt_cause(doubt)}.")
+  }
+
+  if limit_passed is some(limit) {
+    sentences.push("The saved file has to be split before it's opened here. {limit}")
+  }
+
+  if cautions.parts_too_far > 0 {
+    parts_are = cautions.parts_too_far.with_noun("part is", "parts are")
+    sentences.push("{parts_are} too far out to be read here again.")
+  }
+
+  if sentences.is_empty() { return none }
+  "The positions in {file_name} were saved. {sentences.join(" ")}"
+}
+
+fn doubt_state(doubt: UndersideDoubt) -> Text {
+  match doubt {
+    :approximate => "is approximate"
+    :unflipped(verdict) => mirroring_label(verdict).lower_ascii()
+  }
+}
+
+table doubt_cause(doubt: UndersideDoubt) -> Str {
+  :approximate  => "being flipped about the middle of the top side's parts"
+  :unflipped(_) => "and is unchanged, since no flip is chosen"
 }

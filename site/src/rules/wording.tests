@@ -51,3 +51,18 @@ test "a column whose heading is blank is given by its number alone" {
   job.set_columns(columns)
   expect column_detail(job, :package) == "Package is read from column 2."
 }
+
+test "a limit that saved positions pass is given after the doubts, and before the parts too far out" {
+  cautions = Cautions {
+    rows_left_out: 0,
+    unconfirmed_units: none,
+    underside: :unflipped(:displaced),
+    parts_too_far: 2,
+  }
+
+  expect positions_warning("a.csv", cautions, "It's over 2 MB.")
+    == "The positions in a.csv were saved. "
+      + "The underside doesn't line up, and is unchanged, since no flip is chosen. "
+      + "The saved file has to be split before it's opened here. It's over 2 MB. "
+      + "2 parts are too far out to be read here again."
+}
