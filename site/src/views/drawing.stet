@@ -1,17 +1,18 @@
 // One side of the board, over a faint copy of the other.
 import ../rules/board { Outlined, Spot }
 import ../rules/cells { Side }
+import ../rules/large_boards { can_name_every_outline }
 import ../rules/names { kind_of }
 import ../rules/rows { Part }
 import ../rules/scene { Scene }
 import ../bench
 import ../picking
 
-// Text is the slowest thing to draw, so a very large board names only the parts that matter.
-live is_crowded = bench.board.outlined.size > 2000
+live names_every_outline = can_name_every_outline(bench.board)
 
+// A very large board names only the outlines that matter.
 fn shows_name(line: Int) -> Bool {
-  not @is_crowded
+  @names_every_outline
     or picking.lines.has(line)
     or (not bench.collisions.is_cut_short and bench.collisions.lines.has(line))
 }

@@ -4,17 +4,14 @@ import extra/zoomable { Zoomable }
 import extra/zoomable/zoom { Zoom }
 import ../rules/board { Spot }
 import ../rules/cells { Side }
+import ../rules/large_boards { LaggingZoom, can_resize_at_every_step, zoom_pause }
 import ../rules/scene { Scene }
 import ../bench
 import ../picking
 import ./drawing { Drawing }
 
-// A board of this many parts can be drawn again at every step of a zoom.
-const most_parts_redrawn = 500
-
 var shown = Zoom()
-var last_scale = 1.0
-var settled_scale = 1.0
+var lagging = LaggingZoom()
 var is_turned_over = false
 
 live picture = Scene(bench.board.bounds(), is_turned_over: @is_turned_over)
@@ -23,17 +20,14 @@ live picture = Scene(bench.board.bounds(), is_turned_over: @is_turned_over)
 live most_zoom = max(4.0, max(@picture.width(), @picture.height()) / 5.0)
 
 // The zoom that lines and crosses are sized for.
-live is_large = bench.board.placed_count() > most_parts_redrawn
-live drawn_scale = if @is_large { @settled_scale } else { @shown.scale }
+live drawn_scale = if can_resize_at_every_step(bench.board) { @shown.scale } else { @lagging.drawn }
 
-// A large board follows a jump at once. Small steps wait for a pause, or until they add up.
-task settle_zoom {
+task follow_zoom {
   restart on @shown.scale
 
-  (step, drift) = (@shown.scale / @last_scale, @shown.scale / @settled_scale)
-  @last_scale = @shown.scale
-  if 0.5 < step < 2.0 and 1.0 / 3.0 < drift < 3.0 { await sleep(400ms) }
-  @settled_scale = @shown.scale
+  @lagging.step_to(@shown.scale)
+  await sleep(zoom_pause)
+  @lagging.catch_up()
 }
 
 task show_whole_board {
