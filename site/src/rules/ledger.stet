@@ -1,6 +1,6 @@
 // What became of each line of the file.
 import fields
-import ./board { Board, Reading, Unplaced, lay_out }
+import ./board { Board, Reading, Unplaced, lay_out, line_of }
 import ./columns { Columns }
 import ./packages { SizeTable }
 import ./rows { Part, read_rows }
@@ -98,6 +98,12 @@ pub proof fn each_line_is_listed_once(
       and lay_out(rows.all, sizes, reading) returns board
       and list_lines(board, sizes, sheet.notes, colliding) returns listings {
     times_listed(listings, number) == Int(is_written_on(with_plain_line_ends(text).lines(), number))
+  }
+
+  // Reading the rows keeps each one's line.
+  if Sheet.from_text(text) returns sheet and read_rows(sheet, columns) returns rows {
+    prove rows.all.count(row => line_of(row) == number)
+      == sheet.rows.count(line => line.number == number)
   }
 }
 
