@@ -1,7 +1,7 @@
 # For plant_mistakes.py. Each mistake has a title, a file, the text to replace, its replacement,
 # and the part of the gate that should then fail.
 
-# The rules.
+# Finding a file's rows, and reading them.
 
 A fiducial is taken for a comment
 site/src/rules/sheet.stet
@@ -15,11 +15,17 @@ site/src/rules/cells.stet
 + fewest_values_of_part = 4
 stet prove site/src/rules/sheet.stet
 
-Swap X and Y confirms the units
-site/src/views/packages_panel.stet
-- library.change(owner, line.name, :swap)
-+ bench.confirm_units()
-stet check
+The first line that names three columns is the headings
+site/src/rules/sheet.stet
+- if found > most_found {
++ if most_found == 0 {
+stet test site/src/rules/sheet.tests
+
+A long row is never suspected of a shift
+site/src/rules/shifts.stet
+- if extra <= 0 or
++ if extra <= 1 or
+stet test site/src/rules/shifts.tests
 
 The Chinese words for the back mean top
 site/src/rules/cells.stet
@@ -27,229 +33,67 @@ site/src/rules/cells.stet
 + "反面" => :top
 stet prove site/src/rules/cells.stet
 
-Outlines may cross by nine microns
-site/src/rules/geometry.stet
-- = 0.001 +
-+ = 0.009 +
-stet test site/src/rules/geometry.tests
-
-The lengths of a 2010 are swapped
-site/src/rules/standard_packages.stet
-- "5025", 5.0, 2.5
-+ "5025", 2.5, 5.0
-stet test site/src/rules/standard_packages.tests
-
 A part is read with X for its Y
 site/src/rules/rows.stet
 - y: y.number
 + y: x.number
 stet prove site/src/rules/rows.stet
 
-A placed part has another rotation than its row
-site/src/rules/board.stet
-- Outlined { part, size, outline,
-+ Outlined { part: Part { ..part, degrees: 0.0 }, size, outline,
-stet prove site/src/rules/board.stet
+# Commas and signs.
 
-A part with no size has another package than its row
-site/src/rules/board.stet
-- Spot { part, center }
-+ Spot { part: Part { ..part, package: "" }, center }
-stet prove site/src/rules/board.stet
+A doubtful comma is only looked for in X
+site/src/rules/rows.stet
+- for field in [Field.x, Field.y] {
++ for field in [Field.x] {
+stet test site/src/rules/commas_and_signs.tests
 
-A flip moves the top side too
-site/src/rules/board.stet
-- { Flip.as_written }
-+ { reading.flip }
-stet prove site/src/rules/board.stet
+A plus sign counts as a digit
+site/src/rules/cells.stet
+- else whole.strip_prefix("+") else whole
++ else whole
+stet test site/src/rules/commas_and_signs.tests
 
-Every note is listed as line 1
-site/src/rules/ledger.stet
-- line: note.line.number, status
-+ line: 1, status
-stet prove site/src/rules/ledger.stet
+# The headings of joined files.
 
-Parts that share a name never collide
-site/src/rules/collisions.stet
-- a.part.line != b.part.line and a.part.side
-+ a.part.name != b.part.name and a.part.side
-stet prove site/src/rules/collisions.stet
+Any two headings that aren't known are the same
+site/src/rules/joins.stet
+- @words_at(at) == other.words_at(at)
++ @words_at(at) is not none
+stet test site/src/rules/joins.tests
 
-A package's name matches without its hyphens
-site/src/rules/packages.stet
-- Text { unicode.name_key(name) }
-+ Text { unicode.name_key(name.replace("-", "")) }
-stet prove site/src/rules/packages.stet
+A damaged row is taken for another file's headings
+site/src/rules/joins.stet
+- if has_part_name and not disagree
++ if has_part_name and disagree
+stet test site/src/rules/joins.tests
 
-# What once got past the page tests.
+# Mentions and stated units.
 
-The frame has no margin
-site/src/rules/scene.stet
-- parts.grown(max(1.0, parts.longest_side() * 0.05))
-+ parts.grown(0.0)
-stet test site/src/views/drawing.tests
-
-The frame isn't turned over with the board
-site/src/rules/scene.stet
-- { @frame.right } else
-+ { @frame.left } else
-stet test site/src/views/drawing.tests
-
-The grid is finer than its caption says
-site/src/rules/scene.stet
-- (@grid_step(), @frame
-+ (@grid_step() / 2.0, @frame
-stet test site/src/views/drawing.tests
-
-The wrong edge is marked
-site/src/rules/scene.stet
-- [corners[3], corners[0]]
-+ [corners[1], corners[2]]
-stet test site/src/views/drawing.tests
-
-A cross has its Y upside down
-site/src/views/drawing.stet
-- {scene.coordinates(spot.center)}
-+ {spot.center.x},{spot.center.y}
-stet test site/src/views/drawing.tests
-
-Each unit's thumbnail shows the board that's drawn
-site/src/views/units_section.stet
-- board={trial.board}
-+ board={bench.board}
-stet test site/src/views/drawing.tests
-
-Each flip's thumbnail shows the board that's drawn
-site/src/views/mirroring_section.stet
-- board={fit.board}
-+ board={bench.board}
-stet test site/src/views/drawing.tests
-
-Unused packages are never listed
-site/src/views/packages_panel.stet
-- @shows_unused or line.parts > 0
-+ line.parts > 0
-stet test site/src/views/packages_panel.tests
-
-The evidence ignores how the underside turns
-site/src/bench.stet
-- are_angles_from_below: @job.are_angles_from_below
-+ are_angles_from_below: false
-stet test site/src/views/units_section.tests
-
-# The rest of the page, and its report.
-
-The grid is twice as coarse along Y
-site/src/rules/scene.stet
-- (middle.y / step).round() + F64(line)
-+ (middle.y / step).round() + F64(2 * line)
-stet test site/src/views/drawing.tests
-
-A cross is drawn on the top, whichever its side
-site/src/views/drawing.stet
-- if spot.part.side == side key
-+ if side == :top key
-stet test site/src/views/drawing.tests
-
-A name is drawn away from its part
-site/src/rules/scene.stet
-- translate({@coordinates(outline.center)})
-+ translate({@coordinates(from)})
-stet test site/src/views/drawing.tests
-
-A thumbnail outlines the top side twice
-site/src/views/thumbnail.stet
-- side_path(board, side)
-+ side_path(board, :top)
-stet test site/src/views/drawing.tests
-
-The table of rows shows no collisions
-site/src/views/rows_panel.stet
-- bench.collisions.lines
-+ Set<Int>()
-stet test site/src/views/rows_panel.tests
-
-The table of rows gives no reasons
-site/src/views/rows_panel.stet
-- {listing.reason}
-+ {listing.package}
-stet test site/src/views/rows_panel.tests
-
-Only the first page of undrawn rows can be seen
-site/src/views/undrawn_section.stet
-- page_count > 1
-+ page_count > 99
-stet test site/src/views/rows_panel.tests
-
-The table of sizes shows X for Y
-site/src/views/packages_panel.stet
-- value={line.height}
-+ value={line.width}
-stet test site/src/views/packages_panel.tests
-
-Confirm takes the likeliest unit, and not the one on trial
-site/src/bench.stet
-- unit = @reading.unit
-+ unit = @weighing.likeliest
-stet test site/src/views/units_section.tests
-
-Collisions are found in the likeliest unit, and not the one on trial
-site/src/bench.stet
-- find_collisions(@board.outlined
-+ find_collisions(@weighing.trials[Int(@weighing.likeliest)].board.outlined
-stet test site/src/views/units_section.tests
-
-The report doesn't name the flip that was used
-site/src/report.stet
-- {bench.job.flip.label}
-+ As written
-stet test site/src/report.tests
-
-The report says that rotations were always seen from above
-site/src/report.stet
-- { "below" }
-+ { "above" }
-stet test site/src/report.tests
-
-The report leaves out the parts with no size
-site/src/report.stet
-- in bench.undrawn {
-+ in bench.undrawn.filter(listing => listing.status == :unplaced) {
-stet test site/src/report.tests
-
-The report doesn't say that the columns were assumed
-site/src/report.stet
-- lines.push(caution)
-+ _ = caution
-stet test site/src/report.tests
-
-# Reading a file that's padded, joined or has no headings.
-
-A long row is never suspected of a shift
-site/src/rules/shifts.stet
-- if extra <= 0 or
-+ if extra <= 1 or
-stet test site/src/rules/whole_files.tests
-
-The first line that names three columns is the headings
-site/src/rules/sheet.stet
-- if found > most_found {
-+ if most_found == 0 {
-stet test site/src/rules/whole_files.tests
+A decimal point ends a mention
+site/src/rules/mentions.stet
+- .replace(". ", " , ")
++ .replace(".", " , ")
+stet test site/src/rules/mentions.tests
 
 A joined file may be in any unit
 site/src/rules/joins.stet
 - found[line] = context
 + found[line] = Context { ..context, mention: none }
-stet test site/src/rules/whole_files.tests
+stet test site/src/rules/stated_units.tests
 
-The evidence ignores the flip
-site/src/bench.stet
-- flip: @job.flip,
-+ flip: :as_written,
-stet test site/src/views/units_section.tests
+A plain row is drawn against the mention above it
+site/src/rules/stated_units.stet
+- if @goes_by_mention() {
++ if @goes_by_mention() and mention.follows_rows {
+stet prove site/src/rules/rows.stet
 
-# Written units, doubtful commas, the underside's rotations and what the report assumed.
+The last row's unit stays
+site/src/rules/stated_units.stet
+- row.unit()).first()
++ row.unit()).last()
+stet test site/src/rules/stated_units.tests
+
+# Weighing and confirming the units.
 
 A unit after X alone counts as written
 site/src/rules/rows.stet
@@ -269,31 +113,43 @@ site/src/rules/unit_evidence.stet
 + trial.points() <= inferred and trial.unit != @likeliest
 stet test site/src/rules/wording.tests
 
-A doubtful comma is only looked for in X
-site/src/rules/rows.stet
-- for field in [Field.x, Field.y] {
-+ for field in [Field.x] {
-stet test site/src/rules/whole_files.tests
+The evidence ignores how the underside turns
+site/src/bench.stet
+- are_angles_from_below: @job.are_angles_from_below
++ are_angles_from_below: false
+stet test site/src/views/units_section.tests
 
-A mirror image is marked at the same edge as any part
-site/src/rules/scene.stet
-- [corners[2], corners[1]]
-+ [corners[0], corners[3]]
-stet test site/src/views/drawing.tests
+The evidence ignores the flip
+site/src/bench.stet
+- flip: @job.flip,
++ flip: :as_written,
+stet test site/src/views/units_section.tests
 
-The other rotations are tried without the flip
-site/src/rules/collisions.stet
-- switched = Reading { ..reading,
-+ switched = Reading { unit: reading.unit,
-stet prove site/src/rules/collisions.stet
+Swap X and Y confirms the units
+site/src/views/packages_panel.stet
+- library.change(owner, line.name, :swap)
++ bench.confirm_units()
+stet check
 
-The report has only the notes that are comments
-site/src/report.stet
-- bench.job.sheet.notes.map(
-+ bench.job.sheet.notes.filter(note => note.kind == :comment).map(
-stet test site/src/report.tests
+Confirm takes the likeliest unit, and not the one on trial
+site/src/bench.stet
+- unit = @reading.unit
++ unit = @weighing.likeliest
+stet test site/src/views/units_section.tests
 
-# Customers, links, and files of sizes.
+# Package sizes and links.
+
+The lengths of a 2010 are swapped
+site/src/rules/standard_packages.stet
+- "5025", 5.0, 2.5
++ "5025", 2.5, 5.0
+stet test site/src/rules/standard_packages.tests
+
+A package's name matches without its hyphens
+site/src/rules/packages.stet
+- Text { unicode.name_key(name) }
++ Text { unicode.name_key(name.replace("-", "")) }
+stet prove site/src/rules/packages.stet
 
 Two swaps don't cancel out
 site/src/rules/packages.stet
@@ -306,6 +162,20 @@ site/src/rules/packages.stet
 - has_looped = seen.has(stop) and not chains.has(stop)
 + has_looped = seen.has(stop)
 stet prove site/src/rules/packages.stet
+
+Unused packages are never listed
+site/src/views/packages_panel.stet
+- @shows_unused or line.parts > 0
++ line.parts > 0
+stet test site/src/views/packages_panel.tests
+
+The table of sizes shows X for Y
+site/src/views/packages_panel.stet
+- value={line.height}
++ value={line.width}
+stet test site/src/views/packages_panel.tests
+
+# Customers.
 
 The engineer's line hides the customer's
 site/src/rules/tables.stet
@@ -337,6 +207,8 @@ site/src/views/customers_section.stet
 + if is_sure or not name.is_empty() {
 stet test site/src/views/customers_section.tests
 
+# Importing and exporting sizes.
+
 An import keeps the good lines of a bad file
 site/src/rules/size_file.stet
 - if bad_lines.is_empty() { :entries
@@ -354,6 +226,190 @@ site/src/sharing.stet
 - library.entries_of(owner)
 + library.entries_of(none)
 stet test site/src/sharing.tests
+
+# Laying out the board.
+
+An outlined part has another rotation than its row
+site/src/rules/board.stet
+- Outlined { part, size, outline,
++ Outlined { part: Part { ..part, degrees: 0.0 }, size, outline,
+stet prove site/src/rules/board.stet
+
+A part with no size has another package than its row
+site/src/rules/board.stet
+- Spot { part, center }
++ Spot { part: Part { ..part, package: "" }, center }
+stet prove site/src/rules/board.stet
+
+A flip moves the top side too
+site/src/rules/board.stet
+- { Flip.as_written }
++ { reading.flip }
+stet prove site/src/rules/board.stet
+
+# Collisions.
+
+Outlines may cross by nine microns
+site/src/rules/geometry.stet
+- = 0.001 +
++ = 0.009 +
+stet test site/src/rules/geometry.tests
+
+Parts that share a name never collide
+site/src/rules/collisions.stet
+- a.part.line != b.part.line and a.part.side
++ a.part.name != b.part.name and a.part.side
+stet prove site/src/rules/collisions.stet
+
+Collisions are found in the likeliest unit, and not the one on trial
+site/src/bench.stet
+- find_collisions(@board.outlined
++ find_collisions(@weighing.trials[Int(@weighing.likeliest)].board.outlined
+stet test site/src/views/units_section.tests
+
+The other rotations are tried without the flip
+site/src/rules/collisions.stet
+- switched = Reading { ..reading,
++ switched = Reading { unit: reading.unit,
+stet prove site/src/rules/collisions.stet
+
+# The drawing and its zoom.
+
+The frame has no margin
+site/src/rules/scene.stet
+- parts.grown(max(1.0, parts.longest_side() * 0.05))
++ parts.grown(0.0)
+stet test site/src/views/drawing.tests
+
+The frame isn't turned over with the board
+site/src/rules/scene.stet
+- { @frame.right } else
++ { @frame.left } else
+stet test site/src/views/drawing.tests
+
+The grid is finer than its caption says
+site/src/rules/scene.stet
+- (@grid_step(), @frame
++ (@grid_step() / 2.0, @frame
+stet test site/src/views/drawing.tests
+
+The grid is twice as coarse along Y
+site/src/rules/scene.stet
+- (middle.y / step).round() + F64(line)
++ (middle.y / step).round() + F64(2 * line)
+stet test site/src/views/drawing.tests
+
+The wrong edge is marked
+site/src/rules/scene.stet
+- [corners[3], corners[0]]
++ [corners[1], corners[2]]
+stet test site/src/views/drawing.tests
+
+A mirror image is marked at the same edge as any part
+site/src/rules/scene.stet
+- [corners[2], corners[1]]
++ [corners[0], corners[3]]
+stet test site/src/views/drawing.tests
+
+A name is drawn away from its part
+site/src/rules/scene.stet
+- translate({@coordinates(outline.center)})
++ translate({@coordinates(from)})
+stet test site/src/views/drawing.tests
+
+A cross has its Y upside down
+site/src/views/drawing.stet
+- {scene.coordinates(spot.center)}
++ {spot.center.x},{spot.center.y}
+stet test site/src/views/drawing.tests
+
+A cross is drawn on the top, whichever its side
+site/src/views/drawing.stet
+- if spot.part.side == side key
++ if side == :top key
+stet test site/src/views/drawing.tests
+
+Crosses shrink only at each doubling of the zoom
+site/src/views/drawing.stet
+- cross_scale = scene.dot() / zoom
++ cross_scale = @line_width
+stet test site/src/views/stage.tests
+
+Each unit's thumbnail shows the board that's drawn
+site/src/views/units_section.stet
+- board={trial.board}
++ board={bench.board}
+stet test site/src/views/drawing.tests
+
+Each flip's thumbnail shows the board that's drawn
+site/src/views/mirroring_section.stet
+- board={fit.board}
++ board={bench.board}
+stet test site/src/views/drawing.tests
+
+A thumbnail outlines the top side twice
+site/src/views/thumbnail.stet
+- side_path(board, side)
++ side_path(board, :top)
+stet test site/src/views/drawing.tests
+
+# The lists of rows.
+
+Every note is listed as line 1
+site/src/rules/ledger.stet
+- line: note.line.number, status
++ line: 1, status
+stet prove site/src/rules/ledger.stet
+
+The table of rows shows no collisions
+site/src/views/rows_panel.stet
+- bench.collisions.lines
++ Set<Int>()
+stet test site/src/views/rows_panel.tests
+
+The table of rows gives no reasons
+site/src/views/rows_panel.stet
+- {listing.reason}
++ {listing.package}
+stet test site/src/views/rows_panel.tests
+
+Only the first page of undrawn rows can be seen
+site/src/views/undrawn_section.stet
+- page_count > 1
++ page_count > 99
+stet test site/src/views/rows_panel.tests
+
+# The report.
+
+The report doesn't name the flip that was used
+site/src/report.stet
+- {bench.job.flip.label}
++ As written
+stet test site/src/report.tests
+
+The report says that rotations were always seen from above
+site/src/report.stet
+- { "below" }
++ { "above" }
+stet test site/src/report.tests
+
+The report leaves out the parts with no size
+site/src/report.stet
+- in bench.undrawn {
++ in bench.undrawn.filter(listing => listing.status == :unplaced) {
+stet test site/src/report.tests
+
+The report doesn't say that the columns were assumed
+site/src/report.stet
+- lines.push(caution)
++ _ = caution
+stet test site/src/report.tests
+
+The report has only the notes that are comments
+site/src/report.stet
+- bench.job.sheet.notes.map(
++ bench.job.sheet.notes.filter(note => note.kind == :comment).map(
+stet test site/src/report.tests
 
 # Saving positions.
 
@@ -405,52 +461,8 @@ site/src/rules/wording.stet
 + ""
 stet test site/src/positions.tests
 
-# Stated units, later headings, signs, a doubtful underside and crosses.
-
-Stated: a plain row is drawn against the mention above it
-site/src/rules/rows.stet
-- and @unit != mention.unit {
-+ and @unit != mention.unit and mention.follows_rows {
-stet prove site/src/rules/rows.stet
-
-Stated: the last row's unit stays
-site/src/rules/unit_hints.stet
-- row.marked else row.mentioned).first()
-+ row.marked else row.mentioned).last()
-stet test site/src/rules/joins.tests
-
-Stated: a decimal point ends a mention
-site/src/rules/mentions.stet
-- .replace(". ", " , ")
-+ .replace(".", " , ")
-stet test site/src/rules/unit_hints.tests
-
-Headings: any two that aren't known are the same
-site/src/rules/joins.stet
-- @words_at(at) == other.words_at(at)
-+ @words_at(at) is not none
-stet test site/src/rules/whole_files.tests
-
-Headings: a damaged row starts a file
-site/src/rules/joins.stet
-- if has_part_name and not disagree
-+ if has_part_name and disagree
-stet test site/src/rules/whole_files.tests
-
-Signs: a plus is a digit
-site/src/rules/cells.stet
-- else whole.strip_prefix("+") else whole
-+ else whole
-stet test site/src/rules/whole_files.tests
-
-Doubt: the underside's isn't in the file's name
+Saved positions lose the underside's doubt from their name
 site/src/rules/wording.stet
 - " (underside {doubt_state(doubt)})"
 + ""
 stet test site/src/positions.tests
-
-Crosses: they shrink only at each doubling
-site/src/views/drawing.stet
-- cross_scale = scene.dot() / zoom
-+ cross_scale = @line_width
-stet test site/src/views/drawing.tests
